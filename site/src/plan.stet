@@ -1,0 +1,191 @@
+// The plan is the one document that the coordinator writes. Everything on a slip comes from it.
+import json { Json }
+import ./clock { Time }
+
+pub type VolunteerId = distinct Int
+pub type PostId = distinct Int
+pub type ShiftId = distinct Int
+pub type ThingId = distinct Int
+pub type StopId = distinct Int
+
+pub data Heading { title: Text = "", date: Text = "", contact: Text = "", briefing: Text = "" }
+pub data Volunteer { name: Text, phone: Text = "" }
+pub data Post { name: Text = "", spot: Text = "", instructions: Text = "" }
+pub data Thing { name: Text = "", note: Text = "" }
+
+// Who does a duty. If it's unfilled because someone dropped out, `was` has their name.
+pub type Cover = filled(VolunteerId) | unfilled(was: Text)
+
+pub data Shift { post: PostId, start: Time, end: Time, cover: Cover } where start < end
+
+// A moment at which a thing changes hands. Its holder keeps it until the thing's next stop, so a
+// handover's time and place are written only once. With no holder, the thing is put away there.
+pub data Stop { thing: ThingId, time: Time, post: PostId, holder: Cover? }
+
+pub type Plan {
+  pub readonly heading: Heading = Heading {},
+  pub readonly volunteers: Map<VolunteerId, Volunteer> = Map(),
+  pub readonly posts: Map<PostId, Post> = Map(),
+  pub readonly shifts: Map<ShiftId, Shift> = Map(),
+  pub readonly things: Map<ThingId, Thing> = Map(),
+  pub readonly stops: Map<StopId, Stop> = Map(),
+  next_id: Int = 1,
+}
+  // No duty looks filled by someone who has gone, or takes place at a post that has.
+  claim every _, shift in @shifts {
+    @posts.has(shift.post) and is_known(@volunteers, shift.cover)
+  }
+  claim every _, stop in @stops {
+    @things.has(stop.thing) and @posts.has(stop.post) and is_known(@volunteers, stop.holder)
+  }
+  // A new id never belongs to something that's already there.
+  claim every id, _ in @volunteers { Int(id) < @next_id }
+  claim every id, _ in @posts { Int(id) < @next_id }
+  claim every id, _ in @shifts { Int(id) < @next_id }
+  claim every id, _ in @things { Int(id) < @next_id }
+  claim every id, _ in @stops { Int(id) < @next_id }
+
+pub Plan is Json
+
+pub fn Plan.new() -> Plan { Plan {} }
+
+fn is_known(volunteers: Map<VolunteerId, Volunteer>, cover: Cover?) -> Bool {
+  if cover is some(:filled(id)) { volunteers.has(id) } else { true }
+}
+
+fn Plan.new_id(edit self) -> Int {
+  @next_id += 1
+  @next_id - 1
+}
+
+pub fn Plan.set_heading(edit self, heading: Heading) { @heading = heading }
+
+pub fn Plan.add_volunteer(edit self, volunteer: Volunteer) -> ignorable VolunteerId {
+  claim not (old @volunteers).has(result) and @volunteers.get(result) == volunteer
+
+  id = VolunteerId(@new_id())
+  @volunteers[id] = volunteer
+  id
+}
+
+// This and the edits below do nothing if they name something that has been removed.
+pub fn Plan.set_volunteer(edit self, id: VolunteerId, volunteer: Volunteer) {
+  if @volunteers.has(id) { @volunteers[id] = volunteer }
+}
+
+// Their duties stay where they were, unfilled, and nobody else's change.
+pub fn Plan.remove_volunteer(edit self, who: VolunteerId) {
+  spec vacancy = Cover.unfilled(old @name_of(who))
+  claim not @volunteers.has(who)
+  claim every id, other in old @volunteers { id == who or @volunteers.get(id) == other }
+  claim @shifts.size == old @shifts.size and @stops.size == old @stops.size
+  claim every id, shift in old @shifts {
+    @shifts.get(id)
+      == if shift.cover == :filled(who) { Shift { ..shift, cover: vacancy } } else { shift }
+  }
+
+  claim every id, stop in old @stops {
+    @stops.get(id)
+      == if stop.holder == :filled(who) { Stop { ..stop, holder: vacancy } } else { stop }
+  }
+
+  @replace_cover(:filled(who), :unfilled(@name_of(who)))
+  @volunteers.retain((id, _) => id != who)
+}
+
+// Moves every duty at once, as when a reserve takes on all that a dropout left.
+pub fn Plan.replace_cover(edit self, from: Cover, to: Cover) {
+  if not is_known(@volunteers, to) { return }
+  for _, edit shift in @shifts {
+    if shift.cover == from { shift.cover = to }
+  }
+
+  for _, edit stop in @stops {
+    if stop.holder == from { stop.holder = to }
+  }
+}
+
+pub fn Plan.add_post(edit self, post: Post) -> ignorable PostId {
+  id = PostId(@new_id())
+  @posts[id] = post
+  id
+}
+
+pub fn Plan.set_post(edit self, id: PostId, post: Post) {
+  if @posts.has(id) { @posts[id] = post }
+}
+
+// A post goes with its shifts. It has to stay while a thing changes hands there, or that handover
+// would have no place, and then this returns false.
+pub fn Plan.remove_post(edit self, post: PostId) -> Bool {
+  if @stops.any((_, stop) => stop.post == post) { return false }
+  @shifts.retain((_, shift) => shift.post != post)
+  @posts.retain((id, _) => id != post)
+  true
+}
+
+pub fn Plan.add_shift(edit self, shift: Shift) -> ignorable ShiftId {
+  id = ShiftId(@new_id())
+  if @admits_shift(shift) { @shifts[id] = shift }
+  id
+}
+
+pub fn Plan.set_shift(edit self, id: ShiftId, shift: Shift) {
+  if @shifts.has(id) and @admits_shift(shift) { @shifts[id] = shift }
+}
+
+pub fn Plan.remove_shift(edit self, shift: ShiftId) { @shifts.retain((id, _) => id != shift) }
+
+fn Plan.admits_shift(self, shift: Shift) -> Bool {
+  @posts.has(shift.post) and is_known(@volunteers, shift.cover)
+}
+
+pub fn Plan.add_thing(edit self, thing: Thing) -> ignorable ThingId {
+  id = ThingId(@new_id())
+  @things[id] = thing
+  id
+}
+
+pub fn Plan.set_thing(edit self, id: ThingId, thing: Thing) {
+  if @things.has(id) { @things[id] = thing }
+}
+
+pub fn Plan.remove_thing(edit self, thing: ThingId) {
+  @stops.retain((_, stop) => stop.thing != thing)
+  @things.retain((id, _) => id != thing)
+}
+
+pub fn Plan.add_stop(edit self, stop: Stop) -> ignorable StopId {
+  id = StopId(@new_id())
+  if @admits_stop(stop) { @stops[id] = stop }
+  id
+}
+
+pub fn Plan.set_stop(edit self, id: StopId, stop: Stop) {
+  if @stops.has(id) and @admits_stop(stop) { @stops[id] = stop }
+}
+
+pub fn Plan.remove_stop(edit self, stop: StopId) { @stops.retain((id, _) => id != stop) }
+
+fn Plan.admits_stop(self, stop: Stop) -> Bool {
+  @things.has(stop.thing) and @posts.has(stop.post) and is_known(@volunteers, stop.holder)
+}
+
+pub fn Plan.name_of(self, id: VolunteerId) -> Text {
+  name_or(@volunteers.get(id)?.name else "", "Unnamed volunteer")
+}
+
+pub fn Plan.post_name(self, id: PostId) -> Text {
+  name_or(@posts.get(id)?.name else "", "Unnamed post")
+}
+
+pub fn Plan.thing_name(self, id: ThingId) -> Text {
+  name_or(@things.get(id)?.name else "", "Unnamed thing")
+}
+
+fn name_or(name: Str, stand_in: Str) -> Text {
+  if name.is_blank() { stand_in } else { tidy(name) }
+}
+
+// Spare spaces don't show on paper, so they mustn't count as a change of wording.
+pub fn tidy(text: Str) -> Text { text.words().list().join(" ") }

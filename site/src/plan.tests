@@ -1,0 +1,29 @@
+import ./fete { ben, bens_shift, bens_stop, dev, gate, gate_key, small_plan }
+
+test "a dropout's duties stay, unfilled, until a reserve takes them on" {
+  var plan = small_plan()
+  plan.remove_volunteer(ben)
+  expect plan.shifts[bens_shift]
+    == Shift { post: gate, start: 600, end: 720, cover: :unfilled("Ben") }
+  expect plan.stops[bens_stop].holder == :unfilled("Ben")
+  plan.replace_cover(:unfilled("Ben"), :filled(dev))
+  expect plan.shifts[bens_shift].cover == :filled(dev)
+  expect plan.stops[bens_stop].holder == :filled(dev)
+}
+
+test "a post stays while a thing changes hands there" {
+  var plan = small_plan()
+  expect not plan.remove_post(gate)
+  expect plan == small_plan()
+  plan.remove_thing(gate_key)
+  expect plan.remove_post(gate)
+  expect (plan.posts.size, plan.shifts.size, plan.stops.size) == (1, 1, 0)
+}
+
+test "a saved plan reads back, unless a duty names someone who isn't in it" {
+  saved = json.encode(small_plan())
+  expect json.try_decode<Plan>(saved) == small_plan()
+  expect json.try_decode<Plan>(saved.replace(`"filled":2`, `"filled":99`)) is none
+}
+
+expect tidy("  Gate \t key\n") == "Gate key"

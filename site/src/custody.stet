@@ -1,0 +1,41 @@
+// Who holds a thing at each moment of the day.
+import ./clock { Time }
+import ./plan { Plan, Stop, StopId, ThingId }
+
+// The stretch from one stop until the next. The last one has no end.
+pub data Leg { key id: StopId, stop: Stop, until: Time? }
+
+// A thing's stops in order of time. Those at the same minute stay in the order they were written.
+pub fn route(plan: Plan, thing: ThingId) -> List<Leg> {
+  claim every id, stop in plan.stops {
+    stop.thing != thing or any leg in result { leg.id == id and leg.stop == stop }
+  }
+
+  claim every leg in result {
+    leg.stop.thing == thing and plan.stops.get(leg.id) == leg.stop
+  }
+
+  // Each leg ends as the next begins, so no minute is left out or has two holders.
+  claim every i in 1..result.size {
+    result[i - 1].stop.time <= result[i].stop.time and result[i - 1].until == result[i].stop.time
+  }
+
+  ids = plan.stops.keys()
+    .filter(id => plan.stops[id].thing == thing)
+    .sorted_by(id => plan.stops[id].time)
+  List.filled_by(ids.size, i => Leg {
+    id: ids[i],
+    stop: plan.stops[ids[i]],
+    until: if i + 1 < ids.size { plan.stops[ids[i + 1]].time } else { none },
+  })
+}
+
+// Nobody holds the thing, either because the duty is unfilled or because it's left lying somewhere
+// until later. Being put away at the end of its day isn't a gap.
+pub fn Leg.is_gap(self) -> Bool {
+  match @stop.holder {
+    some(:filled(_)) => false
+    some(:unfilled(_)) => true
+    none => @until is not none
+  }
+}

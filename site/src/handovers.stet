@@ -1,0 +1,72 @@
+// A handover is one record that both people's slips are written from. It passes on either a post,
+// when one shift relieves another, or a thing.
+import ./clock { Time }
+import ./custody
+import ./plan { Cover, Plan, PostId, Shift, ThingId }
+
+pub type Subject = post | thing(ThingId)
+
+// `from` is none when a thing is picked up from where it lies. `to` is none when a thing is put
+// down, or a shift ends with nobody to relieve it.
+pub data Handover { subject: Subject, time: Time, post: PostId, from: Cover?, to: Cover? }
+
+pub fn all(plan: Plan) -> List<Handover> {
+  (
+    plan.posts.keys().flat_map(post => of_post(plan, post))
+      + plan.things.keys().flat_map(thing => of_thing(plan, thing))
+  )
+    // Someone who stays on, or keeps a thing, doesn't hand over to themselves.
+    .filter(handover => handover.from != handover.to)
+}
+
+fn of_thing(plan: Plan, thing: ThingId) -> List<Handover> {
+  legs = custody.route(plan, thing)
+  List.filled_by(legs.size, i => Handover {
+    subject: :thing(thing),
+    time: legs[i].stop.time,
+    post: legs[i].stop.post,
+    from: if i == 0 { none } else { legs[i - 1].stop.holder },
+    to: legs[i].stop.holder,
+  })
+}
+
+fn of_post(plan: Plan, post: PostId) -> List<Handover> {
+  shifts = plan.shifts.values().filter(shift => shift.post == post)
+  List.filled_by(shifts.size, i => Handover {
+    subject: :post,
+    time: shifts[i].end,
+    post,
+    from: shifts[i].cover,
+    to: relief(shifts, i),
+  })
+}
+
+// Finds who relieves one of a post's shifts. Several people who leave together are paired with
+// those who arrive in the order they were written, and the last to arrive relieves any left over.
+fn relief(shifts: [Shift], index: Size) -> Cover? {
+  require index < shifts.size
+
+  leaving = shifts[index]
+  if stays_on(shifts, leaving) { return leaving.cover }
+  arriving = arrivals(shifts, leaving)
+  turn = shifts[..index].count(other => other.end == leaving.end and not stays_on(shifts, other))
+  (arriving.get(turn) else try arriving.last()).cover
+}
+
+// Those who start just as a shift ends, or failing that, those who came during it and stay longer.
+fn arrivals(shifts: [Shift], leaving: Shift) -> List<Shift> {
+  later = shifts.filter(next => {
+    follows(next, leaving) and not shifts.any(earlier => continues(next, earlier))
+  })
+
+  on_the_dot = later.filter(next => next.start == leaving.end)
+  if on_the_dot.is_empty() { later } else { on_the_dot }
+}
+
+fn stays_on(shifts: [Shift], shift: Shift) -> Bool { shifts.any(next => continues(next, shift)) }
+
+fn continues(next: Shift, shift: Shift) -> Bool {
+  shift.cover is :filled(_) and next.cover == shift.cover and follows(next, shift)
+}
+
+fn follows(next: Shift, shift: Shift) -> Bool { shift.start < next.start <= shift.end < next.end }

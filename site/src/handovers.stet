@@ -2,7 +2,7 @@
 // when one shift relieves another, or a thing.
 import ./clock { Time }
 import ./custody
-import ./plan { Cover, Plan, PostId, Shift, ThingId }
+import ./plan { Cover, Plan, PostId, Shift, ThingId, VolunteerId }
 
 pub type Subject = post | thing(ThingId)
 
@@ -10,16 +10,43 @@ pub type Subject = post | thing(ThingId)
 // down, or a shift ends with nobody to relieve it.
 pub data Handover { subject: Subject, time: Time, post: PostId, from: Cover?, to: Cover? }
 
+pub fn Handover.involves(self, who: VolunteerId) -> Bool {
+  @from == :filled(who) or @to == :filled(who)
+}
+
 pub fn all(plan: Plan) -> List<Handover> {
-  (
-    plan.posts.keys().flat_map(post => of_post(plan, post))
-      + plan.things.keys().flat_map(thing => of_thing(plan, thing))
-  )
-    // Someone who stays on, or keeps a thing, doesn't hand over to themselves.
-    .filter(handover => handover.from != handover.to)
+  // A thing never changes hands without a handover.
+  claim every thing, _ in plan.things { has_every_pass(plan, thing, result) }
+
+  reliefs = plan.posts.keys().flat_map(post => of_post(plan, post))
+  passes = plan.things.keys().flat_map(thing => of_thing(plan, thing))
+  prove every thing, _ in plan.things {
+    every handover in of_thing(plan, thing) { passes.has(handover) }
+  }
+
+  prove every thing, _ in plan.things { has_every_pass(plan, thing, passes) }
+
+  // Someone who stays on, or keeps a thing, doesn't hand over to themselves.
+  (reliefs + passes).filter(handover => handover.from != handover.to)
+}
+
+spec fn has_every_pass(plan: Plan, thing: ThingId, handovers: [Handover]) -> Bool {
+  legs = custody.route(plan, thing)
+  every i in 1..legs.size {
+    (from, stop) = (legs[i - 1].stop.holder, legs[i].stop)
+    from == stop.holder or handovers.has(Handover {
+      subject: :thing(thing),
+      time: stop.time,
+      post: stop.post,
+      from,
+      to: stop.holder,
+    })
+  }
 }
 
 fn of_thing(plan: Plan, thing: ThingId) -> List<Handover> {
+  claim has_every_pass(plan, thing, result)
+
   legs = custody.route(plan, thing)
   List.filled_by(legs.size, i => Handover {
     subject: :thing(thing),

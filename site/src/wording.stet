@@ -1,0 +1,220 @@
+// The words on each volunteer's slip. A slip is drawn from these lines alone, and they hold no ids,
+// so two slips read the same exactly when their lines are equal.
+import json { Json }
+import ./clock
+import ./handovers { Handover }
+import ./plan { Cover, Plan, Shift, ThingId, VolunteerId, tidy }
+
+// The boxes of the printed form.
+pub type Part = head | day | places | notes | stub
+
+// Lines of the day that share a minute come in this order: finish one job, then start the next.
+pub table Kind | part: Part {
+  event        | :head
+  date         | :head
+  name         | :head
+  give         | :day
+  finish       | :day
+  relieve      | :day
+  start        | :day
+  get          | :day
+  spot         | :places
+  note         | :notes
+  report       | :stub
+  sign_for     | :stub
+}
+
+// `label` is the place, or whatever else the line is about. `partner` is the other person in a
+// handover, and `phone` is theirs.
+pub data Line is Json {
+  kind: Kind,
+  time: Text = "",
+  label: Text = "",
+  text: Text,
+  partner: Text = "",
+  phone: Text = "",
+}
+
+pub const nobody_yet = "nobody yet (unfilled)"
+
+pub fn write_all(plan: Plan) -> Map<VolunteerId, List<Line>> {
+  claim every who: VolunteerId { result.has(who) == plan.volunteers.has(who) }
+
+  // Every handover is on both people's slips, with the same time and place, and names the other.
+  claim every who, lines in result { tells_all(plan, handovers.all(plan), who, lines) }
+
+  // Nobody is sent to meet someone who isn't expecting them.
+  claim every who, lines in result { invents_nothing(plan, handovers.all(plan), who, lines) }
+
+  all = handovers.all(plan)
+  Map.of(plan.volunteers.keys(), who => (who, write(plan, all, who)))
+}
+
+spec fn tells_all(plan: Plan, all: [Handover], who: VolunteerId, lines: [Line]) -> Bool {
+  every handover in all {
+    (handover.from != :filled(who) or any line in lines { tells_giver(plan, line, handover) })
+      and (handover.to != :filled(who) or any line in lines { tells_taker(plan, line, handover) })
+  }
+}
+
+spec fn invents_nothing(plan: Plan, all: [Handover], who: VolunteerId, lines: [Line]) -> Bool {
+  every line in lines {
+    line.partner == "" or any handover in all {
+      (handover.from == :filled(who) and tells_giver(plan, line, handover))
+        or (handover.to == :filled(who) and tells_taker(plan, line, handover))
+    }
+  }
+}
+
+spec fn tells_giver(plan: Plan, line: Line, handover: Handover) -> Bool {
+  line.kind == (if handover.subject == :post { Kind.finish } else { Kind.give })
+    and arranges(plan, line, handover, handover.to)
+}
+
+spec fn tells_taker(plan: Plan, line: Line, handover: Handover) -> Bool {
+  line.kind == (if handover.subject == :post { Kind.relieve } else { Kind.get })
+    and arranges(plan, line, handover, handover.from)
+}
+
+spec fn arranges(plan: Plan, line: Line, handover: Handover, other: Cover?) -> Bool {
+  line.time == clock.text(handover.time)
+    and line.label == plan.post_name(handover.post)
+    and (if handover.subject is :thing(id) {
+      line.text.contains(plan.thing_name(id))
+    } else {
+      true
+    })
+    and match other {
+      some(:filled(id)) => line.partner == plan.name_of(id)
+      some(:unfilled(_)) => line.partner == nobody_yet
+      none => line.partner == ""
+    }
+}
+
+fn write(plan: Plan, all: [Handover], who: VolunteerId) -> List<Line> {
+  claim tells_all(plan, all, who, result)
+  claim invents_nothing(plan, all, who, result)
+
+  shifts = plan.shifts.values().filter(shift => shift.cover == :filled(who))
+  meetings = all.filter(handover => handover.involves(who))
+  carried =
+    plan.things.keys().filter(id => meetings.any(handover => handover.subject == :thing(id)))
+  day = day_lines(plan, all, who, shifts)
+  head_lines(plan, who)
+    + day
+    + place_lines(plan, shifts, meetings)
+    + note_lines(plan, shifts, carried)
+    + stub_lines(plan, day, carried)
+}
+
+fn head_lines(plan: Plan, who: VolunteerId) -> List<Line> {
+  claim every line in result { line.partner == "" }
+
+  [
+    Line { kind: :event, text: tidy(plan.heading.title) },
+    Line { kind: :date, text: tidy(plan.heading.date) },
+    Line { kind: :name, text: plan.name_of(who) },
+  ].filter(line => line.text != "")
+}
+
+// The order depends only on what the lines say. Otherwise deleting a duty and writing it again
+// could shuffle a slip, and call for a reprint.
+fn day_lines(plan: Plan, all: [Handover], who: VolunteerId, shifts: [Shift]) -> List<Line> {
+  claim tells_all(plan, all, who, result)
+  claim invents_nothing(plan, all, who, result)
+
+  given = all.filter(handover => handover.from == :filled(who))
+  taken = all.filter(handover => handover.to == :filled(who))
+  lines = shifts.map(shift => start_line(plan, shift))
+    + given.map(handover => giving_line(plan, handover))
+    + taken.map(handover => taking_line(plan, handover))
+  lines.sorted_by(
+    it => (it.time[..], Int(it.kind), it.label[..], it.text[..], it.partner[..], it.phone[..])
+  )
+}
+
+fn start_line(plan: Plan, shift: Shift) -> Line {
+  Line {
+    kind: :start,
+    time: clock.text(shift.start),
+    label: plan.post_name(shift.post),
+    text: "On duty until {clock.text(shift.end)}",
+  }
+}
+
+fn giving_line(plan: Plan, handover: Handover) -> Line {
+  claim tells_giver(plan, result, handover)
+
+  (kind, text): (Kind, Text) = match (handover.subject, handover.to) {
+    (:post, none) => (:finish, "Finish. Nobody relieves you")
+    (:post, some(_)) => (:finish, "Relieved by")
+    (:thing(id), none) => (:give, "Leave {plan.thing_name(id)} here")
+    (:thing(id), some(_)) => (:give, "Give {plan.thing_name(id)} to")
+  }
+
+  meeting_line(plan, handover, kind, text, handover.to)
+}
+
+fn taking_line(plan: Plan, handover: Handover) -> Line {
+  claim tells_taker(plan, result, handover)
+
+  (kind, text): (Kind, Text) = match (handover.subject, handover.from) {
+    (:post, _) => (:relieve, "Take over from")
+    (:thing(id), none) => (:get, "Pick up {plan.thing_name(id)}")
+    (:thing(id), some(_)) => (:get, "Get {plan.thing_name(id)} from")
+  }
+
+  meeting_line(plan, handover, kind, text, handover.from)
+}
+
+fn meeting_line(plan: Plan, handover: Handover, kind: Kind, text: Str, other: Cover?) -> Line {
+  line = Line { kind, time: clock.text(handover.time), label: plan.post_name(handover.post), text }
+  match other {
+    none => line
+    some(:unfilled(_)) => Line { ..line, partner: nobody_yet }
+    some(:filled(id)) => Line {
+      ..line,
+      partner: plan.name_of(id),
+      phone: tidy(plan.volunteers.get(id)?.phone else ""),
+    }
+  }
+}
+
+// Directions are given for every place that the volunteer goes to, even just for a handover.
+fn place_lines(plan: Plan, shifts: [Shift], meetings: [Handover]) -> List<Line> {
+  claim every line in result { line.partner == "" }
+
+  plan.posts.keys()
+    .filter(id => shifts.any(shift => shift.post == id) or meetings.any(it => it.post == id))
+    .flat_map(id => paragraphs(:spot, plan.post_name(id), plan.posts[id].spot))
+}
+
+fn note_lines(plan: Plan, shifts: [Shift], carried: [ThingId]) -> List<Line> {
+  claim every line in result { line.partner == "" }
+
+  for_posts = plan.posts.keys()
+    .filter(id => shifts.any(shift => shift.post == id))
+    .flat_map(id => paragraphs(:note, plan.post_name(id), plan.posts[id].instructions))
+  for_things = carried.flat_map(id => paragraphs(:note, plan.thing_name(id), plan.things[id].note))
+  for_posts
+    + for_things
+    + paragraphs(:note, "Everyone", plan.heading.briefing)
+    + paragraphs(:note, "Any trouble", plan.heading.contact)
+}
+
+fn stub_lines(plan: Plan, day: [Line], carried: [ThingId]) -> List<Line> {
+  claim every line in result { line.partner == "" }
+
+  report = match day.first() {
+    some(first) => Line { kind: :report, label: "Report to", text: "{first.label} by {first.time}" }
+    none => Line { kind: :report, label: "In reserve", text: "No duties yet. Stay within reach." }
+  }
+
+  [report]
+    + carried.map(id => Line { kind: :sign_for, label: "Will carry", text: plan.thing_name(id) })
+}
+
+// Each paragraph is a line of its own, so that a change flags no more than it has to.
+fn paragraphs(kind: Kind, label: Str, prose: Str) -> List<Line> {
+  prose.lines().filter(it => not it.is_blank()).map(it => Line { kind, label, text: tidy(it) })
+}

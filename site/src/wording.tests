@@ -1,0 +1,55 @@
+import ./fete { ann, ben, cat, dev, gate, small_plan }
+import ./plan { Post, Volunteer }
+
+fn read(plan: Plan, who: VolunteerId, part: Part) -> List<Text> {
+  write_all(plan)[who]
+    .filter(line => line.kind.part == part)
+    .map(line => tidy("{line.time} {line.label}: {line.text} {line.partner} {line.phone}"))
+}
+
+test "a slip gives the day in order, with directions, instructions and a stub" {
+  var plan = small_plan()
+  plan.set_volunteer(ann, Volunteer { name: "Ann", phone: "0123" })
+  expect read(plan, ben, :day) == [
+    "10:00 Gate: Take over from Ann 0123",
+    "10:00 Gate: On duty until 12:00",
+    "10:00 Gate: Get Key from Ann 0123",
+    "12:00 Gate: Finish. Nobody relieves you",
+    "12:30 Hall: Give Key to Cat",
+  ]
+  expect read(plan, ben, :places) == ["Gate: By the oak."]
+  expect read(plan, ben, :notes) == ["Gate: Keep it shut."]
+  expect read(plan, ben, :stub) == ["Report to: Gate by 10:00", "Will carry: Key"]
+}
+
+test "a thing to pick up comes before the first shift" {
+  expect read(small_plan(), ann, :stub) == ["Report to: Hall by 07:30", "Will carry: Key"]
+}
+
+test "the people on each side of a dropout are told that the duty is unfilled" {
+  var plan = small_plan()
+  plan.remove_volunteer(ben)
+  expect read(plan, ann, :day) == [
+    "07:30 Hall: Pick up Key",
+    "08:00 Gate: On duty until 10:00",
+    "10:00 Gate: Give Key to nobody yet (unfilled)",
+    "10:00 Gate: Relieved by nobody yet (unfilled)",
+  ]
+  expect read(plan, cat, :day)[1] == "12:30 Hall: Get Key from nobody yet (unfilled)"
+}
+
+test "a reserve has a slip too" {
+  expect read(small_plan(), dev, :day).is_empty()
+  expect read(small_plan(), dev, :stub) == ["In reserve: No duties yet. Stay within reach."]
+}
+
+test "spare spaces and blank lines don't change the wording" {
+  var plan = small_plan()
+  plan.set_post(gate, Post {
+    name: " Gate",
+    spot: "By  the oak. ",
+    instructions: "\nKeep it shut.\n ",
+  })
+
+  expect write_all(plan) == write_all(small_plan())
+}

@@ -43,7 +43,7 @@ fn add_start(edit plan: Plan) {
     edit plan,
     "Walk HQ",
     "The cricket pavilion, at the trestle table inside the door.",
-    "Take each volunteer's stub, and log every radio call.",
+    "Log every radio call, and keep the count of walkers who are still out.",
     [("7:00", "12:00", "Margaret Okafor"), ("12:00", "17:00", "Colin Hartley")],
   )
   add_post(

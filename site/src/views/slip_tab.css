@@ -1,0 +1,2 @@
+.toolbar { --gap: 0.4rem }
+select { width: 11.5rem }

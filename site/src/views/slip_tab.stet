@@ -1,0 +1,34 @@
+// The preview of any one volunteer's slip.
+import icons { Icon }
+import ../plan { VolunteerId }
+import ../register { Register }
+import ../state/desk
+import ../state/showing
+import ./slip_form { SlipForm }
+
+pub view SlipTab() {
+  if showing.volunteer is some(who) {
+    <Chooser who={who}/>
+    <SlipForm slip={Register().slip(who, desk.wordings[who])}/>
+  } else {
+    <p class="empty">"Add a volunteer to the plan, and their slip will appear here."</p>
+  }
+}
+
+view Chooser(who: VolunteerId) {
+  <div class="row toolbar">
+    <button class="icon" aria-label="Previous slip" on.click={showing.leaf_through(-1)}>
+      <Icon name={icons.chevron_left}/>
+    </button>
+    <select
+      aria-label="Slip for"
+      value={Int(who)}
+      on.change={showing.show_slip(VolunteerId(value))}
+    >
+      for id in desk.roll key Int(id) { <option value="{Int(id)}">{desk.plan.name_of(id)}</option> }
+    </select>
+    <button class="icon" aria-label="Next slip" on.click={showing.leaf_through(1)}>
+      <Icon name={icons.chevron_right}/>
+    </button>
+  </div>
+}

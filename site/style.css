@@ -4,6 +4,7 @@
 
 :root {
   --radius: 6px;
+  --margin: clamp(0.6rem, 2.2vw, 2rem);
   --font-heading: "Iowan Old Style", Charter, Georgia, "Liberation Serif", serif;
   --font-form: "Avenir Next Condensed", "Arial Narrow", "Liberation Sans Narrow", sans-serif;
   --font-typed: ui-monospace, Menlo, Consolas, "Liberation Mono", monospace;
@@ -17,3 +18,25 @@
   letter-spacing: 0.09em;
   text-transform: uppercase;
 }
+
+/* A field that reads as plain text until it's pointed at. */
+.quiet {
+  width: 100%;
+  min-width: 0;
+  max-width: none;
+  height: auto;
+  min-height: 0;
+  padding: 0.22rem 0.4rem;
+  border: 1px solid transparent;
+  background-color: transparent;
+  box-shadow: none;
+  text-overflow: ellipsis;
+}
+
+.quiet:hover, .quiet:focus { border-color: var(--input); background-color: var(--background) }
+.quiet.title { margin-left: -0.45rem; font: 700 var(--title-size, 1.25rem) / 1.25 var(--font-heading) }
+
+/* One post or thing in the plan. */
+.entry { display: grid; grid-template-columns: minmax(0, 1fr); margin-bottom: 0.6rem; padding-block: 0.3rem 0.6rem; border-bottom: 1px solid var(--border) }
+.entry-title { display: flex; align-items: center; gap: 0.25rem }
+.entry-title button { flex: none }

@@ -1,5 +1,74 @@
+import extra/panes { Pane, Panes }
+import widgets/shortcuts
+import widgets/tabs
+import widgets/toasts
+import widgets/tooltips
+import ./state/desk
+import ./state/showing
+import ./views/document { Document }
 import ./views/slip_tab { SlipTab }
+import ./views/top_bar { TopBar }
+
+type Shortcut = undo | redo
+
+const commands = [
+  shortcuts.Command { id: Shortcut.undo, label: "Undo", keys: "mod+z" },
+  shortcuts.Command { id: Shortcut.redo, label: "Redo", keys: "mod+shift+z" },
+]
+
+const layout = [Pane { label: "Plan", least: 480 }, Pane { label: "Preview", least: 480 }]
 
 view Page() {
-  <main class="stack"><SlipTab/></main>
+  var listener = shortcuts.Listener()
+
+  <div
+    on.keydown={match @listener.press(event, commands) {
+      some(:undo) => desk.step_back()
+      some(:redo) => desk.step_forward()
+      none => {}
+    }}
+  >
+    <div class="app">
+      <TopBar/>
+      if desk.is_unreadable {
+        <p class="alert danger" role="alert">
+          "The plan that was saved in this browser can't be read, so this is the sample walk."
+        </p>
+      }
+      <main>
+        if showing.is_narrow {
+          <Workbench/>
+        } else {
+          <Panes panes={layout}>
+            view pane(index) {
+              if index == 0 { <Document/> } else { <Workbench/> }
+            }
+          </Panes>
+        }
+      </main>
+      <toasts.ToastList/>
+      <tooltips.Tooltips/>
+    </div>
+  </div>
+}
+
+view Workbench() {
+  <div class="workbench">
+    <tabs.Tabs
+      id="views"
+      class="view-tabs"
+      aria-label="Views"
+      items={showing.tabs}
+      selected={showing.tab}
+      on.select={showing.show_tab(value)}
+    >
+      view label(tab) { {tab.label} }
+    </tabs.Tabs>
+    <tabs.Panel id="views" class="panel panel-{showing.tab.name}" key={showing.tab.name}>
+      match showing.tab {
+        :plan => <Document/>
+        :slip => <SlipTab/>
+      }
+    </tabs.Panel>
+  </div>
 }

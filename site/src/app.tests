@@ -2,31 +2,50 @@ import test_tabs { css, open_tab }
 
 with test_tabs
 
-test "the page opens on the gatekeeper's slip" {
+test "the slip follows the plan as it's typed, and the plan outlasts a reload" {
   tab = open_tab("/")
-  expect tab.texts(css("main .titles .line"))
-    == ["Wendle Valley Hospice Walk", "Saturday 15 May 2027", "Priya Nair"]
-  expect tab.texts(css("main .box-day .line")) == [
-    "10:00 Field Gate Take over from Tom Ashworth 07700 900101",
-    "10:00 Field Gate On duty until 13:00",
-    "10:00 Field Gate Get Gate key from Tom Ashworth 07700 900101",
-    "13:00 Field Gate Give Gate key to Gareth Bevan 07700 900127",
-    "13:00 Field Gate Relieved by Gareth Bevan 07700 900127",
-  ]
-  expect tab.texts(css("main .box-places .line"))
-    == ["Field Gate The five-bar gate on Church Lane, on the verge side."]
-  expect tab.texts(css("main .box-notes .label"))
-    == ["Field Gate", "Gate key", "Everyone", "Any trouble"]
-  expect tab.texts(css("main .stub-name, main .stub .line"))
-    == ["Priya Nair Rev. 1", "Report to Field Gate by 10:00", "Will carry Gate key"]
+  tab.type("Name of the event", "Moonlight Walk")
+  tab.type("Name of Field Gate", "Top Gate")
+  tab.type("Where to stand at Top Gate", "By the ash.")
+  expect tab.texts(css("main .box-places .line")) == ["Top Gate By the ash."]
+  tab.reload()
+  expect tab.texts(css("main .head-event")) == ["Moonlight Walk"]
 }
 
-test "slips are leafed through by name, and wrap round" {
+test "typing in one field is one step for Undo" {
   tab = open_tab("/")
-  tab.type("Slip for", "Zoe Farrow")
-  tab.click("Next slip")
-  expect tab.texts(css("main .head-name")) == ["Aisha Rahman"]
-  tab.click("Previous slip")
-  tab.click("Previous slip")
-  expect tab.texts(css("main .head-name")) == ["Yuki Tanaka"]
+  expect tab.is_disabled("Undo")
+  tab.type("Name of the event", "Moon")
+  tab.type("Name of the event", "Moonlight")
+  tab.type("Date", "Sunday")
+  tab.click("Undo")
+  expect (tab.value("Name of the event"), tab.value("Date"))
+    == ("Moonlight", "Saturday 15 May 2027")
+  tab.press("ctrl+z")
+  expect tab.value("Name of the event") == "Wendle Valley Hospice Walk" and tab.is_disabled("Undo")
+  tab.click("Redo")
+  tab.press("ctrl+shift+z")
+  expect (tab.value("Name of the event"), tab.value("Date")) == ("Moonlight", "Sunday")
+}
+
+test "Undo can't erase what another tab wrote" {
+  first = open_tab("/")
+  second = open_tab("/")
+  first.type("Name of the event", "Moonlight")
+  second.type("Date", "Sunday")
+  expect first.is_disabled("Undo")
+  first.type("Name of the event", "Starlight")
+  first.click("Undo")
+  expect (second.value("Name of the event"), second.value("Date")) == ("Moonlight", "Sunday")
+}
+
+test "a post can be added and removed, unless things change hands there" {
+  tab = open_tab("/")
+  tab.click("Add a post")
+  expect tab.is_focused("Name of Unnamed post")
+  tab.click("Remove Unnamed post")
+  expect not tab.is_visible("Name of Unnamed post")
+  tab.click("Remove Field Gate")
+  expect tab.is_visible("Things change hands at Field Gate. Move those handovers first.")
+  expect tab.is_visible("Name of Field Gate")
 }

@@ -58,6 +58,14 @@ fn Plan.new_id(edit self) -> Int {
   @next_id - 1
 }
 
+// Goes back or forward to another version. Ids aren't used again after an Undo, or a new volunteer
+// could inherit the issued slip of one who was undone.
+pub fn Plan.restore(edit self, version: Plan) {
+  claim identical(self, Plan { ..version, next_id: @next_id }) and @next_id >= old @next_id
+
+  self = Plan { ..version, next_id: max(@next_id, version.next_id) }
+}
+
 pub fn Plan.set_heading(edit self, heading: Heading) { @heading = heading }
 
 pub fn Plan.add_volunteer(edit self, volunteer: Volunteer) -> ignorable VolunteerId {

@@ -27,3 +27,10 @@ test "a saved plan reads back, unless a duty names someone who isn't in it" {
 }
 
 expect tidy("  Gate \t key\n") == "Gate key"
+
+test "an id isn't used again after an Undo" {
+  var plan = small_plan()
+  undone = plan.add_volunteer(Volunteer { name: "Eve" })
+  plan.restore(small_plan())
+  expect plan.add_volunteer(Volunteer { name: "Fay" }) != undone
+}

@@ -1,10 +1,26 @@
 // The plan that's being written, and what follows from it.
 import locale
+import storage
+import extra/undo
+import widgets/toasts
 import ../plan { Plan, VolunteerId }
 import ../sample
 import ../wording
 
-pub live plan = sample.walk
+// `made_by` names the edit that led to this plan, as in "adding a shift".
+data Version { plan: Plan, made_by: Text }
+
+var history = undo.History<Version>.new(max_steps: 200)
+var last_edit = ""
+var is_typing = false
+
+// Undo mustn't erase what was written in another tab.
+live saved = storage.slot("plan", sample.walk, area: :unsent, on.outside_change: forget_history())
+
+pub live plan = @saved.value
+pub live is_unreadable = @saved.is_unreadable
+pub live can_undo = @history.can_undo()
+pub live can_redo = @history.can_redo()
 pub live wordings = wording.write_all(@plan)
 pub live roll = by_name(@plan)
 
@@ -12,4 +28,52 @@ fn by_name(of: Plan) -> List<VolunteerId> {
   var ids = of.volunteers.keys()
   locale.sort_by(edit ids, id => of.name_of(id))
   ids
+}
+
+// Makes an edit that's one step for Undo.
+pub fn change(name: Str, make_change: fn(edit Plan)) {
+  @is_typing = false
+  type_change(name, make_change)
+  @is_typing = false
+}
+
+// Makes the edit for one keystroke. A run of them in one field is one step for Undo.
+pub fn type_change(name: Str, make_change: fn(edit Plan)) {
+  var next = copy @plan
+  make_change(edit next)
+  if next == @plan { return }
+  if not @is_typing {
+    @history.record(Version { plan: @plan, made_by: @last_edit })
+  }
+
+  @is_typing = true
+  @last_edit = name
+  @saved.set(next)
+}
+
+pub fn end_typing() { @is_typing = false }
+
+pub fn step_back() {
+  var version = Version { plan: @plan, made_by: @last_edit }
+  if not @history.undo(edit version) { return }
+  toasts.show("Undid {@last_edit}.", duration: 3s)
+  restore(version)
+}
+
+pub fn step_forward() {
+  var version = Version { plan: @plan, made_by: @last_edit }
+  if not @history.redo(edit version) { return }
+  toasts.show("Redid {version.made_by}.", duration: 3s)
+  restore(version)
+}
+
+fn restore(version: Version) {
+  @is_typing = false
+  @last_edit = version.made_by
+  @saved.change(it => it.restore(version.plan))
+}
+
+fn forget_history() {
+  @history.clear()
+  @is_typing = false
 }

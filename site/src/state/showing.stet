@@ -3,6 +3,29 @@ import ../plan { VolunteerId }
 import ../sample
 import ./desk
 
+pub table Tab | label: Str {
+  plan        | "Plan"
+  slip        | "Slip"
+}
+
+// A wide window has the plan beside the tabs, and a narrow one has it as one of them.
+pub var is_narrow = window_is_narrow()
+var chosen_tab = Tab.slip
+
+pub live tabs: List<Tab> = Tab.all.filter(it => @is_narrow or it != :plan)
+pub live tab = if @tabs.has(@chosen_tab) { @chosen_tab } else { Tab.slip }
+
+task follow_window {
+  loop {
+    await Window.wait_for(["resize"])
+    @is_narrow = window_is_narrow()
+  }
+}
+
+fn window_is_narrow() -> Bool { Window.size().0 < 1000 }
+
+pub fn show_tab(chosen: Tab) { @chosen_tab = chosen }
+
 var chosen_volunteer = sample.gatekeeper
 
 // The choice is kept while its volunteer is missing, so that Undo brings their slip back.
@@ -12,7 +35,10 @@ pub live volunteer: VolunteerId? = if desk.plan.volunteers.has(@chosen_volunteer
   desk.roll.first()
 }
 
-pub fn show_slip(who: VolunteerId) { @chosen_volunteer = who }
+pub fn show_slip(who: VolunteerId) {
+  @chosen_volunteer = who
+  @chosen_tab = :slip
+}
 
 pub fn leaf_through(step: Int) {
   position = desk.roll.find(@volunteer else return) else return

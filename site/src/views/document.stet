@@ -1,0 +1,68 @@
+// The plan, as one document that's edited where it's read.
+import ../plan { Heading }
+import ../state/desk
+import ./fields { LineField, ProseField }
+import ./posts { Posts }
+
+table Chapter | title: Str {
+  posts       | "Posts and shifts"
+}
+
+pub view Document() {
+  <div class="document">
+    <nav aria-label="Contents">
+      <button class="ghost small" on.click={Window.scroll_to("heading")}>"Event"</button>
+      for chapter in Chapter.all {
+        <button class="ghost small" on.click={Window.scroll_to("chapter-{chapter.name}")}>
+          {chapter.title}
+        </button>
+      }
+    </nav>
+    <div class="pages">
+      <EventHeading heading={desk.plan.heading}/>
+      for chapter in Chapter.all {
+        <section id="chapter-{chapter.name}">
+          <h2 class="caption">{chapter.title}</h2>
+          match chapter {
+            :posts => <Posts/>
+          }
+        </section>
+      }
+    </div>
+  </div>
+}
+
+view EventHeading(heading: Heading) {
+  fn write(edited: Heading) {
+    desk.type_change("typing about the event", plan => plan.set_heading(edited))
+  }
+
+  <section id="heading">
+    <LineField
+      id="event-name"
+      class="title event-title"
+      aria-label="Name of the event"
+      placeholder="Name your event"
+      text={heading.title}
+      on.write={write(Heading { ..heading, title: value })}
+    />
+    <ProseField
+      caption="Date"
+      placeholder="When is it?"
+      text={heading.date}
+      on.write={write(Heading { ..heading, date: value })}
+    />
+    <ProseField
+      caption="Everyone"
+      placeholder="What should every slip say?"
+      text={heading.briefing}
+      on.write={write(Heading { ..heading, briefing: value })}
+    />
+    <ProseField
+      caption="Any trouble"
+      placeholder="Whom should they ring?"
+      text={heading.contact}
+      on.write={write(Heading { ..heading, contact: value })}
+    />
+  </section>
+}

@@ -1,0 +1,49 @@
+// The plan's chapter on posts and their shifts.
+import ../plan { Post, PostId }
+import ../state/desk
+import ../state/edits
+import ./fields { AddButton, LineField, ProseField, RemoveButton }
+
+pub view Posts() {
+  if desk.plan.posts.is_empty() {
+    <p class="muted">"A post is a place where someone stands, or where things change hands."</p>
+  }
+  for id, post in desk.plan.posts key Int(id) { <PostEntry id={id} post={post}/> }
+  <AddButton on.click={edits.add_post()}>"Add a post"</AddButton>
+}
+
+view PostEntry(id: PostId, post: Post) {
+  live name = desk.plan.post_name(id)
+
+  fn write(edited: Post) {
+    desk.type_change("typing about a post", it => it.set_post(id, edited))
+  }
+
+  <div class="entry" role="group" aria-label={@name}>
+    <div class="entry-title">
+      <LineField
+        id="post-{Int(id)}"
+        class="title"
+        aria-label="Name of {@name}"
+        placeholder="Name this post"
+        text={post.name}
+        on.write={write(Post { ..post, name: value })}
+      />
+      <RemoveButton label="Remove {@name}" on.click={edits.remove_post(id)}/>
+    </div>
+    <ProseField
+      caption="Stand at"
+      aria-label="Where to stand at {@name}"
+      placeholder="Where exactly?"
+      text={post.spot}
+      on.write={write(Post { ..post, spot: value })}
+    />
+    <ProseField
+      caption="Instructions"
+      aria-label="Instructions for {@name}"
+      placeholder="What should they do here?"
+      text={post.instructions}
+      on.write={write(Post { ..post, instructions: value })}
+    />
+  </div>
+}

@@ -1,0 +1,26 @@
+import icons { Icon }
+import ../state/desk
+
+pub view TopBar() {
+  <header class="dark">
+    <h1><Icon name={icons.ticket}/><span class="wide-only">"Duty Slips"</span></h1>
+    <button
+      class="ghost icon"
+      aria-label="Undo"
+      data-tip="Undo"
+      disabled={not desk.can_undo}
+      on.click={desk.step_back()}
+    >
+      <Icon name={icons.undo_2}/>
+    </button>
+    <button
+      class="ghost icon"
+      aria-label="Redo"
+      data-tip="Redo"
+      disabled={not desk.can_redo}
+      on.click={desk.step_forward()}
+    >
+      <Icon name={icons.redo_2}/>
+    </button>
+  </header>
+}

@@ -40,3 +40,13 @@
 .entry { display: grid; grid-template-columns: minmax(0, 1fr); margin-bottom: 0.6rem; padding-block: 0.3rem 0.6rem; border-bottom: 1px solid var(--border) }
 .entry-title { display: flex; align-items: center; gap: 0.25rem }
 .entry-title button { flex: none }
+
+/* One shift or handover in the plan. It's tinted while its volunteer's slip is on show. */
+.duty { display: grid; align-items: center; gap: 0.15rem; min-height: 2rem; margin-left: -0.45rem; border-radius: var(--radius); scroll-margin-top: 9rem }
+.duty.on-show { background: var(--selected) }
+
+/* Time when nobody is at a post, or nobody holds a thing. */
+.gap {
+  background: repeating-linear-gradient(-45deg, color-mix(in srgb, var(--destructive) 35%, transparent) 0 2px, transparent 2px 6px) var(--destructive-soft);
+  box-shadow: inset 0 0 0 1px var(--destructive);
+}

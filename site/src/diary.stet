@@ -2,7 +2,10 @@
 import ./clock { Time }
 import ./custody
 import ./handovers { Handover }
-import ./plan { Cover, Plan, PostId, Shift, StopId, VolunteerId }
+import ./plan { Cover, Plan, PostId, Shift, ShiftId, StopId, VolunteerId }
+
+// Something that a volunteer can be given. `left_by` is everything that one dropout was to do.
+pub type Duty = shift(ShiftId) | stop(StopId) | left_by(name: Text)
 
 // A shift, or the single minute at which a thing changes hands.
 pub data Booking { post: PostId, start: Time, end: Time }
@@ -17,6 +20,14 @@ pub table Fit   | rank: Int {
 
 pub data Candidate { who: VolunteerId, fit: Fit }
 
+pub fn for_duty(plan: Plan, duty: Duty) -> List<Booking> {
+  match duty {
+    :shift(id) => [for_shift(plan.shifts.get(id) else return [])]
+    :stop(id) => for_stop(plan, id)
+    :left_by(name) => for_cover(plan, handovers.all(plan), :unfilled(name))
+  }
+}
+
 pub fn for_shift(shift: Shift) -> Booking {
   Booking { post: shift.post, start: shift.start, end: shift.end }
 }
@@ -24,7 +35,7 @@ pub fn for_shift(shift: Shift) -> Booking {
 fn meeting(post: PostId, time: Time) -> Booking { Booking { post, start: time, end: time } }
 
 // Whoever takes a thing at this stop has to be at the next one too, to pass it on.
-pub fn for_stop(plan: Plan, id: StopId) -> List<Booking> {
+fn for_stop(plan: Plan, id: StopId) -> List<Booking> {
   legs = custody.route(plan, plan.stops.get(id)?.thing else return [])
   position = legs.find_where(leg => leg.id == id) else return []
   legs[position..min(position + 2, legs.size)].map(leg => meeting(leg.stop.post, leg.stop.time))

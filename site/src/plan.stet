@@ -18,6 +18,20 @@ pub type Cover = filled(VolunteerId) | unfilled(was: Text)
 
 pub data Shift { post: PostId, start: Time, end: Time, cover: Cover } where start < end
 
+// A start that's past the old end moves the whole shift, so its times can be retyped in order.
+pub fn Shift.starting_at(self, start: Time) -> Shift? {
+  if start == clock.day { return none }
+  Shift {
+    ..self,
+    start,
+    end: if start < @end { @end } else { min(start + @end - @start, clock.day) },
+  }
+}
+
+pub fn Shift.ending_at(self, end: Time) -> Shift? {
+  if @start < end { Shift { ..self, end } } else { none }
+}
+
 // A moment at which a thing changes hands. Its holder keeps it until the thing's next stop, so a
 // handover's time and place are written only once. With no holder, the thing is put away there.
 pub data Stop { thing: ThingId, time: Time, post: PostId, holder: Cover? }

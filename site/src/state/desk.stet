@@ -1,9 +1,11 @@
 // The plan that's being written, and what follows from it.
 import locale
 import storage
+import text_search
 import extra/undo
 import widgets/toasts
-import ../plan { Plan, VolunteerId }
+import ../hours
+import ../plan { Plan, VolunteerId, tidy }
 import ../sample
 import ../wording
 
@@ -23,6 +25,11 @@ pub live can_undo = @history.can_undo()
 pub live can_redo = @history.can_redo()
 pub live wordings = wording.write_all(@plan)
 pub live roll = by_name(@plan)
+pub live scale = hours.of(@plan)
+
+pub fn has_volunteer_named(name: Str) -> Bool {
+  @plan.volunteers.any((_, it) => text_search.equals_no_case(tidy(it.name), tidy(name)))
+}
 
 fn by_name(of: Plan) -> List<VolunteerId> {
   var ids = of.volunteers.keys()

@@ -1,5 +1,5 @@
 // What the coordinator is looking at.
-import ../plan { VolunteerId }
+import ../plan { Cover, VolunteerId }
 import ../sample
 import ./desk
 
@@ -43,4 +43,8 @@ pub fn show_slip(who: VolunteerId) {
 pub fn leaf_through(step: Int) {
   position = desk.roll.find(@volunteer else return) else return
   show_slip(desk.roll[(position + step).floor_mod(desk.roll.size)])
+}
+
+pub fn is_on_show(cover: Cover?) -> Bool {
+  @tab == :slip and cover is some(:filled(who)) and @volunteer == who
 }

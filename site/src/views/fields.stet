@@ -1,6 +1,10 @@
 // The plan's fields, which read as the document's own text until they're pointed at.
 import icons { Icon }
+import widgets/toasts
+import ../clock { Time }
+import ../plan { Cover }
 import ../state/desk
+import ../state/showing
 
 pub view LineField(text: Text, on.write: Text, ...input) {
   <input
@@ -26,6 +30,39 @@ pub view ProseField(caption: Str, text: Text, on.write: Text, ...textarea) {
       ...
     ></textarea>
   </label>
+}
+
+// A time is taken once it's finished, since "1" on the way to "13:00" is a time too.
+pub view TimeField(time: Time, on.set: Time, ...input) {
+  fn enter(typed: Str) {
+    match clock.parse(typed) {
+      some(entered) => on.set(entered)
+      none => toasts.show("Write a time such as 9:30, 1415 or 2pm.", kind: :warning)
+    }
+  }
+
+  <input
+    class="quiet time"
+    autocomplete="off"
+    value={clock.text(time)}
+    on.change={enter(value)}
+    ...
+  />
+}
+
+pub view SlipButton(cover: Cover?, duty_name: Str) {
+  <span>
+    if cover is some(:filled(who)) {
+      <button
+        class="ghost small icon muted"
+        aria-label="Show the slip for {duty_name}"
+        data-tip="Show their slip"
+        on.click={showing.show_slip(who)}
+      >
+        <Icon name={icons.receipt_text}/>
+      </button>
+    }
+  </span>
 }
 
 pub view AddButton(children: view(), ...button) {

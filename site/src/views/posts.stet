@@ -3,6 +3,7 @@ import ../plan { Post, PostId }
 import ../state/desk
 import ../state/edits
 import ./fields { AddButton, LineField, ProseField, RemoveButton }
+import ./shift_row { ShiftRow }
 
 pub view Posts() {
   if desk.plan.posts.is_empty() {
@@ -14,6 +15,7 @@ pub view Posts() {
 
 view PostEntry(id: PostId, post: Post) {
   live name = desk.plan.post_name(id)
+  live shifts = desk.plan.shifts.filter((_, shift) => shift.post == id)
 
   fn write(edited: Post) {
     desk.type_change("typing about a post", it => it.set_post(id, edited))
@@ -45,5 +47,11 @@ view PostEntry(id: PostId, post: Post) {
       text={post.instructions}
       on.write={write(Post { ..post, instructions: value })}
     />
+    for i, shift in @shifts.keys() key Int(shift) {
+      <ShiftRow id={shift} shift={@shifts[shift]} name="{@name} shift {i + 1}"/>
+    }
+    <AddButton aria-label="Add a shift at {@name}" on.click={edits.add_shift(id)}>
+      "Add a shift"
+    </AddButton>
   </div>
 }

@@ -1,0 +1,96 @@
+// Chooses who does a duty, with those who suit it best first.
+import text_search
+import widgets/combobox
+import widgets/menus
+import ../diary { Duty, Fit }
+import ../plan { Cover, tidy }
+import ../state/desk
+import ../state/edits { Choice }
+
+// A button that shows who has a duty. `what` names the duty for a screen reader.
+pub view CoverPicker(duty: Duty, cover: Cover?, what: Str) {
+  live text = match cover {
+    some(:filled(who)) => desk.plan.name_of(who)
+    some(:unfilled("")) => "Unfilled"
+    some(:unfilled(was)) => "Unfilled, was {was}"
+    none => "Left there"
+  }
+
+  <menus.Popover
+    class="plain quiet cover"
+    class.unfilled={cover is some(:unfilled(_))}
+    class.left={cover is none}
+    aria-label="{what}: {@text}"
+    popup_label={what}
+  >
+    view label() { {@text} }
+    <Choices duty={duty} cover={cover}/>
+  </menus.Popover>
+}
+
+pub view Choices(duty: Duty, cover: Cover?) {
+  var typed = ""
+
+  live others = desk.roll.filter(who => cover != :filled(who))
+  live ranked = diary.candidates(desk.plan, @others, diary.for_duty(desk.plan, duty))
+  live matches = @ranked
+    .filter(it => text_search.contains(desk.plan.name_of(it.who), tidy(@typed)))
+    .map(it => Choice.volunteer(it))
+  live options = if @typed.is_blank() {
+    ways_to_empty(duty, cover) + @matches
+  } else {
+    @matches + newcomer(@typed)
+  }
+
+  <div class="choices">
+    <combobox.Combobox
+      aria-label="Find or add a volunteer"
+      placeholder="Find or add a volunteer"
+      autofocus
+      mode={:always_open}
+      text={@typed}
+      options={@options}
+      on.input={@typed = value}
+      on.pick={
+        menus.close_popover()
+        edits.fill(duty, value)
+      }
+    >
+      view row(choice) { <ChoiceRow choice={choice}/> }
+    </combobox.Combobox>
+  </div>
+}
+
+fn newcomer(name: Str) -> List<Choice> {
+  if desk.has_volunteer_named(name) { [] } else { [:newcomer(tidy(name))] }
+}
+
+fn ways_to_empty(duty: Duty, cover: Cover?) -> List<Choice> {
+  var choices = List<Choice>()
+  if cover is not some(:unfilled(_)) { choices.push(:nobody) }
+  if duty is :stop(_) and cover is not none { choices.push(:leave_there) }
+  choices
+}
+
+view ChoiceRow(choice: Choice) {
+  <span class="choice">
+    match choice {
+      :volunteer(candidate) => {
+        "{desk.plan.name_of(candidate.who)} "
+        <FitNote fit={candidate.fit}/>
+      }
+      :newcomer(name) => <i>"Add “{name}” as a new volunteer"</i>
+      :nobody => <i>"Leave it unfilled"</i>
+      :leave_there => <i>"Nobody: it's left there"</i>
+    }
+  </span>
+}
+
+view FitNote(fit: Fit) {
+  match fit {
+    :on_the_spot => <small class="success">"already there"</small>
+    :in_reserve => <small class="success">"in reserve"</small>
+    :free => <small class="muted">"free then"</small>
+    :busy(booking) => <small class="danger">"at {booking.describe(desk.plan)}"</small>
+  }
+}

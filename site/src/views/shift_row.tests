@@ -1,0 +1,57 @@
+import test_tabs { css, open_tab }
+
+with test_tabs
+
+test "a shift's new times reach the slip, and its bar" {
+  tab = open_tab("/")
+  tab.type("End of Field Gate shift 2", "12.30")
+  tab.press("enter")
+  expect tab.value("End of Field Gate shift 2") == "12:30"
+  expect tab.texts(css("main .box-day .line"))[3] == "12:30 Field Gate Finish. Nobody relieves you"
+
+  // The scale runs from 07:00 to 17:00.
+  expect tab.attribute(css(".on-show .bar"), "style") == "left: 30%; right: 45%;"
+}
+
+test "a time that makes no sense is turned down, and a late start moves the whole shift" {
+  tab = open_tab("/")
+  tab.type("End of Field Gate shift 2", "lunch")
+  tab.press("enter")
+  expect tab.is_visible("Write a time such as 9:30, 1415 or 2pm.")
+  tab.type("End of Field Gate shift 2", "10")
+  tab.press("enter")
+  expect tab.is_visible("A shift has to end after it starts.")
+  expect tab.value("End of Field Gate shift 2") == "13:00" and tab.is_disabled("Undo")
+  tab.type("Start of Field Gate shift 2", "2pm")
+  tab.press("enter")
+  expect tab.value("End of Field Gate shift 2") == "17:00"
+}
+
+test "the picker offers those on the spot and in reserve first, and says where the busy are" {
+  tab = open_tab("/")
+  tab.click("Field Gate shift 3: Gareth Bevan")
+  expect tab.texts(css(".choice"))[..3]
+    == ["Leave it unfilled", "Priya Nair already there", "Jo Whitlock in reserve"]
+  tab.type("Find or add a volunteer", "stuart bell")
+  expect tab.texts(css(".choice")) == ["Stuart Bell at Car Park 13:30–16:30"]
+  tab.type("Find or add a volunteer", "kwa")
+  tab.press("enter")
+  expect tab.texts(css("main .box-day .words b"))[2..] == ["Gareth Bevan", "Kwame Boateng"]
+}
+
+test "a new shift follows the last, and a new name joins the volunteers" {
+  tab = open_tab("/")
+  tab.click("Add a shift at Field Gate")
+  tab.click("Field Gate shift 4: Unfilled")
+  tab.type("Find or add a volunteer", "Una Bright")
+  tab.press("enter")
+  tab.click("Show the slip for Field Gate shift 4")
+  expect tab.texts(css("main .head-name, main .box-day .line")) == [
+    "Una Bright",
+    "16:30 Field Gate Take over from Gareth Bevan 07700 900127",
+    "16:30 Field Gate On duty until 20:00",
+    "20:00 Field Gate Finish. Nobody relieves you",
+  ]
+  tab.click("Remove Field Gate shift 4")
+  expect tab.texts(css("main .stub .line")) == ["In reserve No duties yet. Stay within reach."]
+}

@@ -1,8 +1,9 @@
 // The edits that the plan's buttons make. Each is one step for Undo.
 import widgets/toasts
 import ../clock { Time }
+import ../custody
 import ../diary { Candidate, Duty }
-import ../plan { Cover, Plan, Post, PostId, Shift, ShiftId, Stop, Volunteer }
+import ../plan { Cover, Plan, Post, PostId, Shift, ShiftId, Stop, Thing, ThingId, Volunteer }
 import ./desk
 
 // What can be picked for a duty. Only a thing can be left where it is.
@@ -39,6 +40,38 @@ pub fn set_end(id: ShiftId, end: Time) { retime(id, desk.plan.shifts[id].ending_
 fn retime(id: ShiftId, retimed: Shift?) {
   shift = retimed else return toasts.show("A shift has to end after it starts.", kind: :warning)
   desk.change("changing a shift's time", it => it.set_shift(id, shift))
+}
+
+pub fn add_thing() {
+  desk.change("adding a thing", it => it.add_thing(Thing {}))
+  if desk.plan.things.keys().last() is some(id) { Window.focus("thing-{Int(id)}") }
+}
+
+pub fn add_stop(thing: ThingId) {
+  post = desk.plan.posts.keys().first()
+    else return toasts.show("Add a post first, so that the handover has a place.", kind: :warning)
+
+  stops = likely_stops(thing, post)
+  desk.change("adding a handover", it => {
+    for stop in stops { it.add_stop(stop) }
+  })
+
+  if desk.plan.stops.keys().last() is some(id) { Window.focus("time-{Int(id)}") }
+}
+
+// A thing's first handover comes with a time to put it away, and later ones go in before that.
+fn likely_stops(thing: ThingId, post: PostId) -> List<Stop> {
+  holder = Cover.unfilled("")
+  match custody.route(desk.plan, thing).map(leg => leg.stop).reversed() {
+    [] => [
+      Stop { thing, time: desk.scale.last * 60, post, holder: none },
+      Stop { thing, time: desk.scale.first * 60, post, holder },
+    ]
+    [last, before, ..] if last.holder is none => [
+      Stop { ..last, time: (before.time + last.time) / 2, holder },
+    ]
+    [last, ..] => [Stop { ..last, time: min(last.time + 60, clock.day), holder }]
+  }
 }
 
 pub fn fill(duty: Duty, choice: Choice) {

@@ -3,9 +3,11 @@ import ../plan { Heading }
 import ../state/desk
 import ./fields { LineField, ProseField }
 import ./posts { Posts }
+import ./things { Things }
 
 table Chapter | title: Str {
   posts       | "Posts and shifts"
+  things      | "Things that travel"
 }
 
 pub view Document() {
@@ -25,6 +27,7 @@ pub view Document() {
           <h2 class="caption">{chapter.title}</h2>
           match chapter {
             :posts => <Posts/>
+            :things => <Things/>
           }
         </section>
       }

@@ -1,0 +1,39 @@
+import test_tabs { css, open_tab }
+
+with test_tabs
+
+test "moving a handover moves it on both slips" {
+  tab = open_tab("/")
+  tab.type("Time of Gate key handover 4", "1:10pm")
+  tab.press("enter")
+  tab.type("Place of Gate key handover 4", "Tea Tent")
+  expect tab.texts(css("main .box-day .line"))[4]
+    == "13:10 Tea Tent Give Gate key to Gareth Bevan 07700 900127"
+  expect tab.texts(css("main .box-places .label")) == ["Field Gate", "Tea Tent"]
+  tab.click("Show the slip for Gate key handover 4")
+  expect tab.texts(css("main .box-day .line"))[2]
+    == "13:10 Tea Tent Get Gate key from Priya Nair 07700 900114"
+}
+
+test "removing a handover joins the people on each side of it" {
+  tab = open_tab("/")
+  tab.click("Remove Gate key handover 4")
+  expect tab.texts(css("main .box-day .line"))[4]
+    == "16:45 Walk HQ Give Gate key to Colin Hartley 07700 900153"
+}
+
+test "a new thing is picked up and put away, with later handovers in between" {
+  tab = open_tab("/")
+  tab.click("Add a thing")
+  tab.type("Name of Unnamed thing", "Whistle")
+  tab.click("Add a handover of Whistle")
+  tab.click("Add a handover of Whistle")
+  expect [1, 2, 3].map(n => tab.value("Time of Whistle handover {n}"))
+    == ["07:00", "12:00", "17:00"]
+  tab.click("Whistle handover 2: Unfilled")
+  tab.type("Find or add a volunteer", "Priya")
+  tab.press("enter")
+  expect tab.texts(css("main .stub .words")) == ["Field Gate by 10:00", "Gate key", "Whistle"]
+  tab.click("Remove Gate key")
+  expect tab.texts(css("main .stub .words")) == ["Field Gate by 10:00", "Whistle"]
+}

@@ -6,6 +6,7 @@ import widgets/tooltips
 import ./state/desk
 import ./state/showing
 import ./views/document { Document }
+import ./views/follow_tab { FollowTab }
 import ./views/slip_tab { SlipTab }
 import ./views/top_bar { TopBar }
 
@@ -68,6 +69,7 @@ view Workbench() {
       match showing.tab {
         :plan => <Document/>
         :slip => <SlipTab/>
+        :follow => <FollowTab/>
       }
     </tabs.Panel>
   </div>

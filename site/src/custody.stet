@@ -32,10 +32,10 @@ pub fn route(plan: Plan, thing: ThingId) -> List<Leg> {
 
 // Nobody holds the thing, either because the duty is unfilled or because it's left lying somewhere
 // until later. Being put away at the end of its day isn't a gap.
-pub fn Leg.is_gap(self) -> Bool {
-  match @stop.holder {
-    some(:filled(_)) => false
-    some(:unfilled(_)) => true
-    none => @until is not none
-  }
+pub fn Leg.is_gap(self) -> Bool { @stop.holder is not some(:filled(_)) and not @is_put_away() }
+
+pub fn Leg.is_put_away(self) -> Bool { @stop.holder is none and @until is none }
+
+pub fn Leg.span(self) -> Text {
+  if @until is some(end) { clock.span(@stop.time, end) } else { "from {clock.text(@stop.time)}" }
 }

@@ -1,11 +1,12 @@
 // What the coordinator is looking at.
-import ../plan { Cover, VolunteerId }
+import ../plan { Cover, ThingId, VolunteerId }
 import ../sample
 import ./desk
 
 pub table Tab | label: Str {
   plan        | "Plan"
   slip        | "Slip"
+  follow      | "Follow"
 }
 
 // A wide window has the plan beside the tabs, and a narrow one has it as one of them.
@@ -47,4 +48,17 @@ pub fn leaf_through(step: Int) {
 
 pub fn is_on_show(cover: Cover?) -> Bool {
   @tab == :slip and cover is some(:filled(who)) and @volunteer == who
+}
+
+var chosen_thing: ThingId? = none
+
+pub live thing: ThingId? = if @chosen_thing is some(id) and desk.plan.things.has(id) {
+  id
+} else {
+  desk.plan.things.keys().first()
+}
+
+pub fn follow(id: ThingId) {
+  @chosen_thing = id
+  @chosen_tab = :follow
 }

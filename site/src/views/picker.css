@@ -4,3 +4,4 @@
 .choices :global([role="listbox"]) { max-height: 15rem; overflow-y: auto }
 .choice { display: flex; flex: 1; flex-wrap: wrap; align-items: baseline; justify-content: space-between; column-gap: 0.75rem }
 .choices :global(input) { width: 100% }
+.row:has(button) { --gap: 0.4rem; margin-top: 0.5rem }

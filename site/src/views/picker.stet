@@ -28,7 +28,7 @@ pub view CoverPicker(duty: Duty, cover: Cover?, what: Str) {
   </menus.Popover>
 }
 
-pub view Choices(duty: Duty, cover: Cover?) {
+view Choices(duty: Duty, cover: Cover?) {
   var typed = ""
 
   live others = desk.roll.filter(who => cover != :filled(who))
@@ -36,10 +36,10 @@ pub view Choices(duty: Duty, cover: Cover?) {
   live matches = @ranked
     .filter(it => text_search.contains(desk.plan.name_of(it.who), tidy(@typed)))
     .map(it => Choice.volunteer(it))
-  live options = if @typed.is_blank() {
-    ways_to_empty(duty, cover) + @matches
-  } else {
-    @matches + newcomer(@typed)
+
+  fn choose(choice: Choice) {
+    menus.close_popover()
+    edits.fill(duty, choice)
   }
 
   <div class="choices">
@@ -49,27 +49,26 @@ pub view Choices(duty: Duty, cover: Cover?) {
       autofocus
       mode={:always_open}
       text={@typed}
-      options={@options}
+      options={@matches + newcomer(@typed)}
       on.input={@typed = value}
-      on.pick={
-        menus.close_popover()
-        edits.fill(duty, value)
-      }
+      on.pick={choose(value)}
     >
       view row(choice) { <ChoiceRow choice={choice}/> }
     </combobox.Combobox>
+    // These aren't in the list, where a hasty Enter would pick them.
+    <div class="row">
+      if cover is not some(:unfilled(_)) {
+        <button class="small" on.click={choose(:nobody)}>"Leave it unfilled"</button>
+      }
+      if duty is :stop(_) and cover is not none {
+        <button class="small" on.click={choose(:leave_there)}>"It's left there"</button>
+      }
+    </div>
   </div>
 }
 
 fn newcomer(name: Str) -> List<Choice> {
-  if desk.has_volunteer_named(name) { [] } else { [:newcomer(tidy(name))] }
-}
-
-fn ways_to_empty(duty: Duty, cover: Cover?) -> List<Choice> {
-  var choices = List<Choice>()
-  if cover is not some(:unfilled(_)) { choices.push(:nobody) }
-  if duty is :stop(_) and cover is not none { choices.push(:leave_there) }
-  choices
+  if name.is_blank() or desk.has_volunteer_named(name) { [] } else { [:newcomer(tidy(name))] }
 }
 
 view ChoiceRow(choice: Choice) {
@@ -80,8 +79,7 @@ view ChoiceRow(choice: Choice) {
         <FitNote fit={candidate.fit}/>
       }
       :newcomer(name) => <i>"Add “{name}” as a new volunteer"</i>
-      :nobody => <i>"Leave it unfilled"</i>
-      :leave_there => <i>"Nobody: it's left there"</i>
+      :nobody | :leave_there => {}
     }
   </span>
 }

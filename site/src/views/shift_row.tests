@@ -30,13 +30,15 @@ test "a time that makes no sense is turned down, and a late start moves the whol
 test "the picker offers those on the spot and in reserve first, and says where the busy are" {
   tab = open_tab("/")
   tab.click("Field Gate shift 3: Gareth Bevan")
-  expect tab.texts(css(".choice"))[..3]
-    == ["Leave it unfilled", "Priya Nair already there", "Jo Whitlock in reserve"]
+  expect tab.texts(css(".choice"))[..2] == ["Priya Nair already there", "Jo Whitlock in reserve"]
   tab.type("Find or add a volunteer", "stuart bell")
   expect tab.texts(css(".choice")) == ["Stuart Bell at Car Park 13:30–16:30"]
   tab.type("Find or add a volunteer", "kwa")
   tab.press("enter")
   expect tab.texts(css("main .box-day .words b"))[2..] == ["Gareth Bevan", "Kwame Boateng"]
+  tab.click("Field Gate shift 3: Kwame Boateng")
+  tab.click("Leave it unfilled")
+  expect tab.texts(css("main .box-day .words b"))[3] == "nobody yet (unfilled)"
 }
 
 test "a new shift follows the last, and a new name joins the volunteers" {

@@ -42,7 +42,7 @@
 .entry-title button { flex: none }
 
 /* One shift or handover in the plan. It's tinted while its volunteer's slip is on show. */
-.duty { display: grid; align-items: center; gap: 0.15rem; min-height: 2rem; margin-left: -0.45rem; border-radius: var(--radius); scroll-margin-top: 9rem }
+.duty { display: grid; align-items: center; gap: 0.15rem; min-height: 2rem; margin-left: -0.45rem; border-radius: var(--radius) }
 .duty.on-show { background: var(--selected) }
 
 /* Time when nobody is at a post, or nobody holds a thing. */

@@ -5,6 +5,7 @@ import widgets/toasts
 import widgets/tooltips
 import ./state/desk
 import ./state/showing
+import ./views/checks_tab { ChecksTab }
 import ./views/document { Document }
 import ./views/follow_tab { FollowTab }
 import ./views/slip_tab { SlipTab }
@@ -63,13 +64,20 @@ view Workbench() {
       selected={showing.tab}
       on.select={showing.show_tab(value)}
     >
-      view label(tab) { {tab.label} }
+      view label(tab) {
+        {tab.label}
+        if tab == :checks and desk.problem_count > 0 {
+          " "
+          <span class="badge danger">{desk.problem_count}</span>
+        }
+      }
     </tabs.Tabs>
     <tabs.Panel id="views" class="panel panel-{showing.tab.name}" key={showing.tab.name}>
       match showing.tab {
         :plan => <Document/>
         :slip => <SlipTab/>
         :follow => <FollowTab/>
+        :checks => <ChecksTab/>
       }
     </tabs.Panel>
   </div>

@@ -4,6 +4,7 @@ import storage
 import text_search
 import extra/undo
 import widgets/toasts
+import ../checks
 import ../hours
 import ../plan { Plan, VolunteerId, tidy }
 import ../sample
@@ -26,6 +27,9 @@ pub live can_redo = @history.can_redo()
 pub live wordings = wording.write_all(@plan)
 pub live roll = by_name(@plan)
 pub live scale = hours.of(@plan)
+pub live vacancies = checks.vacancies(@plan)
+pub live warnings = checks.warnings(@plan)
+pub live problem_count = @vacancies.size + @warnings.size
 
 pub fn has_volunteer_named(name: Str) -> Bool {
   @plan.volunteers.any((_, it) => text_search.equals_no_case(tidy(it.name), tidy(name)))

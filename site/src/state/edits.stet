@@ -3,8 +3,11 @@ import widgets/toasts
 import ../clock { Time }
 import ../custody
 import ../diary { Candidate, Duty }
-import ../plan { Cover, Plan, Post, PostId, Shift, ShiftId, Stop, Thing, ThingId, Volunteer }
+import ../plan {
+  Cover, Plan, Post, PostId, Shift, ShiftId, Stop, Thing, ThingId, Volunteer, VolunteerId,
+}
 import ./desk
+import ./showing
 
 // What can be picked for a duty. Only a thing can be left where it is.
 pub type Choice = volunteer(Candidate) | newcomer(name: Text) | nobody | leave_there
@@ -72,6 +75,15 @@ fn likely_stops(thing: ThingId, post: PostId) -> List<Stop> {
     ]
     [last, ..] => [Stop { ..last, time: min(last.time + 60, clock.day), holder }]
   }
+}
+
+pub fn drop_out(who: VolunteerId) {
+  name = desk.plan.name_of(who)
+  unfilled_before = desk.vacancies.size
+  desk.change("removing {name}", it => it.remove_volunteer(who))
+  left = desk.vacancies.size - unfilled_before
+  toasts.show("{name} dropped out, leaving {left.with_noun("duty", "duties")} unfilled.")
+  if left > 0 { showing.show_tab(:checks) }
 }
 
 pub fn fill(duty: Duty, choice: Choice) {

@@ -1,5 +1,5 @@
 // What the coordinator is looking at.
-import ../plan { Cover, ThingId, VolunteerId }
+import ../plan { Cover, PostId, ThingId, VolunteerId }
 import ../sample
 import ./desk
 
@@ -7,6 +7,7 @@ pub table Tab | label: Str {
   plan        | "Plan"
   slip        | "Slip"
   follow      | "Follow"
+  checks      | "To sort out"
 }
 
 // A wide window has the plan beside the tabs, and a narrow one has it as one of them.
@@ -26,6 +27,11 @@ task follow_window {
 fn window_is_narrow() -> Bool { Window.size().0 < 1000 }
 
 pub fn show_tab(chosen: Tab) { @chosen_tab = chosen }
+
+pub fn show_post(id: PostId) {
+  if @is_narrow { @chosen_tab = :plan }
+  Window.focus("post-{Int(id)}")
+}
 
 var chosen_volunteer = sample.gatekeeper
 

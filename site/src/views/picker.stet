@@ -84,7 +84,7 @@ view ChoiceRow(choice: Choice) {
   </span>
 }
 
-view FitNote(fit: Fit) {
+pub view FitNote(fit: Fit) {
   match fit {
     :on_the_spot => <small class="success">"already there"</small>
     :in_reserve => <small class="success">"in reserve"</small>

@@ -7,7 +7,7 @@ import ./picker { CoverPicker }
 
 // `name` tells the row from the others for a screen reader, as in "Car Park shift 2".
 pub view ShiftRow(id: ShiftId, shift: Shift, name: Str) {
-  <div class="duty" id="duty-{Int(id)}" class.on-show={showing.is_on_show(shift.cover)}>
+  <div class="duty" class.on-show={showing.is_on_show(shift.cover)}>
     <span class="times">
       <TimeField
         id="time-{Int(id)}"

@@ -3,6 +3,7 @@ import icons { Icon }
 import ../plan { VolunteerId }
 import ../register { Register }
 import ../state/desk
+import ../state/edits
 import ../state/showing
 import ./slip_form { SlipForm }
 
@@ -29,6 +30,9 @@ view Chooser(who: VolunteerId) {
     </select>
     <button class="icon" aria-label="Next slip" on.click={showing.leaf_through(1)}>
       <Icon name={icons.chevron_right}/>
+    </button>
+    <button class="end" on.click={edits.drop_out(who)}>
+      <Icon name={icons.user_minus}/>"Drops out"
     </button>
   </div>
 }

@@ -58,7 +58,7 @@ view StopRow(id: StopId, stop: Stop, name: Str) {
     desk.change("moving a handover", it => it.set_stop(id, moved))
   }
 
-  <div class="duty" id="duty-{Int(id)}" class.on-show={showing.is_on_show(stop.holder)}>
+  <div class="duty" class.on-show={showing.is_on_show(stop.holder)}>
     <TimeField
       id="time-{Int(id)}"
       aria-label="Time of {name}"

@@ -1,0 +1,91 @@
+// Unfilled duties, with ways to fill them, and anything else that looks wrong.
+import icons { Icon }
+import ../checks { About, Vacancy }
+import ../diary
+import ../state/desk
+import ../state/edits
+import ../state/showing
+import ./picker { CoverPicker, FitNote }
+
+const most_suggestions = 3
+
+pub view ChecksTab() {
+  // Duties that nobody dropped out of come last.
+  live dropouts = Map.of(desk.vacancies, it => (it.was, true)).keys().sorted_by(name => name == "")
+
+  for name in @dropouts {
+    <Vacancies dropout={name} vacancies={desk.vacancies.filter(it => it.was == name)}/>
+  }
+  if not desk.warnings.is_empty() {
+    <Warnings/>
+  } else if desk.vacancies.is_empty() {
+    <div class="card empty">
+      <Icon name={icons.circle_check}/>
+      <h2>"Nothing to sort out"</h2>
+      <p>"Every duty is filled, every thing is held, and nobody is in two places at once."</p>
+    </div>
+  }
+}
+
+view Vacancies(dropout: Text, vacancies: [Vacancy]) {
+  <section class="card vacancies">
+    <h2>
+      if dropout == "" { "Unfilled duties" } else { "{dropout} dropped out" }
+    </h2>
+    <ul>
+      for i, vacancy in vacancies key i {
+        <li>
+          <p>{vacancy.text}</p>
+          <span><CoverPicker duty={vacancy.duty} cover={:unfilled("")} what={vacancy.text}/></span>
+        </li>
+      }
+    </ul>
+    if dropout != "" { <StandIns dropout={dropout}/> }
+  </section>
+}
+
+view StandIns(dropout: Text) {
+  live free = diary.candidates(desk.plan, desk.roll, diary.for_duty(desk.plan, :left_by(dropout)))
+    .filter(it => it.fit is not :busy(_))
+    .sorted_by(it => it.fit != :in_reserve)
+
+  <p class="caption muted">
+    if @free.is_empty() { "Nobody is free for all of it" } else { "Give it all to" }
+  </p>
+  <div class="row stand-ins">
+    for candidate in @free[..min(@free.size, most_suggestions)] key Int(candidate.who) {
+      name = desk.plan.name_of(candidate.who)
+      <button
+        aria-label="{name} stands in for {dropout}"
+        on.click={edits.fill(:left_by(dropout), :volunteer(candidate))}
+      >
+        "{name} "
+        <FitNote fit={candidate.fit}/>
+      </button>
+    }
+  </div>
+}
+
+view Warnings() {
+  <section class="card warnings">
+    <h2>"Worth a look"</h2>
+    <ul>
+      for i, warning in desk.warnings key i {
+        <li>
+          <p>{warning.text}</p>
+          <button class="small" aria-label="Show: {warning.text}" on.click={show(warning.about)}>
+            "Show"
+          </button>
+        </li>
+      }
+    </ul>
+  </section>
+}
+
+fn show(about: About) {
+  match about {
+    :volunteer(who) => showing.show_slip(who)
+    :post(id) => showing.show_post(id)
+    :thing(id) => showing.follow(id)
+  }
+}

@@ -1,0 +1,50 @@
+import test_tabs { css, open_tab }
+
+with test_tabs
+
+test "a dropout's duties stay in the plan as unfilled, and a reserve can take them all" {
+  tab = open_tab("/")
+  tab.click("Drops out")
+  expect tab.texts(css("[role=tab][aria-selected=true]")) == ["To sort out 3"]
+  expect tab.texts(css(".vacancies h2, .vacancies li p")) == [
+    "Priya Nair dropped out",
+    "Stand at Field Gate 10:00–13:00",
+    "Carry Gate key from Field Gate 10:00 to Field Gate 13:00",
+    "Unfilled duties",
+    "Carry First aid bag from Lock Cottage 14:00 to First Aid Tent 15:00",
+  ]
+  expect tab.is_visible("Field Gate shift 2: Unfilled, was Priya Nair")
+  expect tab.is_visible("Gate key handover 3: Unfilled, was Priya Nair")
+
+  tab.click("Jo Whitlock stands in for Priya Nair")
+  expect tab.is_visible("Field Gate shift 2: Jo Whitlock")
+  expect tab.is_visible("Gate key handover 3: Jo Whitlock")
+  expect tab.texts(css(".vacancies h2")) == ["Unfilled duties"]
+
+  tab.click("Undo")
+  tab.click("Undo")
+  tab.click("Slip")
+  expect tab.texts(css("main .head-name")) == ["Priya Nair"]
+}
+
+test "filling the last duty leaves nothing to sort out, unless its volunteer is busy" {
+  tab = open_tab("/")
+  tab.click("To sort out 1")
+  tab.click(css(".vacancies .cover"))
+  tab.press("enter")
+  expect tab.is_visible("Nothing to sort out")
+
+  tab.click("First aid bag handover 4: Holly Vance")
+  tab.type("Find or add a volunteer", "Gareth")
+  tab.press("enter")
+  tab.click("Show: Gareth Bevan is needed at Field Gate 13:00–16:30 and at Lock Cottage 14:00.")
+  expect tab.texts(css("main .head-name")) == ["Gareth Bevan"]
+}
+
+test "a warning about a post leads to it in the plan" {
+  tab = open_tab("/")
+  tab.click("Remove Field Gate shift 2")
+  tab.click("To sort out 2")
+  tab.click("Show: Field Gate has no shift for 10:00–13:00.")
+  expect tab.is_focused("Name of Field Gate")
+}

@@ -1,12 +1,11 @@
 // The plan that's being written, and what follows from it.
 import locale
 import storage
-import text_search
 import extra/undo
 import widgets/toasts
 import ../checks
 import ../hours
-import ../plan { Plan, VolunteerId, tidy }
+import ../plan { Plan, VolunteerId }
 import ../sample
 import ../wording
 
@@ -30,10 +29,6 @@ pub live scale = hours.of(@plan)
 pub live vacancies = checks.vacancies(@plan)
 pub live warnings = checks.warnings(@plan)
 pub live problem_count = @vacancies.size + @warnings.size
-
-pub fn has_volunteer_named(name: Str) -> Bool {
-  @plan.volunteers.any((_, it) => text_search.equals_no_case(tidy(it.name), tidy(name)))
-}
 
 fn by_name(of: Plan) -> List<VolunteerId> {
   var ids = of.volunteers.keys()

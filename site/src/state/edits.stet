@@ -6,6 +6,7 @@ import ../diary { Candidate, Duty }
 import ../plan {
   Cover, Plan, Post, PostId, Shift, ShiftId, Stop, Thing, ThingId, Volunteer, VolunteerId,
 }
+import ../sign_ups
 import ./desk
 import ./showing
 
@@ -75,6 +76,25 @@ fn likely_stops(thing: ThingId, post: PostId) -> List<Stop> {
     ]
     [last, ..] => [Stop { ..last, time: min(last.time + 60, clock.day), holder }]
   }
+}
+
+pub fn sign_up(list: Str) {
+  people = sign_ups.read(list)
+  var repeats = List<Text>()
+  desk.change("adding volunteers", it => {
+    for person in people {
+      if sign_ups.is_listed(it, person.name) {
+        repeats.push(person.name)
+      } else {
+        it.add_volunteer(person)
+      }
+    }
+  })
+
+  added = "Added {(people.size - repeats.size).with_noun("volunteer", "volunteers")}."
+  toasts.show(
+    if repeats.is_empty() { added } else { "{added} Already on the list: {repeats.join(", ")}." }
+  )
 }
 
 pub fn drop_out(who: VolunteerId) {

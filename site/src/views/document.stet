@@ -1,13 +1,15 @@
 // The plan, as one document that's edited where it's read.
 import ../plan { Heading }
 import ../state/desk
-import ./fields { LineField, ProseField }
+import ./controls { LineField, ProseField }
 import ./posts { Posts }
 import ./things { Things }
+import ./volunteers { Volunteers }
 
 table Chapter | title: Str {
   posts       | "Posts and shifts"
   things      | "Things that travel"
+  volunteers  | "Volunteers"
 }
 
 pub view Document() {
@@ -28,6 +30,7 @@ pub view Document() {
           match chapter {
             :posts => <Posts/>
             :things => <Things/>
+            :volunteers => <Volunteers/>
           }
         </section>
       }

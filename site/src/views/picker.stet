@@ -4,6 +4,7 @@ import widgets/combobox
 import widgets/menus
 import ../diary { Duty, Fit }
 import ../plan { Cover, tidy }
+import ../sign_ups
 import ../state/desk
 import ../state/edits { Choice }
 
@@ -68,7 +69,7 @@ view Choices(duty: Duty, cover: Cover?) {
 }
 
 fn newcomer(name: Str) -> List<Choice> {
-  if name.is_blank() or desk.has_volunteer_named(name) { [] } else { [:newcomer(tidy(name))] }
+  if name.is_blank() or sign_ups.is_listed(desk.plan, name) { [] } else { [:newcomer(tidy(name))] }
 }
 
 view ChoiceRow(choice: Choice) {

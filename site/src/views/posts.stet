@@ -2,7 +2,7 @@
 import ../plan { Post, PostId }
 import ../state/desk
 import ../state/edits
-import ./fields { AddButton, LineField, ProseField, RemoveButton }
+import ./controls { AddButton, LineField, ProseField, RemoveButton }
 import ./shift_row { ShiftRow }
 
 pub view Posts() {

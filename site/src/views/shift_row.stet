@@ -2,7 +2,7 @@ import ../plan { Shift, ShiftId }
 import ../state/desk
 import ../state/edits
 import ../state/showing
-import ./fields { RemoveButton, SlipButton, TimeField }
+import ./controls { RemoveButton, SlipButton, TimeField }
 import ./picker { CoverPicker }
 
 // `name` tells the row from the others for a screen reader, as in "Car Park shift 2".

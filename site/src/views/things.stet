@@ -4,7 +4,7 @@ import ../plan { PostId, Stop, StopId, Thing, ThingId }
 import ../state/desk
 import ../state/edits
 import ../state/showing
-import ./fields { AddButton, LineField, ProseField, RemoveButton, SlipButton, TimeField }
+import ./controls { AddButton, LineField, ProseField, RemoveButton, SlipButton, TimeField }
 import ./picker { CoverPicker }
 
 pub view Things() {

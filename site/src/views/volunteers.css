@@ -1,0 +1,5 @@
+.stack { --gap: 0.75rem; margin-top: 0.5rem }
+form { display: flex; flex-direction: row; align-items: start; gap: 0.5rem; max-width: none }
+textarea { flex: 1; min-width: 0; min-height: 0; max-height: 12rem }
+input.quiet { width: 7.5rem; margin-inline: -0.45rem }
+input.name { width: 9.5rem; font-weight: 600 }

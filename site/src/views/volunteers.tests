@@ -1,0 +1,24 @@
+import test_tabs { css, open_tab }
+
+with test_tabs
+
+test "a pasted list adds each new name once" {
+  tab = open_tab("/")
+  tab.type("New volunteers", "Abe Low, 0123\npriya nair\nAbe Low")
+  tab.click("Add volunteers")
+  expect tab.is_visible("Added 1 volunteer. Already on the list: priya nair, Abe Low.")
+  expect tab.value("Phone of Abe Low") == "0123"
+  expect tab.texts(css(".roster .duties"))[..2]
+    == ["In reserve", "Mill Lane Crossing 10:30–12:00, Radio 1"]
+}
+
+test "a corrected name and phone reach the slips of those they meet" {
+  tab = open_tab("/")
+  tab.type("Name of Gareth Bevan", "Gareth Bevin")
+  tab.press("enter")
+  tab.type("Phone of Gareth Bevin", "0456")
+  tab.press("enter")
+  expect tab.texts(css("main .box-day .words")).last() == "Relieved by Gareth Bevin 0456"
+  tab.click("Gareth Bevin drops out")
+  expect tab.is_visible("Gareth Bevin dropped out, leaving 2 duties unfilled.")
+}

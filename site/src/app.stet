@@ -4,10 +4,12 @@ import widgets/tabs
 import widgets/toasts
 import widgets/tooltips
 import ./state/desk
-import ./state/showing
+import ./state/issuing
+import ./state/showing { Tab }
 import ./views/checks_tab { ChecksTab }
 import ./views/document { Document }
 import ./views/follow_tab { FollowTab }
+import ./views/issue_tab { IssueTab }
 import ./views/slip_tab { SlipTab }
 import ./views/top_bar { TopBar }
 
@@ -37,6 +39,11 @@ view Page() {
           "The plan that was saved in this browser can't be read, so this is the sample walk."
         </p>
       }
+      if issuing.is_unreadable {
+        <p class="alert danger" role="alert">
+          "The saved record of issued slips can't be read, so every slip counts as not issued."
+        </p>
+      }
       <main>
         if showing.is_narrow {
           <Workbench/>
@@ -64,13 +71,7 @@ view Workbench() {
       selected={showing.tab}
       on.select={showing.show_tab(value)}
     >
-      view label(tab) {
-        {tab.label}
-        if tab == :checks and desk.problem_count > 0 {
-          " "
-          <span class="badge danger">{desk.problem_count}</span>
-        }
-      }
+      view label(tab) { <TabLabel tab={tab}/> }
     </tabs.Tabs>
     <tabs.Panel id="views" class="panel panel-{showing.tab.name}" key={showing.tab.name}>
       match showing.tab {
@@ -78,7 +79,22 @@ view Workbench() {
         :slip => <SlipTab/>
         :follow => <FollowTab/>
         :checks => <ChecksTab/>
+        :issue => <IssueTab/>
       }
     </tabs.Panel>
   </div>
+}
+
+view TabLabel(tab: Tab) {
+  count = match tab {
+    :checks => desk.problem_count
+    :issue => issuing.stack.size
+    :plan | :slip | :follow => 0
+  }
+
+  {tab.label}
+  if count > 0 {
+    " "
+    <span class="badge" class.danger={tab == :checks}>{count}</span>
+  }
 }

@@ -7,6 +7,8 @@ import ./wording { Line }
 // `replaced` is the revision before, so that a lost slip can be printed again with the same flags.
 pub data Issued { revision: Int, at: Moment, lines: List<Line>, replaced: List<Line>? }
 
+pub fn Issued.name(self) -> Text { @lines.first_where(line => line.kind == :name)?.text else "" }
+
 pub type Register { pub readonly copies: Map<VolunteerId, Issued> = Map() }
 pub Register is Json
 

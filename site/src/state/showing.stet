@@ -8,7 +8,19 @@ pub table Tab | label: Str {
   slip        | "Slip"
   follow      | "Follow"
   checks      | "To sort out"
+  issue       | "Issue"
 }
+
+// What the Issue tab lists.
+pub table Tray | label: Str {
+  stack        | "To print"
+  everyone     | "All slips"
+  record       | "Record"
+}
+
+pub var tray = Tray.stack
+
+pub fn show_tray(chosen: Tray) { @tray = chosen }
 
 // A wide window has the plan beside the tabs, and a narrow one has it as one of them.
 pub var is_narrow = window_is_narrow()

@@ -1,22 +1,25 @@
 // The preview of any one volunteer's slip.
 import icons { Icon }
 import ../plan { VolunteerId }
-import ../register { Register }
 import ../state/desk
 import ../state/edits
+import ../state/issuing
 import ../state/showing
+import ./record { StatusBadge }
 import ./slip_form { SlipForm }
 
 pub view SlipTab() {
   if showing.volunteer is some(who) {
-    <Chooser who={who}/>
-    <SlipForm slip={Register().slip(who, desk.wordings[who])}/>
+    <Toolbar who={who}/>
+    <SlipForm slip={issuing.slip_of(who)}/>
   } else {
     <p class="empty">"Add a volunteer to the plan, and their slip will appear here."</p>
   }
 }
 
-view Chooser(who: VolunteerId) {
+view Toolbar(who: VolunteerId) {
+  status = issuing.slip_of(who).status
+
   <div class="row toolbar">
     <button class="icon" aria-label="Previous slip" on.click={showing.leaf_through(-1)}>
       <Icon name={icons.chevron_left}/>
@@ -31,7 +34,17 @@ view Chooser(who: VolunteerId) {
     <button class="icon" aria-label="Next slip" on.click={showing.leaf_through(1)}>
       <Icon name={icons.chevron_right}/>
     </button>
-    <button class="end" on.click={edits.drop_out(who)}>
+    <StatusBadge status={status}/>
+    <button
+      class="icon end"
+      aria-label="Mark this slip as issued"
+      data-tip="Mark this slip as issued"
+      disabled={status == :current}
+      on.click={issuing.mark_issued([who])}
+    >
+      <Icon name={icons.stamp}/>
+    </button>
+    <button on.click={edits.drop_out(who)}>
       <Icon name={icons.user_minus}/>"Drops out"
     </button>
   </div>

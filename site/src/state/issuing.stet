@@ -1,0 +1,41 @@
+// Which slips have been issued. The plan's Undo leaves this alone, since undoing an edit doesn't
+// take the paper out of anyone's hand.
+import storage
+import extra/undo
+import widgets/toasts
+import ../plan { VolunteerId }
+import ../register { Register, Slip }
+import ./desk
+
+var history = undo.History<Register>.new(max_steps: 20)
+
+live saved = storage.slot("issued", Register(), area: :unsent, on.outside_change: @history.clear())
+live to_print = @record.stack(desk.wordings)
+
+pub live record = @saved.value
+pub live is_unreadable = @saved.is_unreadable
+pub live stack = desk.roll.filter(who => @to_print.has(who))
+pub live can_take_back = @history.can_undo()
+
+// Those who were given a slip, and have since left the plan.
+pub live withdrawn = @record.copies.filter((who, _) => not desk.plan.volunteers.has(who))
+
+pub fn slip_of(who: VolunteerId) -> Slip { @record.slip(who, desk.wordings[who]) }
+
+pub fn mark_issued(people: [VolunteerId]) {
+  now = Clock.now()
+  var next = copy @record
+  for who, lines in desk.wordings {
+    if people.has(who) { next.issue(who, lines, now) }
+  }
+
+  @history.record(@record)
+  @saved.set(next)
+  toasts.show("Marked {people.size.with_noun("slip", "slips")} as issued.", kind: :success)
+}
+
+// For when the button was pressed by mistake.
+pub fn take_back() {
+  var earlier = copy @record
+  if @history.undo(edit earlier) { @saved.set(earlier) }
+}

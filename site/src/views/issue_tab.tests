@@ -1,0 +1,62 @@
+import test_tabs { css, open_tab }
+
+with test_tabs
+
+test "a late dropout gives a short stack of replacements, stamped and flagged" {
+  set_time_limit(120s)
+  tab = open_tab("/")
+  tab.click("Issue 60")
+  expect tab.texts(css(".summary h2")) == ["60 new slips to print"]
+  expect tab.count(css("main .slip")) == 60
+  tab.click("Mark as issued")
+  expect tab.texts(css(".summary h2")) == ["Every slip is up to date"]
+
+  tab.reload()
+  tab.click("Drops out")
+  tab.click("Jo Whitlock stands in for Priya Nair")
+  tab.click("Issue 3")
+  expect tab.texts(css(".summary h2, .withdrawn"))
+    == ["3 replacements to print", "No longer valid: the slip of Priya Nair."]
+  expect tab.texts(css("main .head-name")) == ["Gareth Bevan", "Jo Whitlock", "Tom Ashworth"]
+  expect tab.texts(css("main .stamp b")) == ["Revision 2", "Revision 2", "Revision 2"]
+  expect tab.texts(css("main .line-struck, main .line-added"))[..5] == [
+    "Was 13:00 Field Gate Take over from Priya Nair 07700 900114",
+    "New 13:00 Field Gate Take over from Jo Whitlock 07700 900816",
+    "Was 13:00 Field Gate Get Gate key from Priya Nair 07700 900114",
+    "New 13:00 Field Gate Get Gate key from Jo Whitlock 07700 900816",
+    "New 10:00 Field Gate Take over from Tom Ashworth 07700 900101",
+  ]
+
+  tab.click("Record")
+  expect tab.texts(css(".record td"))[..3] == ["Gareth Bevan", "Needs reissuing", "1"]
+  tab.click("Mark as issued")
+  tab.type("Search the record", "Gareth")
+  expect tab.texts(css(".record td"))[..3] == ["Gareth Bevan", "Up to date", "2"]
+  tab.type("Search the record", "Priya")
+  expect tab.texts(css(".record td"))[..3] == ["Priya Nair", "Withdrawn", "1"]
+}
+
+test "a slip needs reissuing only while its words differ from the issued copy" {
+  tab = open_tab("/")
+  expect tab.texts(css(".slip-status")) == ["Not issued yet"]
+  tab.click("Mark this slip as issued")
+  tab.type("Date", "Sunday")
+  expect tab.texts(css(".slip-status, main .stamp b")) == ["Needs reissuing", "Revision 2"]
+  tab.type("Date", "Saturday  15 May 2027 ")
+  expect tab.texts(css(".slip-status, main .stamp b")) == ["Up to date", "Revision 1"]
+}
+
+test "undoing an edit that was issued calls for another revision, until the issue is taken back" {
+  set_time_limit(120s)
+  tab = open_tab("/")
+  tab.click("Mark this slip as issued")
+  tab.type("Date", "Sunday")
+  tab.click("Mark this slip as issued")
+  tab.click("Undo")
+  expect tab.texts(css("main .line-struck, main .line-added, main .stamp b"))
+    == ["Was Sunday", "New Saturday 15 May 2027", "Revision 3"]
+  tab.click("Issue 60")
+  expect tab.texts(css(".summary h2")) == ["1 replacement and 59 new slips to print"]
+  tab.click("Take back the last issue")
+  expect tab.texts(css(".summary h2")) == ["59 new slips to print"]
+}

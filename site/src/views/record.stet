@@ -1,0 +1,73 @@
+// Which revision each volunteer holds, and whether it's still right.
+import fields
+import locale
+import extra/data_table
+import ../plan { VolunteerId }
+import ../register { Status }
+import ../state/desk
+import ../state/issuing
+import ../state/showing
+
+data Entry { id: Int, name: Text, status: Text, holds: Int?, issued: Moment? }
+pub Entry is fields.Fields
+
+table tone(status: Status) -> Literal {
+  :changed  => "danger"
+  :unissued => "warning"
+  :current  => "success"
+}
+
+pub view StatusBadge(status: Status) {
+  <span class="badge slip-status {tone(status)}">{status.label}</span>
+}
+
+pub view Record() {
+  live entries = (desk.roll + issuing.withdrawn.keys()).map(who => entry_for(who))
+  live columns = [
+    data_table.column("name", "Volunteer"),
+    data_table.column("status", "Status"),
+    data_table.column("holds", "Revision held"),
+    data_table.column("issued", "Issued"),
+  ]
+  live table = data_table.table(@entries, it => "{it.id}", @columns, default_sort: "status")
+
+  <section class="card stack record">
+    <data_table.Search table={@table} label="Search the record"/>
+    <data_table.Table table={@table} label="Issued slips" empty="There are no slips yet.">
+      view cell(entry, field) {
+        who = VolunteerId(entry.id)
+        match (field, status_of(who)) {
+          ("name", some(_)) => <button class="link" on.click={showing.show_slip(who)}>
+            {entry.name}
+          </button>
+          ("status", some(status)) => <StatusBadge status={status}/>
+          ("issued", _) => if entry.issued is some(at) { {locale.date_time(at)} }
+          else => "{@table.cell_text(entry, field)}"
+        }
+      }
+    </data_table.Table>
+    <data_table.Footer table={@table}/>
+  </section>
+}
+
+// It's none for someone who has left the plan.
+fn status_of(who: VolunteerId) -> Status? { issuing.record.status(who, try desk.wordings.get(who)) }
+
+fn entry_for(who: VolunteerId) -> Entry {
+  status = status_of(who)
+  var entry = Entry {
+    id: Int(who),
+    name: desk.plan.name_of(who),
+    status: status?.label else "Withdrawn",
+    holds: none,
+    issued: none,
+  }
+
+  if issuing.record.copies.get(who) is some(held) {
+    entry.holds = held.revision
+    entry.issued = held.at
+    if status is none { entry.name = held.name() }
+  }
+
+  entry
+}

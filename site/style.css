@@ -19,6 +19,8 @@
   text-transform: uppercase;
 }
 
+.card { padding: 1.1rem 1.25rem; border: 1px solid var(--border) }
+
 /* A field that reads as plain text until it's pointed at. */
 .quiet {
   width: 100%;
@@ -49,4 +51,12 @@
 .gap {
   background: repeating-linear-gradient(-45deg, color-mix(in srgb, var(--destructive) 35%, transparent) 0 2px, transparent 2px 6px) var(--destructive-soft);
   box-shadow: inset 0 0 0 1px var(--destructive);
+}
+
+@page { margin: 10mm }
+
+/* At this size, two ordinary slips share a sheet of A4 or Letter. */
+@media print {
+  :root { font-size: 14px; color-scheme: light }
+  :root, body { background: white }
 }

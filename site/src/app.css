@@ -19,3 +19,11 @@ main { flex: 1; min-height: 0 }
 }
 
 .panel-plan { display: block; padding: 0 }
+
+/* On paper there's nothing but slips, and none is split between two sheets. */
+.printout { display: none }
+
+@media print {
+  .app { display: none }
+  .printout { display: block }
+}

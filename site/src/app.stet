@@ -1,15 +1,18 @@
 import extra/panes { Pane, Panes }
+import widgets/dialog
 import widgets/shortcuts
 import widgets/tabs
 import widgets/toasts
 import widgets/tooltips
 import ./state/desk
 import ./state/issuing
+import ./state/printing
 import ./state/showing { Tab }
 import ./views/checks_tab { ChecksTab }
 import ./views/document { Document }
 import ./views/follow_tab { FollowTab }
 import ./views/issue_tab { IssueTab }
+import ./views/slip_form { SlipForm }
 import ./views/slip_tab { SlipTab }
 import ./views/top_bar { TopBar }
 
@@ -57,6 +60,10 @@ view Page() {
       </main>
       <toasts.ToastList/>
       <tooltips.Tooltips/>
+      <dialog.ConfirmDialog/>
+    </div>
+    <div class="printout">
+      for who in printing.on_paper key Int(who) { <SlipForm slip={issuing.slip_of(who)}/> }
     </div>
   </div>
 }

@@ -2,6 +2,7 @@
 import icons { Icon }
 import ../state/desk
 import ../state/issuing
+import ../state/printing
 import ../state/showing { Tray }
 import ./record { Record }
 import ./slip_form { SlipForm }
@@ -43,7 +44,16 @@ view Summary() {
       </p>
     }
     <div class="row">
-      <button disabled={issuing.stack.is_empty()} on.click={issuing.mark_issued(issuing.stack)}>
+      if not printing.on_paper.is_empty() {
+        <button class="primary" on.click={printing.print()}>
+          <Icon name={icons.printer}/>
+          "Print {printing.on_paper.size.with_noun("slip", "slips")}"
+        </button>
+      }
+      <button
+        disabled={issuing.stack.is_empty()}
+        on.click={printing.check_and_issue(issuing.stack)}
+      >
         <Icon name={icons.stamp}/>
         "Mark as issued"
       </button>

@@ -96,3 +96,11 @@ header { display: flex; align-items: center; gap: 1rem; margin-bottom: 0.7rem }
   .time { width: 3.1rem }
   .label, .time + .label, .stub .label { width: 4.9rem }
 }
+
+@media print {
+  .slip, .slip.revised { --paper: white }
+  .slip { margin-bottom: 5mm; border: 1px solid var(--rule); break-inside: avoid; filter: none; print-color-adjust: exact }
+  .sheet, .stub { padding-block: 0.6rem; mask: none }
+  .time, .label, .words { padding-block: 0.15rem }
+  .flag { top: 0.15rem }
+}

@@ -4,6 +4,7 @@ import ../plan { VolunteerId }
 import ../state/desk
 import ../state/edits
 import ../state/issuing
+import ../state/printing
 import ../state/showing
 import ./record { StatusBadge }
 import ./slip_form { SlipForm }
@@ -37,10 +38,18 @@ view Toolbar(who: VolunteerId) {
     <StatusBadge status={status}/>
     <button
       class="icon end"
+      aria-label="Print this slip"
+      data-tip="Print this slip"
+      on.click={printing.print()}
+    >
+      <Icon name={icons.printer}/>
+    </button>
+    <button
+      class="icon"
       aria-label="Mark this slip as issued"
       data-tip="Mark this slip as issued"
       disabled={status == :current}
-      on.click={issuing.mark_issued([who])}
+      on.click={printing.check_and_issue([who])}
     >
       <Icon name={icons.stamp}/>
     </button>

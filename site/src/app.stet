@@ -16,6 +16,10 @@ import ./views/slip_form { SlipForm }
 import ./views/slip_tab { SlipTab }
 import ./views/top_bar { TopBar }
 
+// Undo can't bring back a plan or a record that's been replaced, so that needs a yes first.
+claim before desk.load(_) { dialog.confirm returned true }
+claim before issuing.load(_) { dialog.confirm returned true }
+
 type Shortcut = undo | redo
 
 const commands = [

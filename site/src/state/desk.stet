@@ -79,6 +79,11 @@ fn restore(version: Version) {
   @saved.change(it => it.restore(version.plan))
 }
 
+pub fn load(other: Plan) {
+  forget_history()
+  @saved.set(other)
+}
+
 fn forget_history() {
   @history.clear()
   @is_typing = false

@@ -39,3 +39,8 @@ pub fn take_back() {
   var earlier = copy @record
   if @history.undo(edit earlier) { @saved.set(earlier) }
 }
+
+pub fn load(other: Register) {
+  @history.clear()
+  @saved.set(other)
+}

@@ -40,6 +40,8 @@ fn remember_print() {
   @printed.set(next)
 }
 
+pub fn forget() { @printed.set(Printed {}) }
+
 fn is_stale(who: VolunteerId) -> Bool {
   @printed.value.wordings.get(who) is some(lines) and desk.wordings.get(who) != lines
 }

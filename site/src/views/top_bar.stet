@@ -1,7 +1,14 @@
 import icons { Icon }
+import widgets/dialog
+import widgets/menus
+import ../plan { Plan }
+import ../sample
 import ../state/desk
+import ../state/files
 
 pub view TopBar() {
+  var is_opening = false
+
   <header class="dark">
     <h1><Icon name={icons.ticket}/><span class="wide-only">"Duty Slips"</span></h1>
     <button
@@ -22,5 +29,33 @@ pub view TopBar() {
     >
       <Icon name={icons.redo_2}/>
     </button>
+    <menus.Menu class="ghost">
+      view label() { "File" <Icon name={icons.chevron_down}/> }
+      <menus.MenuItem on.click={files.download()}>"Save a copy"</menus.MenuItem>
+      <menus.MenuItem on.click={@is_opening = true}>"Open a saved copy"</menus.MenuItem>
+      <menus.MenuItem on.click={files.start_again(Plan())}>"Start a blank plan"</menus.MenuItem>
+      <menus.MenuItem on.click={files.start_again(sample.walk)}>
+        "Load the sample walk"
+      </menus.MenuItem>
+    </menus.Menu>
   </header>
+  if @is_opening { <OpenDialog on.close={@is_opening = false}/> }
+}
+
+view OpenDialog(on.close) {
+  <dialog.Dialog aria-label="Open a plan" on.close={on.close()}>
+    <h2>"Open a plan"</h2>
+    <label>
+      "Saved copy"
+      <input
+        type="file"
+        accept=".json"
+        on.change={
+          for file in event.files { files.open(file) }
+          on.close()
+        }
+      />
+    </label>
+    <footer><button on.click={on.close()}>"Close"</button></footer>
+  </dialog.Dialog>
 }

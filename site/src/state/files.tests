@@ -1,0 +1,77 @@
+import test_tabs { css, open_tab }
+
+with test_tabs
+
+test "a saved copy brings back the plan and what was issued" {
+  set_time_limit(120s)
+  tab = open_tab("/")
+  tab.click("Mark this slip as issued")
+  tab.type("Date", "Sunday")
+  tab.click("File")
+  tab.click("Save a copy")
+  saved = tab.downloads()[0]
+  expect saved.name == "Wendle Valley Hospice Walk.json"
+  tab.click("File")
+  tab.click("Load the sample walk")
+  tab.click("Replace")
+  expect tab.texts(css(".slip-status")) == ["Not issued yet"] and tab.is_disabled("Undo")
+
+  tab.add_file("walk.json", "application/json", saved.body)
+  tab.click("File")
+  tab.click("Open a saved copy")
+  tab.type("Saved copy", "walk.json")
+  tab.click("Replace")
+  expect tab.texts(css(".slip-status, main .line-added")) == ["Needs reissuing", "New Sunday"]
+}
+
+test "a wrong file, or a change of mind, leaves the plan alone" {
+  tab = open_tab("/")
+  tab.add_file("other.json", "application/json", `{"birds": []}`.bytes)
+  tab.click("File")
+  tab.click("Open a saved copy")
+  tab.type("Saved copy", "other.json")
+  expect tab.is_visible("That isn't a plan that was saved from this page.")
+  tab.click("File")
+  tab.click("Start a blank plan")
+  tab.click("Cancel")
+  expect tab.value("Name of the event") == "Wendle Valley Hospice Walk"
+}
+
+test "a blank plan says what it lacks, and can be written from nothing" {
+  tab = open_tab("/")
+  tab.click("File")
+  tab.click("Start a blank plan")
+  tab.click("Replace")
+  expect tab.is_visible("Add a volunteer to the plan, and their slip will appear here.")
+  tab.click("Follow")
+  expect tab.is_visible("Add a thing to the plan, such as a key, and you can follow it here.")
+  tab.click("Issue")
+  expect tab.is_visible("There are no slips yet") and tab.is_disabled("Mark as issued")
+  tab.click("Add a thing")
+  tab.click("Add a handover of Unnamed thing")
+  expect tab.is_visible("Add a post first, so that the handover has a place.")
+
+  tab.click("Add a post")
+  tab.type("Name of Unnamed post", "Door")
+  tab.click("Add a shift at Door")
+  tab.click("Door shift 1: Unfilled")
+  tab.type("Find or add a volunteer", "Una")
+  tab.press("enter")
+  tab.click("Slip")
+  expect tab.texts(css("main .line")) == [
+    "Una",
+    "09:00 Door On duty until 11:00",
+    "11:00 Door Finish. Nobody relieves you",
+    "Report to Door by 09:00",
+  ]
+}
+
+test "saved work that can't be read is reported" {
+  tab = open_tab("/")
+  tab.store(:unsent, "plan", "torn")
+  tab.store(:unsent, "issued", "torn")
+  expect tab.texts(css(".alert")) == [
+    "The plan that was saved in this browser can't be read, so this is the sample walk.",
+    "The saved record of issued slips can't be read, so every slip counts as not issued.",
+  ]
+}

@@ -60,3 +60,5 @@
   :root { font-size: 14px; color-scheme: light }
   :root, body { background: white }
 }
+
+.toasts { --toasts-inset: auto 1rem 3.25rem auto }

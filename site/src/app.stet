@@ -15,6 +15,7 @@ import ./views/issue_tab { IssueTab }
 import ./views/slip_form { SlipForm }
 import ./views/slip_tab { SlipTab }
 import ./views/top_bar { TopBar }
+import ./views/welcome { Welcome }
 
 // Undo can't bring back a plan or a record that's been replaced, so that needs a yes first.
 claim before desk.load(_) { dialog.confirm returned true }
@@ -62,6 +63,7 @@ view Page() {
           </Panes>
         }
       </main>
+      <Welcome/>
       <toasts.ToastList/>
       <tooltips.Tooltips/>
       <dialog.ConfirmDialog/>

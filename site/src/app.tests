@@ -49,3 +49,19 @@ test "a post can be added and removed, unless things change hands there" {
   expect tab.is_visible("Things change hands at Field Gate. Move those handovers first.")
   expect tab.is_visible("Name of Field Gate")
 }
+
+test "on a phone the plan is a tab, and every tab fits" {
+  set_time_limit(120s)
+  tab = open_tab("/")
+  tab.resize(390, 800)
+  for name in ["Plan", "Slip", "Follow", "To sort out 1", "Issue 60"] {
+    tab.click(css("[role=tab]", text: name))
+    expect not tab.overflows_horizontally(css("html"))
+    expect not tab.overflows_horizontally(css(if name == "Plan" { ".pages" } else { ".panel" }))
+  }
+}
+
+test "clicking and typing at random breaks nothing" {
+  set_time_limit(300s)
+  open_tab("/").run_random_steps(40)
+}

@@ -2,6 +2,7 @@
 // take the paper out of anyone's hand.
 import storage
 import extra/undo
+import widgets/dialog
 import widgets/toasts
 import ../plan { VolunteerId }
 import ../register { Register, Slip }
@@ -34,8 +35,18 @@ pub fn mark_issued(people: [VolunteerId]) {
   toasts.show("Marked {people.size.with_noun("slip", "slips")} as issued.", kind: :success)
 }
 
-// For when the button was pressed by mistake.
-pub fn take_back() {
+// For when slips were marked by mistake.
+pub action take_back() {
+  skip if running
+
+  is_sure = await dialog.confirm(
+    "Take back the last issue?",
+    detail: "Do this only if those slips were never handed out. The record will forget them.",
+    accept: "Take it back",
+    is_destructive: true,
+  )
+
+  if not is_sure { return }
   var earlier = copy @record
   if @history.undo(edit earlier) { @saved.set(earlier) }
 }

@@ -2,8 +2,9 @@
 import icons { Icon }
 import widgets/toasts
 import ../clock { Time }
-import ../plan { Cover }
+import ../plan { Cover, VolunteerId }
 import ../state/desk
+import ../state/edits
 import ../state/showing
 
 pub view LineField(text: Text, on.write: Text, ...input) {
@@ -63,6 +64,14 @@ pub view SlipButton(cover: Cover?, duty_name: Str) {
       </button>
     }
   </span>
+}
+
+// The second click of a double click would land on whoever has taken the dropout's place.
+pub view DropOutButton(who: VolunteerId, children: view(), ...button) {
+  <button on.click={if event.click_count <= 1 { edits.drop_out(who) }} ...>
+    <Icon name={icons.user_minus}/>
+    children()
+  </button>
 }
 
 pub view AddButton(children: view(), ...button) {

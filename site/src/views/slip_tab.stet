@@ -2,10 +2,10 @@
 import icons { Icon }
 import ../plan { VolunteerId }
 import ../state/desk
-import ../state/edits
 import ../state/issuing
 import ../state/printing
 import ../state/showing
+import ./controls { DropOutButton }
 import ./record { StatusBadge }
 import ./slip_form { SlipForm }
 
@@ -53,8 +53,6 @@ view Toolbar(who: VolunteerId) {
     >
       <Icon name={icons.stamp}/>
     </button>
-    <button on.click={edits.drop_out(who)}>
-      <Icon name={icons.user_minus}/>"Drops out"
-    </button>
+    <DropOutButton class="drop-out" who={who}>"Drops out"</DropOutButton>
   </div>
 }

@@ -10,7 +10,7 @@ pub view TopBar() {
   var is_opening = false
 
   <header class="dark">
-    <h1><Icon name={icons.ticket}/><span class="wide-only">"Duty Slips"</span></h1>
+    <h1><Icon name={icons.ticket}/>"Duty Slips"</h1>
     <button
       class="ghost icon"
       aria-label="Undo"

@@ -3,3 +3,4 @@ form { display: flex; flex-direction: row; align-items: start; gap: 0.5rem; max-
 textarea { flex: 1; min-width: 0; min-height: 0; max-height: 12rem }
 input.quiet { width: 7.5rem; margin-inline: -0.45rem }
 input.name { width: 9.5rem; font-weight: 600 }
+.row-buttons { display: grid; grid-template-columns: 2rem 2rem; place-items: center }

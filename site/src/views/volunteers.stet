@@ -1,12 +1,11 @@
 // The plan's chapter on its people.
 import fields
-import icons { Icon }
 import extra/data_table
 import ../diary
 import ../plan { Plan, Volunteer, VolunteerId }
 import ../state/desk
 import ../state/edits
-import ./controls { SlipButton }
+import ./controls { DropOutButton, SlipButton }
 
 data Row { id: Int, name: Text, phone: Text, duties: Text }
 pub Row is fields.Fields
@@ -80,17 +79,17 @@ view Cell(row: Row, field: Text) {
       on.change={write(Volunteer { name: row.name, phone: value })}
     />
     "duties" => <span class="duties muted">{row.duties}</span>
-    else => {
+    else => <span class="row-buttons">
       <SlipButton cover={:filled(@who)} duty_name={@name}/>
-      <button
-        class="ghost small icon muted"
-        aria-label="{@name} drops out"
-        data-tip="Drops out"
-        on.click={edits.drop_out(@who)}
-      >
-        <Icon name={icons.user_minus}/>
-      </button>
-    }
+      <span>
+        <DropOutButton
+          class="ghost small icon muted"
+          aria-label="{@name} drops out"
+          data-tip="Drops out"
+          who={@who}
+        />
+      </span>
+    </span>
   }
 }
 

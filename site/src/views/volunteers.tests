@@ -22,3 +22,10 @@ test "a corrected name and phone reach the slips of those they meet" {
   tab.click("Gareth Bevin drops out")
   expect tab.is_visible("Gareth Bevin dropped out, leaving 2 duties unfilled.")
 }
+
+test "a double click drops only one volunteer" {
+  tab = open_tab("/")
+  tab.type("Slip for", "Jo Whitlock")
+  tab.double_click("Drops out")
+  expect tab.is_visible("Issue 59")
+}

@@ -32,7 +32,7 @@ pub fn compare(before: [Line], after: [Line]) -> List<Marked> {
   marked
 }
 
-spec fn without(marked: [Marked], mark: Mark) -> [Line] {
+pub spec fn without(marked: [Marked], mark: Mark) -> [Line] {
   marked.filter(it => it.mark != mark).map(it => it.line)
 }
 

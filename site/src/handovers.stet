@@ -73,6 +73,11 @@ fn of_post(plan: Plan, post: PostId) -> List<Handover> {
 fn relief(shifts: [Shift], index: Size) -> Cover? {
   require index < shifts.size
 
+  // Nobody is told to wait for a relief who won't be on duty when they leave.
+  claim result is none or any next in shifts {
+    result == next.cover and next.start <= shifts[index].end < next.end
+  }
+
   leaving = shifts[index]
   if stays_on(shifts, leaving) { return leaving.cover }
   arriving = arrivals(shifts, leaving)

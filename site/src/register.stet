@@ -48,6 +48,9 @@ pub fn Register.slip(self, who: VolunteerId, lines: [Line]) -> Slip {
     result.revision == 1
   }
 
+  // It has today's words, and a replacement flags how they differ from the issued copy.
+  claim result.status == @status(who, lines) and changes.without(result.lines, :struck) == lines
+  claim result.status != :changed or changes.without(result.lines, :added) == @copies[who].lines
   claim result.status != :changed or result.lines.any(it => it.mark != :same)
 
   (revision, before): (Int, [Line]) = match @copies.get(who) {

@@ -36,15 +36,34 @@
 }
 
 .quiet:hover, .quiet:focus { border-color: var(--input); background-color: var(--background) }
-.quiet.title { margin-left: -0.45rem; font: 700 var(--title-size, 1.25rem) / 1.25 var(--font-heading) }
+
+.quiet.title {
+  margin-left: -0.45rem;
+  font: 700 var(--title-size, 1.25rem) / 1.25 var(--font-heading);
+}
 
 /* One post or thing in the plan. */
-.entry { display: grid; grid-template-columns: minmax(0, 1fr); margin-bottom: 0.6rem; padding-block: 0.3rem 0.6rem; border-bottom: 1px solid var(--border) }
+.entry {
+  display: grid;
+  grid-template-columns: minmax(0, 1fr);
+  margin-bottom: 0.6rem;
+  padding-block: 0.3rem 0.6rem;
+  border-bottom: 1px solid var(--border);
+}
+
 .entry-title { display: flex; align-items: center; gap: 0.25rem }
 .entry-title button { flex: none }
 
 /* One shift or handover in the plan. It's tinted while its volunteer's slip is on show. */
-.duty { display: grid; align-items: center; gap: 0.15rem; min-height: 2rem; margin-left: -0.45rem; border-radius: var(--radius) }
+.duty {
+  display: grid;
+  align-items: center;
+  gap: 0.15rem;
+  min-height: 2rem;
+  margin-left: -0.45rem;
+  border-radius: var(--radius);
+}
+
 .duty.on-show { background: var(--selected) }
 
 /* Time when nobody is at a post, or nobody holds a thing. */

@@ -2,7 +2,14 @@
 main { flex: 1; min-height: 0 }
 
 .workbench { display: flex; flex-direction: column; height: 100%; background: var(--desk) }
-.view-tabs { flex: none; height: 2.75rem; margin: 0; padding-inline: var(--margin); background: var(--background) }
+
+.view-tabs {
+  flex: none;
+  height: 2.75rem;
+  margin: 0;
+  padding-inline: var(--margin);
+  background: var(--background);
+}
 
 .panel {
   position: relative;

@@ -1,4 +1,5 @@
 // Chooses who does a duty, with those who suit it best first.
+import icons { Icon }
 import text_search
 import widgets/combobox
 import widgets/menus
@@ -24,7 +25,10 @@ pub view CoverPicker(duty: Duty, cover: Cover?, what: Str) {
     aria-label="{what}: {@text}"
     popup_label={what}
   >
-    view label() { {@text} }
+    view label() {
+      if cover is some(:unfilled(_)) { <Icon name={icons.user_plus}/> }
+      {@text}
+    }
     <Choices duty={duty} cover={cover}/>
   </menus.Popover>
 }

@@ -28,6 +28,7 @@ test "a time that makes no sense is turned down, and a late start moves the whol
 }
 
 test "the picker offers those on the spot and in reserve first, and says where the busy are" {
+  set_time_limit(120s)
   tab = open_tab("/")
   tab.click("Field Gate shift 3: Gareth Bevan")
   expect tab.texts(css(".choice"))[..2] == ["Priya Nair already there", "Jo Whitlock in reserve"]

@@ -17,7 +17,13 @@ p { margin: 0 }
 
 header { display: flex; align-items: center; gap: 1rem; margin-bottom: 0.7rem }
 .titles { flex: 1; min-width: 0 }
-.head-event { font: 700 0.95rem/1.3 var(--font-form); letter-spacing: 0.08em; text-transform: uppercase }
+
+.head-event {
+  font: 700 0.95rem/1.3 var(--font-form);
+  letter-spacing: 0.08em;
+  text-transform: uppercase;
+}
+
 .head-date { font: 0.9rem/1.3 var(--font-form) }
 .head-name { font: 700 1.9rem/1.25 var(--font-heading) }
 .line-struck .head-name { font-size: 1rem }
@@ -67,7 +73,13 @@ header { display: flex; align-items: center; gap: 1rem; margin-bottom: 0.7rem }
 }
 
 .line-added { background: #ffee8c }
-.line-added .flag { background: var(--red); color: white; clip-path: polygon(0 0, 80% 0, 100% 50%, 80% 100%, 0 100%) }
+
+.line-added .flag {
+  background: var(--red);
+  color: white;
+  clip-path: polygon(0 0, 80% 0, 100% 50%, 80% 100%, 0 100%);
+}
+
 .line-struck, .line-struck :is(small, .vacant) { color: #6f6f66 }
 .line-struck > :not(.flag) { text-decoration: line-through }
 
@@ -80,12 +92,35 @@ header { display: flex; align-items: center; gap: 1rem; margin-bottom: 0.7rem }
 
 .sheet { --edge: 100% }
 .stub { --edge: 0; padding-top: 0.5rem; border-top: 2px dashed #7c7d6e }
-.tear { display: flex; align-items: center; gap: 0.4rem; margin-bottom: 0.4rem; color: #55584c; font-size: 0.68rem }
+
+.tear {
+  display: flex;
+  align-items: center;
+  gap: 0.4rem;
+  margin-bottom: 0.4rem;
+  color: #55584c;
+  font-size: 0.68rem;
+}
+
 .stub-boxes { display: grid; grid-template-columns: 1fr 28%; border: 1.5px solid var(--ink) }
-.stub-name { display: flex; align-items: baseline; justify-content: space-between; gap: 0.5rem; padding: 0.25rem 0.5rem }
+
+.stub-name {
+  display: flex;
+  align-items: baseline;
+  justify-content: space-between;
+  gap: 0.5rem;
+  padding: 0.25rem 0.5rem;
+}
+
 .stub-name b { font: 700 1.1rem/1.2 var(--font-heading) }
 .stub .label { width: 5.5rem }
-.signature { padding: 0.3rem 0.5rem; border-left: 1.5px solid var(--ink); color: #55584c; font-size: 0.68rem }
+
+.signature {
+  padding: 0.3rem 0.5rem;
+  border-left: 1.5px solid var(--ink);
+  color: #55584c;
+  font-size: 0.68rem;
+}
 
 @container (width < 30rem) {
   .sheet, .stub { padding-inline: 2.4rem 0.7rem }
@@ -99,7 +134,15 @@ header { display: flex; align-items: center; gap: 1rem; margin-bottom: 0.7rem }
 
 @media print {
   .slip, .slip.revised { --paper: white }
-  .slip { margin-bottom: 5mm; border: 1px solid var(--rule); break-inside: avoid; filter: none; print-color-adjust: exact }
+
+  .slip {
+    margin-bottom: 5mm;
+    border: 1px solid var(--rule);
+    break-inside: avoid;
+    filter: none;
+    print-color-adjust: exact;
+  }
+
   .sheet, .stub { padding-block: 0.6rem; mask: none }
   .time, .label, .words { padding-block: 0.15rem }
   .flag { top: 0.15rem }

@@ -41,9 +41,8 @@ It's proved too that the File menu replaces a plan and its record only after a y
 
 The rules are the files in site/src that have no vars or views. The page's state is in site/src/state, and its views are in app.stet and site/src/views.
 
-It uses Stet's look, panes, data tables, tabs, menus, combobox, dialogs, toasts, tooltips, shortcuts, icons and undo. These parts were left:
+It uses Stet's look, panes, data tables, tabs, menus, combobox, dialogs, toasts, tooltips, shortcuts, uploads, icons and undo. These parts were left:
 
 - extra/diff_view and extra/data_table for the slip itself, which is a fixed paper form whose flags have to print in its margin.
 - extra/code_view, since the plan is edited in place, with no syntax to learn.
 - extra/sortable, since handovers are ordered by their times and the rest stays as written.
-- uploads, since opening a plan reads one small local file and sends nothing.

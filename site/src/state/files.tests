@@ -19,7 +19,7 @@ test "a saved copy brings back the plan and what was issued" {
   tab.add_file("walk.json", "application/json", saved.body)
   tab.click("File")
   tab.click("Open a saved copy")
-  tab.type("Saved copy", "walk.json")
+  tab.type("Choose a file", "walk.json")
   tab.click("Replace")
   expect tab.texts(css(".slip-status, main .line-added")) == ["Needs reissuing", "New Sunday"]
 }
@@ -29,7 +29,7 @@ test "a wrong file, or a change of mind, leaves the plan alone" {
   tab.add_file("other.json", "application/json", `{"birds": []}`.bytes)
   tab.click("File")
   tab.click("Open a saved copy")
-  tab.type("Saved copy", "other.json")
+  tab.drop_files(css(".drop-zone"), ["other.json"])
   expect tab.is_visible("That isn't a plan that was saved from this page.")
   tab.click("File")
   tab.click("Start a blank plan")

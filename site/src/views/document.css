@@ -36,5 +36,4 @@ h2 {
   font-size: 0.95rem;
 }
 
-section :global(.roster) { --background: var(--card) }
 .event-title { --title-size: clamp(1.4rem, 5.5cqi, 2.1rem) }

@@ -36,23 +36,25 @@ view Toolbar(who: VolunteerId) {
       <Icon name={icons.chevron_right}/>
     </button>
     <StatusBadge status={status}/>
-    <button
-      class="icon end"
-      aria-label="Print this slip"
-      data-tip="Print this slip"
-      on.click={printing.print()}
-    >
-      <Icon name={icons.printer}/>
-    </button>
-    <button
-      class="icon"
-      aria-label="Mark this slip as issued"
-      data-tip="Mark this slip as issued"
-      disabled={status == :current}
-      on.click={printing.check_and_issue([who])}
-    >
-      <Icon name={icons.stamp}/>
-    </button>
-    <DropOutButton class="drop-out" who={who}>"Drops out"</DropOutButton>
+    <div class="row end toolbar">
+      <button
+        class="icon"
+        aria-label="Print this slip"
+        data-tip="Print this slip"
+        on.click={printing.print()}
+      >
+        <Icon name={icons.printer}/>
+      </button>
+      <button
+        class="icon"
+        aria-label="Mark this slip as issued"
+        data-tip="Mark this slip as issued"
+        disabled={status == :current}
+        on.click={printing.check_and_issue([who])}
+      >
+        <Icon name={icons.stamp}/>
+      </button>
+      <DropOutButton class="drop-out" who={who}>"Drops out"</DropOutButton>
+    </div>
   </div>
 }

@@ -1,4 +1,5 @@
 import icons { Icon }
+import uploads
 import widgets/dialog
 import widgets/menus
 import ../plan { Plan }
@@ -43,19 +44,17 @@ pub view TopBar() {
 }
 
 view OpenDialog(on.close) {
+  fn open(chosen: [File]) {
+    files.open(chosen.first() else return)
+    on.close()
+  }
+
   <dialog.Dialog aria-label="Open a plan" on.close={on.close()}>
     <h2>"Open a plan"</h2>
-    <label>
-      "Saved copy"
-      <input
-        type="file"
-        accept=".json"
-        on.change={
-          for file in event.files { files.open(file) }
-          on.close()
-        }
-      />
-    </label>
+    <uploads.DropZone class="empty" on.files={open(value)}>
+      <p>"Drop a saved copy here, or"</p>
+      <uploads.FileButton accept=".json" on.files={open(value)}>"Choose a file"</uploads.FileButton>
+    </uploads.DropZone>
     <footer><button on.click={on.close()}>"Close"</button></footer>
   </dialog.Dialog>
 }

@@ -1,4 +1,6 @@
+import json
 import test_tabs { css, open_tab }
+import ../fete { ben, dev, small_plan }
 
 with test_tabs
 
@@ -47,4 +49,18 @@ test "a warning about a post leads to it in the plan" {
   tab.click("To sort out 2")
   tab.click("Show: Field Gate has no shift for 10:00–13:00.")
   expect tab.is_focused("Name of Field Gate")
+}
+
+test "with no reserves, only someone who is free for all of it is offered" {
+  set_time_limit(120s)
+  var plan = small_plan()
+  plan.remove_volunteer(dev)
+  plan.remove_volunteer(ben)
+  tab = open_tab("/")
+  tab.store(:unsent, "plan", json.encode(plan))
+  tab.click("To sort out 2")
+  expect tab.texts(css(".stand-ins button")) == ["Ann already there"]
+  tab.click("Ann drops out")
+  expect tab.texts(css(".vacancies .caption"))
+    == ["Nobody is free for all of it", "Nobody is free for all of it"]
 }

@@ -61,3 +61,39 @@ test "undoing an edit that was issued calls for another revision, until the issu
   tab.click("Take it back")
   expect tab.texts(css(".summary h2")) == ["59 new slips to print"]
 }
+
+test "a corrected name is flagged, and the stub has only the new one" {
+  tab = open_tab("/")
+  tab.type("Slip for", "Alan Frith")
+  tab.click("Mark this slip as issued")
+  tab.type("Name of Alan Frith", "Alan Firth")
+  tab.press("enter")
+  expect tab.texts(css("main .line-struck, main .line-added, main .stub-name"))
+    == ["Was Alan Frith", "New Alan Firth", "Alan Firth Rev. 2"]
+}
+
+test "a newcomer doesn't inherit the issued slip of one who was undone" {
+  tab = open_tab("/")
+  tab.type("New volunteers", "Abe")
+  tab.click("Add volunteers")
+  tab.type("Slip for", "Abe")
+  tab.click("Mark this slip as issued")
+  tab.click("Undo")
+  tab.type("New volunteers", "Ada")
+  tab.click("Add volunteers")
+  tab.type("Slip for", "Ada")
+  expect tab.texts(css(".slip-status, main .stamp b")) == ["Not issued yet", "Revision 1"]
+}
+
+test "two tabs keep one record" {
+  set_time_limit(120s)
+  first = open_tab("/")
+  second = open_tab("/")
+  second.click("Next slip")
+  first.click("Mark this slip as issued")
+  second.click("Mark this slip as issued")
+  first.click("Issue 58")
+
+  // Taking back the first tab's issue would erase the second's too.
+  expect not first.is_visible("Take back the last issue")
+}

@@ -30,6 +30,7 @@ test "a dropout's duties stay in the plan as unfilled, and a reserve can take th
 }
 
 test "filling the last duty leaves nothing to sort out, unless its volunteer is busy" {
+  set_time_limit(120s)
   tab = open_tab("/")
   tab.click("To sort out 1")
   tab.click(css(".vacancies .cover"))

@@ -19,12 +19,17 @@ pub const bens_shift = ShiftId(8)
 pub const gate_key = ThingId(10)
 pub const bens_stop = StopId(12)
 
-pub fn small_plan() -> Plan {
+pub fn plan_without_duties() -> Plan {
   var plan = Plan()
   plan.set_heading(Heading { title: "Fete", date: "1 May" })
   for name in ["Ann", "Ben", "Cat", "Dev"] { plan.add_volunteer(Volunteer { name }) }
   plan.add_post(Post { name: "Gate", spot: "By the oak.", instructions: "Keep it shut." })
   plan.add_post(Post { name: "Hall" })
+  plan
+}
+
+pub fn small_plan() -> Plan {
+  var plan = plan_without_duties()
   plan.add_shift(Shift { post: gate, start: 480, end: 600, cover: :filled(ann) })
   plan.add_shift(Shift { post: gate, start: 600, end: 720, cover: :filled(ben) })
   plan.add_shift(Shift { post: hall, start: 480, end: 780, cover: :filled(cat) })

@@ -1,4 +1,5 @@
-import ./fete { ann, ben, cat, dev, gate, small_plan }
+import ./checks
+import ./fete { ann, ben, cat, dev, gate, plan_without_duties, small_plan }
 import ./plan { Post, Volunteer }
 
 fn read(plan: Plan, who: VolunteerId, part: Part) -> List<Text> {
@@ -36,6 +37,32 @@ test "the people on each side of a dropout are told that the duty is unfilled" {
     "10:00 Gate: Relieved by nobody yet (unfilled)",
   ]
   expect read(plan, cat, :day)[1] == "12:30 Hall: Get Key from nobody yet (unfilled)"
+}
+
+// Ben leaves the Gate as Cat comes, and `both` has a shift beside each of them.
+fn with_double_shift(both: Cover) -> Plan {
+  var plan = plan_without_duties()
+  plan.add_shift(Shift { post: gate, start: 480, end: 600, cover: both })
+  plan.add_shift(Shift { post: gate, start: 480, end: 600, cover: :filled(ben) })
+  plan.add_shift(Shift { post: gate, start: 600, end: 720, cover: :filled(cat) })
+  plan.add_shift(Shift { post: gate, start: 600, end: 720, cover: both })
+  plan
+}
+
+test "a dropout who was to stay on leaves other people's reliefs alone" {
+  var plan = with_double_shift(:filled(ann))
+  issued = write_all(plan)
+  plan.remove_volunteer(ann)
+  expect read(plan, ben, :day)[1] == "10:00 Gate: Relieved by Cat"
+  expect write_all(plan) == issued.filter((who, _) => who != ann)
+  expect checks.vacancies(plan).map(it => it.text)
+    == ["Stand at Gate 08:00–10:00", "Stand at Gate 10:00–12:00"]
+}
+
+test "two shifts that never had anybody aren't taken for one person's" {
+  plan = with_double_shift(:unfilled(""))
+  expect read(plan, ben, :day)[1] == "10:00 Gate: Relieved by nobody yet (unfilled)"
+  expect read(plan, cat, :day)[0] == "10:00 Gate: Take over from nobody yet (unfilled)"
 }
 
 test "a reserve has a slip too" {

@@ -36,6 +36,35 @@ test "a late dropout gives a short stack of replacements, stamped and flagged" {
   expect tab.texts(css(".record td"))[..3] == ["Priya Nair", "Withdrawn", "1"]
 }
 
+test "a dropout from a double shift replaces only the slip that named them" {
+  set_time_limit(120s)
+  tab = open_tab("/")
+  tab.click("Car Park shift 5: Owen Pryce")
+  tab.type("Find or add a volunteer", "Dan Kowalski")
+  tab.press("enter")
+  tab.click("Issue 60")
+  tab.click("Mark as issued")
+  tab.click("Dan Kowalski drops out")
+  for should_reload in [false, true] {
+    if should_reload { tab.reload() }
+    tab.click("Issue 1")
+    expect tab.texts(css("main .head-name, main .stamp b, main .line-struck, main .line-added")) == [
+      "Stuart Bell",
+      "Revision 2",
+      "Was 13:30 Car Park Take over from Dan Kowalski 07700 900166",
+      "New 13:30 Car Park Take over from nobody yet (unfilled)",
+    ]
+    tab.click("To sort out 3")
+    expect tab.texts(css(".vacancies h2, .vacancies li p"))[..3]
+      == ["Dan Kowalski dropped out", "Stand at Car Park 07:30–10:30", "Stand at Car Park 10:30–13:30"]
+  }
+
+  tab.click("Jo Whitlock stands in for Dan Kowalski")
+  tab.click("Issue 2")
+  expect tab.texts(css(".summary h2, main .head-name"))
+    == ["2 replacements to print", "Jo Whitlock", "Stuart Bell"]
+}
+
 test "a slip needs reissuing only while its words differ from the issued copy" {
   tab = open_tab("/")
   expect tab.texts(css(".slip-status")) == ["Not issued yet"]

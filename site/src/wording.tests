@@ -1,6 +1,7 @@
 import ./checks
 import ./fete { ann, ben, cat, dev, gate, plan_without_duties, small_plan }
 import ./plan { Post, Volunteer }
+import ./sketches { Pass, Turn, plan_of }
 
 fn read(plan: Plan, who: VolunteerId, part: Part) -> List<Text> {
   write_all(plan)[who]
@@ -63,6 +64,26 @@ test "two shifts that never had anybody aren't taken for one person's" {
   plan = with_double_shift(:unfilled(""))
   expect read(plan, ben, :day)[1] == "10:00 Gate: Relieved by nobody yet (unfilled)"
   expect read(plan, cat, :day)[0] == "10:00 Gate: Take over from nobody yet (unfilled)"
+}
+
+test "a dropout only blanks their own name on other slips" (turns: List<Turn>, passes: List<Pass>) {
+  var plan = plan_of(turns, passes)
+  for dropout in [ben, ann, dev] {
+    (name, issued) = (plan.name_of(dropout), write_all(plan))
+    plan.remove_volunteer(dropout)
+    for who, lines in write_all(plan) {
+      blanked = issued[who].map(line => {
+        if line.partner == name { Line { ..line, partner: nobody_yet, phone: "" } } else { line }
+      })
+
+      // Lines that differ only in a name are in order of it, so a blanked one may move among them.
+      expect if blanked == issued[who] { lines == blanked } else { are_same_lines(lines, blanked) }
+    }
+  }
+}
+
+fn are_same_lines(these: [Line], those: [Line]) -> Bool {
+  (these + those).all(line => these.count(it => it == line) == those.count(it => it == line))
 }
 
 test "a reserve has a slip too" {

@@ -48,15 +48,19 @@ test "a dropout from a double shift replaces only the slip that named them" {
   for should_reload in [false, true] {
     if should_reload { tab.reload() }
     tab.click("Issue 1")
-    expect tab.texts(css("main .head-name, main .stamp b, main .line-struck, main .line-added")) == [
-      "Stuart Bell",
-      "Revision 2",
-      "Was 13:30 Car Park Take over from Dan Kowalski 07700 900166",
-      "New 13:30 Car Park Take over from nobody yet (unfilled)",
-    ]
+    expect tab.texts(css("main .head-name, main .stamp b, main .line-struck, main .line-added"))
+      == [
+        "Stuart Bell",
+        "Revision 2",
+        "Was 13:30 Car Park Take over from Dan Kowalski 07700 900166",
+        "New 13:30 Car Park Take over from nobody yet (unfilled)",
+      ]
     tab.click("To sort out 3")
-    expect tab.texts(css(".vacancies h2, .vacancies li p"))[..3]
-      == ["Dan Kowalski dropped out", "Stand at Car Park 07:30–10:30", "Stand at Car Park 10:30–13:30"]
+    expect tab.texts(css(".vacancies h2, .vacancies li p"))[..3] == [
+      "Dan Kowalski dropped out",
+      "Stand at Car Park 07:30–10:30",
+      "Stand at Car Park 10:30–13:30",
+    ]
   }
 
   tab.click("Jo Whitlock stands in for Dan Kowalski")

@@ -97,8 +97,9 @@ fn arrivals(shifts: [Shift], leaving: Shift) -> List<Shift> {
 
 fn stays_on(shifts: [Shift], shift: Shift) -> Bool { shifts.any(next => continues(next, shift)) }
 
+// A dropout's shifts still count as one person's, or everyone else would be paired afresh.
 fn continues(next: Shift, shift: Shift) -> Bool {
-  shift.cover is :filled(_) and next.cover == shift.cover and follows(next, shift)
+  shift.cover != :unfilled("") and next.cover == shift.cover and follows(next, shift)
 }
 
 fn follows(next: Shift, shift: Shift) -> Bool { shift.start < next.start <= shift.end < next.end }

@@ -86,6 +86,20 @@ fn are_same_lines(these: [Line], those: [Line]) -> Bool {
   (these + those).all(line => these.count(it => it == line) == those.count(it => it == line))
 }
 
+test "a thing that goes there and back in a minute is held before it's given" {
+  plan = plan_of(
+    [],
+    [
+      Pass { item: :key, to: :ann, place: :gate, hour: 8 },
+      Pass { item: :key, to: :ben, place: :gate, hour: 9 },
+      Pass { item: :key, to: :ann, place: :gate, hour: 9 },
+    ],
+  )
+  expect read(plan, ann, :day)[1..]
+    == ["09:00 Gate: Give Key to Ben", "09:00 Gate: Get Key from Ben"]
+  expect read(plan, ben, :day) == ["09:00 Gate: Get Key from Ann", "09:00 Gate: Give Key to Ann"]
+}
+
 test "a reserve has a slip too" {
   expect read(small_plan(), dev, :day).is_empty()
   expect read(small_plan(), dev, :stub) == ["In reserve: No duties yet. Stay within reach."]

@@ -15,6 +15,32 @@ test "moving a handover moves it on both slips" {
     == "13:10 Tea Tent Get Gate key from Priya Nair 07700 900114"
 }
 
+test "a key that arrives as it's put away is got before it's left" {
+  tab = open_tab("/")
+  tab.type("Time of Gate key handover 5", "17:00")
+  tab.press("enter")
+  tab.type("Slip for", "Colin Hartley")
+  expect tab.texts(css("main .box-day .line")).filter(it => it.starts_with("17:00")) == [
+    "17:00 Walk HQ Get Gate key from Gareth Bevan 07700 900127",
+    "17:00 Walk HQ Leave Gate key here",
+    "17:00 Walk HQ Leave Radio 1 here",
+    "17:00 Walk HQ Leave Radio 2 here",
+    "17:00 Walk HQ Finish. Nobody relieves you",
+  ]
+}
+
+test "a key that's passed straight on is picked up before it's given" {
+  tab = open_tab("/")
+  tab.type("Time of Gate key handover 2", "07:00")
+  tab.press("enter")
+  tab.type("Slip for", "Margaret Okafor")
+  expect tab.texts(css("main .box-day .line")).filter(it => it.starts_with("07:00")) == [
+    "07:00 Walk HQ Pick up Gate key",
+    "07:00 Walk HQ Give Gate key to Tom Ashworth 07700 900101",
+    "07:00 Walk HQ On duty until 12:00",
+  ]
+}
+
 test "removing a handover joins the people on each side of it" {
   tab = open_tab("/")
   tab.click("Remove Gate key handover 4")

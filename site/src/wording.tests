@@ -1,7 +1,8 @@
 import ./checks
+import ./custody
 import ./fete { ann, ben, cat, dev, gate, plan_without_duties, small_plan }
 import ./plan { Post, Volunteer }
-import ./sketches { Pass, Turn, plan_of }
+import ./sketches { Item, Pass, Turn, plan_of }
 
 fn read(plan: Plan, who: VolunteerId, part: Part) -> List<Text> {
   write_all(plan)[who]
@@ -98,6 +99,93 @@ test "a thing that goes there and back in a minute is held before it's given" {
   expect read(plan, ann, :day)[1..]
     == ["09:00 Gate: Give Key to Ben", "09:00 Gate: Get Key from Ben"]
   expect read(plan, ben, :day) == ["09:00 Gate: Get Key from Ann", "09:00 Gate: Give Key to Ann"]
+}
+
+test "read from the top, no slip parts with a thing that isn't held" (passes: List<Pass>) {
+  for _, lines in write_all(plan_of([], passes)) {
+    for item in Item.all {
+      var held = 0
+      for line in lines.filter(it => it.text.contains(item.title)) {
+        if line.kind == :get { held += 1 }
+        if line.kind == :give { held -= 1 }
+        expect held >= 0
+      }
+    }
+  }
+}
+
+data Step { kind: Kind, time: Text, place: Text, partner: Text }
+
+fn step_of(line: Line) -> Step {
+  Step { kind: line.kind, time: line.time, place: line.label, partner: line.partner }
+}
+
+// What Follow shows someone doing with a thing.
+fn followed(plan: Plan, thing: ThingId, who: VolunteerId) -> List<Step> {
+  var steps = List<Step>()
+  var from: Cover? = none
+  for leg in custody.route(plan, thing) {
+    (time, place, to) = (clock.text(leg.stop.time), plan.post_name(leg.stop.post), leg.stop.holder)
+    if from == to { continue }
+    if from == :filled(who) {
+      steps.push(Step { kind: :give, time, place, partner: called(plan, to) })
+    }
+
+    if to == :filled(who) {
+      steps.push(Step { kind: :get, time, place, partner: called(plan, from) })
+    }
+
+    from = to
+  }
+
+  steps
+}
+
+fn called(plan: Plan, cover: Cover?) -> Text {
+  match cover {
+    some(:filled(who)) => plan.name_of(who)
+    some(:unfilled(_)) => nobody_yet
+    none => ""
+  }
+}
+
+test "a thing's lines come in the order that Follow shows" (passes: List<Pass>) {
+  plan = plan_of([], passes)
+  key = plan.things.keys()[Int(Item.key)]
+  for who, lines in write_all(plan) {
+    shown = lines.filter(it => it.kind.part == :day and it.text.contains("Key"))
+    expect shown.map(step_of) == followed(plan, key, who)
+  }
+}
+
+test "only a thing that's passed straight on leaves the usual order" (
+  turns: List<Turn>,
+  passes: List<Pass>,
+) {
+  plan = plan_of(turns, passes)
+  for who, lines in write_all(plan) {
+    var others = lines.filter(it => it.kind.part == :day)
+    for thing in plan.things.keys() {
+      steps = followed(plan, thing, who)
+      for i in 1..steps.size {
+        if steps[i].kind != :give or steps[i].time != steps[i - 1].time { continue }
+        at = find_pair(others, plan.thing_name(thing), steps[i - 1..i + 1])
+          else panic("getting a thing isn't directly before parting with it")
+        others.remove_range(at, at + 2)
+      }
+    }
+
+    expect others == others.sorted_by(it => (it.time, Int(it.kind), it.label, it.text, it.partner))
+  }
+}
+
+fn find_pair(lines: [Line], thing_name: Str, steps: [Step]) -> Int? {
+  for at in 0..lines.size - 1 {
+    pair = lines[at..at + 2].filter(it => it.text.contains(thing_name))
+    if pair.map(step_of) == steps { return at }
+  }
+
+  none
 }
 
 test "a reserve has a slip too" {

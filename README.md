@@ -28,6 +28,8 @@ Work is saved in the browser as you type. **File** saves or opens a copy, which 
 
 **A dropout changes only the slips that named them.** Those say "nobody yet (unfilled)" in place of the name and phone, and no other line comes, goes or changes its words. It's proved that when one person's shifts at a post become unfilled, every shift there keeps its relief (handovers.stet). That whole slips keep the rule, things and all, is only tested, on generated plans. There is one limit. A dropout is remembered by name, so two dropouts with the very same name count as one person, and if one's shift runs on into the other's at a post, its reliefs may be paired afresh.
 
+**Read from the top, a slip never has someone give or leave a thing that they don't yet hold.** A thing's lines come in the order that Follow shows, however often it changes hands in a minute. The order of a slip's lines is only tested, on generated plans.
+
 It's proved too that the File menu replaces a plan and its record only after a yes. What the page draws and prints, Undo, saving, the warnings and the ranking of stand-ins are only tested.
 
 ## Decisions
@@ -35,6 +37,7 @@ It's proved too that the File menu replaces a plan and its record only after a y
 - An event fits in one day. Walking time between posts isn't checked.
 - A thing's holder keeps it until its next handover, so each time and place is written once.
 - Reliefs are worked out from the shifts. Someone who starts at your post just as you finish relieves you, or else someone who came during your shift and stays longer. Several people are paired in the order they're written. Someone who stays on for another shift is left out of that pairing, even after they drop out. Other unfilled shifts each count as a different person's.
+- Within a minute, a slip has you part with things, finish, take over, start, and then get things. But if you get a thing and part with it in that minute, the line for getting it stands directly before the one for parting with it. The stub has you report to the place of your first line.
 - A volunteer with no duties is in reserve, and gets a slip that says so. A slip gives the phone number of each person its volunteer meets.
 - Undo covers the plan, for up to 200 steps, until a reload or an edit in another tab. It never un-issues a slip, since the paper is still in someone's hand. A mistaken issue has its own **Take back** button, until a reload.
 - The page can't tell whether the printer worked, so marking is a separate step. It warns if a slip has changed since it was last sent to print.

@@ -14,6 +14,7 @@ pub fn Handover.involves(self, who: VolunteerId) -> Bool {
   @from == :filled(who) or @to == :filled(who)
 }
 
+// Each thing's handovers are together, in the order of its route. A slip's order relies on that.
 pub fn all(plan: Plan) -> List<Handover> {
   // A thing never changes hands without a handover.
   claim every thing, _ in plan.things { has_every_pass(plan, thing, result) }

@@ -9,6 +9,7 @@ import ./plan { Cover, Plan, Shift, ThingId, VolunteerId, tidy }
 pub type Part = head | day | places | notes | stub
 
 // Lines of the day that share a minute come in this order: finish one job, then start the next.
+// But a thing that's passed straight on is got directly before it's parted with.
 pub table Kind | part: Part {
   event        | :head
   date         | :head
@@ -92,6 +93,7 @@ spec fn arranges(plan: Plan, line: Line, handover: Handover, other: Cover?) -> B
 }
 
 fn write(plan: Plan, all: [Handover], who: VolunteerId) -> List<Line> {
+  proved require every handover in all { handover.from != handover.to }
   claim tells_all(plan, all, who, result)
   claim invents_nothing(plan, all, who, result)
 
@@ -120,17 +122,53 @@ fn head_lines(plan: Plan, who: VolunteerId) -> List<Line> {
 // The order depends only on what the lines say. Otherwise deleting a duty and writing it again
 // could shuffle a slip, and call for a reprint.
 fn day_lines(plan: Plan, all: [Handover], who: VolunteerId, shifts: [Shift]) -> List<Line> {
+  proved require every handover in all { handover.from != handover.to }
   claim tells_all(plan, all, who, result)
   claim invents_nothing(plan, all, who, result)
 
-  given = all.filter(handover => handover.from == :filled(who))
-  taken = all.filter(handover => handover.to == :filled(who))
-  lines = shifts.map(shift => start_line(plan, shift))
-    + given.map(handover => giving_line(plan, handover))
-    + taken.map(handover => taking_line(plan, handover))
-  lines.sorted_by(
-    it => (it.time[..], Int(it.kind), it.label[..], it.text[..], it.partner[..], it.phone[..])
-  )
+  meetings = all.filter(handover => handover.involves(who))
+  lines = meetings.map(it => {
+    if it.from == :filled(who) { giving_line(plan, it) } else { taking_line(plan, it) }
+  }) + shifts.map(shift => start_line(plan, shift))
+
+  ranks = rank_all(lines, meetings)
+  List.filled_by(lines.size, i => i).sorted_by(i => ranks[i]).map(i => lines[i])
+}
+
+// What the day is sorted by: the time, then the kind of line, then the words.
+type Rank = (Text, Int, List<Text>)
+
+// `lines` starts with a line for each meeting. A thing's meetings are together, in the order of its
+// route, so its lines stay together and in that order wherever they have the same rank.
+fn rank_all(lines: [Line], meetings: [Handover]) -> List<Rank> {
+  var ranks = lines.map(line => rank(line, line))
+  for i in 1..meetings.size {
+    if lines[i].kind != :give or not share_thing_and_minute(meetings[i - 1], meetings[i]) {
+      continue
+    }
+
+    // The thing is passed straight on, which mustn't come before it was last parted with.
+    var together = rank(lines[i - 1], lines[i])
+    if i >= 2 and share_thing_and_minute(meetings[i - 2], meetings[i]) {
+      together = max(together, ranks[i - 2])
+    }
+
+    ranks[i - 1] = together
+    ranks[i] = together
+  }
+
+  ranks
+}
+
+// Lines that stand together go where the last of them would. Places count before partners, so that
+// a dropout can't change where someone's day begins.
+fn rank(first: Line, last: Line) -> Rank {
+  words = [last.label, last.text, first.label, last.partner, last.phone, first.partner, first.phone]
+  (last.time, Int(last.kind), words)
+}
+
+fn share_thing_and_minute(one: Handover, other: Handover) -> Bool {
+  one.subject == other.subject and one.time == other.time
 }
 
 fn start_line(plan: Plan, shift: Shift) -> Line {

@@ -101,6 +101,62 @@ test "a thing that goes there and back in a minute is held before it's given" {
   expect read(plan, ben, :day) == ["09:00 Gate: Get Key from Ann", "09:00 Gate: Give Key to Ann"]
 }
 
+test "a thing that comes back is given again after that, whatever the order of the words" {
+  plan = plan_of(
+    [],
+    [
+      Pass { item: :key, to: :ann, place: :gate, hour: 8 },
+      Pass { item: :radio, to: :ann, place: :gate, hour: 8 },
+      Pass { item: :key, to: none, place: :gate, hour: 9 },
+      Pass { item: :key, to: :ann, place: :gate, hour: 9 },
+      Pass { item: :key, to: :ben, place: :gate, hour: 9 },
+      Pass { item: :radio, to: :cat, place: :gate, hour: 9 },
+    ],
+  )
+  expect read(plan, ann, :day)[2..] == [
+    "09:00 Gate: Give Radio to Cat",
+    "09:00 Gate: Leave Key here",
+    "09:00 Gate: Pick up Key",
+    "09:00 Gate: Give Key to Ben",
+  ]
+}
+
+test "a dropout doesn't change where to report, when two things have one name" {
+  var plan = plan_of(
+    [],
+    [
+      Pass { item: :radio, to: :ann, place: :gate, hour: 8 },
+      Pass { item: :radio, to: :ben, place: :hall, hour: 8 },
+      Pass { item: :spare_radio, to: :ann, place: :hall, hour: 8 },
+      Pass { item: :spare_radio, to: :cat, place: :hall, hour: 8 },
+    ],
+  )
+  expect read(plan, ann, :stub)[0] == "Report to: Gate by 08:00"
+  plan.remove_volunteer(ben)
+  expect read(plan, ann, :stub)[0] == "Report to: Gate by 08:00"
+}
+
+test "the day reads the same whichever of two like things was written first" {
+  (one, other) = each((Item.radio, Item.spare_radio), (Item.spare_radio, Item.radio))
+  plan = plan_of(
+    [],
+    [
+      Pass { item: one, to: :ben, place: :gate, hour: 8 },
+      Pass { item: one, to: :ann, place: :gate, hour: 9 },
+      Pass { item: one, to: none, place: :gate, hour: 9 },
+      Pass { item: other, to: :cat, place: :gate, hour: 8 },
+      Pass { item: other, to: :ann, place: :gate, hour: 9 },
+      Pass { item: other, to: none, place: :gate, hour: 9 },
+    ],
+  )
+  expect read(plan, ann, :day) == [
+    "09:00 Gate: Get Radio from Ben",
+    "09:00 Gate: Leave Radio here",
+    "09:00 Gate: Get Radio from Cat",
+    "09:00 Gate: Leave Radio here",
+  ]
+}
+
 test "read from the top, no slip parts with a thing that isn't held" (passes: List<Pass>) {
   for _, lines in write_all(plan_of([], passes)) {
     for item in Item.all {

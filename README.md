@@ -26,7 +26,7 @@ Work is saved in the browser as you type. **File** saves or opens a copy, which 
 
 **Removing a volunteer leaves their duties visible as unfilled.** It's proved that their shifts and handovers stay at the same times and places, unfilled, that nobody else's change, and that no duty ever belongs to someone who isn't in the plan (plan.stet). Every unfilled duty is proved to be in the list to sort out (checks.stet).
 
-**A dropout changes only the slips that named them.** Those say "nobody yet (unfilled)" in place of the name and phone, and no other line comes, goes or changes its words. It's proved that when one person's shifts at a post become unfilled, every shift there keeps its relief (handovers.stet). That whole slips keep the rule, things and all, is only tested, on generated plans. There is one limit. A dropout is remembered by name, so two dropouts with the very same name count as one person, and if one's shift runs on into the other's at a post, its reliefs may be paired afresh.
+**A dropout changes only the slips that named them.** Those say "nobody yet (unfilled)" in place of the name and phone, and no other line comes, goes or changes its words. Within the limit below, it's proved that a dropout changes no relief at a post, except that those they were to give become unfilled (handovers.stet). That whole slips keep the rule, things and all, is only tested, on generated plans. There is one limit. A dropout is remembered by name, so two dropouts with the very same name count as one person, and if one's shift runs on into the other's at a post, its reliefs may be paired afresh.
 
 **Read from the top, a slip never has someone give or leave a thing that they don't yet hold.** A thing's lines come in the order that Follow shows, however often it changes hands in a minute. The order of a slip's lines is only tested, on generated plans.
 

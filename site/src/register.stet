@@ -53,6 +53,15 @@ pub fn Register.slip(self, who: VolunteerId, lines: [Line]) -> Slip {
   claim result.status != :changed or changes.without(result.lines, :added) == @copies[who].lines
   claim result.status != :changed or result.lines.any(it => it.mark != :same)
 
+  // A first issue has no flags, and a reprint is flagged against the copy that it replaced.
+  claim result.status != :unissued or result.lines.all(it => it.mark == :same)
+  claim result.status != :current or match @copies[who].replaced {
+    some(earlier) => changes.without(result.lines, :added) == earlier
+    none => result.lines.all(it => it.mark == :same)
+  }
+
+  claim result.who == who
+
   (revision, before): (Int, [Line]) = match @copies.get(who) {
     none => (1, lines)
     some(issued) if issued.lines != lines => (issued.revision + 1, issued.lines)
@@ -67,6 +76,17 @@ pub fn Register.issue(edit self, who: VolunteerId, lines: [Line], now: Moment) {
 
   // What's recorded is the revision that was stamped on the paper.
   claim @copies[who].revision == (old self).slip(who, lines).revision
+
+  // A lost slip is printed again just as it was, flags and all.
+  claim @slip(who, lines) == Slip { ..(old self).slip(who, lines), status: :current }
+
+  // Marking a slip twice changes nothing. Otherwise the record has when, and what it replaced.
+  claim if old @status(who, lines) == :current {
+    identical(self, old self)
+  } else {
+    @copies[who].at == now and @copies[who].replaced == (old @copies).get(who)?.lines
+  }
+
   claim every other: VolunteerId {
     other == who or @copies.get(other) == (old @copies).get(other)
   }

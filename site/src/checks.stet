@@ -21,6 +21,19 @@ pub fn vacancies(plan: Plan) -> List<Vacancy> {
     stop.holder is not some(:unfilled(_)) or any vacancy in result { vacancy.duty == :stop(id) }
   }
 
+  // Nothing else is on it, nothing is on it twice, and each is under the name of whoever left it.
+  claim every vacancy in result {
+    match vacancy.duty {
+      :shift(id) => plan.shifts.get(id)?.cover == :unfilled(vacancy.was)
+      :stop(id) => plan.stops.get(id)?.holder == :unfilled(vacancy.was)
+      :left_by(_) => false
+    }
+  }
+
+  claim result.size
+    == plan.shifts.keys().count(id => plan.shifts[id].cover is :unfilled(_))
+      + plan.stops.keys().count(id => plan.stops[id].holder is some(:unfilled(_)))
+
   plan.shifts.keys().filter_map(id => vacant_shift(plan, id))
     + plan.stops.keys().filter_map(id => vacant_stop(plan, id))
 }

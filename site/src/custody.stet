@@ -20,9 +20,37 @@ pub fn route(plan: Plan, thing: ThingId) -> List<Leg> {
     result[i - 1].stop.time <= result[i].stop.time and result[i - 1].until == result[i].stop.time
   }
 
+  claim result.last()?.until is none
+  claim result.size == plan.stops.values().count(stop => stop.thing == thing)
+
+  claim every i in 1..result.size {
+    result[i - 1].stop.time < result[i].stop.time
+      or appears_before(plan.stops.keys(), result[i - 1].id, result[i].id)
+  }
+
+  // Wherever Follow shows no gap, someone who's still in the plan has the thing, until it's put
+  // away.
+  claim every i, leg in result {
+    leg.is_gap() or match leg.stop.holder {
+      some(:filled(who)) => plan.volunteers.has(who)
+      some(:unfilled(_)) => false
+      none => i == result.size - 1
+    }
+  }
+
   ids = plan.stops.keys()
     .filter(id => plan.stops[id].thing == thing)
     .sorted_by(id => plan.stops[id].time)
+  spec written = plan.stops.keys().filter(id => plan.stops[id].thing == thing)
+  prove every j in 0..written.size {
+    every i in 0..j { appears_before(plan.stops.keys(), written[i], written[j]) }
+  }
+
+  prove every i in 1..ids.size {
+    plan.stops[ids[i - 1]].time < plan.stops[ids[i]].time
+      or appears_before(written, ids[i - 1], ids[i])
+  }
+
   List.filled_by(ids.size, i => Leg {
     id: ids[i],
     stop: plan.stops[ids[i]],
@@ -32,7 +60,15 @@ pub fn route(plan: Plan, thing: ThingId) -> List<Leg> {
 
 // Nobody holds the thing, either because the duty is unfilled or because it's left lying somewhere
 // until later. Being put away at the end of its day isn't a gap.
-pub fn Leg.is_gap(self) -> Bool { @stop.holder is not some(:filled(_)) and not @is_put_away() }
+pub fn Leg.is_gap(self) -> Bool {
+  claim result == match @stop.holder {
+    some(:filled(_)) => false
+    some(:unfilled(_)) => true
+    none => @until is not none
+  }
+
+  @stop.holder is not some(:filled(_)) and not @is_put_away()
+}
 
 pub fn Leg.is_put_away(self) -> Bool { @stop.holder is none and @until is none }
 

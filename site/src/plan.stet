@@ -117,6 +117,14 @@ pub fn Plan.remove_volunteer(edit self, who: VolunteerId) {
 
 // Moves every duty at once, as when a reserve takes on all that a dropout left.
 pub fn Plan.replace_cover(edit self, from: Cover, to: Cover) {
+  // Only the names on duties change, and none does if the stand-in isn't in the plan.
+  claim identical(self, Plan { ..old self, shifts: @shifts, stops: @stops })
+  claim if to is :filled(who) and not @volunteers.has(who) {
+    identical(self, old self)
+  } else {
+    moves_duties(old self, self, from, to)
+  }
+
   if not is_known(@volunteers, to) { return }
   for _, edit shift in @shifts {
     if shift.cover == from { shift.cover = to }
@@ -125,6 +133,26 @@ pub fn Plan.replace_cover(edit self, from: Cover, to: Cover) {
   for _, edit stop in @stops {
     if stop.holder == from { stop.holder = to }
   }
+}
+
+// Every duty keeps its id, its time, its place and its turn, and those of `from` go to `to`.
+pub spec fn moves_duties(before: Plan, after: Plan, from: Cover, to: Cover) -> Bool {
+  after.shifts.keys() == before.shifts.keys()
+    and after.stops.keys() == before.stops.keys()
+    and (every id, shift in before.shifts { after.shifts.get(id) == shift.moved(from, to) })
+    and (every id, stop in before.stops { after.stops.get(id) == stop.moved(from, to) })
+}
+
+pub spec fn Cover.moved(self, from: Cover, to: Cover) -> Cover {
+  if self == from { to } else { self }
+}
+
+pub spec fn Shift.moved(self, from: Cover, to: Cover) -> Shift {
+  Shift { ..self, cover: @cover.moved(from, to) }
+}
+
+pub spec fn Stop.moved(self, from: Cover, to: Cover) -> Stop {
+  Stop { ..self, holder: if @holder == from { to } else { @holder } }
 }
 
 pub fn Plan.add_post(edit self, post: Post) -> ignorable PostId {

@@ -1,8 +1,10 @@
 // A handover is one record that both people's slips are written from. It passes on either a post,
 // when one shift relieves another, or a thing.
 import ./clock { Time }
-import ./custody
-import ./plan { Cover, Plan, PostId, Shift, ThingId, VolunteerId }
+import ./custody { Leg }
+import ./plan { Cover, Plan, PostId, Shift, Stop, ThingId, VolunteerId }
+
+part proofs/handovers
 
 pub type Subject = post | thing(ThingId)
 
@@ -14,10 +16,19 @@ pub fn Handover.involves(self, who: VolunteerId) -> Bool {
   @from == :filled(who) or @to == :filled(who)
 }
 
-// Each thing's handovers are together, in the order of its route. A slip's order relies on that.
 pub fn all(plan: Plan) -> List<Handover> {
-  // A thing never changes hands without a handover.
+  // There's one for each shift's end and each stop on a thing's route, and nothing more.
+  claim result == called_for(plan)
+
+  // A thing never changes hands without a handover, and its first holder is told to pick it up.
   claim every thing, _ in plan.things { has_every_pass(plan, thing, result) }
+  claim every thing, _ in plan.things { has_first_pick_up(plan, thing, result) }
+
+  // Nobody is left at a post with no word of when to go.
+  claim every _, shift in plan.shifts { has_end(plan, shift, result) }
+
+  // Nobody is sent to a handover that the plan doesn't give them.
+  claim every handover in result { handover.from != handover.to and is_planned(plan, handover) }
 
   reliefs = plan.posts.keys().flat_map(post => of_post(plan, post))
   passes = plan.things.keys().flat_map(thing => of_thing(plan, thing))
@@ -26,9 +37,86 @@ pub fn all(plan: Plan) -> List<Handover> {
   }
 
   prove every thing, _ in plan.things { has_every_pass(plan, thing, passes) }
+  prove every _, shift in plan.shifts { has_end(plan, shift, called_for(plan)) } by {
+    end_is_called_for(plan, shift)
+  }
+
+  proof only_the_planned_is_called_for(plan)
 
   // Someone who stays on, or keeps a thing, doesn't hand over to themselves.
   (reliefs + passes).filter(handover => handover.from != handover.to)
+}
+
+// Each thing's handovers are together, in the order of its route.
+pub spec fn called_for(plan: Plan) -> [Handover] {
+  ends = plan.posts.keys().flat_map(post => shift_ends(shifts_at(plan, post)))
+  passes = plan.things.keys().flat_map(thing => passes_along(custody.route(plan, thing)))
+  (ends + passes).filter(handover => handover.from != handover.to)
+}
+
+pub spec fn shifts_at(plan: Plan, post: PostId) -> [Shift] {
+  plan.shifts.values().filter(shift => shift.post == post)
+}
+
+pub spec fn shift_ends(shifts: [Shift]) -> [Handover] {
+  range_list(0, shifts.size).map(i => Handover {
+    subject: :post,
+    time: shifts[i].end,
+    post: shifts[i].post,
+    from: shifts[i].cover,
+    to: due_relief(shifts, i),
+  })
+}
+
+pub spec fn passes_along(legs: [Leg]) -> [Handover] {
+  range_list(0, legs.size).map(i => Handover {
+    subject: :thing(legs[i].stop.thing),
+    time: legs[i].stop.time,
+    post: legs[i].stop.post,
+    from: if i == 0 { none } else { legs[i - 1].stop.holder },
+    to: legs[i].stop.holder,
+  })
+}
+
+spec fn has_first_pick_up(plan: Plan, thing: ThingId, handovers: [Handover]) -> Bool {
+  stop = custody.route(plan, thing).first()?.stop else return true
+  stop.holder is none or handovers.has(Handover {
+    subject: :thing(thing),
+    time: stop.time,
+    post: stop.post,
+    from: none,
+    to: stop.holder,
+  })
+}
+
+// A shift's end goes unannounced only if its volunteer is still on duty there afterward.
+spec fn has_end(plan: Plan, shift: Shift, handovers: [Handover]) -> Bool {
+  shift.cover is :unfilled(_)
+    or (any next in shifts_at(plan, shift.post) {
+      next.cover == shift.cover and next.start <= shift.end < next.end
+    })
+    or any it in handovers {
+      it.subject == :post
+        and it.time == shift.end
+        and it.post == shift.post
+        and it.from == shift.cover
+    }
+}
+
+spec fn is_planned(plan: Plan, handover: Handover) -> Bool {
+  match handover.subject {
+    :post => is_change_of_shift(shifts_at(plan, handover.post), handover)
+    :thing(thing) => any _, stop in plan.stops {
+      stop == Stop { thing, time: handover.time, post: handover.post, holder: handover.to }
+    }
+  }
+}
+
+spec fn is_change_of_shift(shifts: [Shift], handover: Handover) -> Bool {
+  (any shift in shifts { handover.from == shift.cover and handover.time == shift.end })
+    and (handover.to is none or any next in shifts {
+      handover.to == next.cover and next.start <= handover.time < next.end
+    })
 }
 
 spec fn has_every_pass(plan: Plan, thing: ThingId, handovers: [Handover]) -> Bool {
@@ -46,6 +134,7 @@ spec fn has_every_pass(plan: Plan, thing: ThingId, handovers: [Handover]) -> Boo
 }
 
 fn of_thing(plan: Plan, thing: ThingId) -> List<Handover> {
+  claim result == passes_along(custody.route(plan, thing))
   claim has_every_pass(plan, thing, result)
 
   legs = custody.route(plan, thing)
@@ -59,6 +148,8 @@ fn of_thing(plan: Plan, thing: ThingId) -> List<Handover> {
 }
 
 fn of_post(plan: Plan, post: PostId) -> List<Handover> {
+  claim result == shift_ends(shifts_at(plan, post))
+
   shifts = plan.shifts.values().filter(shift => shift.post == post)
   List.filled_by(shifts.size, i => Handover {
     subject: :post,
@@ -74,6 +165,15 @@ fn of_post(plan: Plan, post: PostId) -> List<Handover> {
 fn relief(shifts: [Shift], index: Size) -> Cover? {
   require index < shifts.size
 
+  claim result == due_relief(shifts, index)
+
+  // Nobody is told that no relief is coming when one is, or is relieved while they stay on.
+  claim (result is none) == every next in shifts {
+    not runs_into(shifts[index], next) and not can_relieve(shifts, next, shifts[index])
+  }
+
+  claim if any next in shifts { runs_into(shifts[index], next) } { result == shifts[index].cover }
+
   // Nobody is told to wait for a relief who won't be on duty when they leave.
   claim result is none or any next in shifts {
     result == next.cover and next.start <= shifts[index].end < next.end
@@ -83,11 +183,14 @@ fn relief(shifts: [Shift], index: Size) -> Cover? {
   if stays_on(shifts, leaving) { return leaving.cover }
   arriving = arrivals(shifts, leaving)
   turn = shifts[..index].count(other => other.end == leaving.end and not stays_on(shifts, other))
+  prove turn == shifts[..index].count(it => it.end == leaving.end and goes_off_duty(shifts, it))
   (arriving.get(turn) else try arriving.last()).cover
 }
 
 // Those who start just as a shift ends, or failing that, those who came during it and stay longer.
 fn arrivals(shifts: [Shift], leaving: Shift) -> List<Shift> {
+  claim result == relief_queue(shifts, leaving)
+
   later = shifts.filter(next => {
     follows(next, leaving) and not shifts.any(earlier => continues(next, earlier))
   })
@@ -96,7 +199,11 @@ fn arrivals(shifts: [Shift], leaving: Shift) -> List<Shift> {
   if on_the_dot.is_empty() { later } else { on_the_dot }
 }
 
-fn stays_on(shifts: [Shift], shift: Shift) -> Bool { shifts.any(next => continues(next, shift)) }
+fn stays_on(shifts: [Shift], shift: Shift) -> Bool {
+  claim result == not goes_off_duty(shifts, shift)
+
+  shifts.any(next => continues(next, shift))
+}
 
 // A dropout's shifts still count as one person's, or everyone else would be paired afresh.
 fn continues(next: Shift, shift: Shift) -> Bool {
@@ -104,6 +211,43 @@ fn continues(next: Shift, shift: Shift) -> Bool {
 }
 
 fn follows(next: Shift, shift: Shift) -> Bool { shift.start < next.start <= shift.end < next.end }
+
+// Who should relieve a shift. This and the spec functions below share no code with `relief`.
+pub spec fn due_relief(shifts: [Shift], index: Int) -> Cover? {
+  require 0 <= index < shifts.size
+
+  leaving = shifts[index]
+  if not goes_off_duty(shifts, leaving) { return leaving.cover }
+  queue = relief_queue(shifts, leaving)
+  if queue.size == 0 { return none }
+  turn = shifts[..index].count(it => it.end == leaving.end and goes_off_duty(shifts, it))
+  queue[min(turn, queue.size - 1)].cover
+}
+
+pub spec fn relief_queue(shifts: [Shift], leaving: Shift) -> [Shift] {
+  able = shifts.filter(next => can_relieve(shifts, next, leaving))
+  punctual = able.filter(next => next.start == leaving.end)
+  if punctual.size > 0 { punctual } else { able }
+}
+
+// They come after the shift starts and by the time it ends, stay longer, and weren't there already.
+pub spec fn can_relieve(shifts: [Shift], next: Shift, leaving: Shift) -> Bool {
+  leaving.start < next.start <= leaving.end < next.end
+    and every earlier in shifts { not runs_into(earlier, next) }
+}
+
+pub spec fn goes_off_duty(shifts: [Shift], shift: Shift) -> Bool {
+  every next in shifts { not runs_into(shift, next) }
+}
+
+// One person, or one dropout, has both shifts, with no break between them.
+pub spec fn runs_into(shift: Shift, next: Shift) -> Bool {
+  shift.start < next.start <= shift.end < next.end and match (shift.cover, next.cover) {
+    (:filled(one), :filled(other)) => one == other
+    (:unfilled(one), :unfilled(other)) => one == other and one != ""
+    else => false
+  }
+}
 
 // A dropout changes no relief at a post, except that those they were to give become unfilled.
 pub proof fn dropout_keeps_reliefs(

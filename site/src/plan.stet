@@ -222,6 +222,9 @@ fn Plan.admits_stop(self, stop: Stop) -> Bool {
 }
 
 pub fn Plan.name_of(self, id: VolunteerId) -> Text {
+  // A slip always has a name on it, and a dropout's duties never look as if nobody had them.
+  claim result != ""
+
   name_or(@volunteers.get(id)?.name else "", "Unnamed volunteer")
 }
 
@@ -234,7 +237,8 @@ pub fn Plan.thing_name(self, id: ThingId) -> Text {
 }
 
 fn name_or(name: Str, stand_in: Str) -> Text {
-  if name.is_blank() { stand_in } else { tidy(name) }
+  tidied = tidy(name)
+  if tidied.is_blank() { stand_in } else { tidied }
 }
 
 // Spare spaces don't show on paper, so they mustn't count as a change of wording.

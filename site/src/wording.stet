@@ -3,7 +3,10 @@
 import json { Json }
 import ./clock
 import ./handovers { Handover }
-import ./plan { Cover, Plan, Shift, ThingId, VolunteerId, tidy }
+import ./plan { Cover, Plan, PostId, Shift, ThingId, VolunteerId, tidy }
+
+part wording_rules
+part proofs/wording
 
 // The boxes of the printed form.
 pub type Part = head | day | places | notes | stub
@@ -41,60 +44,25 @@ pub const nobody_yet = "nobody yet (unfilled)"
 pub fn write_all(plan: Plan) -> Map<VolunteerId, List<Line>> {
   claim every who: VolunteerId { result.has(who) == plan.volunteers.has(who) }
 
-  // Every handover is on both people's slips, with the same time and place, and names the other.
+  // Every handover is on both people's slips, with the same time and place, and gives the other's
+  // name and phone.
   claim every who, lines in result { tells_all(plan, handovers.all(plan), who, lines) }
 
-  // Nobody is sent to meet someone who isn't expecting them.
+  // A slip has each of its volunteer's shifts, and all that they need to know to do their duties.
+  claim every who, lines in result { briefs_fully(plan, handovers.all(plan), who, lines) }
+
+  // It has nothing else, so nobody is sent to another's shift, or to someone who isn't expecting
+  // them.
   claim every who, lines in result { invents_nothing(plan, handovers.all(plan), who, lines) }
 
   all = handovers.all(plan)
   Map.of(plan.volunteers.keys(), who => (who, write(plan, all, who)))
 }
 
-spec fn tells_all(plan: Plan, all: [Handover], who: VolunteerId, lines: [Line]) -> Bool {
-  every handover in all {
-    (handover.from != :filled(who) or any line in lines { tells_giver(plan, line, handover) })
-      and (handover.to != :filled(who) or any line in lines { tells_taker(plan, line, handover) })
-  }
-}
-
-spec fn invents_nothing(plan: Plan, all: [Handover], who: VolunteerId, lines: [Line]) -> Bool {
-  every line in lines {
-    line.partner == "" or any handover in all {
-      (handover.from == :filled(who) and tells_giver(plan, line, handover))
-        or (handover.to == :filled(who) and tells_taker(plan, line, handover))
-    }
-  }
-}
-
-spec fn tells_giver(plan: Plan, line: Line, handover: Handover) -> Bool {
-  line.kind == (if handover.subject == :post { Kind.finish } else { Kind.give })
-    and arranges(plan, line, handover, handover.to)
-}
-
-spec fn tells_taker(plan: Plan, line: Line, handover: Handover) -> Bool {
-  line.kind == (if handover.subject == :post { Kind.relieve } else { Kind.get })
-    and arranges(plan, line, handover, handover.from)
-}
-
-spec fn arranges(plan: Plan, line: Line, handover: Handover, other: Cover?) -> Bool {
-  line.time == clock.text(handover.time)
-    and line.label == plan.post_name(handover.post)
-    and (if handover.subject is :thing(id) {
-      line.text.contains(plan.thing_name(id))
-    } else {
-      true
-    })
-    and match other {
-      some(:filled(id)) => line.partner == plan.name_of(id)
-      some(:unfilled(_)) => line.partner == nobody_yet
-      none => line.partner == ""
-    }
-}
-
 fn write(plan: Plan, all: [Handover], who: VolunteerId) -> List<Line> {
   proved require every handover in all { handover.from != handover.to }
   claim tells_all(plan, all, who, result)
+  claim briefs_fully(plan, all, who, result)
   claim invents_nothing(plan, all, who, result)
 
   shifts = plan.shifts.values().filter(shift => shift.cover == :filled(who))
@@ -102,15 +70,19 @@ fn write(plan: Plan, all: [Handover], who: VolunteerId) -> List<Line> {
   carried =
     plan.things.keys().filter(id => meetings.any(handover => handover.subject == :thing(id)))
   day = day_lines(plan, all, who, shifts)
-  head_lines(plan, who)
-    + day
-    + place_lines(plan, shifts, meetings)
-    + note_lines(plan, shifts, carried)
-    + stub_lines(plan, day, carried)
+  head = head_lines(plan, who)
+  places = place_lines(plan, shifts, meetings)
+  notes = note_lines(plan, shifts, carried)
+  stub = stub_lines(plan, day, carried)
+  prove meetings == meetings_of(all, who) and carried == things_in(plan, meetings)
+  proof boxes_brief_fully(plan, all, who, head, day, places, notes, stub)
+  proof boxes_invent_nothing(plan, all, who, head, day, places, notes, stub)
+  head + day + places + notes + stub
 }
 
 fn head_lines(plan: Plan, who: VolunteerId) -> List<Line> {
-  claim every line in result { line.partner == "" }
+  claim has_head(plan, who, result)
+  claim every line in result { is_head(plan, who, line) }
 
   [
     Line { kind: :event, text: tidy(plan.heading.title) },
@@ -123,13 +95,25 @@ fn head_lines(plan: Plan, who: VolunteerId) -> List<Line> {
 // could shuffle a slip, and call for a reprint.
 fn day_lines(plan: Plan, all: [Handover], who: VolunteerId, shifts: [Shift]) -> List<Line> {
   proved require every handover in all { handover.from != handover.to }
+  proved require shifts == shifts_of(plan, who)
   claim tells_all(plan, all, who, result)
+  claim has_shifts(plan, shifts, result)
   claim invents_nothing(plan, all, who, result)
 
   meetings = all.filter(handover => handover.involves(who))
   lines = meetings.map(it => {
     if it.from == :filled(who) { giving_line(plan, it) } else { taking_line(plan, it) }
   }) + shifts.map(shift => start_line(plan, shift))
+
+  prove tells_all(plan, all, who, lines)
+  prove every i, shift in shifts { tells_shift(plan, lines[meetings.size + i], shift) }
+  prove has_shifts(plan, shifts, lines)
+  prove invents_nothing(plan, all, who, lines)
+  in_order(lines, meetings)
+}
+
+fn in_order(lines: [Line], meetings: [Handover]) -> List<Line> {
+  claim includes(result, lines) and includes(lines, result)
 
   ranks = rank_all(lines, meetings)
   List.filled_by(lines.size, i => i).sorted_by(i => ranks[i]).map(i => lines[i])
@@ -172,6 +156,8 @@ fn share_thing_and_minute(one: Handover, other: Handover) -> Bool {
 }
 
 fn start_line(plan: Plan, shift: Shift) -> Line {
+  claim tells_shift(plan, result, shift)
+
   Line {
     kind: :start,
     time: clock.text(shift.start),
@@ -220,20 +206,56 @@ fn meeting_line(plan: Plan, handover: Handover, kind: Kind, text: Str, other: Co
 
 // Directions are given for every place that the volunteer goes to, even just for a handover.
 fn place_lines(plan: Plan, shifts: [Shift], meetings: [Handover]) -> List<Line> {
-  claim every line in result { line.partner == "" }
+  claim has_spots(plan, shifts, meetings, result)
+  claim every line in result { is_spot(plan, shifts, meetings, line) }
 
-  plan.posts.keys()
+  lines = plan.posts.keys()
     .filter(id => shifts.any(shift => shift.post == id) or meetings.any(it => it.post == id))
     .flat_map(id => paragraphs(:spot, plan.post_name(id), plan.posts[id].spot))
+  prove every id in plan.posts.keys() {
+    if goes_to(shifts, meetings, id) {
+      includes(lines, paragraphs(:spot, plan.post_name(id), plan.posts[id].spot))
+    }
+  }
+
+  lines
 }
 
 fn note_lines(plan: Plan, shifts: [Shift], carried: [ThingId]) -> List<Line> {
-  claim every line in result { line.partner == "" }
+  proved require every id in carried { plan.things.has(id) }
+  claim has_notes(plan, shifts, carried, result)
+  claim every line in result { is_note(plan, shifts, carried, line) }
 
   for_posts = plan.posts.keys()
     .filter(id => shifts.any(shift => shift.post == id))
     .flat_map(id => paragraphs(:note, plan.post_name(id), plan.posts[id].instructions))
+  prove every id in plan.posts.keys() {
+    if stands_at(shifts, id) {
+      includes(for_posts, paragraphs(:note, plan.post_name(id), plan.posts[id].instructions))
+    }
+  }
+
+  prove every id, post in plan.posts {
+    if stands_at(shifts, id) {
+      has_prose(for_posts, :note, plan.post_name(id), post.instructions)
+    }
+  }
+
+  prove every line in for_posts { is_note(plan, shifts, carried, line) }
   for_things = carried.flat_map(id => paragraphs(:note, plan.thing_name(id), plan.things[id].note))
+  prove every id in carried {
+    if plan.things.has(id) {
+      includes(for_things, paragraphs(:note, plan.thing_name(id), plan.things[id].note))
+    }
+  }
+
+  prove every line in for_things { is_note(plan, shifts, carried, line) }
+  prove every id, thing in plan.things {
+    if carried.has(id) {
+      has_prose(for_things, :note, plan.thing_name(id), thing.note)
+    }
+  }
+
   for_posts
     + for_things
     + paragraphs(:note, "Everyone", plan.heading.briefing)
@@ -241,7 +263,8 @@ fn note_lines(plan: Plan, shifts: [Shift], carried: [ThingId]) -> List<Line> {
 }
 
 fn stub_lines(plan: Plan, day: [Line], carried: [ThingId]) -> List<Line> {
-  claim every line in result { line.partner == "" }
+  claim has_receipts(plan, carried, result)
+  claim every line in result { is_stub(plan, carried, line) }
 
   report = match day.first() {
     some(first) => Line { kind: :report, label: "Report to", text: "{first.label} by {first.time}" }
@@ -254,5 +277,8 @@ fn stub_lines(plan: Plan, day: [Line], carried: [ThingId]) -> List<Line> {
 
 // Each paragraph is a line of its own, so that a change flags no more than it has to.
 fn paragraphs(kind: Kind, label: Str, prose: Str) -> List<Line> {
+  claim has_prose(result, kind, label, prose)
+  claim every line in result { is_from_prose(line, kind, label, prose) }
+
   prose.lines().filter(it => not it.is_blank()).map(it => Line { kind, label, text: tidy(it) })
 }

@@ -1,0 +1,72 @@
+// The lemmas that carry what's claimed of each box over to the whole slip.
+part of wording
+
+spec fn includes(whole: [Line], piece: [Line]) -> Bool {
+  every line in piece { whole.has(line) }
+}
+
+proof fn prose_is_kept(whole: [Line], piece: [Line], kind: Kind, label: Str, prose: Str) {
+  about has_prose(whole, kind, label, prose), has_prose(piece, kind, label, prose)
+
+  require includes(whole, piece) and has_prose(piece, kind, label, prose)
+
+  claim has_prose(whole, kind, label, prose)
+}
+
+proof fn boxes_brief_fully(
+  plan: Plan,
+  all: [Handover],
+  who: VolunteerId,
+  head: [Line],
+  day: [Line],
+  places: [Line],
+  notes: [Line],
+  stub: [Line],
+) {
+  spec shifts = shifts_of(plan, who)
+  spec meetings = meetings_of(all, who)
+  spec carried = things_in(plan, meetings)
+  spec slip = head + day + places + notes + stub
+
+  require has_head(plan, who, head)
+  require tells_all(plan, all, who, day) and has_shifts(plan, shifts, day)
+  require has_spots(plan, shifts, meetings, places)
+  require has_notes(plan, shifts, carried, notes)
+  require has_receipts(plan, carried, stub)
+
+  claim tells_all(plan, all, who, slip) and briefs_fully(plan, all, who, slip)
+
+  prove includes(slip, head) and has_head(plan, who, slip)
+  prove includes(slip, day) and tells_all(plan, all, who, slip) and has_shifts(plan, shifts, slip)
+  prove includes(slip, places) and has_spots(plan, shifts, meetings, slip)
+  prove includes(slip, notes) and has_notes(plan, shifts, carried, slip)
+  prove includes(slip, stub) and has_receipts(plan, carried, slip)
+}
+
+proof fn boxes_invent_nothing(
+  plan: Plan,
+  all: [Handover],
+  who: VolunteerId,
+  head: [Line],
+  day: [Line],
+  places: [Line],
+  notes: [Line],
+  stub: [Line],
+) {
+  spec shifts = shifts_of(plan, who)
+  spec meetings = meetings_of(all, who)
+  spec carried = things_in(plan, meetings)
+
+  require every line in head { is_head(plan, who, line) }
+  require invents_nothing(plan, all, who, day)
+  require every line in places { is_spot(plan, shifts, meetings, line) }
+  require every line in notes { is_note(plan, shifts, carried, line) }
+  require every line in stub { is_stub(plan, carried, line) }
+
+  claim invents_nothing(plan, all, who, head + day + places + notes + stub)
+
+  prove invents_nothing(plan, all, who, head)
+  prove invents_nothing(plan, all, who, places)
+  prove invents_nothing(plan, all, who, notes)
+  prove invents_nothing(plan, all, who, stub)
+}

@@ -1,0 +1,200 @@
+// What the claims on slips mean. None of this runs.
+part of wording
+
+spec fn shifts_of(plan: Plan, who: VolunteerId) -> [Shift] {
+  plan.shifts.values().filter(shift => shift.cover == :filled(who))
+}
+
+spec fn meetings_of(all: [Handover], who: VolunteerId) -> [Handover] {
+  all.filter(handover => handover.from == :filled(who) or handover.to == :filled(who))
+}
+
+spec fn things_in(plan: Plan, meetings: [Handover]) -> [ThingId] {
+  plan.things.keys().filter(id => meetings.any(handover => handover.subject == :thing(id)))
+}
+
+spec fn tells_all(plan: Plan, all: [Handover], who: VolunteerId, lines: [Line]) -> Bool {
+  opaque
+  every handover in all {
+    (handover.from != :filled(who) or any line in lines { tells_giver(plan, line, handover) })
+      and (handover.to != :filled(who) or any line in lines { tells_taker(plan, line, handover) })
+  }
+}
+
+spec fn tells(plan: Plan, who: VolunteerId, line: Line, handover: Handover) -> Bool {
+  (handover.from == :filled(who) and tells_giver(plan, line, handover))
+    or (handover.to == :filled(who) and tells_taker(plan, line, handover))
+}
+
+spec fn tells_giver(plan: Plan, line: Line, handover: Handover) -> Bool {
+  line.kind == (if handover.subject == :post { Kind.finish } else { Kind.give })
+    and arranges(plan, line, handover, handover.to)
+}
+
+spec fn tells_taker(plan: Plan, line: Line, handover: Handover) -> Bool {
+  line.kind == (if handover.subject == :post { Kind.relieve } else { Kind.get })
+    and arranges(plan, line, handover, handover.from)
+}
+
+spec fn arranges(plan: Plan, line: Line, handover: Handover, other: Cover?) -> Bool {
+  opaque
+  line.time == clock.text(handover.time)
+    and line.label == plan.post_name(handover.post)
+    and (if handover.subject is :thing(id) {
+      line.text.contains(plan.thing_name(id))
+    } else {
+      true
+    })
+    and match other {
+      some(:filled(id)) => line.partner == plan.name_of(id)
+        and line.phone == tidy(plan.volunteers.get(id)?.phone else "")
+      some(:unfilled(_)) => line.partner == nobody_yet and line.phone == ""
+      none => line.partner == "" and line.phone == ""
+    }
+}
+
+spec fn briefs_fully(plan: Plan, all: [Handover], who: VolunteerId, lines: [Line]) -> Bool {
+  opaque
+  (shifts, meetings) = (shifts_of(plan, who), meetings_of(all, who))
+  has_head(plan, who, lines)
+    and has_shifts(plan, shifts, lines)
+    and has_spots(plan, shifts, meetings, lines)
+    and has_notes(plan, shifts, things_in(plan, meetings), lines)
+    and has_receipts(plan, things_in(plan, meetings), lines)
+}
+
+spec fn invents_nothing(plan: Plan, all: [Handover], who: VolunteerId, lines: [Line]) -> Bool {
+  opaque
+  (shifts, meetings) = (shifts_of(plan, who), meetings_of(all, who))
+  every line in lines {
+    match line.kind {
+      :event | :date | :name => is_head(plan, who, line)
+      :give | :finish | :relieve | :get => any handover in all { tells(plan, who, line, handover) }
+      :start => any shift in shifts { tells_shift(plan, line, shift) }
+      :spot => is_spot(plan, shifts, meetings, line)
+      :note => is_note(plan, shifts, things_in(plan, meetings), line)
+      :report | :sign_for => is_stub(plan, things_in(plan, meetings), line)
+    }
+  }
+}
+
+spec fn has_head(plan: Plan, who: VolunteerId, lines: [Line]) -> Bool {
+  opaque
+  (title, date) = (tidy(plan.heading.title), tidy(plan.heading.date))
+  (title == "" or any line in lines { says(line, :event, "", title) })
+    and (date == "" or any line in lines { says(line, :date, "", date) })
+    and any line in lines { says(line, :name, "", plan.name_of(who)) }
+}
+
+spec fn is_head(plan: Plan, who: VolunteerId, line: Line) -> Bool {
+  opaque
+  says(line, :event, "", tidy(plan.heading.title))
+    or says(line, :date, "", tidy(plan.heading.date))
+    or says(line, :name, "", plan.name_of(who))
+}
+
+spec fn has_shifts(plan: Plan, shifts: [Shift], lines: [Line]) -> Bool {
+  opaque
+  every shift in shifts {
+    any line in lines { tells_shift(plan, line, shift) }
+  }
+}
+
+spec fn tells_shift(plan: Plan, line: Line, shift: Shift) -> Bool {
+  line.kind == :start
+    and line.time == clock.text(shift.start)
+    and line.label == plan.post_name(shift.post)
+    and line.text == "On duty until {clock.text(shift.end)}"
+    and names_nobody(line)
+}
+
+spec fn has_spots(plan: Plan, shifts: [Shift], meetings: [Handover], lines: [Line]) -> Bool {
+  opaque
+  every id, post in plan.posts {
+    not goes_to(shifts, meetings, id) or has_prose(lines, :spot, plan.post_name(id), post.spot)
+  }
+}
+
+spec fn is_spot(plan: Plan, shifts: [Shift], meetings: [Handover], line: Line) -> Bool {
+  opaque
+  any id, post in plan.posts {
+    goes_to(shifts, meetings, id) and is_from_prose(line, :spot, plan.post_name(id), post.spot)
+  }
+}
+
+spec fn goes_to(shifts: [Shift], meetings: [Handover], post: PostId) -> Bool {
+  stands_at(shifts, post) or any handover in meetings { handover.post == post }
+}
+
+spec fn stands_at(shifts: [Shift], post: PostId) -> Bool {
+  any shift in shifts { shift.post == post }
+}
+
+spec fn has_notes(plan: Plan, shifts: [Shift], carried: [ThingId], lines: [Line]) -> Bool {
+  opaque
+  for_posts = every id, post in plan.posts {
+    not stands_at(shifts, id) or has_prose(lines, :note, plan.post_name(id), post.instructions)
+  }
+
+  for_things = every id, thing in plan.things {
+    not carried.has(id) or has_prose(lines, :note, plan.thing_name(id), thing.note)
+  }
+
+  for_posts
+    and for_things
+    and has_prose(lines, :note, "Everyone", plan.heading.briefing)
+    and has_prose(lines, :note, "Any trouble", plan.heading.contact)
+}
+
+spec fn is_note(plan: Plan, shifts: [Shift], carried: [ThingId], line: Line) -> Bool {
+  opaque
+  for_post = any id, post in plan.posts {
+    stands_at(shifts, id) and is_from_prose(line, :note, plan.post_name(id), post.instructions)
+  }
+
+  for_thing = any id, thing in plan.things {
+    carried.has(id) and is_from_prose(line, :note, plan.thing_name(id), thing.note)
+  }
+
+  for_post
+    or for_thing
+    or is_from_prose(line, :note, "Everyone", plan.heading.briefing)
+    or is_from_prose(line, :note, "Any trouble", plan.heading.contact)
+}
+
+spec fn has_receipts(plan: Plan, carried: [ThingId], lines: [Line]) -> Bool {
+  opaque
+  every id in carried {
+    any line in lines { says(line, :sign_for, "Will carry", plan.thing_name(id)) }
+  }
+}
+
+spec fn is_stub(plan: Plan, carried: [ThingId], line: Line) -> Bool {
+  opaque
+  (line.kind == :report and line.time == "" and names_nobody(line))
+    or any id in carried { says(line, :sign_for, "Will carry", plan.thing_name(id)) }
+}
+
+spec fn has_prose(lines: [Line], kind: Kind, label: Str, prose: Str) -> Bool {
+  opaque
+  every paragraph in prose.lines() {
+    paragraph.is_blank() or any line in lines { says(line, kind, label, tidy(paragraph)) }
+  }
+}
+
+spec fn is_from_prose(line: Line, kind: Kind, label: Str, prose: Str) -> Bool {
+  opaque
+  any paragraph in prose.lines() {
+    not paragraph.is_blank() and says(line, kind, label, tidy(paragraph))
+  }
+}
+
+spec fn says(line: Line, kind: Kind, label: Str, text: Str) -> Bool {
+  line.kind == kind
+    and line.time == ""
+    and line.label == label
+    and line.text == text
+    and names_nobody(line)
+}
+
+spec fn names_nobody(line: Line) -> Bool { line.partner == "" and line.phone == "" }

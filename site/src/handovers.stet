@@ -30,6 +30,9 @@ pub fn all(plan: Plan) -> List<Handover> {
   // Nobody is sent to a handover that the plan doesn't give them.
   claim every handover in result { handover.from != handover.to and is_planned(plan, handover) }
 
+  // A slip's order relies on this.
+  claim is_in_route_order(result)
+
   reliefs = plan.posts.keys().flat_map(post => of_post(plan, post))
   passes = plan.things.keys().flat_map(thing => of_thing(plan, thing))
   prove every thing, _ in plan.things {
@@ -42,12 +45,12 @@ pub fn all(plan: Plan) -> List<Handover> {
   }
 
   proof only_the_planned_is_called_for(plan)
+  proof called_for_is_in_route_order(plan)
 
   // Someone who stays on, or keeps a thing, doesn't hand over to themselves.
   (reliefs + passes).filter(handover => handover.from != handover.to)
 }
 
-// Each thing's handovers are together, in the order of its route.
 pub spec fn called_for(plan: Plan) -> [Handover] {
   ends = plan.posts.keys().flat_map(post => shift_ends(shifts_at(plan, post)))
   passes = plan.things.keys().flat_map(thing => passes_along(custody.route(plan, thing)))
@@ -76,6 +79,35 @@ pub spec fn passes_along(legs: [Leg]) -> [Handover] {
     from: if i == 0 { none } else { legs[i - 1].stop.holder },
     to: legs[i].stop.holder,
   })
+}
+
+// Each thing's handovers are together and in order of time. The first picks it up, and each of the
+// others takes it from whoever the one before gave it to.
+pub spec fn is_in_route_order(handovers: [Handover]) -> Bool {
+  opaque
+  has_things_together(handovers) and every i, handover in handovers {
+    handover.subject == :post or handover.from == holder_after(handovers[..i], handover.subject)
+  }
+}
+
+pub spec fn has_things_together(handovers: [Handover]) -> Bool {
+  every last in 0..handovers.size {
+    every first in 0..last {
+      if pass_one_thing(handovers[first], handovers[last]) {
+        handovers[first].time <= handovers[last].time
+          and every i in first..last { handovers[i].subject == handovers[last].subject }
+      }
+    }
+  }
+}
+
+pub spec fn pass_one_thing(one: Handover, other: Handover) -> Bool {
+  one.subject != :post and one.subject == other.subject
+}
+
+pub spec fn holder_after(handovers: [Handover], subject: Subject) -> Cover? {
+  last = try handovers.last()
+  if last.subject == subject { last.to } else { none }
 }
 
 spec fn has_first_pick_up(plan: Plan, thing: ThingId, handovers: [Handover]) -> Bool {

@@ -42,3 +42,89 @@ proof fn ends_are_planned(plan: Plan, post: PostId) {
     relief_is_on_duty(shifts, i)
   }
 }
+
+proof fn called_for_is_in_route_order(plan: Plan) {
+  claim is_in_route_order(called_for(plan))
+
+  ends = plan.posts.keys().flat_map(post => shift_ends(shifts_at(plan, post)))
+  things = plan.things.keys()
+  routes_are_in_order(plan, ends, things)
+  skipping_keeps_route_order(
+    ends + things.flat_map(thing => passes_along(custody.route(plan, thing)))
+  )
+}
+
+proof fn routes_are_in_order(plan: Plan, ends: [Handover], things: [ThingId]) {
+  spec whole = ends + things.flat_map(thing => passes_along(custody.route(plan, thing)))
+
+  require every end in ends { end.subject == :post }
+  require every j in 0..things.size {
+    every i in 0..j { things[i] != things[j] }
+  }
+
+  claim is_in_route_order(whole)
+
+  if things.last() is some(last) {
+    others = things[..things.size - 1]
+    routes_are_in_order(plan, ends, others)
+    earlier = ends + others.flat_map(thing => passes_along(custody.route(plan, thing)))
+    passes = passes_along(custody.route(plan, last))
+    prove things == others + [last]
+    prove whole == earlier + passes
+    prove every handover in earlier { handover.subject != :thing(last) }
+    route_is_in_order(plan, last)
+    joining_keeps_route_order(earlier, passes, :thing(last))
+  }
+}
+
+proof fn route_is_in_order(plan: Plan, thing: ThingId) {
+  spec legs = custody.route(plan, thing)
+  claim is_in_route_order(passes_along(legs))
+  claim every pass in passes_along(legs) { pass.subject == :thing(thing) }
+
+  prove every j in 0..legs.size {
+    every i in 0..j { legs[i].stop.time <= legs[j].stop.time }
+  }
+}
+
+proof fn joining_keeps_route_order(earlier: [Handover], passes: [Handover], subject: Subject) {
+  require is_in_route_order(earlier) and every it in earlier { it.subject != subject }
+  require is_in_route_order(passes) and every it in passes { it.subject == subject }
+  claim is_in_route_order(earlier + passes)
+}
+
+proof fn skipping_keeps_route_order(handovers: [Handover]) {
+  spec kept = handovers.filter(handover => handover.from != handover.to)
+
+  require is_in_route_order(handovers)
+
+  claim is_in_route_order(kept)
+  claim if handovers.last() is some(last) and last.subject != :post {
+    holder_after(kept, last.subject) == last.to
+  }
+
+  filter_keeps_things_together(handovers, handover => handover.from != handover.to)
+  if handovers.last() is some(last) {
+    earlier = handovers[..handovers.size - 1]
+    skipping_keeps_route_order(earlier)
+    kept_earlier = earlier.filter(handover => handover.from != handover.to)
+    prove handovers == earlier + [last]
+    prove kept == if last.from != last.to { kept_earlier + [last] } else { kept_earlier }
+    last_is_beside_its_fellows(handovers)
+    prove last.subject == :post or last.from == holder_after(kept_earlier, last.subject)
+  }
+}
+
+pub proof fn last_is_beside_its_fellows(handovers: [Handover]) {
+  require has_things_together(handovers) and handovers.size > 0
+
+  spec last = handovers.size - 1
+  claim every it in handovers[..last] {
+    if pass_one_thing(it, handovers[last]) { handovers[last - 1].subject == it.subject }
+  }
+}
+
+pub proof fn filter_keeps_things_together(handovers: [Handover], keep: fn(Handover) -> Bool) {
+  require has_things_together(handovers)
+  claim has_things_together(handovers.filter(keep))
+}

@@ -8,6 +8,10 @@ pub type Time = Int where 0 <= it <= day
 // Every time has the same width, so that sorting the text sorts the times.
 pub fn text(time: Time) -> Text { "{(time / 60).zero_pad(2)}:{(time % 60).zero_pad(2)}" }
 
+pub proof fn texts_sort_as_times(one: Time, other: Time) {
+  claim (text(one) < text(other)) == (one < other)
+}
+
 pub fn span(start: Time, end: Time) -> Text { "{text(start)}–{text(end)}" }
 
 pub fn length(minutes: Int) -> Text {

@@ -2,10 +2,11 @@
 // so two slips read the same exactly when their lines are equal.
 import json { Json }
 import ./clock
-import ./handovers { Handover }
+import ./handovers { Handover, pass_one_thing }
 import ./plan { Cover, Plan, PostId, Shift, ThingId, VolunteerId, tidy }
 
 part wording_rules
+part proofs/day_order
 part proofs/wording
 
 // The boxes of the printed form.
@@ -55,15 +56,25 @@ pub fn write_all(plan: Plan) -> Map<VolunteerId, List<Line>> {
   // them.
   claim every who, lines in result { invents_nothing(plan, handovers.all(plan), who, lines) }
 
+  // The day can be done from the top: nobody is told to part with a thing that they don't yet hold.
+  claim every who, lines in result {
+    reads_in_order(plan, handovers.all(plan), who, day_of(lines))
+  }
+
+  claim every _, lines in result { reports_for_first(day_of(lines), lines) }
+
   all = handovers.all(plan)
   Map.of(plan.volunteers.keys(), who => (who, write(plan, all, who)))
 }
 
 fn write(plan: Plan, all: [Handover], who: VolunteerId) -> List<Line> {
   proved require every handover in all { handover.from != handover.to }
+  proved require handovers.is_in_route_order(all)
   claim tells_all(plan, all, who, result)
   claim briefs_fully(plan, all, who, result)
   claim invents_nothing(plan, all, who, result)
+  claim reads_in_order(plan, all, who, day_of(result))
+  claim reports_for_first(day_of(result), result)
 
   shifts = plan.shifts.values().filter(shift => shift.cover == :filled(who))
   meetings = all.filter(handover => handover.involves(who))
@@ -77,6 +88,7 @@ fn write(plan: Plan, all: [Handover], who: VolunteerId) -> List<Line> {
   prove meetings == meetings_of(all, who) and carried == things_in(plan, meetings)
   proof boxes_brief_fully(plan, all, who, head, day, places, notes, stub)
   proof boxes_invent_nothing(plan, all, who, head, day, places, notes, stub)
+  proof only_the_day_is_timed(plan, who, shifts, meetings, carried, head, day, places, notes, stub)
   head + day + places + notes + stub
 }
 
@@ -95,10 +107,13 @@ fn head_lines(plan: Plan, who: VolunteerId) -> List<Line> {
 // could shuffle a slip, and call for a reprint.
 fn day_lines(plan: Plan, all: [Handover], who: VolunteerId, shifts: [Shift]) -> List<Line> {
   proved require every handover in all { handover.from != handover.to }
+  proved require handovers.is_in_route_order(all)
   proved require shifts == shifts_of(plan, who)
   claim tells_all(plan, all, who, result)
   claim has_shifts(plan, shifts, result)
   claim invents_nothing(plan, all, who, result)
+  claim reads_in_order(plan, all, who, result)
+  claim every line in result { line.kind.part == :day }
 
   meetings = all.filter(handover => handover.involves(who))
   lines = meetings.map(it => {
@@ -109,14 +124,28 @@ fn day_lines(plan: Plan, all: [Handover], who: VolunteerId, shifts: [Shift]) -> 
   prove every i, shift in shifts { tells_shift(plan, lines[meetings.size + i], shift) }
   prove has_shifts(plan, shifts, lines)
   prove invents_nothing(plan, all, who, lines)
-  in_order(lines, meetings)
+  prove every line in lines { line.kind.part == :day }
+  prove meetings == meetings_of(all, who)
+  prove every i, meeting in meetings { tells(plan, who, lines[i], meeting) }
+  proof meetings_alternate(all, who)
+  proof lines_alternate(plan, who, lines, meetings)
+  order = day_order(lines, meetings)
+  proof order_follows_routes(plan, who, lines, meetings, order)
+  proof reordering_keeps_lines(plan, all, who, lines, order.map(i => lines[i]))
+  order.map(i => lines[i])
 }
 
-fn in_order(lines: [Line], meetings: [Handover]) -> List<Line> {
-  claim includes(result, lines) and includes(lines, result)
+// Gives the position in `lines` of each line of the day, from the top.
+fn day_order(lines: [Line], meetings: [Handover]) -> List<Int> {
+  proved require gets_then_gives(lines, meetings)
+  claim is_day_order(lines, meetings, result)
 
   ranks = rank_all(lines, meetings)
-  List.filled_by(lines.size, i => i).sorted_by(i => ranks[i]).map(i => lines[i])
+  order = List.filled_by(lines.size, i => i).sorted_by(i => ranks[i])
+  prove is_shuffle(order, lines.size)
+  prove is_sorted_by(order, ranks)
+  proof ranks_give_day_order(lines, meetings, ranks, order)
+  order
 }
 
 // What the day is sorted by: the time, then the kind of line, then the words.
@@ -125,8 +154,16 @@ type Rank = (Text, Int, List<Text>)
 // `lines` starts with a line for each meeting. A thing's meetings are together, in the order of its
 // route, so its lines stay together and in that order wherever they have the same rank.
 fn rank_all(lines: [Line], meetings: [Handover]) -> List<Rank> {
+  proved require gets_then_gives(lines, meetings)
+  claim ranks_follow_routes(lines, meetings, result, meetings.size)
+
   var ranks = lines.map(line => rank(line, line))
   for i in 1..meetings.size {
+    invariant ranks_follow_routes(lines, meetings, ranks, i)
+    invariant every k, line in lines {
+      (k < i and line.kind != :give) or ranks[k].1 == Int(line.kind)
+    }
+
     if lines[i].kind != :give or not share_thing_and_minute(meetings[i - 1], meetings[i]) {
       continue
     }
@@ -263,7 +300,7 @@ fn note_lines(plan: Plan, shifts: [Shift], carried: [ThingId]) -> List<Line> {
 }
 
 fn stub_lines(plan: Plan, day: [Line], carried: [ThingId]) -> List<Line> {
-  claim has_receipts(plan, carried, result)
+  claim reports_for_first(day, result) and has_receipts(plan, carried, result)
   claim every line in result { is_stub(plan, carried, line) }
 
   report = match day.first() {

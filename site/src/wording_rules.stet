@@ -78,6 +78,58 @@ spec fn invents_nothing(plan: Plan, all: [Handover], who: VolunteerId, lines: [L
   }
 }
 
+spec fn day_of(lines: [Line]) -> [Line] { lines.filter(line => line.kind.part == :day) }
+
+// The day has one line for each meeting and each shift, in order of time.
+spec fn reads_in_order(plan: Plan, all: [Handover], who: VolunteerId, day: [Line]) -> Bool {
+  opaque
+  meetings = meetings_of(all, who)
+  day.size == meetings.size + shifts_of(plan, who).size
+    and (every j in 0..day.size {
+      every i in 0..j { day[i].time <= day[j].time }
+    })
+    and any rows: List<Int> { follows_routes(plan, who, meetings, day, rows) }
+}
+
+// Lines hold no ids, and two may read alike, so `rows` says which is meant for each meeting.
+spec fn follows_routes(
+  plan: Plan,
+  who: VolunteerId,
+  meetings: [Handover],
+  day: [Line],
+  rows: [Int],
+) -> Bool {
+  opaque
+  rows.size == meetings.size and every i, meeting in meetings {
+    0 <= rows[i] < day.size
+      and tells(plan, who, day[rows[i]], meeting)
+      and (every k in 0..i {
+        if pass_one_thing(meetings[k], meeting) { rows[k] < rows[i] } else { rows[k] != rows[i] }
+      })
+      and if meeting.subject != :post and meeting.from == :filled(who) {
+        was_got(who, meetings, i)
+          and (meetings[i - 1].time != meeting.time or rows[i] == rows[i - 1] + 1)
+      }
+  }
+}
+
+// The meeting before this one gave them the same thing.
+spec fn was_got(who: VolunteerId, meetings: [Handover], i: Int) -> Bool {
+  0 < i < meetings.size
+    and meetings[i - 1].subject == meetings[i].subject
+    and meetings[i - 1].to == :filled(who)
+}
+
+// The stub sends someone to the first line of their day, and only a reserve has no such line.
+spec fn reports_for_first(day: [Line], lines: [Line]) -> Bool {
+  (any line in lines { line.kind == :report }) and every line in lines {
+    line.kind != :report or match day.first() {
+      some(first) => line.label == "Report to" and line.text == "{first.label} by {first.time}"
+      none => line.label == "In reserve"
+    }
+  }
+}
+
 spec fn has_head(plan: Plan, who: VolunteerId, lines: [Line]) -> Bool {
   opaque
   (title, date) = (tidy(plan.heading.title), tidy(plan.heading.date))

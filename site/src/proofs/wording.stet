@@ -70,3 +70,46 @@ proof fn boxes_invent_nothing(
   prove invents_nothing(plan, all, who, notes)
   prove invents_nothing(plan, all, who, stub)
 }
+
+proof fn only_the_day_is_timed(
+  plan: Plan,
+  who: VolunteerId,
+  shifts: [Shift],
+  meetings: [Handover],
+  carried: [ThingId],
+  head: [Line],
+  day: [Line],
+  places: [Line],
+  notes: [Line],
+  stub: [Line],
+) {
+  spec slip = head + day + places + notes + stub
+
+  require every line in head { is_head(plan, who, line) }
+  require every line in day { line.kind.part == :day }
+  require every line in places { is_spot(plan, shifts, meetings, line) }
+  require every line in notes { is_note(plan, shifts, carried, line) }
+  require reports_for_first(day, stub) and every line in stub { is_stub(plan, carried, line) }
+
+  claim day_of(slip) == day and reports_for_first(day, slip)
+
+  prove every line in head { line.kind.part == :head }
+  prove every line in places { line.kind == :spot }
+  prove every line in notes { line.kind == :note }
+  prove every line in stub { line.kind.part == :stub }
+  prove day_of(head) == [] and day_of(places) == [] and day_of(notes) == [] and day_of(stub) == []
+}
+
+proof fn reordering_keeps_lines(
+  plan: Plan,
+  all: [Handover],
+  who: VolunteerId,
+  lines: [Line],
+  day: [Line],
+) {
+  require includes(day, lines) and includes(lines, day)
+  require tells_all(plan, all, who, lines) and has_shifts(plan, shifts_of(plan, who), lines)
+  require invents_nothing(plan, all, who, lines)
+  claim tells_all(plan, all, who, day) and has_shifts(plan, shifts_of(plan, who), day)
+  claim invents_nothing(plan, all, who, day)
+}

@@ -1,6 +1,8 @@
 // Who holds a thing at each moment of the day.
 import ./clock { Time }
-import ./plan { Plan, Stop, StopId, ThingId }
+import ./plan { Cover, Plan, Stop, StopId, ThingId, moves_duties }
+
+part proofs/custody
 
 // The stretch from one stop until the next. The last one has no end.
 pub data Leg { key id: StopId, stop: Stop, until: Time? }

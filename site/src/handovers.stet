@@ -2,8 +2,11 @@
 // when one shift relieves another, or a thing.
 import ./clock { Time }
 import ./custody { Leg }
-import ./plan { Cover, Plan, PostId, Shift, Stop, ThingId, VolunteerId }
+import ./plan {
+  Cover, Plan, PostId, Shift, Stop, ThingId, VolunteerId, drops_out, is_first_of_name,
+}
 
+part proofs/dropout_handovers
 part proofs/handovers
 
 pub type Subject = post | thing(ThingId)
@@ -279,68 +282,4 @@ pub spec fn runs_into(shift: Shift, next: Shift) -> Bool {
     (:unfilled(one), :unfilled(other)) => one == other and one != ""
     else => false
   }
-}
-
-// A dropout changes no relief at a post, except that those they were to give become unfilled.
-pub proof fn dropout_keeps_reliefs(
-  before: [Shift],
-  after: [Shift],
-  who: VolunteerId,
-  name: Text,
-  index: Size,
-) {
-  // Two dropouts with the very same name can't be told apart.
-  require name != "" and every shift in before { shift.cover != :unfilled(name) }
-  require after == before.map(shift => vacated_shift(shift, who, name)) and index < before.size
-  claim relief(after, index) == relief(before, index).map(cover => vacated(cover, who, name))
-
-  // The same shifts run on into each other.
-  prove every i in 0..before.size {
-    every j in 0..before.size {
-      continues(after[i], after[j]) == continues(before[i], before[j])
-    }
-  }
-
-  prove every i in 0..before.size { stays_on(after, after[i]) == stays_on(before, before[i]) }
-  prove every i in 0..before.size {
-    after.any(it => continues(after[i], it)) == before.any(it => continues(before[i], it))
-  }
-
-  // So this one has the same turn among those who leave, and the same arrivals to choose from.
-  leaving = before[index]
-  prove after[..index].count(it => it.end == leaving.end and not stays_on(after, it))
-    == before[..index].count(it => it.end == leaving.end and not stays_on(before, it))
-  filter_after_map(
-    before,
-    shift => vacated_shift(shift, who, name),
-    next => follows(next, leaving) and not before.any(it => continues(next, it)),
-    next => follows(next, leaving) and not after.any(it => continues(next, it)),
-  )
-  filter_after_map(
-    before.filter(next => follows(next, leaving) and not before.any(it => continues(next, it))),
-    shift => vacated_shift(shift, who, name),
-    next => next.start == leaving.end,
-    next => next.start == leaving.end,
-  )
-  prove arrivals(after, leaving)
-    == arrivals(before, leaving).map(it => vacated_shift(it, who, name))
-  prove arrivals(after, after[index]) == arrivals(after, leaving)
-}
-
-spec fn vacated_shift(shift: Shift, who: VolunteerId, name: Text) -> Shift {
-  Shift { ..shift, cover: vacated(shift.cover, who, name) }
-}
-
-spec fn vacated(cover: Cover, who: VolunteerId, name: Text) -> Cover {
-  if cover == :filled(who) { :unfilled(name) } else { cover }
-}
-
-proof fn filter_after_map(
-  shifts: [Shift],
-  change: fn(Shift) -> Shift,
-  keep: fn(Shift) -> Bool,
-  keep_changed: fn(Shift) -> Bool,
-) {
-  require every shift in shifts { keep_changed(change(shift)) == keep(shift) }
-  claim shifts.map(change).filter(keep_changed) == shifts.filter(keep).map(change)
 }

@@ -111,8 +111,29 @@ pub fn Plan.remove_volunteer(edit self, who: VolunteerId) {
       == if stop.holder == :filled(who) { Stop { ..stop, holder: vacancy } } else { stop }
   }
 
+  // This ties it to the proof of what a dropout does to the slips.
+  claim drops_out(old self, self, who, old @name_of(who))
+
   @replace_cover(:filled(who), :unfilled(@name_of(who)))
   @volunteers.retain((id, _) => id != who)
+}
+
+pub spec fn drops_out(before: Plan, after: Plan, who: VolunteerId, name: Text) -> Bool {
+  name != ""
+    and moves_duties(before, after, :filled(who), :unfilled(name))
+    and after.heading == before.heading
+    and identical(after.posts, before.posts)
+    and identical(after.things, before.things)
+    and every id: VolunteerId {
+      after.volunteers.get(id) == if id == who { none } else { before.volunteers.get(id) }
+    }
+}
+
+// Two dropouts with the very same name can't be told apart, while the first's duties are unfilled.
+pub spec fn is_first_of_name(plan: Plan, name: Text) -> Bool {
+  vacancy = Cover.unfilled(name)
+  (every _, shift in plan.shifts { shift.cover != vacancy })
+    and every _, stop in plan.stops { stop.holder != vacancy }
 }
 
 // Moves every duty at once, as when a reserve takes on all that a dropout left.

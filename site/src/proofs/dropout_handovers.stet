@@ -1,0 +1,173 @@
+// What a dropout does to the handovers.
+part of handovers
+
+pub spec fn Handover.vacated(self, who: VolunteerId, name: Text) -> Handover {
+  Handover {
+    ..self,
+    from: if @from == :filled(who) { Cover.unfilled(name) } else { @from },
+    to: if @to == :filled(who) { Cover.unfilled(name) } else { @to },
+  }
+}
+
+// No handover comes, goes or moves. The dropout's side of theirs becomes unfilled.
+pub proof fn dropout_keeps_handovers(before: Plan, after: Plan, who: VolunteerId, name: Text) {
+  require drops_out(before, after, who, name) and is_first_of_name(before, name)
+  claim called_for(after) == called_for(before).map(it => it.vacated(who, name))
+
+  (posts, things) = (before.posts.keys(), before.things.keys())
+  prove every post in posts {
+    shift_ends(shifts_at(after, post))
+      == shift_ends(shifts_at(before, post)).map(it => it.vacated(who, name))
+  } by {
+    dropout_keeps_ends(before, after, who, name, post)
+  }
+
+  prove every thing in things {
+    passes_along(custody.route(after, thing))
+      == passes_along(custody.route(before, thing)).map(it => it.vacated(who, name))
+  } by {
+    dropout_keeps_passes(before, after, who, name, thing)
+  }
+
+  ends = posts.flat_map(post => shift_ends(shifts_at(before, post)))
+  passes = things.flat_map(thing => passes_along(custody.route(before, thing)))
+  flat_map_after_map(
+    posts,
+    post => shift_ends(shifts_at(before, post)),
+    post => shift_ends(shifts_at(after, post)),
+    it => it.vacated(who, name),
+  )
+  flat_map_after_map(
+    things,
+    thing => passes_along(custody.route(before, thing)),
+    thing => passes_along(custody.route(after, thing)),
+    it => it.vacated(who, name),
+  )
+  prove every post in posts { lacks_name(shift_ends(shifts_at(before, post)), name) } by {
+    ends_are_planned(before, post)
+  }
+
+  prove every thing in things { lacks_name(passes_along(custody.route(before, thing)), name) }
+  prove lacks_name(ends + passes, name)
+  filter_after_map(
+    ends + passes,
+    it => it.vacated(who, name),
+    it => it.from != it.to,
+    it => it.from != it.to,
+  )
+}
+
+spec fn lacks_name(handovers: [Handover], name: Text) -> Bool {
+  every it in handovers { it.from != :unfilled(name) and it.to != :unfilled(name) }
+}
+
+proof fn dropout_keeps_ends(before: Plan, after: Plan, who: VolunteerId, name: Text, post: PostId) {
+  spec shifts = shifts_at(before, post)
+
+  require drops_out(before, after, who, name) and is_first_of_name(before, name)
+
+  claim shift_ends(shifts_at(after, post)) == shift_ends(shifts).map(it => it.vacated(who, name))
+
+  prove after.shifts.values() == before.shifts.values().map(it => vacated_shift(it, who, name))
+  filter_after_map(
+    before.shifts.values(),
+    it => vacated_shift(it, who, name),
+    it => it.post == post,
+    it => it.post == post,
+  )
+  prove every i in 0..shifts.size {
+    due_relief(shifts_at(after, post), i) == due_relief(shifts, i).map(it => vacated(it, who, name))
+  } by {
+    dropout_keeps_reliefs(shifts, shifts_at(after, post), who, name, i)
+  }
+}
+
+proof fn dropout_keeps_passes(
+  before: Plan,
+  after: Plan,
+  who: VolunteerId,
+  name: Text,
+  thing: ThingId,
+) {
+  require drops_out(before, after, who, name)
+  claim passes_along(custody.route(after, thing))
+    == passes_along(custody.route(before, thing)).map(it => it.vacated(who, name))
+
+  custody.moving_duties_keeps_route(before, after, :filled(who), :unfilled(name), thing)
+}
+
+// A dropout changes no relief at a post, except that those they were to give become unfilled.
+pub proof fn dropout_keeps_reliefs(
+  before: [Shift],
+  after: [Shift],
+  who: VolunteerId,
+  name: Text,
+  index: Size,
+) {
+  // Two dropouts with the very same name can't be told apart.
+  require name != "" and every shift in before { shift.cover != :unfilled(name) }
+  require after == before.map(shift => vacated_shift(shift, who, name)) and index < before.size
+  claim relief(after, index) == relief(before, index).map(cover => vacated(cover, who, name))
+  claim due_relief(after, index)
+    == due_relief(before, index).map(cover => vacated(cover, who, name))
+
+  // The same shifts run on into each other.
+  prove every i in 0..before.size {
+    every j in 0..before.size {
+      continues(after[i], after[j]) == continues(before[i], before[j])
+    }
+  }
+
+  prove every i in 0..before.size { stays_on(after, after[i]) == stays_on(before, before[i]) }
+  prove every i in 0..before.size {
+    after.any(it => continues(after[i], it)) == before.any(it => continues(before[i], it))
+  }
+
+  // So this one has the same turn among those who leave, and the same arrivals to choose from.
+  leaving = before[index]
+  prove after[..index].count(it => it.end == leaving.end and not stays_on(after, it))
+    == before[..index].count(it => it.end == leaving.end and not stays_on(before, it))
+  filter_after_map(
+    before,
+    shift => vacated_shift(shift, who, name),
+    next => follows(next, leaving) and not before.any(it => continues(next, it)),
+    next => follows(next, leaving) and not after.any(it => continues(next, it)),
+  )
+  filter_after_map(
+    before.filter(next => follows(next, leaving) and not before.any(it => continues(next, it))),
+    shift => vacated_shift(shift, who, name),
+    next => next.start == leaving.end,
+    next => next.start == leaving.end,
+  )
+  prove arrivals(after, leaving)
+    == arrivals(before, leaving).map(it => vacated_shift(it, who, name))
+  prove arrivals(after, after[index]) == arrivals(after, leaving)
+}
+
+spec fn vacated_shift(shift: Shift, who: VolunteerId, name: Text) -> Shift {
+  Shift { ..shift, cover: vacated(shift.cover, who, name) }
+}
+
+spec fn vacated(cover: Cover, who: VolunteerId, name: Text) -> Cover {
+  if cover == :filled(who) { :unfilled(name) } else { cover }
+}
+
+pub proof fn filter_after_map<T: Exact>(
+  items: [T],
+  change: fn(T) -> T,
+  keep: fn(T) -> Bool,
+  keep_changed: fn(T) -> Bool,
+) {
+  require every item in items { keep_changed(change(item)) == keep(item) }
+  claim identical(items.map(change).filter(keep_changed), items.filter(keep).map(change))
+}
+
+proof fn flat_map_after_map<T: Exact>(
+  items: [T],
+  before: fn(T) -> [Handover],
+  after: fn(T) -> [Handover],
+  change: fn(Handover) -> Handover,
+) {
+  require every item in items { after(item) == before(item).map(change) }
+  claim items.flat_map(after) == items.flat_map(before).map(change)
+}

@@ -3,10 +3,13 @@
 import json { Json }
 import ./clock
 import ./handovers { Handover, pass_one_thing }
-import ./plan { Cover, Plan, PostId, Shift, ThingId, VolunteerId, tidy }
+import ./plan {
+  Cover, Plan, PostId, Shift, ThingId, VolunteerId, drops_out, is_first_of_name, tidy,
+}
 
 part wording_rules
 part proofs/day_order
+part proofs/dropout_slips
 part proofs/wording
 
 // The boxes of the printed form.
@@ -63,6 +66,17 @@ pub fn write_all(plan: Plan) -> Map<VolunteerId, List<Line>> {
 
   claim every _, lines in result { reports_for_first(day_of(lines), lines) }
 
+  // This is for the proof about a dropout.
+  claim every who, lines in result {
+    is_assembled(
+      plan,
+      who,
+      shifts_of(plan, who),
+      meetings_of(handovers.called_for(plan), who),
+      lines,
+    )
+  }
+
   all = handovers.all(plan)
   Map.of(plan.volunteers.keys(), who => (who, write(plan, all, who)))
 }
@@ -75,6 +89,7 @@ fn write(plan: Plan, all: [Handover], who: VolunteerId) -> List<Line> {
   claim invents_nothing(plan, all, who, result)
   claim reads_in_order(plan, all, who, day_of(result))
   claim reports_for_first(day_of(result), result)
+  claim is_assembled(plan, who, shifts_of(plan, who), meetings_of(all, who), result)
 
   shifts = plan.shifts.values().filter(shift => shift.cover == :filled(who))
   meetings = all.filter(handover => handover.involves(who))
@@ -114,12 +129,10 @@ fn day_lines(plan: Plan, all: [Handover], who: VolunteerId, shifts: [Shift]) -> 
   claim invents_nothing(plan, all, who, result)
   claim reads_in_order(plan, all, who, result)
   claim every line in result { line.kind.part == :day }
+  claim is_sorted_day(plan, who, shifts, meetings_of(all, who), result)
 
   meetings = all.filter(handover => handover.involves(who))
-  lines = meetings.map(it => {
-    if it.from == :filled(who) { giving_line(plan, it) } else { taking_line(plan, it) }
-  }) + shifts.map(shift => start_line(plan, shift))
-
+  lines = unsorted_day(plan, who, shifts, meetings)
   prove tells_all(plan, all, who, lines)
   prove every i, shift in shifts { tells_shift(plan, lines[meetings.size + i], shift) }
   prove has_shifts(plan, shifts, lines)
@@ -133,6 +146,14 @@ fn day_lines(plan: Plan, all: [Handover], who: VolunteerId, shifts: [Shift]) -> 
   proof order_follows_routes(plan, who, lines, meetings, order)
   proof reordering_keeps_lines(plan, all, who, lines, order.map(i => lines[i]))
   order.map(i => lines[i])
+}
+
+fn unsorted_day(plan: Plan, who: VolunteerId, shifts: [Shift], meetings: [Handover]) -> List<Line> {
+  meetings.map(it => line_for(plan, who, it)) + shifts.map(shift => start_line(plan, shift))
+}
+
+fn line_for(plan: Plan, who: VolunteerId, meeting: Handover) -> Line {
+  if meeting.from == :filled(who) { giving_line(plan, meeting) } else { taking_line(plan, meeting) }
 }
 
 // Gives the position in `lines` of each line of the day, from the top.

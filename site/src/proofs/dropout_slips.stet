@@ -1,0 +1,272 @@
+// What a dropout does to the slips.
+part of wording
+
+// `Plan.remove_volunteer` claims `drops_out`, with the dropout's name.
+pub proof fn dropout_changes_only_their_name(
+  before: Plan,
+  after: Plan,
+  who: VolunteerId,
+  name: Text,
+  reader: VolunteerId,
+) {
+  require drops_out(before, after, who, name)
+    and before.name_of(who) returns _
+    and name == before.name_of(who)
+  require is_first_of_name(before, name) and after.volunteers.has(reader)
+  require write_all(before) returns _ and write_all(after) returns _
+
+  spec issued = write_all(before)[reader]
+  spec now = write_all(after)[reader]
+
+  // A slip that didn't name them is the same, word for word, so it needs no reprint.
+  claim if every line in issued { line.partner != name } { now == issued }
+
+  shifts = shifts_of(before, reader)
+  met = meetings_of(handovers.called_for(before), reader)
+  meets = met.map(it => it.vacated(who, name))
+  dropout_keeps_duties(before, after, who, name, reader)
+  prove is_assembled(before, reader, shifts, met, issued)
+  dropout_keeps_slip(before, after, who, name, reader, shifts, met, issued, now)
+}
+
+proof fn dropout_keeps_slip(
+  before: Plan,
+  after: Plan,
+  who: VolunteerId,
+  name: Text,
+  reader: VolunteerId,
+  shifts: [Shift],
+  met: [Handover],
+  issued: [Line],
+  now: [Line],
+) {
+  spec meets = met.map(it => it.vacated(who, name))
+
+  require drops_out(before, after, who, name)
+    and before.name_of(who) returns _
+    and name == before.name_of(who)
+    and reader != who
+  require every it in met { it.involves(reader) }
+  require is_assembled(before, reader, shifts, met, issued)
+    and is_assembled(after, reader, shifts, meets, now)
+
+  claim if every line in issued { line.partner != name } { now == issued }
+
+  unfold is_assembled(before, reader, shifts, met, issued)
+  unfold is_assembled(after, reader, shifts, meets, now)
+  dropout_keeps_boxes(before, after, who, name, reader, shifts, met)
+  same_places(before, after, shifts, met, meets)
+  dropout_keeps_day(before, after, who, name, reader, shifts, met, day_of(issued), day_of(now))
+}
+
+proof fn dropout_keeps_duties(
+  before: Plan,
+  after: Plan,
+  who: VolunteerId,
+  name: Text,
+  reader: VolunteerId,
+) {
+  require drops_out(before, after, who, name) and is_first_of_name(before, name) and reader != who
+  claim shifts_of(after, reader) == shifts_of(before, reader)
+  claim meetings_of(handovers.called_for(after), reader)
+    == meetings_of(handovers.called_for(before), reader).map(it => it.vacated(who, name))
+
+  handovers.dropout_keeps_handovers(before, after, who, name)
+  prove after.shifts.values()
+    == before.shifts.values().map(it => it.moved(:filled(who), :unfilled(name)))
+  handovers.filter_after_map(
+    before.shifts.values(),
+    it => it.moved(:filled(who), :unfilled(name)),
+    it => it.cover == :filled(reader),
+    it => it.cover == :filled(reader),
+  )
+  handovers.filter_after_map(
+    handovers.called_for(before),
+    it => it.vacated(who, name),
+    it => it.from == :filled(reader) or it.to == :filled(reader),
+    it => it.from == :filled(reader) or it.to == :filled(reader),
+  )
+}
+
+proof fn dropout_keeps_boxes(
+  before: Plan,
+  after: Plan,
+  who: VolunteerId,
+  name: Text,
+  reader: VolunteerId,
+  shifts: [Shift],
+  met: [Handover],
+) {
+  spec meets = met.map(it => it.vacated(who, name))
+  spec carried = things_in(before, met)
+
+  require drops_out(before, after, who, name) and reader != who
+
+  claim things_in(after, meets) == carried
+  claim head_lines(after, reader) == head_lines(before, reader)
+  claim note_lines(after, shifts, carried) == note_lines(before, shifts, carried)
+
+  prove every id: ThingId {
+    meets.any(it => it.subject == :thing(id)) == met.any(it => it.subject == :thing(id))
+  }
+
+  prove after.volunteers.get(reader) == before.volunteers.get(reader)
+  prove after.things.keys() == before.things.keys()
+  filter_same(
+    before.things.keys(),
+    id => meets.any(it => it.subject == :thing(id)),
+    id => met.any(it => it.subject == :thing(id)),
+  )
+  unfold head_lines
+}
+
+proof fn same_places(
+  before: Plan,
+  after: Plan,
+  shifts: [Shift],
+  met: [Handover],
+  meets: [Handover],
+) {
+  require identical(after.posts, before.posts)
+  require meets.size == met.size and every i in 0..met.size { meets[i].post == met[i].post }
+  require place_lines(after, shifts, meets) returns _ and place_lines(before, shifts, met) returns _
+  claim place_lines(after, shifts, meets) == place_lines(before, shifts, met)
+
+  prove every id: PostId {
+    meets.any(it => it.post == id) == met.any(it => it.post == id)
+  }
+
+  prove after.posts.keys() == before.posts.keys()
+
+  filter_same(
+    before.posts.keys(),
+    id => shifts.any(shift => shift.post == id) or meets.any(it => it.post == id),
+    id => shifts.any(shift => shift.post == id) or met.any(it => it.post == id),
+  )
+  visited = before.posts.keys()
+    .filter(id => shifts.any(shift => shift.post == id) or met.any(it => it.post == id))
+  unfold place_lines
+  prove every id in visited { before.posts.has(id) }
+  prove place_lines(before, shifts, met)
+    == visited.flat_map(id => paragraphs(:spot, before.post_name(id), before.posts[id].spot))
+  prove place_lines(after, shifts, meets)
+    == visited.flat_map(id => paragraphs(:spot, after.post_name(id), after.posts[id].spot))
+}
+
+// This and `is_sorted_day` say how a slip is put together, so that two can be compared box by box.
+spec fn is_assembled(
+  plan: Plan,
+  who: VolunteerId,
+  shifts: [Shift],
+  meetings: [Handover],
+  slip: [Line],
+) -> Bool {
+  opaque
+  (day, carried) = (day_of(slip), things_in(plan, meetings))
+  is_sorted_day(plan, who, shifts, meetings, day)
+    and head_lines(plan, who) returns _
+    and place_lines(plan, shifts, meetings) returns _
+    and note_lines(plan, shifts, carried) returns _
+    and stub_lines(plan, day, carried) returns _
+    and slip
+      == head_lines(plan, who)
+        + day
+        + place_lines(plan, shifts, meetings)
+        + note_lines(plan, shifts, carried)
+        + stub_lines(plan, day, carried)
+}
+
+spec fn is_sorted_day(
+  plan: Plan,
+  who: VolunteerId,
+  shifts: [Shift],
+  meetings: [Handover],
+  day: [Line],
+) -> Bool {
+  opaque
+  unsorted_day(plan, who, shifts, meetings) returns _
+    and is_sorting(unsorted_day(plan, who, shifts, meetings), meetings, day)
+}
+
+spec fn is_sorting(lines: [Line], meetings: [Handover], day: [Line]) -> Bool {
+  gets_then_gives(lines, meetings)
+    and day_order(lines, meetings) returns _
+    and is_shuffle(day_order(lines, meetings), lines.size)
+    and day == day_order(lines, meetings).map(i => lines[i])
+}
+
+proof fn dropout_keeps_day(
+  before: Plan,
+  after: Plan,
+  who: VolunteerId,
+  name: Text,
+  reader: VolunteerId,
+  shifts: [Shift],
+  met: [Handover],
+  old_day: [Line],
+  new_day: [Line],
+) {
+  spec meets = met.map(it => it.vacated(who, name))
+
+  require drops_out(before, after, who, name)
+    and before.name_of(who) returns _
+    and name == before.name_of(who)
+    and reader != who
+  require every it in met { it.involves(reader) }
+  require is_sorted_day(before, reader, shifts, met, old_day)
+    and is_sorted_day(after, reader, shifts, meets, new_day)
+
+  claim if every line in old_day { line.partner != name } { new_day == old_day }
+
+  unfold is_sorted_day(before, reader, shifts, met, old_day)
+  unfold is_sorted_day(after, reader, shifts, meets, new_day)
+  old_lines = unsorted_day(before, reader, shifts, met)
+  new_lines = unsorted_day(after, reader, shifts, meets)
+  prove every i in 0..met.size {
+    if met[i].involves(who) {
+      old_lines[i].partner == name and new_lines[i] == blanked(old_lines[i], name)
+    } else {
+      new_lines[i] == old_lines[i]
+    }
+  } by {
+    dropout_blanks_line(before, after, who, name, reader, met[i])
+  }
+
+  prove every i in met.size..old_lines.size { new_lines[i] == old_lines[i] }
+  prove includes(old_day, old_lines)
+  prove if every line in old_day { line.partner != name } {
+    meets == met and new_lines == old_lines
+  }
+}
+
+spec fn blanked(line: Line, name: Text) -> Line {
+  if line.partner == name { Line { ..line, partner: nobody_yet, phone: "" } } else { line }
+}
+
+proof fn dropout_blanks_line(
+  before: Plan,
+  after: Plan,
+  who: VolunteerId,
+  name: Text,
+  reader: VolunteerId,
+  meeting: Handover,
+) {
+  require drops_out(before, after, who, name)
+    and before.name_of(who) returns _
+    and name == before.name_of(who)
+    and reader != who
+  require meeting.involves(reader)
+  require line_for(before, reader, meeting) returns _
+    and line_for(after, reader, meeting.vacated(who, name)) returns _
+
+  spec was = line_for(before, reader, meeting)
+  spec now = line_for(after, reader, meeting.vacated(who, name))
+  claim if meeting.involves(who) {
+    was.partner == name and now == blanked(was, name)
+  } else {
+    now == was
+  }
+
+  unfold giving_line
+  unfold taking_line
+}

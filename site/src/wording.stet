@@ -159,13 +159,16 @@ fn line_for(plan: Plan, who: VolunteerId, meeting: Handover) -> Line {
 // Gives the position in `lines` of each line of the day, from the top.
 fn day_order(lines: [Line], meetings: [Handover]) -> List<Int> {
   proved require gets_then_gives(lines, meetings)
-  claim is_day_order(lines, meetings, result)
+  claim is_permutation(result, range_list(0, lines.size)) and is_day_order(lines, meetings, result)
+  claim result.size == 0 or has_least_opening(lines, meetings, result[0])
 
   ranks = rank_all(lines, meetings)
   order = List.filled_by(lines.size, i => i).sorted_by(i => ranks[i])
+  prove List.filled_by(lines.size, i => i) == range_list(0, lines.size)
   prove is_shuffle(order, lines.size)
   prove is_sorted_by(order, ranks)
   proof ranks_give_day_order(lines, meetings, ranks, order)
+  proof least_rank_opens(lines, meetings, ranks, order)
   order
 }
 
@@ -177,10 +180,12 @@ type Rank = (Text, Int, List<Text>)
 fn rank_all(lines: [Line], meetings: [Handover]) -> List<Rank> {
   proved require gets_then_gives(lines, meetings)
   claim ranks_follow_routes(lines, meetings, result, meetings.size)
+  claim ranks_have_openings(lines, meetings, result, meetings.size)
 
   var ranks = lines.map(line => rank(line, line))
   for i in 1..meetings.size {
     invariant ranks_follow_routes(lines, meetings, ranks, i)
+    invariant ranks_have_openings(lines, meetings, ranks, i)
     invariant every k, line in lines {
       (k < i and line.kind != :give) or ranks[k].1 == Int(line.kind)
     }
@@ -323,6 +328,10 @@ fn note_lines(plan: Plan, shifts: [Shift], carried: [ThingId]) -> List<Line> {
 fn stub_lines(plan: Plan, day: [Line], carried: [ThingId]) -> List<Line> {
   claim reports_for_first(day, result) and has_receipts(plan, carried, result)
   claim every line in result { is_stub(plan, carried, line) }
+  claim result.size == carried.size + 1 and result[0].kind == :report
+  claim every i in 1..result.size {
+    says(result[i], :sign_for, "Will carry", plan.thing_name(carried[i - 1]))
+  }
 
   report = match day.first() {
     some(first) => Line { kind: :report, label: "Report to", text: "{first.label} by {first.time}" }

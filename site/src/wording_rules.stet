@@ -125,7 +125,7 @@ spec fn reports_for_first(day: [Line], lines: [Line]) -> Bool {
   (any line in lines { line.kind == :report }) and every line in lines {
     line.kind != :report or match day.first() {
       some(first) => line.label == "Report to" and line.text == "{first.label} by {first.time}"
-      none => line.label == "In reserve"
+      none => line.label == "In reserve" and line.text == "No duties yet. Stay within reach."
     }
   }
 }

@@ -206,3 +206,68 @@ proof fn rows_rise(lines: [Line], meetings: [Handover], order: [Int], i: Int) {
 
   if i > 0 { rows_rise(lines, meetings, order, i - 1) }
 }
+
+// Only the first of a thing's lines can be the first of the day.
+spec fn can_open(meetings: [Handover], i: Int) -> Bool {
+  not (0 < i < meetings.size and pass_one_thing(meetings[i - 1], meetings[i]))
+}
+
+// The start of such a line's rank, which has its time and place but nobody's name.
+type Opening = (Text, Int, Text, Text, Text)
+
+spec fn opening(lines: [Line], meetings: [Handover], i: Int) -> Opening {
+  require 0 <= i < lines.size
+
+  last = if is_passed_straight_on(lines, meetings, i + 1) { lines[i + 1] } else { lines[i] }
+  (lines[i].time, Int(last.kind), last.label, last.text, lines[i].label)
+}
+
+spec fn starts_with(rank: Rank, start: Opening) -> Bool {
+  rank.2.size >= 3 and (rank.0, rank.1, rank.2[0], rank.2[1], rank.2[2]) == start
+}
+
+// This covers the first `done` meetings.
+spec fn ranks_have_openings(lines: [Line], meetings: [Handover], ranks: [Rank], done: Int) -> Bool {
+  ranks.size == lines.size and every i, line in lines {
+    not can_open(meetings, i)
+      or if i + 1 < done {
+        starts_with(ranks[i], opening(lines, meetings, i))
+      } else {
+        starts_with(ranks[i], (line.time, Int(line.kind), line.label, line.text, line.label))
+      }
+  }
+}
+
+spec fn has_least_opening(lines: [Line], meetings: [Handover], first: Int) -> Bool {
+  0 <= first < lines.size and can_open(meetings, first) and every i in 0..lines.size {
+    not can_open(meetings, i) or opening(lines, meetings, first) <= opening(lines, meetings, i)
+  }
+}
+
+proof fn least_rank_opens(lines: [Line], meetings: [Handover], ranks: [Rank], order: [Int]) {
+  require is_day_order(lines, meetings, order) and is_sorted_by(order, ranks)
+  require ranks_have_openings(lines, meetings, ranks, meetings.size)
+  claim order.size == 0 or has_least_opening(lines, meetings, order[0])
+
+  if order.first() is some(first) {
+    prove row_of(order, first) == 0 and can_open(meetings, first)
+    prove every i in 0..lines.size { order.has(i) and ranks[first] <= ranks[i] }
+    prove every i in 0..lines.size {
+      if can_open(meetings, i) {
+        opening(lines, meetings, first) <= opening(lines, meetings, i)
+      }
+    } by {
+      starts_sort_as_ranks(
+        ranks[first],
+        ranks[i],
+        opening(lines, meetings, first),
+        opening(lines, meetings, i),
+      )
+    }
+  }
+}
+
+proof fn starts_sort_as_ranks(low: Rank, high: Rank, low_start: Opening, high_start: Opening) {
+  require low <= high and starts_with(low, low_start) and starts_with(high, high_start)
+  claim low_start <= high_start
+}

@@ -21,12 +21,24 @@ pub proof fn dropout_changes_only_their_name(
   // A slip that didn't name them is the same, word for word, so it needs no reprint.
   claim if every line in issued { line.partner != name } { now == issued }
 
+  // On any other, only their name and phone change. No line comes or goes, and the stub stays.
+  claim match_but_for(name, now, issued)
+
   shifts = shifts_of(before, reader)
   met = meetings_of(handovers.called_for(before), reader)
   meets = met.map(it => it.vacated(who, name))
   dropout_keeps_duties(before, after, who, name, reader)
   prove is_assembled(before, reader, shifts, met, issued)
   dropout_keeps_slip(before, after, who, name, reader, shifts, met, issued, now)
+}
+
+// Lines that differ only in a name are in order of it, so a blanked one may move among them.
+spec fn match_but_for(name: Text, these: [Line], those: [Line]) -> Bool {
+  is_permutation(these.map(line => blanked(line, name)), those.map(line => blanked(line, name)))
+}
+
+spec fn blanked(line: Line, name: Text) -> Line {
+  if line.partner == name { Line { ..line, partner: nobody_yet, phone: "" } } else { line }
 }
 
 proof fn dropout_keeps_slip(
@@ -51,12 +63,19 @@ proof fn dropout_keeps_slip(
     and is_assembled(after, reader, shifts, meets, now)
 
   claim if every line in issued { line.partner != name } { now == issued }
+  claim match_but_for(name, now, issued)
 
   unfold is_assembled(before, reader, shifts, met, issued)
   unfold is_assembled(after, reader, shifts, meets, now)
   dropout_keeps_boxes(before, after, who, name, reader, shifts, met)
   same_places(before, after, shifts, met, meets)
   dropout_keeps_day(before, after, who, name, reader, shifts, met, day_of(issued), day_of(now))
+  carried = things_in(before, met)
+  same_stub(before, after, day_of(issued), day_of(now), carried)
+  (head, stub) = (head_lines(before, reader), stub_lines(before, day_of(issued), carried))
+  rest = place_lines(before, shifts, met) + note_lines(before, shifts, carried) + stub
+  prove issued == head + day_of(issued) + rest and now == head + day_of(now) + rest
+  boxes_match(name, head, day_of(now), day_of(issued), rest)
 }
 
 proof fn dropout_keeps_duties(
@@ -217,6 +236,7 @@ proof fn dropout_keeps_day(
     and is_sorted_day(after, reader, shifts, meets, new_day)
 
   claim if every line in old_day { line.partner != name } { new_day == old_day }
+  claim match_but_for(name, new_day, old_day) and begin_alike(new_day, old_day)
 
   unfold is_sorted_day(before, reader, shifts, met, old_day)
   unfold is_sorted_day(after, reader, shifts, meets, new_day)
@@ -233,14 +253,11 @@ proof fn dropout_keeps_day(
   }
 
   prove every i in met.size..old_lines.size { new_lines[i] == old_lines[i] }
+  sortings_match(name, new_lines, meets, new_day, old_lines, met, old_day)
   prove includes(old_day, old_lines)
   prove if every line in old_day { line.partner != name } {
     meets == met and new_lines == old_lines
   }
-}
-
-spec fn blanked(line: Line, name: Text) -> Line {
-  if line.partner == name { Line { ..line, partner: nobody_yet, phone: "" } } else { line }
 }
 
 proof fn dropout_blanks_line(
@@ -269,4 +286,75 @@ proof fn dropout_blanks_line(
 
   unfold giving_line
   unfold taking_line
+}
+
+spec fn begin_alike(one: [Line], other: [Line]) -> Bool {
+  one.size == other.size
+    and (one.size == 0 or (one[0].time == other[0].time and one[0].label == other[0].label))
+}
+
+proof fn sortings_match(
+  name: Text,
+  new_lines: [Line],
+  meets: [Handover],
+  new_day: [Line],
+  old_lines: [Line],
+  met: [Handover],
+  old_day: [Line],
+) {
+  require is_sorting(new_lines, meets, new_day) and is_sorting(old_lines, met, old_day)
+  require new_lines.size == old_lines.size and meets.size == met.size
+  require every i, line in old_lines { new_lines[i] == line or new_lines[i] == blanked(line, name) }
+  require every i, it in met { meets[i].subject == it.subject and meets[i].time == it.time }
+  claim match_but_for(name, new_day, old_day) and begin_alike(new_day, old_day)
+
+  (new_order, old_order) = (day_order(new_lines, meets), day_order(old_lines, met))
+  shuffle_is_permutation(new_lines, new_order)
+  shuffle_is_permutation(old_lines, old_order)
+  permutation_map(new_day, new_lines, line => blanked(line, name))
+  permutation_map(old_day, old_lines, line => blanked(line, name))
+  prove new_lines.map(line => blanked(line, name)) == old_lines.map(line => blanked(line, name))
+  prove every i in 0..old_lines.size {
+    opening(new_lines, meets, i) == opening(old_lines, met, i)
+      and can_open(meets, i) == can_open(met, i)
+  }
+
+  prove old_lines.size == 0
+    or opening(new_lines, meets, new_order[0]) == opening(old_lines, met, old_order[0])
+}
+
+proof fn shuffle_is_permutation(lines: [Line], order: [Int]) {
+  require is_shuffle(order, lines.size) and is_permutation(order, range_list(0, lines.size))
+  claim is_permutation(order.map(i => lines[i]), lines)
+
+  prove range_list(0, lines.size).map(i => lines[i]) == lines
+}
+
+proof fn same_stub(
+  before: Plan,
+  after: Plan,
+  old_day: [Line],
+  new_day: [Line],
+  carried: [ThingId],
+) {
+  require identical(after.things, before.things) and begin_alike(new_day, old_day)
+  require stub_lines(after, new_day, carried) returns _
+    and stub_lines(before, old_day, carried) returns _
+  claim stub_lines(after, new_day, carried) == stub_lines(before, old_day, carried)
+
+  (now, was) = (stub_lines(after, new_day, carried), stub_lines(before, old_day, carried))
+  prove now.size == carried.size + 1 and was.size == now.size
+  prove now[0] == was[0]
+  prove every i in 1..now.size { now[i] == was[i] }
+}
+
+proof fn boxes_match(name: Text, head: [Line], new_day: [Line], old_day: [Line], rest: [Line]) {
+  require match_but_for(name, new_day, old_day)
+  claim match_but_for(name, head + new_day + rest, head + old_day + rest)
+
+  (top, bottom) = (head.map(line => blanked(line, name)), rest.map(line => blanked(line, name)))
+  prove (head + new_day + rest).map(line => blanked(line, name))
+    == top + new_day.map(line => blanked(line, name)) + bottom
+  prove (head + old_day + rest).map(line => blanked(line, name))
+    == top + old_day.map(line => blanked(line, name)) + bottom
 }

@@ -1,4 +1,5 @@
 // Compares a slip's wording with the copy that it replaces.
+import diff
 import ./wording { Line }
 
 pub type Mark = same | added | struck
@@ -11,16 +12,18 @@ pub fn compare(before: [Line], after: [Line]) -> List<Marked> {
   // A replacement always shows why it was printed, and an unchanged slip has no flags.
   claim result.all(it => it.mark == :same) == (before == after)
 
+  (struck, added) = fewest_to_flag(before, after)
   var marked = List<Marked>(), i = 0, j = 0
   while i < before.size or j < after.size {
     invariant 0 <= i <= before.size and 0 <= j <= after.size
     invariant without(marked, :struck) == after[..j] and without(marked, :added) == before[..i]
     invariant before != after or (i == j and marked.all(it => it.mark == :same))
 
-    if i < before.size and j < after.size and before[i] == after[j] {
+    is_flagged = struck.has(i) or added.has(j)
+    if not is_flagged and i < before.size and j < after.size and before[i] == after[j] {
       marked.push(Marked { line: after[j], mark: :same })
       (i, j) = (i + 1, j + 1)
-    } else if j == after.size or (i < before.size and should_strike(before[i..], after[j..])) {
+    } else if j == after.size or (i < before.size and struck.has(i)) {
       marked.push(Marked { line: before[i], mark: :struck })
       i += 1
     } else {
@@ -36,12 +39,19 @@ pub spec fn without(marked: [Marked], mark: Mark) -> [Line] {
   marked.filter(it => it.mark != mark).map(it => it.line)
 }
 
-// Decides which of two different first lines to flag. If each turns up later on the other side,
-// one of them was moved, and it's taken to be the one that went further.
-fn should_strike(before: [Line], after: [Line]) -> Bool {
-  require before.size > 0 and after.size > 0
+// Proposes the positions of the lines to strike and to add. `compare` flags any others that differ.
+fn fewest_to_flag(before: [Line], after: [Line]) -> (Set<Int>, Set<Int>) {
+  claim before != after or (result.0.is_empty() and result.1.is_empty())
 
-  moved_down = after.find(before[0]) else return true
-  moved_up = before.find(after[0]) else return false
-  moved_down >= moved_up
+  var struck = Set<Int>(), added = Set<Int>()
+  if before == after { return (struck, added) }
+  for change in diff.items(before, after) {
+    match change {
+      :same(_, _) => {}
+      :removed(i) => struck.add(i)
+      :added(j) => added.add(j)
+    }
+  }
+
+  (struck, added)
 }

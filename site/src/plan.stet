@@ -1,5 +1,6 @@
 // The plan is the one document that the coordinator writes. Everything on a slip comes from it.
 import json { Json }
+import unicode
 import ./clock { Time }
 
 pub type VolunteerId = distinct Int
@@ -263,4 +264,9 @@ fn name_or(name: Str, stand_in: Str) -> Text {
 }
 
 // Spare spaces don't show on paper, so they mustn't count as a change of wording.
-pub fn tidy(text: Str) -> Text { text.words().list().join(" ") }
+pub fn tidy(text: Str) -> Text {
+  // Pasted text may have no-break spaces. Looking for them in all text made slips 40% slower to
+  // write.
+  words = if text.bytes.is_ascii() { text.words().list() } else { unicode.words(text) }
+  words.join(" ")
+}

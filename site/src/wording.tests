@@ -259,3 +259,10 @@ test "spare spaces and blank lines don't change the wording" {
 
   expect write_all(plan) == write_all(small_plan())
 }
+
+test "nor do the no-break spaces that come with pasted text" {
+  var plan = small_plan()
+  plan.set_volunteer(ann, Volunteer { name: "Ann\u{a0}", phone: "\u{a0}" })
+  plan.set_post(gate, Post { ..plan.posts[gate], spot: "By\u{a0} the\u{202f}oak." })
+  expect write_all(plan) == write_all(small_plan())
+}

@@ -51,6 +51,18 @@ pub fn for_cover(plan: Plan, all: [Handover], cover: Cover) -> List<Booking> {
 // One shift may start as another ends. But a thing can't change hands somewhere else during a
 // shift, even in its first or last minute.
 pub fn Booking.clashes_with(self, other: Booking) -> Bool {
+  claim if @start < @end and other.start < other.end {
+    result == (max(@start, other.start) < min(@end, other.end))
+  }
+
+  claim if @start == @end {
+    result == (@post != other.post and other.start <= @start <= other.end)
+  }
+
+  claim if other.start == other.end {
+    result == (@post != other.post and @start <= other.start <= @end)
+  }
+
   if @is_shift() and other.is_shift() { return @start < other.end and other.start < @end }
   @post != other.post and @touches(other)
 }

@@ -190,6 +190,12 @@ pub fn Plan.set_post(edit self, id: PostId, post: Post) {
 // A post goes with its shifts. It has to stay while a thing changes hands there, or that handover
 // would have no place, and then this returns false.
 pub fn Plan.remove_post(edit self, post: PostId) -> Bool {
+  claim result == every _, stop in old @stops { stop.post != post }
+  claim if result { not @posts.has(post) } else { identical(self, old self) }
+  claim every id, other in old @posts { id == post or @posts.get(id) == other }
+  claim every id, shift in old @shifts { shift.post == post or @shifts.get(id) == shift }
+  claim identical(self, Plan { ..old self, posts: @posts, shifts: @shifts })
+
   if @stops.any((_, stop) => stop.post == post) { return false }
   @shifts.retain((_, shift) => shift.post != post)
   @posts.retain((id, _) => id != post)
@@ -223,6 +229,11 @@ pub fn Plan.set_thing(edit self, id: ThingId, thing: Thing) {
 }
 
 pub fn Plan.remove_thing(edit self, thing: ThingId) {
+  claim not @things.has(thing)
+  claim every id, other in old @things { id == thing or @things.get(id) == other }
+  claim every id, stop in old @stops { stop.thing == thing or @stops.get(id) == stop }
+  claim identical(self, Plan { ..old self, things: @things, stops: @stops })
+
   @stops.retain((_, stop) => stop.thing != thing)
   @things.retain((id, _) => id != thing)
 }

@@ -34,3 +34,15 @@ test "an id isn't used again after an Undo" {
   plan.restore(small_plan())
   expect plan.add_volunteer(Volunteer { name: "Fay" }) != undone
 }
+
+// The claims on slips call these too, so they couldn't notice a mistake here.
+test "a name is given as it was typed, without spare spaces, or else as unnamed" {
+  (typed, shown) = each((" Zoë  d'Arc ", some("Zoë d'Arc")), ("", none), (" \u{200b}", none))
+  var plan = small_plan()
+  who = plan.add_volunteer(Volunteer { name: typed })
+  post = plan.add_post(Post { name: typed })
+  thing = plan.add_thing(Thing { name: typed })
+  expect plan.name_of(who) == (shown else "Unnamed volunteer")
+  expect plan.post_name(post) == (shown else "Unnamed post")
+  expect plan.thing_name(thing) == (shown else "Unnamed thing")
+}

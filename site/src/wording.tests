@@ -266,3 +266,27 @@ test "nor do the no-break spaces that come with pasted text" {
   plan.set_post(gate, Post { ..plan.posts[gate], spot: "By\u{a0} the\u{202f}oak." })
   expect write_all(plan) == write_all(small_plan())
 }
+
+// This compares the slips with each other, so it shares nothing with the claims.
+test "each meeting is on as many lines of one slip as of the other" (
+  turns: List<Turn>,
+  passes: List<Pass>,
+) {
+  plan = plan_of(turns, passes)
+  slips = write_all(plan)
+  for giver, giving in slips {
+    for taker, taking in slips {
+      for (gives, takes) in [(Kind.give, Kind.get), (Kind.finish, Kind.relieve)] {
+        expect appointments(giving, gives, plan.name_of(taker))
+          == appointments(taking, takes, plan.name_of(giver))
+      }
+    }
+  }
+}
+
+fn appointments(lines: [Line], kind: Kind, partner: Str) -> List<(Text, Text)> {
+  lines
+    .filter(it => it.kind == kind and it.partner == partner)
+    .map(it => (it.time, it.label))
+    .sorted()
+}

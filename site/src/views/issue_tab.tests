@@ -91,6 +91,9 @@ test "undoing an edit that was issued calls for another revision, until the issu
   tab.click("Issue 60")
   expect tab.texts(css(".summary h2")) == ["1 replacement and 59 new slips to print"]
   tab.click("Take back the last issue")
+  tab.click("Cancel")
+  expect tab.texts(css(".summary h2")) == ["1 replacement and 59 new slips to print"]
+  tab.click("Take back the last issue")
   tab.click("Take it back")
   expect tab.texts(css(".summary h2")) == ["59 new slips to print"]
 }

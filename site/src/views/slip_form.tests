@@ -1,0 +1,54 @@
+// No claim says what a view draws, so these tests carry the proved wording on to the paper.
+import json
+import test_tabs { css, open_tab }
+import ../fete { small_plan }
+import ../plan { tidy }
+import ../sample
+
+with test_tabs
+
+test "every line of every slip is drawn, in order" {
+  set_time_limit(120s)
+  wordings = wording.write_all(sample.walk)
+  lines = wordings.keys().sorted_by(who => sample.walk.name_of(who)).flat_map(who => wordings[who])
+  tab = open_tab("/")
+  tab.click("Issue 60")
+  expect tab.texts(css("main .slip .line"))
+    == lines.map(it => tidy("{it.time} {it.label} {it.text} {it.partner} {it.phone}"))
+}
+
+test "a replacement prints with its stamp and flags, and the same again if it's lost" {
+  set_time_limit(120s)
+  tab = open_tab("/")
+  tab.store(:unsent, "plan", json.encode(small_plan()))
+  tab.click("Issue 4")
+  tab.click("Mark as issued")
+  tab.click("Ben drops out")
+  tab.click("Slip")
+  tab.type("Slip for", "Cat")
+  for is_lost in [false, true] {
+    if is_lost {
+      tab.click("Mark this slip as issued")
+      tab.reload()
+      tab.type("Slip for", "Cat")
+      expect tab.texts(css(".slip-status")) == ["Up to date"]
+    }
+
+    tab.set_printing(true)
+    expect tab.texts(css(".line, .stamp b, .stub-name")) == [
+      "Fete",
+      "1 May",
+      "Cat",
+      "Revision 2",
+      "08:00 Hall On duty until 13:00",
+      "Was 12:30 Hall Get Key from Ben",
+      "New 12:30 Hall Get Key from nobody yet (unfilled)",
+      "13:00 Hall Leave Key here",
+      "13:00 Hall Finish. Nobody relieves you",
+      "Cat Rev. 2",
+      "Report to Hall by 08:00",
+      "Will carry Key",
+    ]
+    tab.set_printing(false)
+  }
+}

@@ -163,13 +163,22 @@ fn day_order(lines: [Line], meetings: [Handover]) -> List<Int> {
   claim result.size == 0 or has_least_opening(lines, meetings, result[0])
 
   ranks = rank_all(lines, meetings)
-  order = List.filled_by(lines.size, i => i).sorted_by(i => ranks[i])
-  prove List.filled_by(lines.size, i => i) == range_list(0, lines.size)
-  prove is_shuffle(order, lines.size)
-  prove is_sorted_by(order, ranks)
+  order = by_rank(ranks)
   proof ranks_give_day_order(lines, meetings, ranks, order)
   proof least_rank_opens(lines, meetings, ranks, order)
   order
+}
+
+fn by_rank(ranks: [Rank]) -> List<Int> {
+  claim is_sorted_by(result, ranks)
+  claim is_shuffle(result, ranks.size) and is_permutation(result, range_list(0, ranks.size))
+
+  positions = List.filled_by(ranks.size, i => i)
+
+  // The sort's claims need this, and it's slow to find for a rank that holds a list.
+  prove is_strict_weak_order(positions, (i, j) => ranks[i] < ranks[j])
+  prove positions == range_list(0, ranks.size)
+  positions.sorted_by(i => ranks[i])
 }
 
 // What the day is sorted by: the time, then the kind of line, then the words.

@@ -218,7 +218,6 @@ fn relief(shifts: [Shift], index: Size) -> Cover? {
   if stays_on(shifts, leaving) { return leaving.cover }
   arriving = arrivals(shifts, leaving)
   turn = shifts[..index].count(other => other.end == leaving.end and not stays_on(shifts, other))
-  prove turn == shifts[..index].count(it => it.end == leaving.end and goes_off_duty(shifts, it))
   (arriving.get(turn) else try arriving.last()).cover
 }
 

@@ -135,11 +135,8 @@ fn day_lines(plan: Plan, all: [Handover], who: VolunteerId, shifts: [Shift]) -> 
   lines = unsorted_day(plan, who, shifts, meetings)
   prove tells_all(plan, all, who, lines)
   prove every i, shift in shifts { tells_shift(plan, lines[meetings.size + i], shift) }
-  prove has_shifts(plan, shifts, lines)
   prove invents_nothing(plan, all, who, lines)
-  prove every line in lines { line.kind.part == :day }
   prove meetings == meetings_of(all, who)
-  prove every i, meeting in meetings { tells(plan, who, lines[i], meeting) }
   proof meetings_alternate(all, who)
   proof lines_alternate(plan, who, lines, meetings)
   order = day_order(lines, meetings)
@@ -177,7 +174,6 @@ fn by_rank(ranks: [Rank]) -> List<Int> {
 
   // The sort's claims need this, and it's slow to find for a rank that holds a list.
   prove is_strict_weak_order(positions, (i, j) => ranks[i] < ranks[j])
-  prove positions == range_list(0, ranks.size)
   positions.sorted_by(i => ranks[i])
 }
 

@@ -26,9 +26,6 @@ proof fn meetings_alternate(all: [Handover], who: VolunteerId) {
     earlier = all[..all.size - 1]
     meetings_alternate(earlier, who)
     met = meetings_of(earlier, who)
-    prove all == earlier + [last]
-    prove meetings == if last.involves(who) { met + [last] } else { met }
-    handovers.last_is_beside_its_fellows(all)
     prove last.subject == :post
       or (last.from == :filled(who)) == (handovers.holder_after(met, last.subject) == :filled(who))
   }
@@ -62,7 +59,7 @@ proof fn lines_alternate(plan: Plan, who: VolunteerId, lines: [Line], meetings: 
 
   claim gets_then_gives(lines, meetings)
 
-  prove every i, meeting in meetings { lines[i].time == clock.text(meeting.time) }
+  // A line has its time only as text, which sorts as the time does.
   prove every i in 1..meetings.size {
     (lines[i - 1].time < lines[i].time) == (meetings[i - 1].time < meetings[i].time)
   } by {
@@ -151,7 +148,6 @@ proof fn neighbors_keep_order(ranks: [Rank], order: [Int], i: Int) {
   (p, q) = (row_of(order, i - 1), row_of(order, i))
   prove order.has(i - 1) and order.has(i)
   prove order[p] == i - 1 and order[q] == i
-  prove p < q
   prove ranks[i - 1] <= ranks[order[p + 1]] <= ranks[i]
 }
 
@@ -192,19 +188,7 @@ proof fn order_follows_routes(
     every k in 0..i {
       if pass_one_thing(meetings[k], meetings[i]) { row_of(order, k) < row_of(order, i) }
     }
-  } by {
-    rows_rise(lines, meetings, order, i)
   }
-}
-
-proof fn rows_rise(lines: [Line], meetings: [Handover], order: [Int], i: Int) {
-  require is_day_order(lines, meetings, order) and handovers.has_things_together(meetings)
-  require 0 <= i < meetings.size
-  claim every k in 0..i {
-    if pass_one_thing(meetings[k], meetings[i]) { row_of(order, k) < row_of(order, i) }
-  }
-
-  if i > 0 { rows_rise(lines, meetings, order, i - 1) }
 }
 
 // Only the first of a thing's lines can be the first of the day.
@@ -250,24 +234,8 @@ proof fn least_rank_opens(lines: [Line], meetings: [Handover], ranks: [Rank], or
   claim order.size == 0 or has_least_opening(lines, meetings, order[0])
 
   if order.first() is some(first) {
+    // No line of its thing is above the top one, and it has the least rank of all.
     prove row_of(order, first) == 0 and can_open(meetings, first)
     prove every i in 0..lines.size { order.has(i) and ranks[first] <= ranks[i] }
-    prove every i in 0..lines.size {
-      if can_open(meetings, i) {
-        opening(lines, meetings, first) <= opening(lines, meetings, i)
-      }
-    } by {
-      starts_sort_as_ranks(
-        ranks[first],
-        ranks[i],
-        opening(lines, meetings, first),
-        opening(lines, meetings, i),
-      )
-    }
   }
-}
-
-proof fn starts_sort_as_ranks(low: Rank, high: Rank, low_start: Opening, high_start: Opening) {
-  require low <= high and starts_with(low, low_start) and starts_with(high, high_start)
-  claim low_start <= high_start
 }

@@ -151,10 +151,6 @@ proof fn same_places(
   require place_lines(after, shifts, meets) returns _ and place_lines(before, shifts, met) returns _
   claim place_lines(after, shifts, meets) == place_lines(before, shifts, met)
 
-  prove every id: PostId {
-    meets.any(it => it.post == id) == met.any(it => it.post == id)
-  }
-
   prove after.posts.keys() == before.posts.keys()
 
   filter_same(
@@ -165,7 +161,6 @@ proof fn same_places(
   visited = before.posts.keys()
     .filter(id => shifts.any(shift => shift.post == id) or met.any(it => it.post == id))
   unfold place_lines
-  prove every id in visited { before.posts.has(id) }
   prove place_lines(before, shifts, met)
     == visited.flat_map(id => paragraphs(:spot, before.post_name(id), before.posts[id].spot))
   prove place_lines(after, shifts, meets)
@@ -238,8 +233,6 @@ proof fn dropout_keeps_day(
   claim if every line in old_day { line.partner != name } { new_day == old_day }
   claim match_but_for(name, new_day, old_day) and begin_alike(new_day, old_day)
 
-  unfold is_sorted_day(before, reader, shifts, met, old_day)
-  unfold is_sorted_day(after, reader, shifts, meets, new_day)
   old_lines = unsorted_day(before, reader, shifts, met)
   new_lines = unsorted_day(after, reader, shifts, meets)
   prove every i in 0..met.size {
@@ -252,7 +245,6 @@ proof fn dropout_keeps_day(
     dropout_blanks_line(before, after, who, name, reader, met[i])
   }
 
-  prove every i in met.size..old_lines.size { new_lines[i] == old_lines[i] }
   sortings_match(name, new_lines, meets, new_day, old_lines, met, old_day)
   prove includes(old_day, old_lines)
   prove if every line in old_day { line.partner != name } {
@@ -309,8 +301,10 @@ proof fn sortings_match(
   claim match_but_for(name, new_day, old_day) and begin_alike(new_day, old_day)
 
   (new_order, old_order) = (day_order(new_lines, meets), day_order(old_lines, met))
-  shuffle_is_permutation(new_lines, new_order)
+
+  // Each day is a shuffle of its unsorted lines, and those are equal once the name is blanked.
   shuffle_is_permutation(old_lines, old_order)
+  shuffle_is_permutation(new_lines, new_order)
   permutation_map(new_day, new_lines, line => blanked(line, name))
   permutation_map(old_day, old_lines, line => blanked(line, name))
   prove new_lines.map(line => blanked(line, name)) == old_lines.map(line => blanked(line, name))
@@ -341,11 +335,6 @@ proof fn same_stub(
   require stub_lines(after, new_day, carried) returns _
     and stub_lines(before, old_day, carried) returns _
   claim stub_lines(after, new_day, carried) == stub_lines(before, old_day, carried)
-
-  (now, was) = (stub_lines(after, new_day, carried), stub_lines(before, old_day, carried))
-  prove now.size == carried.size + 1 and was.size == now.size
-  prove now[0] == was[0]
-  prove every i in 1..now.size { now[i] == was[i] }
 }
 
 proof fn boxes_match(name: Text, head: [Line], new_day: [Line], old_day: [Line], rest: [Line]) {
@@ -355,6 +344,4 @@ proof fn boxes_match(name: Text, head: [Line], new_day: [Line], old_day: [Line],
   (top, bottom) = (head.map(line => blanked(line, name)), rest.map(line => blanked(line, name)))
   prove (head + new_day + rest).map(line => blanked(line, name))
     == top + new_day.map(line => blanked(line, name)) + bottom
-  prove (head + old_day + rest).map(line => blanked(line, name))
-    == top + old_day.map(line => blanked(line, name)) + bottom
 }

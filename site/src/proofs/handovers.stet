@@ -6,12 +6,10 @@ proof fn end_is_called_for(plan: Plan, shift: Shift) {
   claim has_end(plan, shift, called_for(plan))
 
   shifts = shifts_at(plan, shift.post)
-  prove shifts.has(shift)
   if shifts.find(shift) is some(index) {
     relief_is_on_duty(shifts, index)
     end = shift_ends(shifts)[index]
     prove plan.posts.keys().flat_map(post => shift_ends(shifts_at(plan, post))).has(end)
-    prove end.from == end.to or called_for(plan).has(end)
   }
 }
 
@@ -69,8 +67,6 @@ proof fn routes_are_in_order(plan: Plan, ends: [Handover], things: [ThingId]) {
     routes_are_in_order(plan, ends, others)
     earlier = ends + others.flat_map(thing => passes_along(custody.route(plan, thing)))
     passes = passes_along(custody.route(plan, last))
-    prove things == others + [last]
-    prove whole == earlier + passes
     prove every handover in earlier { handover.subject != :thing(last) }
     route_is_in_order(plan, last)
     joining_keeps_route_order(earlier, passes, :thing(last))
@@ -108,14 +104,12 @@ proof fn skipping_keeps_route_order(handovers: [Handover]) {
     earlier = handovers[..handovers.size - 1]
     skipping_keeps_route_order(earlier)
     kept_earlier = earlier.filter(handover => handover.from != handover.to)
-    prove handovers == earlier + [last]
-    prove kept == if last.from != last.to { kept_earlier + [last] } else { kept_earlier }
     last_is_beside_its_fellows(handovers)
     prove last.subject == :post or last.from == holder_after(kept_earlier, last.subject)
   }
 }
 
-pub proof fn last_is_beside_its_fellows(handovers: [Handover]) {
+proof fn last_is_beside_its_fellows(handovers: [Handover]) {
   require has_things_together(handovers) and handovers.size > 0
 
   spec last = handovers.size - 1

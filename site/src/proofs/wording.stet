@@ -36,11 +36,7 @@ proof fn boxes_brief_fully(
 
   claim tells_all(plan, all, who, slip) and briefs_fully(plan, all, who, slip)
 
-  prove includes(slip, head) and has_head(plan, who, slip)
-  prove includes(slip, day) and tells_all(plan, all, who, slip) and has_shifts(plan, shifts, slip)
-  prove includes(slip, places) and has_spots(plan, shifts, meetings, slip)
   prove includes(slip, notes) and has_notes(plan, shifts, carried, slip)
-  prove includes(slip, stub) and has_receipts(plan, carried, slip)
 }
 
 proof fn boxes_invent_nothing(
@@ -66,9 +62,6 @@ proof fn boxes_invent_nothing(
   claim invents_nothing(plan, all, who, head + day + places + notes + stub)
 
   prove invents_nothing(plan, all, who, head)
-  prove invents_nothing(plan, all, who, places)
-  prove invents_nothing(plan, all, who, notes)
-  prove invents_nothing(plan, all, who, stub)
 }
 
 proof fn only_the_day_is_timed(
@@ -96,7 +89,6 @@ proof fn only_the_day_is_timed(
   prove every line in head { line.kind.part == :head }
   prove every line in places { line.kind == :spot }
   prove every line in notes { line.kind == :note }
-  prove every line in stub { line.kind.part == :stub }
   prove day_of(head) == [] and day_of(places) == [] and day_of(notes) == [] and day_of(stub) == []
 }
 

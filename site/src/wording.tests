@@ -244,6 +244,18 @@ fn find_pair(lines: [Line], thing_name: Str, steps: [Step]) -> Int? {
   none
 }
 
+test "paragraphs keep their order, and come once however many shifts are at the post" {
+  var plan = with_double_shift(:filled(ann))
+  plan.set_post(gate, Post {
+    name: "Gate",
+    spot: "Turn left.\nGo on.",
+    instructions: "Open.\nClose.",
+  })
+
+  expect read(plan, ann, :places) == ["Gate: Turn left.", "Gate: Go on."]
+  expect read(plan, ann, :notes) == ["Gate: Open.", "Gate: Close."]
+}
+
 test "a reserve has a slip too" {
   expect read(small_plan(), dev, :day).is_empty()
   expect read(small_plan(), dev, :stub) == ["In reserve: No duties yet. Stay within reach."]

@@ -20,17 +20,23 @@ Work is saved in the browser as you type. **File** saves or opens a copy, which 
 
 ## The rules, and what's proved
 
-**Every handover is on both people's slips, with the same time and place.** It's proved that each handover gives both people a line with its time, its place, its thing and the other's name, and that no slip names a partner without such a handover (wording.stet). It's also proved that a thing never passes from one holder to another without a handover, and that whoever is chosen as a relief is on duty when the shift ends (handovers.stet). That every shift's end is announced, which arrival relieves whom, and a thing's first pick-up are only tested. So is the spelling of times and names.
+**Every handover is on both people's slips, with the same time and place.** It's proved that each handover gives both people a line with its time, its place, its thing, and the other's name and phone, and that no slip has such a line without a handover (wording.stet). The handovers are proved to be each shift's end and each stop of a thing, from its first pick-up on, and nothing more. One is left out only where the post or the thing stays with whoever had it. Reliefs are proved to be paired as Decisions says, so a shift has none only when nobody can give it, and whoever is chosen is on duty when it ends (handovers.stet).
 
-**A slip needs reissuing exactly when its wording differs from the issued copy.** It's proved that the stack has just the slips that differ or were never issued, and that issuing a slip records the revision that's stamped on it. A replacement is proved to have the next revision and at least one flag. Without its struck lines it's today's wording, and without its new lines it's the issued one (register.stet, changes.stet). That no more lines are flagged than need be, and that spare spaces don't count as a change, are only tested.
+**A slip has its volunteer's duties, and nobody else's.** It's proved to have their name, the event and its date, each of their shifts with its times and instructions, directions to each place they go, the notes and a line to sign for each thing they carry, the briefing, the contact and where to report. It's proved to have no other line (wording.stet, wording_rules.stet). How times and names are spelled, and a handover's own words, such as "Relieved by", are only tested. So is that the lines outside "Your day" come once each, and in order.
 
-**Removing a volunteer leaves their duties visible as unfilled.** It's proved that their shifts and handovers stay at the same times and places, unfilled, that nobody else's change, and that no duty ever belongs to someone who isn't in the plan (plan.stet). Every unfilled duty is proved to be in the list to sort out (checks.stet).
+**Read from the top, a slip never has someone give or leave a thing that they don't yet hold.** It's proved that the day is in order of time, that a thing's lines come in the order of its route, and that a thing is got before it's parted with, directly before if that's in the same minute. The stub is proved to give the time and place of the first line (wording.stet). The rest of the order within a minute is only tested, on generated plans.
 
-**A dropout changes only the slips that named them.** Those say "nobody yet (unfilled)" in place of the name and phone, and no other line comes, goes or changes its words. Within the limit below, it's proved that a dropout changes no relief at a post, except that those they were to give become unfilled (handovers.stet). That whole slips keep the rule, things and all, is only tested, on generated plans. There is one limit. A dropout is remembered by name, so two dropouts with the very same name count as one person, and if one's shift runs on into the other's at a post, its reliefs may be paired afresh.
+**A slip needs reissuing exactly when its wording differs from the issued copy.** It's proved that the stack has just the slips that differ or were never issued, and that issuing a slip records its revision, the time and the copy that it replaced. A first issue is proved to have no flags, and a replacement to have the next revision and at least one flag. Without its struck lines it's today's wording, and without its new lines it's the issued one. A slip that's printed again after it's issued is proved to have the same stamp and flags (register.stet, changes.stet). That spare spaces don't count as a change is only tested. So is that no more lines are flagged than need be, which holds for up to 500 changed lines on a slip.
 
-**Read from the top, a slip never has someone give or leave a thing that they don't yet hold.** A thing's lines come in the order that Follow shows, however often it changes hands in a minute. The order of a slip's lines is only tested, on generated plans.
+**Removing a volunteer leaves their duties visible as unfilled.** It's proved that their shifts and handovers stay at the same times and places, unfilled, that nobody else's change, and that no duty ever belongs to someone who isn't in the plan. A stand-in who's given all of a dropout's duties is proved to get just those under that name (plan.stet). The list to sort out is proved to have each unfilled duty once, under the name of whoever left it, and no filled one (checks.stet).
 
-It's proved too that the File menu replaces a plan and its record only after a yes. What the page draws and prints, Undo, saving, the warnings and the ranking of stand-ins are only tested.
+**A dropout changes only the slips that named them.** It's proved of whole slips that one which didn't name them stays the same, word for word, and that on the others nothing changes but their name and phone, which become "nobody yet (unfilled)" (proofs/dropout_slips.stet). There the proof lets lines of the same minute change places, since those that differ only in a name are in order of it. The rule and its proof have one limit. A dropout is remembered by name, so one who has the very same name as an earlier dropout, whose duties are still unfilled, counts as the same person. If one's shift runs on into the other's at a post, its reliefs may be paired afresh.
+
+**Follow shows where nobody holds a thing.** A thing's route is proved to have each of its stops once, in order of time and then as written. A stretch is proved to be a gap exactly when its duty is unfilled or the thing is left lying until a later stop (custody.stet).
+
+It's proved too that removing a post or a thing loses no duty but its own, and that the File menu replaces a plan and its record only after a yes.
+
+Apart from that last one, the proofs stop at the rules' files, and are about calls that return. That each button calls the right rule, what the page draws and prints, the other edits, Undo, Take back, saving, the warnings and the ranking of stand-ins are only tested. A saved plan is checked as it's read, and refused if a duty names someone who isn't in it.
 
 ## Decisions
 
@@ -44,7 +50,7 @@ It's proved too that the File menu replaces a plan and its record only after a y
 
 ## The code
 
-The rules are the files in site/src that have no vars or views. The page's state is in site/src/state, and its views are in app.stet and site/src/views.
+The rules are the files in site/src that have no vars or views, and their lemmas are in site/src/proofs. The page's state is in site/src/state, and its views are in app.stet and site/src/views.
 
 It uses Stet's look, panes, data tables, tabs, menus, combobox, dialogs, toasts, tooltips, shortcuts, uploads, icons and undo. These parts were left:
 

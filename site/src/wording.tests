@@ -61,6 +61,17 @@ test "a dropout who was to stay on leaves other people's reliefs alone" {
     == ["Stand at Gate 08:00–10:00", "Stand at Gate 10:00–12:00"]
 }
 
+test "a second dropout with the same name leaves other people's reliefs alone" {
+  var plan = plan_without_duties()
+  plan.set_volunteer(dev, Volunteer { name: "Ann" })
+  plan.add_shift(Shift { post: gate, start: 480, end: 600, cover: :filled(ann) })
+  plan.add_shift(Shift { post: gate, start: 480, end: 600, cover: :filled(ben) })
+  plan.add_shift(Shift { post: gate, start: 600, end: 720, cover: :filled(dev) })
+  plan.remove_volunteer(dev)
+  plan.remove_volunteer(ann)
+  expect read(plan, ben, :day)[1] == "10:00 Gate: Relieved by nobody yet (unfilled)"
+}
+
 test "two shifts that never had anybody aren't taken for one person's" {
   plan = with_double_shift(:unfilled(""))
   expect read(plan, ben, :day)[1] == "10:00 Gate: Relieved by nobody yet (unfilled)"

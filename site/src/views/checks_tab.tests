@@ -1,6 +1,7 @@
 import json
 import test_tabs { css, open_tab }
-import ../fete { ben, dev, small_plan }
+import ../fete { ann, ben, cat, dev, small_plan }
+import ../plan { Volunteer }
 
 with test_tabs
 
@@ -64,4 +65,17 @@ test "with no reserves, only someone who is free for all of it is offered" {
   tab.click("Ann drops out")
   expect tab.texts(css(".vacancies .caption"))
     == ["Nobody is free for all of it", "Nobody is free for all of it"]
+}
+
+test "two dropouts with one name each get a stand-in of their own" {
+  set_time_limit(120s)
+  var plan = small_plan()
+  plan.set_volunteer(cat, Volunteer { name: "Ann" })
+  plan.remove_volunteer(ann)
+  tab = open_tab("/")
+  tab.store(:unsent, "plan", json.encode(plan))
+  tab.click("Ann drops out")
+  expect tab.texts(css(".vacancies h2")) == ["Ann dropped out", "Ann (2) dropped out"]
+  tab.click("Dev stands in for Ann (2)")
+  expect tab.is_visible("Hall shift 1: Dev") and tab.is_visible("Gate shift 1: Unfilled, was Ann")
 }

@@ -2,9 +2,7 @@
 // when one shift relieves another, or a thing.
 import ./clock { Time }
 import ./custody { Leg }
-import ./plan {
-  Cover, Plan, PostId, Shift, Stop, ThingId, VolunteerId, drops_out, is_first_of_name,
-}
+import ./plan { Cover, Plan, PostId, Shift, Stop, ThingId, VolunteerId, drops_out }
 
 part proofs/dropout_handovers
 part proofs/handovers

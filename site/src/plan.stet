@@ -119,9 +119,11 @@ pub fn Plan.remove_volunteer(edit self, who: VolunteerId) {
   @volunteers.retain((id, _) => id != who)
 }
 
-pub spec fn drops_out(before: Plan, after: Plan, who: VolunteerId, name: Text) -> Bool {
-  name != ""
-    and moves_duties(before, after, :filled(who), :unfilled(name))
+// Their duties are left under `was`, which no earlier dropout's are.
+pub spec fn drops_out(before: Plan, after: Plan, who: VolunteerId, was: Text) -> Bool {
+  was != ""
+    and is_first_of_name(before, was)
+    and moves_duties(before, after, :filled(who), :unfilled(was))
     and after.heading == before.heading
     and identical(after.posts, before.posts)
     and identical(after.things, before.things)
@@ -130,8 +132,7 @@ pub spec fn drops_out(before: Plan, after: Plan, who: VolunteerId, name: Text) -
     }
 }
 
-// Two dropouts with the very same name can't be told apart, while the first's duties are unfilled.
-pub spec fn is_first_of_name(plan: Plan, name: Text) -> Bool {
+spec fn is_first_of_name(plan: Plan, name: Text) -> Bool {
   vacancy = Cover.unfilled(name)
   (every _, shift in plan.shifts { shift.cover != vacancy })
     and every _, stop in plan.stops { stop.holder != vacancy }

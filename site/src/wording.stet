@@ -3,9 +3,7 @@
 import json { Json }
 import ./clock
 import ./handovers { Handover, pass_one_thing }
-import ./plan {
-  Cover, Plan, PostId, Shift, ThingId, VolunteerId, drops_out, is_first_of_name, tidy,
-}
+import ./plan { Cover, Plan, PostId, Shift, ThingId, VolunteerId, drops_out, tidy }
 
 part wording_rules
 part proofs/day_order

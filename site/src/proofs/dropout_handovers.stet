@@ -11,7 +11,7 @@ pub spec fn Handover.vacated(self, who: VolunteerId, name: Text) -> Handover {
 
 // No handover comes, goes or moves. The dropout's side of theirs becomes unfilled.
 pub proof fn dropout_keeps_handovers(before: Plan, after: Plan, who: VolunteerId, name: Text) {
-  require drops_out(before, after, who, name) and is_first_of_name(before, name)
+  require drops_out(before, after, who, name)
   claim called_for(after) == called_for(before).map(it => it.vacated(who, name))
 
   (posts, things) = (before.posts.keys(), before.things.keys())
@@ -64,7 +64,7 @@ spec fn lacks_name(handovers: [Handover], name: Text) -> Bool {
 proof fn dropout_keeps_ends(before: Plan, after: Plan, who: VolunteerId, name: Text, post: PostId) {
   spec shifts = shifts_at(before, post)
 
-  require drops_out(before, after, who, name) and is_first_of_name(before, name)
+  require drops_out(before, after, who, name)
 
   claim shift_ends(shifts_at(after, post)) == shift_ends(shifts).map(it => it.vacated(who, name))
 
@@ -104,7 +104,6 @@ pub proof fn dropout_keeps_reliefs(
   name: Text,
   index: Size,
 ) {
-  // Two dropouts with the very same name can't be told apart.
   require name != "" and every shift in before { shift.cover != :unfilled(name) }
   require after == before.map(shift => vacated_shift(shift, who, name)) and index < before.size
   claim relief(after, index) == relief(before, index).map(cover => vacated(cover, who, name))

@@ -1,18 +1,20 @@
 // What a dropout does to the slips.
 part of wording
 
-// `Plan.remove_volunteer` claims `drops_out`, with the dropout's name.
+// `Plan.remove_volunteer` claims `drops_out`. `name` is what the slips called the dropout, and
+// `was` is what their duties are left under.
 pub proof fn dropout_changes_only_their_name(
   before: Plan,
   after: Plan,
   who: VolunteerId,
   name: Text,
+  was: Text,
   reader: VolunteerId,
 ) {
-  require drops_out(before, after, who, name)
+  require drops_out(before, after, who, was)
     and before.name_of(who) returns _
     and name == before.name_of(who)
-  require is_first_of_name(before, name) and after.volunteers.has(reader)
+  require after.volunteers.has(reader)
   require write_all(before) returns _ and write_all(after) returns _
 
   spec issued = write_all(before)[reader]
@@ -26,10 +28,10 @@ pub proof fn dropout_changes_only_their_name(
 
   shifts = shifts_of(before, reader)
   met = meetings_of(handovers.called_for(before), reader)
-  meets = met.map(it => it.vacated(who, name))
-  dropout_keeps_duties(before, after, who, name, reader)
+  meets = met.map(it => it.vacated(who, was))
+  dropout_keeps_duties(before, after, who, was, reader)
   prove is_assembled(before, reader, shifts, met, issued)
-  dropout_keeps_slip(before, after, who, name, reader, shifts, met, issued, now)
+  dropout_keeps_slip(before, after, who, name, was, reader, shifts, met, issued, now)
 }
 
 // Lines that differ only in a name are in order of it, so a blanked one may move among them.
@@ -46,15 +48,16 @@ proof fn dropout_keeps_slip(
   after: Plan,
   who: VolunteerId,
   name: Text,
+  was: Text,
   reader: VolunteerId,
   shifts: [Shift],
   met: [Handover],
   issued: [Line],
   now: [Line],
 ) {
-  spec meets = met.map(it => it.vacated(who, name))
+  spec meets = met.map(it => it.vacated(who, was))
 
-  require drops_out(before, after, who, name)
+  require drops_out(before, after, who, was)
     and before.name_of(who) returns _
     and name == before.name_of(who)
     and reader != who
@@ -67,9 +70,9 @@ proof fn dropout_keeps_slip(
 
   unfold is_assembled(before, reader, shifts, met, issued)
   unfold is_assembled(after, reader, shifts, meets, now)
-  dropout_keeps_boxes(before, after, who, name, reader, shifts, met)
+  dropout_keeps_boxes(before, after, who, was, reader, shifts, met)
   same_places(before, after, shifts, met, meets)
-  dropout_keeps_day(before, after, who, name, reader, shifts, met, day_of(issued), day_of(now))
+  dropout_keeps_day(before, after, who, name, was, reader, shifts, met, day_of(issued), day_of(now))
   carried = things_in(before, met)
   same_stub(before, after, day_of(issued), day_of(now), carried)
   (head, stub) = (head_lines(before, reader), stub_lines(before, day_of(issued), carried))
@@ -82,26 +85,26 @@ proof fn dropout_keeps_duties(
   before: Plan,
   after: Plan,
   who: VolunteerId,
-  name: Text,
+  was: Text,
   reader: VolunteerId,
 ) {
-  require drops_out(before, after, who, name) and is_first_of_name(before, name) and reader != who
+  require drops_out(before, after, who, was) and reader != who
   claim shifts_of(after, reader) == shifts_of(before, reader)
   claim meetings_of(handovers.called_for(after), reader)
-    == meetings_of(handovers.called_for(before), reader).map(it => it.vacated(who, name))
+    == meetings_of(handovers.called_for(before), reader).map(it => it.vacated(who, was))
 
-  handovers.dropout_keeps_handovers(before, after, who, name)
+  handovers.dropout_keeps_handovers(before, after, who, was)
   prove after.shifts.values()
-    == before.shifts.values().map(it => it.moved(:filled(who), :unfilled(name)))
+    == before.shifts.values().map(it => it.moved(:filled(who), :unfilled(was)))
   handovers.filter_after_map(
     before.shifts.values(),
-    it => it.moved(:filled(who), :unfilled(name)),
+    it => it.moved(:filled(who), :unfilled(was)),
     it => it.cover == :filled(reader),
     it => it.cover == :filled(reader),
   )
   handovers.filter_after_map(
     handovers.called_for(before),
-    it => it.vacated(who, name),
+    it => it.vacated(who, was),
     it => it.from == :filled(reader) or it.to == :filled(reader),
     it => it.from == :filled(reader) or it.to == :filled(reader),
   )
@@ -111,15 +114,15 @@ proof fn dropout_keeps_boxes(
   before: Plan,
   after: Plan,
   who: VolunteerId,
-  name: Text,
+  was: Text,
   reader: VolunteerId,
   shifts: [Shift],
   met: [Handover],
 ) {
-  spec meets = met.map(it => it.vacated(who, name))
+  spec meets = met.map(it => it.vacated(who, was))
   spec carried = things_in(before, met)
 
-  require drops_out(before, after, who, name) and reader != who
+  require drops_out(before, after, who, was) and reader != who
 
   claim things_in(after, meets) == carried
   claim head_lines(after, reader) == head_lines(before, reader)
@@ -214,15 +217,16 @@ proof fn dropout_keeps_day(
   after: Plan,
   who: VolunteerId,
   name: Text,
+  was: Text,
   reader: VolunteerId,
   shifts: [Shift],
   met: [Handover],
   old_day: [Line],
   new_day: [Line],
 ) {
-  spec meets = met.map(it => it.vacated(who, name))
+  spec meets = met.map(it => it.vacated(who, was))
 
-  require drops_out(before, after, who, name)
+  require drops_out(before, after, who, was)
     and before.name_of(who) returns _
     and name == before.name_of(who)
     and reader != who
@@ -242,7 +246,7 @@ proof fn dropout_keeps_day(
       new_lines[i] == old_lines[i]
     }
   } by {
-    dropout_blanks_line(before, after, who, name, reader, met[i])
+    dropout_blanks_line(before, after, who, name, was, reader, met[i])
   }
 
   sortings_match(name, new_lines, meets, new_day, old_lines, met, old_day)
@@ -257,23 +261,24 @@ proof fn dropout_blanks_line(
   after: Plan,
   who: VolunteerId,
   name: Text,
+  was: Text,
   reader: VolunteerId,
   meeting: Handover,
 ) {
-  require drops_out(before, after, who, name)
+  require drops_out(before, after, who, was)
     and before.name_of(who) returns _
     and name == before.name_of(who)
     and reader != who
   require meeting.involves(reader)
   require line_for(before, reader, meeting) returns _
-    and line_for(after, reader, meeting.vacated(who, name)) returns _
+    and line_for(after, reader, meeting.vacated(who, was)) returns _
 
-  spec was = line_for(before, reader, meeting)
-  spec now = line_for(after, reader, meeting.vacated(who, name))
+  spec issued = line_for(before, reader, meeting)
+  spec now = line_for(after, reader, meeting.vacated(who, was))
   claim if meeting.involves(who) {
-    was.partner == name and now == blanked(was, name)
+    issued.partner == name and now == blanked(issued, name)
   } else {
-    now == was
+    now == issued
   }
 
   unfold giving_line

@@ -28,9 +28,9 @@ Work is saved in the browser as you type. **File** saves or opens a copy, which 
 
 **A slip needs reissuing exactly when its wording differs from the issued copy.** It's proved that the stack has just the slips that differ or were never issued, and that issuing a slip records its revision, the time and the copy that it replaced. A first issue is proved to have no flags, and a replacement to have the next revision and at least one flag. Without its struck lines it's today's wording, and without its new lines it's the issued one. A slip that's printed again after it's issued is proved to have the same stamp and flags (register.stet, changes.stet). That spare spaces don't count as a change is only tested. So is that no more lines are flagged than need be, which holds for up to 500 changed lines on a slip.
 
-**Removing a volunteer leaves their duties visible as unfilled.** It's proved that their shifts and handovers stay at the same times and places, unfilled, that nobody else's change, and that no duty ever belongs to someone who isn't in the plan. A stand-in who's given all of a dropout's duties is proved to get just those under that name (plan.stet). The list to sort out is proved to have each unfilled duty once, under the name of whoever left it, and no filled one (checks.stet).
+**Removing a volunteer leaves their duties visible as unfilled.** It's proved that their shifts and handovers stay at the same times and places, unfilled, that nobody else's change, and that no duty ever belongs to someone who isn't in the plan. They're proved to be left under a name that no other dropout's are, so a second Ann's go under "Ann (2)". A stand-in who's given all of a dropout's duties is proved to get just those under that name (plan.stet). The list to sort out is proved to have each unfilled duty once, under the name of whoever left it, and no filled one (checks.stet).
 
-**A dropout changes only the slips that named them.** It's proved of whole slips that one which didn't name them stays the same, word for word, and that on the others nothing changes but their name and phone, which become "nobody yet (unfilled)" (proofs/dropout_slips.stet). There the proof lets lines of the same minute change places, since those that differ only in a name are in order of it. The rule and its proof have one limit. A dropout is remembered by name, so one who has the very same name as an earlier dropout, whose duties are still unfilled, counts as the same person. If one's shift runs on into the other's at a post, its reliefs may be paired afresh.
+**A dropout changes only the slips that named them.** It's proved of whole slips that one which didn't name them stays the same, word for word, and that on the others nothing changes but their name and phone, which become "nobody yet (unfilled)" (proofs/dropout_slips.stet). There the proof lets lines of the same minute change places, since those that differ only in a name are in order of it.
 
 **Follow shows where nobody holds a thing.** A thing's route is proved to have each of its stops once, in order of time and then as written. A stretch is proved to be a gap exactly when its duty is unfilled or the thing is left lying until a later stop (custody.stet).
 

@@ -98,7 +98,7 @@ pub fn Plan.set_volunteer(edit self, id: VolunteerId, volunteer: Volunteer) {
 
 // Their duties stay where they were, unfilled, and nobody else's change.
 pub fn Plan.remove_volunteer(edit self, who: VolunteerId) {
-  spec vacancy = Cover.unfilled(old @name_of(who))
+  spec vacancy = Cover.unfilled(old @dropout_name(who))
   claim not @volunteers.has(who)
   claim every id, other in old @volunteers { id == who or @volunteers.get(id) == other }
   claim @shifts.size == old @shifts.size and @stops.size == old @stops.size
@@ -113,10 +113,31 @@ pub fn Plan.remove_volunteer(edit self, who: VolunteerId) {
   }
 
   // This ties it to the proof of what a dropout does to the slips.
-  claim drops_out(old self, self, who, old @name_of(who))
+  claim drops_out(old self, self, who, old @dropout_name(who))
 
-  @replace_cover(:filled(who), :unfilled(@name_of(who)))
+  @replace_cover(:filled(who), :unfilled(@dropout_name(who)))
   @volunteers.retain((id, _) => id != who)
+}
+
+// Unfilled duties under one name count as one person's, so a second Ann's go under "Ann (2)".
+pub fn Plan.dropout_name(self, who: VolunteerId) -> Text {
+  claim result.starts_with(@name_of(who)) and is_first_of_name(self, result)
+  claim if is_first_of_name(self, @name_of(who)) { result == @name_of(who) }
+
+  name = @name_of(who)
+  var numbered = copy name, number = 1
+  while @has_duties(:unfilled(numbered)) {
+    invariant numbered.starts_with(name) and (numbered == name or not is_first_of_name(self, name))
+
+    number += 1
+    numbered = "{name} ({number})"
+  }
+
+  numbered
+}
+
+fn Plan.has_duties(self, cover: Cover) -> Bool {
+  @shifts.any((_, shift) => shift.cover == cover) or @stops.any((_, stop) => stop.holder == cover)
 }
 
 // Their duties are left under `was`, which no earlier dropout's are.

@@ -20,14 +20,3 @@ fn is_phone(text: Str) -> Bool { text.bytes.count(byte => byte.is_digit()) >= 4 
 pub fn is_listed(plan: Plan, name: Str) -> Bool {
   plan.volunteers.any((_, it) => text_search.equals_no_case(tidy(it.name), tidy(name)))
 }
-
-test "names come with or without a phone, and in one column or two" {
-  expect read("Ann Lee, 0770 1\r\n\n Ben \nCat\tRoy\t+44 123\n,5555").map(it => (it.name, it.phone))
-    == [("Ann Lee", "0770 1"), ("Ben", ""), ("Cat Roy", "+44 123")]
-}
-
-test "a phone needs no comma, and isn't confused with an email or a number in a name" {
-  expect read("Zoë Lee (020) 7946\nBen, ben1984@example.com\nScout 2")
-      .map(it => (it.name, it.phone))
-    == [("Zoë Lee", "(020) 7946"), ("Ben", ""), ("Scout 2", "")]
-}

@@ -1,0 +1,21 @@
+test "names come with or without a phone, and in one column or two" {
+  expect read("Ann Lee, 0770 1\r\n\n Ben \nCat\tRoy\t+44 123\n,5555").map(it => (it.name, it.phone))
+    == [("Ann Lee", "0770 1"), ("Ben", ""), ("Cat Roy", "+44 123")]
+}
+
+test "a phone needs no comma, and isn't confused with an email or a number in a name" {
+  expect read("Zoë Lee (020) 7946\nBen, ben1984@example.com\nScout 2")
+      .map(it => (it.name, it.phone))
+    == [("Zoë Lee", "(020) 7946"), ("Ben", ""), ("Scout 2", "")]
+}
+
+test "a digit or a bracket in a name doesn't start the phone" {
+  expect read("1st Aider Jo, 0770 1\nRobert (Bob) Smith, 0770 2\nScout 2\t0770 3")
+      .map(it => (it.name, it.phone))
+    == [("1st Aider Jo", "0770 1"), ("Robert (Bob) Smith", "0770 2"), ("Scout 2", "0770 3")]
+}
+
+test "a spreadsheet's later columns aren't part of the phone" {
+  expect read("Eve Low\t07700 900131\t42\tdiabetic")
+    == [Volunteer { name: "Eve Low", phone: "07700 900131" }]
+}

@@ -19,3 +19,28 @@ test "a spreadsheet's later columns aren't part of the phone" {
   expect read("Eve Low\t07700 900131\t42\tdiabetic")
     == [Volunteer { name: "Eve Low", phone: "07700 900131" }]
 }
+
+table Word | text: Str {
+  plain    | "Ann"
+  accented | "Zoë"
+  joined   | "O'Neil-Roy"
+  nickname | "(Bob)"
+  cyrillic | "(Ваня)"
+  ordinal  | "2nd"
+  numbered | "Scout 12"
+  couple   | "+ Jo"
+}
+
+test "any row reads back as the name and phone that it was made from" (
+  first: Word,
+  others: List<Word>,
+) {
+  name = ([first] + others).map(it => it.text).join(" ")
+  for phone in ["07700 900123", "+44 (0)20 7946–0001", "(020) 7946.0001 ext 4"] {
+    for between in [", ", "\t", ";"] {
+      for row in [[name, phone, ""], [name, "a1984@example.com", phone], [name, phone, "42"]] {
+        expect read(row.join(between)) == [Volunteer { name, phone }]
+      }
+    }
+  }
+}

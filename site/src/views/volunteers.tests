@@ -29,3 +29,22 @@ test "a double click drops only one volunteer" {
   tab.double_click("Drops out")
   expect tab.is_visible("Issue 59")
 }
+
+test "a list that's being typed outlasts a look at another tab" {
+  set_time_limit(120s)
+  tab = open_tab("/")
+  tab.resize(390, 800)
+  tab.click("Plan")
+  tab.type("New volunteers", "Abe Low, 0123")
+  tab.click("Slip")
+  tab.click("Plan")
+  expect tab.value("New volunteers") == "Abe Low, 0123"
+}
+
+test "a line that can't be added stays in the box" {
+  tab = open_tab("/")
+  tab.type("New volunteers", "0456, Bea Roy\nAbe Low, 0123\nPriya Nair, 0789\nAlan Frith")
+  tab.click("Add volunteers")
+  expect tab.value("New volunteers") == "0456, Bea Roy\nPriya Nair, 0789"
+  expect tab.is_visible("Each line left in the box needs a new name at its start.")
+}

@@ -1,4 +1,6 @@
+import json
 import test_tabs { css, open_tab }
+import ../fete { small_plan }
 
 with test_tabs
 
@@ -47,4 +49,24 @@ test "a line that can't be added stays in the box" {
   tab.click("Add volunteers")
   expect tab.value("New volunteers") == "0456, Bea Roy\nPriya Nair, 0789"
   expect tab.is_visible("Each line left in the box needs a new name at its start.")
+}
+
+type Next = reload | narrow | add | add_and_reload
+
+test "whatever comes next, a phone that was typed is either in the plan or still in the box" {
+  set_time_limit(120s)
+  line = each("Eve, 5555", "Ann, 5555", "5555, Eve", "eve@example.com 5555")
+  next = each(Next.all)
+  tab = open_tab("/")
+  tab.store(:unsent, "plan", json.encode(small_plan()))
+  tab.type("New volunteers", line)
+  if next is :add | :add_and_reload { tab.click("Add volunteers") }
+  if next is :reload | :add_and_reload { tab.reload() }
+  if next == :narrow {
+    tab.resize(390, 800)
+    tab.click("Plan")
+  }
+
+  is_in_plan = tab.is_visible("Phone of Eve") and tab.value("Phone of Eve") == "5555"
+  expect tab.value("New volunteers") == if is_in_plan { "" } else { line }
 }

@@ -3,13 +3,36 @@ import text_search
 import unicode
 import ./plan { Plan, Volunteer, tidy }
 
-// Each line has a name, and perhaps a phone number after it.
-pub fn read(list: Str) -> List<Volunteer> {
-  list.lines().map(line => read_line(line)).filter(it => it.name != "")
+// `repeats` are names that the plan already had. `unused` are the lines that would otherwise be lost,
+// as they have no name, or a phone that the plan doesn't have for that name.
+pub data Outcome { added: Int = 0, repeats: List<Text> = [], unused: List<Text> = [] }
+
+pub fn add_all(edit plan: Plan, list: Str) -> Outcome {
+  var outcome = Outcome {}
+  for line in list.lines().filter(it => not it.is_blank()) {
+    person = read_line(line)
+    if person.name == "" {
+      outcome.unused.push(line)
+    } else if is_listed(plan, person.name) {
+      outcome.repeats.push(person.name)
+      if has_new_phone(plan, person) { outcome.unused.push(line) }
+    } else {
+      plan.add_volunteer(person)
+      outcome.added += 1
+    }
+  }
+
+  outcome
 }
 
-// A spreadsheet's row often has an email address too, or more after the phone, such as an age. A
-// slip has no use for those.
+fn has_new_phone(plan: Plan, person: Volunteer) -> Bool {
+  person.phone != "" and not plan.volunteers.any((_, it) => {
+    is_same_name(it.name, person.name) and tidy(it.phone) == person.phone
+  })
+}
+
+// A line has a name, and perhaps a phone after it. A spreadsheet's row often has an email address
+// too, or later columns, which a slip has no use for.
 fn read_line(line: Str) -> Volunteer {
   var name = ""
   for column in unicode.split_where(line, c => c is ',' | ';' | '\t') {
@@ -41,5 +64,7 @@ fn before_letters(text: Str) -> Str {
 }
 
 pub fn is_listed(plan: Plan, name: Str) -> Bool {
-  plan.volunteers.any((_, it) => text_search.equals_no_case(tidy(it.name), tidy(name)))
+  plan.volunteers.any((_, it) => is_same_name(it.name, name))
 }
+
+fn is_same_name(one: Str, other: Str) -> Bool { text_search.equals_no_case(tidy(one), tidy(other)) }

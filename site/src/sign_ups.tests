@@ -1,3 +1,9 @@
+fn read(list: Str) -> List<Volunteer> {
+  var plan = Plan()
+  _ = add_all(edit plan, list)
+  plan.volunteers.values()
+}
+
 test "names come with or without a phone, and in one column or two" {
   expect read("Ann Lee, 0770 1\r\n\n Ben \nCat\tRoy\t+44 123\n,5555").map(it => (it.name, it.phone))
     == [("Ann Lee", "0770 1"), ("Ben", ""), ("Cat Roy", "+44 123")]
@@ -43,4 +49,11 @@ test "any row reads back as the name and phone that it was made from" (
       }
     }
   }
+}
+
+test "a list that's pasted again leaves over only what's new in it" {
+  var plan = Plan()
+  _ = add_all(edit plan, "Ann, 0770 1\nBen, 0770 2\nCat, 0770 3")
+  expect add_all(edit plan, "ann, 0770 1\n\nBen\nCat, 0770 1\nDev")
+    == Outcome { added: 1, repeats: ["ann", "Ben", "Cat"], unused: ["Cat, 0770 1"] }
 }

@@ -78,23 +78,22 @@ fn likely_stops(thing: ThingId, post: PostId) -> List<Stop> {
   }
 }
 
-pub fn sign_up(list: Str) {
-  people = sign_ups.read(list)
-  var repeats = List<Text>()
-  desk.change("adding volunteers", it => {
-    for person in people {
-      if sign_ups.is_listed(it, person.name) {
-        repeats.push(person.name)
-      } else {
-        it.add_volunteer(person)
-      }
-    }
-  })
+// Returns the lines that couldn't be used.
+pub fn sign_up(list: Str) -> Text {
+  var outcome = sign_ups.Outcome {}
+  desk.change("adding volunteers", it => outcome = sign_ups.add_all(edit it, list))
 
-  added = "Added {(people.size - repeats.size).with_noun("volunteer", "volunteers")}."
-  toasts.show(
-    if repeats.is_empty() { added } else { "{added} Already on the list: {repeats.join(", ")}." }
-  )
+  var report = "Added {outcome.added.with_noun("volunteer", "volunteers")}."
+  if not outcome.repeats.is_empty() {
+    report.add(" Already on the list: {outcome.repeats.join(", ")}.")
+  }
+
+  toasts.show(report)
+  if not outcome.unused.is_empty() {
+    toasts.show("Each line left in the box needs a new name at its start.", kind: :warning)
+  }
+
+  outcome.unused.join("\n")
 }
 
 pub fn drop_out(who: VolunteerId) {

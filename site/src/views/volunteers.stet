@@ -1,5 +1,6 @@
 // The plan's chapter on its people.
 import fields
+import storage
 import extra/data_table
 import ../diary
 import ../plan { Plan, Volunteer, VolunteerId }
@@ -94,20 +95,17 @@ view Cell(row: Row, field: Text) {
 }
 
 view SignUpForm() {
-  var list = ""
+  // A var would be lost whenever the plan is out of sight.
+  live list = storage.slot("new volunteers", "", area: :unsent)
 
-  fn submit() {
-    edits.sign_up(@list)
-    @list = ""
-  }
-
-  <form on.submit={submit()}>
+  <form on.submit={@list.set(edits.sign_up(@list.value))}>
     <textarea
       rows="2"
       aria-label="New volunteers"
       placeholder="Name, phone number. Type or paste one person to a line."
-      value={edit @list}
+      value={@list.value}
+      on.input={@list.set(value)}
     ></textarea>
-    <button disabled={@list.is_blank()}>"Add volunteers"</button>
+    <button disabled={@list.value.is_blank()}>"Add volunteers"</button>
   </form>
 }

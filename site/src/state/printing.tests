@@ -1,4 +1,6 @@
-import test_tabs { css, open_tab }
+import json
+import test_tabs { BrowserTab, css, open_tab }
+import ../fete { small_plan }
 
 with test_tabs
 
@@ -30,4 +32,35 @@ test "a slip that was edited after it was printed isn't marked without a warning
   tab.click("Print this slip")
   tab.click("Mark this slip as issued")
   expect tab.texts(css(".slip-status")) == ["Up to date"]
+}
+
+fn open_stack() -> BrowserTab {
+  tab = open_tab("/")
+  tab.store(:unsent, "plan", json.encode(small_plan()))
+  tab.click("Issue 4")
+  tab
+}
+
+test "a slip that joined the stack after it was printed isn't marked without a warning" {
+  set_time_limit(120s)
+  tab = open_stack()
+  tab.click("Print 4 slips")
+  tab.type("New volunteers", "Eve")
+  tab.click("Add volunteers")
+  tab.click("Mark as issued")
+  expect tab.is_visible("1 slip is new or changed since you last printed")
+  tab.click("Mark anyway")
+  expect tab.texts(css(".summary h2")) == ["Every slip is up to date"]
+}
+
+test "nor is one whose stamp has changed" {
+  set_time_limit(120s)
+  tab = open_stack()
+  tab.click("Mark as issued")
+  tab.type("Date", "2 May")
+  tab.click("Print 4 slips")
+  tab.click("Take back the last issue")
+  tab.click("Take it back")
+  tab.click("Mark as issued")
+  expect tab.is_visible("4 slips are new or changed since you last printed")
 }

@@ -64,3 +64,42 @@ test "nor is one whose stamp has changed" {
   tab.click("Mark as issued")
   expect tab.is_visible("4 slips are new or changed since you last printed")
 }
+
+type Meanwhile = reload | rewording | undone_rewording | stand_in | another_slip | take_back
+
+test "marking warns exactly when the stack has a slip that isn't on the paper" {
+  set_time_limit(400s)
+  tab = open_stack()
+
+  // As with a copy from another computer, the first issue wasn't printed here.
+  for button in ["Mark as issued", "Cat drops out", "Issue 1", "Print 1 slip"] { tab.click(button) }
+  paper = tab.texts(css("main .slip"))
+  interrupt(tab, each(Meanwhile.all))
+  tab.click(css("[role=tab]:last-of-type"))
+  is_all_on_paper = tab.texts(css("main .slip")).all(slip => paper.has(slip))
+  tab.click("Mark as issued")
+  expect tab.is_visible("Mark anyway") == not is_all_on_paper
+}
+
+fn interrupt(tab: BrowserTab, meanwhile: Meanwhile) {
+  match meanwhile {
+    :reload => tab.reload()
+    :rewording => tab.type("Date", "2 May")
+    :undone_rewording => {
+      tab.type("Date", "2 May")
+      tab.click("Undo")
+    }
+    :stand_in => {
+      tab.click("To sort out 2")
+      tab.click("Dev stands in for Cat")
+    }
+    :another_slip => {
+      tab.type("Start of Gate shift 1", "8:15")
+      tab.press("enter")
+    }
+    :take_back => {
+      tab.click("Take back the last issue")
+      tab.click("Take it back")
+    }
+  }
+}

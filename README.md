@@ -46,7 +46,7 @@ Apart from that last one, the proofs stop at the rules' files, and are about cal
 - Within a minute, a slip has you part with things, finish, take over, start, and then get things. But if you get a thing and part with it in that minute, the line for getting it stands directly before the one for parting with it. The stub has you report to the place of your first line.
 - A volunteer with no duties is in reserve, and gets a slip that says so. A slip gives the phone number of each person its volunteer meets.
 - Undo covers the plan, for up to 200 steps, until a reload or an edit in another tab. It never un-issues a slip, since the paper is still in someone's hand. A mistaken issue has its own **Take back** button, until a reload.
-- The page can't tell whether the printer worked, so marking is a separate step. It warns if a slip has changed since it was last sent to print.
+- The page can't tell whether the printer worked, so marking is a separate step. Once any of a plan's slips has been sent to print, marking warns of each one that hasn't been sent with the words and the revision that it has now.
 
 ## The code
 

@@ -1,5 +1,5 @@
 // What goes to the printer. The last print of each slip is remembered, because an edit between
-// printing and marking would otherwise record words that aren't on the paper.
+// printing and marking would otherwise record a slip that isn't on the paper.
 import json { Json }
 import storage
 import widgets/dialog
@@ -9,7 +9,10 @@ import ./desk
 import ./issuing
 import ./showing
 
-data Printed is Json { wordings: Map<VolunteerId, List<Line>> = Map() }
+data Printed is Json {
+  wordings: Map<VolunteerId, List<Line>> = Map(),
+  revisions: Map<VolunteerId, Int> = Map(),
+}
 
 live printed = storage.slot("printed", Printed {})
 
@@ -35,24 +38,34 @@ pub fn print() {
 
 fn remember_print() {
   var next = copy @printed.value
-  for who in @on_paper { next.wordings[who] = desk.wordings[who] }
+  for who in @on_paper {
+    next.wordings[who] = desk.wordings[who]
+    next.revisions[who] = issuing.slip_of(who).revision
+  }
 
   @printed.set(next)
 }
 
 pub fn forget() { @printed.set(Printed {}) }
 
-fn is_stale(who: VolunteerId) -> Bool {
-  @printed.value.wordings.get(who) is some(lines) and desk.wordings.get(who) != lines
+fn is_printed(who: VolunteerId) -> Bool {
+  @printed.value.wordings.get(who) == desk.wordings[who]
+    and @printed.value.revisions.get(who) == issuing.slip_of(who).revision
 }
 
 pub action check_and_issue(people: List<VolunteerId>) {
   skip if running
 
-  stale = people.count(who => is_stale(who))
+  // Until something has been printed here, there's no paper to compare with.
+  stale = if @printed.value.wordings.is_empty() {
+    0
+  } else {
+    people.count(who => not is_printed(who))
+  }
+
   is_sure = stale == 0
     or await dialog.confirm(
-      "{stale.with_noun("slip has", "slips have")} changed since you last printed",
+      "{stale.with_noun("slip is", "slips are")} new or changed since you last printed",
       detail: "Print again first, or the record won't match the paper that people hold.",
       accept: "Mark anyway",
       is_destructive: true,

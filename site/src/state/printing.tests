@@ -26,7 +26,7 @@ test "a slip that was edited after it was printed isn't marked without a warning
   tab.click("Print this slip")
   tab.type("Date", "Sunday")
   tab.click("Mark this slip as issued")
-  expect tab.is_visible("1 slip has changed since you last printed")
+  expect tab.is_visible("1 slip is new or changed since you last printed")
   tab.click("Cancel")
   expect tab.texts(css(".slip-status")) == ["Not issued yet"]
   tab.click("Print this slip")

@@ -290,6 +290,13 @@ test "nor do the no-break spaces that come with pasted text" {
   expect write_all(plan) == write_all(small_plan())
 }
 
+test "nor does an accent that's pasted as a mark of its own, or a hint at where to break a line" {
+  var typed = small_plan(), pasted = small_plan()
+  typed.set_post(gate, Post { name: "Café", spot: "By the marshals' tent." })
+  pasted.set_post(gate, Post { name: "Cafe\u{301}", spot: "By the mar\u{ad}shals' tent.\u{200b}" })
+  expect write_all(pasted) == write_all(typed)
+}
+
 // This compares the slips with each other, so it shares nothing with the claims.
 test "each meeting is on as many lines of one slip as of the other" (
   turns: List<Turn>,

@@ -52,3 +52,17 @@ test "a replacement prints with its stamp and flags, and the same again if it's 
     tab.set_printing(false)
   }
 }
+
+// A style could hide this from the paper, and not from `texts`.
+test "a change of capitals in the heading calls for a reprint, so it has to show" {
+  set_time_limit(120s)
+  tab = open_tab("/")
+  tab.store(:unsent, "plan", json.encode(small_plan()))
+  for (field, kind) in [("Name of the event", "event"), ("Date", "date"), ("Name of Ann", "name")] {
+    line = css("main .head-{kind}")
+    width = tab.bounding_box(line).width
+    tab.type(field, tab.value(field).upper_ascii())
+    tab.press("tab")
+    expect tab.bounding_box(line).width > width
+  }
+}

@@ -26,7 +26,7 @@ Work is saved in the browser as you type. **File** saves or opens a copy, which 
 
 **Read from the top, a slip never has someone give or leave a thing that they don't yet hold.** It's proved that the day is in order of time, that a thing's lines come in the order of its route, and that a thing is got before it's parted with, directly before if that's in the same minute. The stub is proved to give the time and place of the first line (wording.stet). The rest of the order within a minute is only tested, on generated plans.
 
-**A slip needs reissuing exactly when its wording differs from the issued copy.** It's proved that the stack has just the slips that differ or were never issued, and that issuing a slip records its revision, the time and the copy that it replaced. A first issue is proved to have no flags, and a replacement to have the next revision and at least one flag. Without its struck lines it's today's wording, and without its new lines it's the issued one. A slip that's printed again after it's issued is proved to have the same stamp and flags (register.stet, changes.stet). That spare spaces don't count as a change is only tested. So is that no more lines are flagged than need be, which holds for up to 500 changed lines on a slip.
+**A slip needs reissuing exactly when its wording differs from the issued copy.** It's proved that the stack has just the slips that differ or were never issued, and that issuing a slip records its revision, the time and the copy that it replaced. A first issue is proved to have no flags, and a replacement to have the next revision and at least one flag. Without its struck lines it's today's wording, and without its new lines it's the issued one. A slip that's printed again after it's issued is proved to have the same stamp and flags (register.stet, changes.stet). That spare spaces, invisible hints at a line break and the two ways to encode an accent don't count as a change is only tested. So is that no more lines are flagged than need be, which holds for up to 500 changed lines on a slip.
 
 **Removing a volunteer leaves their duties visible as unfilled.** It's proved that their shifts and handovers stay at the same times and places, unfilled, that nobody else's change, and that no duty ever belongs to someone who isn't in the plan. They're proved to be left under a name that no other dropout's are, so a second Ann's go under "Ann (2)". A stand-in who's given all of a dropout's duties is proved to get just those under that name (plan.stet). The list to sort out is proved to have each unfilled duty once, under the name of whoever left it, and no filled one (checks.stet).
 

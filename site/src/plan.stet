@@ -296,10 +296,14 @@ fn name_or(name: Str, stand_in: Str) -> Text {
   if tidied.is_blank() { stand_in } else { tidied }
 }
 
-// Spare spaces don't show on paper, so they mustn't count as a change of wording.
+// What doesn't show on paper mustn't count as a change of wording, such as spare spaces, or whether
+// an accent is a character of its own.
 pub fn tidy(text: Str) -> Text {
-  // Pasted text may have no-break spaces. Looking for them in all text made slips 40% slower to
-  // write.
-  words = if text.bytes.is_ascii() { text.words().list() } else { unicode.words(text) }
-  words.join(" ")
+  // Sending all text through unicode made slips at least 40% slower to write.
+  if text.bytes.is_ascii() { return text.words().list().join(" ") }
+  shown = unicode.nfc(unicode.split_where(text, is_line_break_hint).join(""))
+  unicode.words(shown).join(" ")
 }
+
+// A soft hyphen, a zero-width space or a word joiner.
+fn is_line_break_hint(c: Char) -> Bool { c is '\u{ad}' | '\u{200b}' | '\u{2060}' }

@@ -18,12 +18,7 @@ p { margin: 0 }
 header { display: flex; align-items: center; gap: 1rem; margin-bottom: 0.7rem }
 .titles { flex: 1; min-width: 0 }
 
-.head-event {
-  font: 700 0.95rem/1.3 var(--font-form);
-  letter-spacing: 0.08em;
-  text-transform: uppercase;
-}
-
+.head-event { font: 700 1.1rem/1.12 var(--font-form); letter-spacing: 0.03em }
 .head-date { font: 0.9rem/1.3 var(--font-form) }
 .head-name { font: 700 1.9rem/1.25 var(--font-heading) }
 .line-struck .head-name { font-size: 1rem }

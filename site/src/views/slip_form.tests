@@ -58,6 +58,7 @@ test "a change of capitals in the heading calls for a reprint, so it has to show
   set_time_limit(120s)
   tab = open_tab("/")
   tab.store(:unsent, "plan", json.encode(small_plan()))
+  tab.type("Slip for", "Ann")
   for (field, kind) in [("Name of the event", "event"), ("Date", "date"), ("Name of Ann", "name")] {
     line = css("main .head-{kind}")
     width = tab.bounding_box(line).width

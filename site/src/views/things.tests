@@ -63,3 +63,18 @@ test "a new thing is picked up and put away, with later handovers in between" {
   tab.click("Remove Gate key")
   expect tab.texts(css("main .stub .words")) == ["Field Gate by 10:00", "Whistle"]
 }
+
+test "a new thing that changes hands as it's put away is still put away last" {
+  tab = open_tab("/")
+  tab.click("Add a thing")
+  tab.type("Name of Unnamed thing", "Whistle")
+  tab.click("Add a handover of Whistle")
+  tab.click("Add a handover of Whistle")
+  tab.click("Whistle handover 2: Unfilled")
+  tab.type("Find or add a volunteer", "Priya")
+  tab.press("enter")
+  tab.type("Time of Whistle handover 2", "17:00")
+  tab.press("enter")
+  expect tab.texts(css("main .box-day .words"))[5..]
+    == ["Get Whistle from nobody yet (unfilled)", "Leave Whistle here"]
+}

@@ -1,4 +1,7 @@
+import json
 import test_tabs { css, open_tab }
+import ../fete { small_plan }
+import ../plan { Thing }
 
 with test_tabs
 
@@ -77,4 +80,20 @@ test "a new thing that changes hands as it's put away is still put away last" {
   tab.press("enter")
   expect tab.texts(css("main .box-day .words"))[5..]
     == ["Get Whistle from nobody yet (unfilled)", "Leave Whistle here"]
+}
+
+test "however many handovers are added and moved to the last minute, none follows the putting away" {
+  set_time_limit(120s)
+  (name, first_added) = each(("Key", 4), ("Tin", 1))
+  var plan = small_plan()
+  plan.add_thing(Thing { name: "Tin" })
+  tab = open_tab("/")
+  tab.store(:unsent, "plan", json.encode(plan))
+  for number in first_added..first_added + 3 {
+    tab.click("Add a handover of {name}")
+    expect tab.is_focused("Time of {name} handover {number}")
+    tab.type("Time of {name} handover {number}", "13:00")
+    tab.press("enter")
+    expect tab.texts(css("[aria-label={name}] .cover"))[number - 1..] == ["Unfilled", "Left there"]
+  }
 }

@@ -4,7 +4,7 @@ import ../clock { Time }
 import ../custody
 import ../diary { Candidate, Duty }
 import ../plan {
-  Cover, Plan, Post, PostId, Shift, ShiftId, Stop, Thing, ThingId, Volunteer, VolunteerId,
+  Cover, Plan, Post, PostId, Shift, ShiftId, Stop, StopId, Thing, ThingId, Volunteer, VolunteerId,
 }
 import ../sign_ups
 import ./desk
@@ -55,26 +55,32 @@ pub fn add_stop(thing: ThingId) {
   post = desk.plan.posts.keys().first()
     else return toasts.show("Add a post first, so that the handover has a place.", kind: :warning)
 
-  stops = likely_stops(thing, post)
   desk.change("adding a handover", it => {
-    for stop in stops { it.add_stop(stop) }
+    added = add_likely_stop(edit it, thing, post)
+    Window.focus("time-{Int(added)}")
   })
-
-  if desk.plan.stops.keys().last() is some(id) { Window.focus("time-{Int(id)}") }
 }
 
 // A thing's first handover comes with a time to put it away, and later ones go in before that.
-fn likely_stops(thing: ThingId, post: PostId) -> List<Stop> {
+fn add_likely_stop(edit plan: Plan, thing: ThingId, post: PostId) -> StopId {
   holder = Cover.unfilled("")
-  match custody.route(desk.plan, thing).map(leg => leg.stop).reversed() {
-    [] => [
-      Stop { thing, time: desk.scale.last * 60, post, holder: none },
-      Stop { thing, time: desk.scale.first * 60, post, holder },
-    ]
-    [last, before, ..] if last.holder is none => [
-      Stop { ..last, time: (before.time + last.time) / 2, holder },
-    ]
-    [last, ..] => [Stop { ..last, time: min(last.time + 60, clock.day), holder }]
+  match custody.route(plan, thing).reversed() {
+    [] => {
+      added = plan.add_stop(Stop { thing, time: desk.scale.first * 60, post, holder })
+      plan.add_stop(Stop { thing, time: desk.scale.last * 60, post, holder: none })
+      added
+    }
+    [last, before, ..] if last.is_put_away() => {
+      time = (before.stop.time + last.stop.time) / 2
+      added = plan.add_stop(Stop { ..last.stop, time, holder })
+
+      // Stops of the same minute go as written, so the putting away has to be written last.
+      plan.remove_stop(last.id)
+      plan.add_stop(last.stop)
+      added
+    }
+    [last, ..] =>
+      plan.add_stop(Stop { ..last.stop, time: min(last.stop.time + 60, clock.day), holder })
   }
 }
 

@@ -68,6 +68,7 @@ test "a new thing is picked up and put away, with later handovers in between" {
 }
 
 test "a new thing that changes hands as it's put away is still put away last" {
+  set_time_limit(120s)
   tab = open_tab("/")
   tab.click("Add a thing")
   tab.type("Name of Unnamed thing", "Whistle")

@@ -48,3 +48,9 @@ test "two people with one name couldn't be told apart on a slip" {
   plan.add_volunteer(Volunteer { name: "Ann " })
   expect warned(plan) == ["Two volunteers are called Ann."]
 }
+
+test "nor could two whose names differ only in capitals" {
+  var plan = small_plan()
+  plan.set_volunteer(cat, Volunteer { name: "ANN" })
+  expect warned(plan) == ["Two volunteers are called ANN."]
+}

@@ -1,4 +1,5 @@
 // What the coordinator should look at before she prints.
+import unicode
 import ./clock { Time }
 import ./custody { Leg }
 import ./diary { Duty }
@@ -80,11 +81,9 @@ fn namesakes(plan: Plan) -> List<Warning> {
   var seen = Set<Text>(), found = List<Warning>()
   for who, _ in plan.volunteers {
     name = plan.name_of(who)
-    if seen.has(name) {
+    if not seen.add(unicode.name_key(name)) {
       found.push(Warning { about: :volunteer(who), text: "Two volunteers are called {name}." })
     }
-
-    seen.add(name)
   }
 
   found

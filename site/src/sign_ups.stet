@@ -1,10 +1,9 @@
 // Reads a list of volunteers, as it's typed or pasted from a spreadsheet.
-import text_search
 import unicode
 import ./plan { Plan, Volunteer, tidy }
 
-// `repeats` are names that the plan already had. `unused` are the lines that would otherwise be lost,
-// as they have no name, or a phone that the plan doesn't have for that name.
+// `repeats` are names that the plan already had. `unused` are the lines that would otherwise be
+// lost, as they have no name, or a phone that the plan doesn't have for that name.
 pub data Outcome { added: Int = 0, repeats: List<Text> = [], unused: List<Text> = [] }
 
 pub fn add_all(edit plan: Plan, list: Str) -> Outcome {
@@ -67,4 +66,6 @@ pub fn is_listed(plan: Plan, name: Str) -> Bool {
   plan.volunteers.any((_, it) => is_same_name(it.name, name))
 }
 
-fn is_same_name(one: Str, other: Str) -> Bool { text_search.equals_no_case(tidy(one), tidy(other)) }
+fn is_same_name(one: Str, other: Str) -> Bool {
+  unicode.name_key(tidy(one)) == unicode.name_key(tidy(other))
+}

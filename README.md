@@ -7,6 +7,17 @@ A web page, with no server, that turns one event plan into a printed slip for ea
     stet prove
     stet release        # writes the site to site/dist
 
+## Questions for the owner
+
+The spec doesn't settle these, and each could mislead someone on the day.
+
+1. **Can someone on a second shift be a relief?** Ann's shift ends at 10:15, and Ben has 09:00–10:00 and 10:00–12:00 at her post. She's told "Nobody relieves you", though with one shift of 09:00–12:00 he would. His two could count as one.
+2. **Should a slip have a stop at which a thing stays with its holder?** Follow shows the thing there, but nothing sends its holder. A line such as "Have the bag at Lock Cottage" would.
+3. **Should a dropout who comes back keep their record?** Undo keeps it. Added afresh, they get a second Revision 1, and Issue still says that their slip is no longer valid. The record could have a button to bring them back.
+4. **Should To sort out warn of more?** It says nothing of two posts with one name, which a slip can't tell apart, or of a shift that starts at one post as another ends miles away.
+5. **Should a half-typed time, name or phone be saved?** A reload loses it, as does resizing the window between its wide and narrow layouts. Saving each key would put half a time in the plan, and move a name's row as it's typed.
+6. **What should happen if the browser's saved plan is damaged?** The page says so and shows the sample, but compares its slips with the real record. It could show nothing until a saved copy is opened.
+
 ## Using it
 
 The plan is on the left: posts and their shifts, the things that travel, and the volunteers. Click any words, time or name to change it. On the right:
@@ -16,11 +27,13 @@ The plan is on the left: posts and their shifts, the things that travel, and the
 - **To sort out** lists unfilled duties, stand-ins who are free for them, and warnings such as a person in two places.
 - **Issue** has the stack to print. Print it, and press **Mark as issued**. From then on the stack has only the slips whose words changed, each stamped with its revision, with new lines flagged and old ones struck out.
 
-Work is saved in the browser as you type. **File** saves or opens a copy, which includes the record of issues, or starts a blank plan.
+To add volunteers, type or paste one to a line: a name, and then perhaps a phone. Email addresses and any columns after the phone are left out. A line stays in the box if it has no name before its phone, or has a new phone for a name that's already listed.
+
+Work is saved in the browser as you type, but a time or a volunteer's name or phone waits until you press Enter or leave its field. **File** saves or opens a copy, which includes the record of issues, or starts a blank plan.
 
 ## The rules, and what's proved
 
-**Every handover is on both people's slips, with the same time and place.** It's proved that each handover gives both people a line with its time, its place, its thing, and the other's name and phone, and that no slip has such a line without a handover (wording.stet). The handovers are proved to be each shift's end and each stop of a thing, from its first pick-up on, and nothing more. One is left out only where the post or the thing stays with whoever had it. Reliefs are proved to be paired as Decisions says, so a shift has none only when nobody can give it, and whoever is chosen is on duty when it ends (handovers.stet).
+**Every handover is on both people's slips, with the same time and place.** It's proved that each handover gives both people a line with its time, its place, its thing, and the other's name and phone, and that no slip has such a line without a handover (wording.stet). The handovers are proved to be each shift's end and each stop of a thing, from its first pick-up on, and nothing more. One is left out only where the post or the thing stays with whoever had it. Reliefs are proved to be paired as Decisions says, so a shift has none only when nobody fits that rule, and whoever is chosen is on duty when it ends (handovers.stet).
 
 **A slip has its volunteer's duties, and nobody else's.** It's proved to have their name, the event and its date, each of their shifts with its times and instructions, directions to each place they go, the notes and a line to sign for each thing they carry, the briefing, the contact and where to report. It's proved to have no other line (wording.stet, wording_rules.stet). How times and names are spelled, and a handover's own words, such as "Relieved by", are only tested. So is that the lines outside "Your day" come once each, and in order.
 
@@ -30,13 +43,13 @@ Work is saved in the browser as you type. **File** saves or opens a copy, which 
 
 **Removing a volunteer leaves their duties visible as unfilled.** It's proved that their shifts and handovers stay at the same times and places, unfilled, that nobody else's change, and that no duty ever belongs to someone who isn't in the plan. They're proved to be left under a name that no other dropout's are, so a second Ann's go under "Ann (2)". A stand-in who's given all of a dropout's duties is proved to get just those under that name (plan.stet). The list to sort out is proved to have each unfilled duty once, under the name of whoever left it, and no filled one (checks.stet).
 
-**A dropout changes only the slips that named them.** It's proved of whole slips that one which didn't name them stays the same, word for word, and that on the others nothing changes but their name and phone, which become "nobody yet (unfilled)" (proofs/dropout_slips.stet). There the proof lets lines of the same minute change places, since those that differ only in a name are in order of it.
+**A dropout changes only the slips that named them.** It's proved of whole slips that one which didn't have their name on it stays the same, word for word, and that on the others nothing changes but their name and phone, which become "nobody yet (unfilled)" (proofs/dropout_slips.stet). There the proof lets lines of the same minute change places, since those that differ only in a name are in order of it.
 
 **Follow shows where nobody holds a thing.** A thing's route is proved to have each of its stops once, in order of time and then as written. A stretch is proved to be a gap exactly when its duty is unfilled or the thing is left lying until a later stop (custody.stet).
 
 It's proved too that removing a post or a thing loses no duty but its own, and that the File menu replaces a plan and its record only after a yes.
 
-Apart from that last one, the proofs stop at the rules' files, and are about calls that return. That each button calls the right rule, what the page draws and prints, the other edits, Undo, Take back, saving, the warnings and the ranking of stand-ins are only tested. A saved plan is checked as it's read, and refused if a duty names someone who isn't in it.
+Apart from that last one, the proofs stop at the rules' files, and are about calls that return. That each button calls the right rule, what the page draws and prints, the other edits, reading a pasted list, Undo, Take back, saving, the warnings and the ranking of stand-ins are only tested. A saved plan is checked as it's read, and refused if a duty names someone who isn't in it.
 
 ## Decisions
 

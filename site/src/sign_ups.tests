@@ -57,3 +57,8 @@ test "a list that's pasted again leaves over only what's new in it" {
   expect add_all(edit plan, "ann, 0770 1\n\nBen\nCat, 0770 1\nDev")
     == Outcome { added: 1, repeats: ["ann", "Ben", "Cat"], unused: ["Cat, 0770 1"] }
 }
+
+test "where several columns could be the phone, none is lost" {
+  expect read("Ann\t10234\t07700 900123\t42\t020 7946 0001")
+    == [Volunteer { name: "Ann", phone: "10234, 07700 900123, 020 7946 0001" }]
+}

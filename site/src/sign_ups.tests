@@ -46,6 +46,10 @@ test "any row reads back as the name and phone that it was made from" (
     for between in [", ", "\t", ";"] {
       for row in [[name, phone, ""], [name, "a1984@example.com", phone], [name, phone, "42"]] {
         expect read(row.join(between)) == [Volunteer { name, phone }]
+        for at in 1..=row.size {
+          with_another = row[..at] + ["10234"] + row[at..]
+          expect read(with_another.join(between))[0].phone.contains(phone)
+        }
       }
     }
   }

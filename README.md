@@ -27,7 +27,7 @@ The plan is on the left: posts and their shifts, the things that travel, and the
 - **To sort out** lists unfilled duties, stand-ins who are free for them, and warnings such as a person in two places.
 - **Issue** has the stack to print. Print it, and press **Mark as issued**. From then on the stack has only the slips whose words changed, each stamped with its revision, with new lines flagged and old ones struck out.
 
-To add volunteers, type or paste one to a line: a name, and then perhaps a phone. Email addresses and any columns after the phone are left out. A line stays in the box if it has no name before its phone, or has a new phone for a name that's already listed.
+To add volunteers, type or paste one to a line: a name, and then perhaps a phone. Every column with a long number counts as a phone, even a date of birth. Email addresses, and other columns after the phone, are left out. A line stays in the box if it has no name before its phone, or has a new phone for a name that's already listed.
 
 Work is saved in the browser as you type, but a time or a volunteer's name or phone waits until you press Enter or leave its field. **File** saves or opens a copy, which includes the record of issues, or starts a blank plan.
 

@@ -31,19 +31,18 @@ fn has_new_phone(plan: Plan, person: Volunteer) -> Bool {
 }
 
 // A line has a name, and perhaps a phone after it. A spreadsheet's row often has an email address
-// too, or later columns, which a slip has no use for.
+// too, or notes after the phone, which a slip has no use for. Every long number is kept, since any
+// of them may be the phone.
 fn read_line(line: Str) -> Volunteer {
-  var name = ""
+  var name = "", phones = List<Text>()
   for column in unicode.split_where(line, c => c is ',' | ';' | '\t') {
     text = unicode.words(column).filter(word => not word.has('@')).join(" ")
     phone_at = find_phone(text) else text.size
-    if has_letter(text[..phone_at]) { name.add(" {text[..phone_at]}") }
-    if phone_at < text.size {
-      return Volunteer { name: tidy(name), phone: text[phone_at..] }
-    }
+    if phones.is_empty() and has_letter(text[..phone_at]) { name.add(" {text[..phone_at]}") }
+    if phone_at < text.size { phones.push(text[phone_at..]) }
   }
 
-  Volunteer { name: tidy(name) }
+  Volunteer { name: tidy(name), phone: phones.join(", ") }
 }
 
 // A phone has four digits before any letter, which a number or a bracket in a name doesn't.

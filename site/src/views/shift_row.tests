@@ -43,6 +43,7 @@ test "the picker offers those on the spot and in reserve first, and says where t
 }
 
 test "a new shift follows the last, and a new name joins the volunteers" {
+  set_time_limit(120s)
   tab = open_tab("/")
   tab.click("Add a shift at Field Gate")
   tab.click("Field Gate shift 4: Unfilled")

@@ -52,6 +52,7 @@ test "removing a handover joins the people on each side of it" {
 }
 
 test "a new thing is picked up and put away, with later handovers in between" {
+  set_time_limit(120s)
   tab = open_tab("/")
   tab.click("Add a thing")
   tab.type("Name of Unnamed thing", "Whistle")

@@ -1,4 +1,6 @@
-import ./fete { ben, bens_shift, bens_stop, cat, gate, gate_key, hall, small_plan }
+import ./fete {
+  ben, bens_shift, bens_stop, cat, gate, gate_key, hall, plan_with_kept_bag, small_plan,
+}
 import ./plan { Shift, Stop, Thing, Volunteer }
 import ./sample
 
@@ -21,6 +23,10 @@ test "nobody can be in two places, for a shift or for a handover" {
   plan = small_plan()
   plan.set_stop(bens_stop, Stop { ..plan.stops[bens_stop], holder: :filled(cat) })
   expect warned(plan) == ["Cat is needed at Hall 08:00–13:00 and at Gate 10:00."]
+}
+
+test "nor for a stop at which they keep a thing" {
+  expect warned(plan_with_kept_bag()) == ["Ann is needed at Gate 08:00–12:00 and at Hall 10:00."]
 }
 
 test "a post is empty only when none of its shifts covers the time" {

@@ -40,3 +40,15 @@ pub fn small_plan() -> Plan {
   plan.add_stop(Stop { thing: gate_key, time: 780, post: hall, holder: none })
   plan
 }
+
+// Ann is at the Gate 08:00–12:00 and has the bag throughout, but it stops at the Hall at 10:00.
+pub fn plan_with_kept_bag() -> Plan {
+  var plan = plan_without_duties()
+  plan.set_post(hall, Post { name: "Hall", spot: "Up the steps." })
+  plan.add_shift(Shift { post: gate, start: 480, end: 720, cover: :filled(ann) })
+  thing = plan.add_thing(Thing { name: "Bag" })
+  plan.add_stop(Stop { thing, time: 480, post: gate, holder: :filled(ann) })
+  plan.add_stop(Stop { thing, time: 600, post: hall, holder: :filled(ann) })
+  plan.add_stop(Stop { thing, time: 720, post: gate, holder: none })
+  plan
+}

@@ -1,6 +1,6 @@
 import ./checks
 import ./custody
-import ./fete { ann, ben, cat, dev, gate, plan_without_duties, small_plan }
+import ./fete { ann, ben, cat, dev, gate, plan_with_kept_bag, plan_without_duties, small_plan }
 import ./plan { Post, Volunteer }
 import ./sketches { Item, Pass, Turn, plan_of }
 
@@ -27,6 +27,17 @@ test "a slip gives the day in order, with directions, instructions and a stub" {
 
 test "a thing to pick up comes before the first shift" {
   expect read(small_plan(), ann, :stub) == ["Report to: Hall by 07:30", "Will carry: Key"]
+}
+
+test "someone who keeps a thing at a stop is sent there" {
+  expect read(plan_with_kept_bag(), ann, :day) == [
+    "08:00 Gate: On duty until 12:00",
+    "08:00 Gate: Pick up Bag",
+    "10:00 Hall: Have Bag with you here",
+    "12:00 Gate: Leave Bag here",
+    "12:00 Gate: Finish. Nobody relieves you",
+  ]
+  expect read(plan_with_kept_bag(), ann, :places) == ["Gate: By the oak.", "Hall: Up the steps."]
 }
 
 test "the people on each side of a dropout are told that the duty is unfilled" {

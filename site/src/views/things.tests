@@ -44,6 +44,23 @@ test "a key that's passed straight on is picked up before it's given" {
   ]
 }
 
+test "a bag that stays with its holder is on her slip, unless she gets it in that minute" {
+  set_time_limit(120s)
+  tab = open_tab("/")
+  tab.click("First aid bag handover 4: Unfilled")
+  tab.type("Find or add a volunteer", "Moira Kerr")
+  tab.press("enter")
+  tab.type("Slip for", "Moira Kerr")
+  expect tab.texts(css("main .box-day .line")).filter(it => it.starts_with("14:00")) == [
+    "14:00 Lock Cottage Finish. Nobody relieves you",
+    "14:00 Lock Cottage Have First aid bag with you here",
+  ]
+  tab.type("Time of First aid bag handover 4", "12:00")
+  tab.press("enter")
+  expect tab.texts(css("main .box-day .time")) == ["12:00", "12:00", "12:00", "14:00", "15:00"]
+  expect not tab.has_text(css("main .box-day"), "with you here")
+}
+
 test "removing a handover joins the people on each side of it" {
   tab = open_tab("/")
   tab.click("Remove Gate key handover 4")

@@ -1,4 +1,5 @@
 import ./fete { ann, ben, bens_stop, cat, dev, gate, hall, small_plan }
+import ./sketches { Pass, Place, plan_of }
 
 fn ranked(needed: [Booking]) -> List<(VolunteerId, Fit)> {
   candidates(small_plan(), [ann, ben, cat, dev], needed).map(it => (it.who, it.fit))
@@ -23,6 +24,42 @@ test "a carrier has to be free both to get a thing and to pass it on" {
     (dev, :in_reserve),
     (cat, :busy(Booking { post: hall, start: 480, end: 780 })),
   ]
+}
+
+// Each stop that Follow shows a thing reaching or leaving in this person's hands.
+fn followed(plan: Plan, cover: Cover) -> List<Booking> {
+  var found = List<Booking>()
+  for thing in plan.things.keys() {
+    var from: Cover? = none
+    for leg in custody.route(plan, thing) {
+      if from == cover or leg.stop.holder == cover {
+        found.push(meeting(leg.stop.post, leg.stop.time))
+      }
+
+      from = leg.stop.holder
+    }
+  }
+
+  found
+}
+
+test "someone is busy wherever Follow shows them with a thing" (passes: List<Pass>) {
+  plan = plan_of([], passes)
+  for place in Place.all {
+    for hour in 8..=10 {
+      is_elsewhere =
+        followed(plan, :filled(ann)).any(it => it.start == hour * 60 and it.post != place.post)
+      expect (candidates(plan, [ann], [meeting(place.post, hour * 60)])[0].fit is :busy(_))
+        == is_elsewhere
+    }
+  }
+}
+
+test "a stand-in is needed wherever Follow showed the dropout with a thing" (passes: List<Pass>) {
+  var plan = plan_of([], passes)
+  needed = followed(plan, :filled(ann))
+  plan.remove_volunteer(ann)
+  expect for_duty(plan, :left_by("Ann")) == needed
 }
 
 test "a clash is the same from either side" (a: Booking, b: Booking) {

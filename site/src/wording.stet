@@ -50,6 +50,9 @@ pub fn write_all(plan: Plan) -> Map<VolunteerId, List<Line>> {
   // name and phone.
   claim every who, lines in result { tells_all(plan, handovers.all(plan), who, lines) }
 
+  // Wherever Follow shows a thing in someone's hands, their slip has a line about it at that time.
+  claim every who, lines in result { mentions_every_stop(plan, who, lines) }
+
   // A slip has each of its volunteer's shifts, and all that they need to know to do their duties.
   claim every who, lines in result { briefs_fully(plan, handovers.all(plan), who, lines) }
 

@@ -53,6 +53,16 @@ spec fn arranges(plan: Plan, line: Line, handover: Handover, other: Cover?) -> B
     }
 }
 
+// This goes by the plan's own stops, so it would notice one that the handovers leave out.
+spec fn mentions_every_stop(plan: Plan, who: VolunteerId, lines: [Line]) -> Bool {
+  opaque
+  every _, stop in plan.stops {
+    stop.holder != :filled(who) or any line in lines {
+      line.time == clock.text(stop.time) and line.text.contains(plan.thing_name(stop.thing))
+    }
+  }
+}
+
 spec fn briefs_fully(plan: Plan, all: [Handover], who: VolunteerId, lines: [Line]) -> Bool {
   opaque
   (shifts, meetings) = (shifts_of(plan, who), meetings_of(all, who))

@@ -12,11 +12,10 @@ A web page, with no server, that turns one event plan into a printed slip for ea
 The spec doesn't settle these, and each could mislead someone on the day.
 
 1. **Can someone on a second shift be a relief?** Ann's shift ends at 10:15, and Ben has 09:00–10:00 and 10:00–12:00 at her post. She's told "Nobody relieves you", though with one shift of 09:00–12:00 he would. His two could count as one.
-2. **Should a slip have a stop at which a thing stays with its holder?** Follow shows the thing there, but nothing sends its holder. A line such as "Have the bag at Lock Cottage" would.
-3. **Should a dropout who comes back keep their record?** Undo keeps it. Added afresh, they get a second Revision 1, and Issue still says that their slip is no longer valid. The record could have a button to bring them back.
-4. **Should To sort out warn of more?** It says nothing of two posts with one name, which a slip can't tell apart, or of a shift that starts at one post as another ends miles away.
-5. **Should a half-typed time, name or phone be saved?** A reload loses it, as does resizing the window between its wide and narrow layouts. Saving each key would put half a time in the plan, and move a name's row as it's typed.
-6. **What should happen if the browser's saved plan is damaged?** The page says so and shows the sample, but compares its slips with the real record. It could show nothing until a saved copy is opened.
+2. **Should a dropout who comes back keep their record?** Undo keeps it. Added afresh, they get a second Revision 1, and Issue still says that their slip is no longer valid. The record could have a button to bring them back.
+3. **Should To sort out warn of more?** It says nothing of two posts with one name, which a slip can't tell apart, or of a shift that starts at one post as another ends miles away.
+4. **Should a half-typed time, name or phone be saved?** A reload loses it, as does resizing the window between its wide and narrow layouts. Saving each key would put half a time in the plan, and move a name's row as it's typed.
+5. **What should happen if the browser's saved plan is damaged?** The page says so and shows the sample, but compares its slips with the real record. It could show nothing until a saved copy is opened.
 
 ## Using it
 
@@ -33,9 +32,11 @@ Work is saved in the browser as you type, but a time or a volunteer's name or ph
 
 ## The rules, and what's proved
 
-**Every handover is on both people's slips, with the same time and place.** It's proved that each handover gives both people a line with its time, its place, its thing, and the other's name and phone, and that no slip has such a line without a handover (wording.stet). The handovers are proved to be each shift's end and each stop of a thing, from its first pick-up on, and nothing more. One is left out only where the post or the thing stays with whoever had it. Reliefs are proved to be paired as Decisions says, so a shift has none only when nobody fits that rule, and whoever is chosen is on duty when it ends (handovers.stet).
+**Every handover is on both people's slips, with the same time and place.** It's proved that each handover gives both people a line with its time, its place, its thing, and the other's name and phone, and that no slip has such a line without a handover (wording.stet). The handovers are proved to be each shift's end and each stop of a thing, from its first pick-up on, and nothing more. One is left out only where someone stays on at their post, or a thing that was left lying isn't picked up. Reliefs are proved to be paired as Decisions says, so a shift has none only when nobody fits that rule, and whoever is chosen is on duty when it ends (handovers.stet).
 
-**A slip has its volunteer's duties, and nobody else's.** It's proved to have their name, the event and its date, each of their shifts with its times and instructions, directions to each place they go, the notes and a line to sign for each thing they carry, the briefing, the contact and where to report. It's proved to have no other line (wording.stet, wording_rules.stet). How times and names are spelled, and a handover's own words, such as "Relieved by", are only tested. So is that the lines outside "Your day" come once each, and in order.
+**Wherever Follow shows a thing in someone's hands at a stop, their slip has a line about that thing at that time.** That's proved of every stop in the plan. A stop at which a thing stays with its holder is proved to give them a line with its time, its place and the thing, unless they also get or part with that thing in that minute (wording.stet, handovers.stet). That the line reads "Have Bag with you here" and comes last in its minute is only tested. So is that the stop counts as somewhere they're needed, in the warnings and in who's free for a duty, a dropout's included.
+
+**A slip has its volunteer's duties, and nobody else's.** It's proved to have their name, the event and its date, each of their shifts with its times and instructions, directions to each place in their day, the notes and a line to sign for each thing they carry, the briefing, the contact and where to report. It's proved to have no other line (wording.stet, wording_rules.stet). How times and names are spelled, and a handover's own words, such as "Relieved by", are only tested. So is that the lines outside "Your day" come once each, and in order.
 
 **Read from the top, a slip never has someone give or leave a thing that they don't yet hold.** It's proved that the day is in order of time, that a thing's lines come in the order of its route, and that a thing is got before it's parted with, directly before if that's in the same minute. The stub is proved to give the time and place of the first line (wording.stet). The rest of the order within a minute is only tested, on generated plans.
 
@@ -54,9 +55,9 @@ Apart from that last one, the proofs stop at the rules' files, and are about cal
 ## Decisions
 
 - An event fits in one day. Walking time between posts isn't checked.
-- A thing's holder keeps it until its next handover, so each time and place is written once.
+- A thing's holder keeps it until its next handover, so each time and place is written once. A stop that gets no line, because its holder gets or parts with the thing in that minute, gets no directions either, but is warned of if it's somewhere else.
 - Reliefs are worked out from the shifts. Someone who starts at your post just as you finish relieves you, or else someone who came during your shift and stays longer. Several people are paired in the order they're written. Someone who stays on for another shift is left out of that pairing, even after they drop out. Other unfilled shifts each count as a different person's.
-- Within a minute, a slip has you part with things, finish, take over, start, and then get things. But if you get a thing and part with it in that minute, the line for getting it stands directly before the one for parting with it. The stub has you report to the place of your first line.
+- Within a minute, a slip has you part with things, finish, take over, start, get things, and then have with you those that you're keeping. But if you get a thing and part with it in that minute, the line for getting it stands directly before the one for parting with it. The stub has you report to the place of your first line.
 - A volunteer with no duties is in reserve, and gets a slip that says so. A slip gives the phone number of each person its volunteer meets.
 - Undo covers the plan, for up to 200 steps, until a reload or an edit in another tab. It never un-issues a slip, since the paper is still in someone's hand. A mistaken issue has its own **Take back** button, until a reload.
 - The page can't tell whether the printer worked, so marking is a separate step. Once any of a plan's slips has been sent to print, marking warns of each one that hasn't been sent with the words and the revision that it has now.

@@ -2,7 +2,7 @@
 // when one shift relieves another, or a thing.
 import ./clock { Time }
 import ./custody { Leg }
-import ./plan { Cover, Plan, PostId, Shift, Stop, ThingId, VolunteerId, drops_out }
+import ./plan { Cover, Plan, PostId, Shift, Stop, StopId, ThingId, VolunteerId, drops_out }
 
 part proofs/dropout_handovers
 part proofs/handovers
@@ -10,18 +10,24 @@ part proofs/handovers
 pub type Subject = post | thing(ThingId)
 
 // `from` is none when a thing is picked up from where it lies. `to` is none when a thing is put
-// down, or a shift ends with nobody to relieve it.
+// down, or a shift ends with nobody to relieve it. They're the same at a stop where a thing stays
+// with its holder.
 pub data Handover { subject: Subject, time: Time, post: PostId, from: Cover?, to: Cover? }
 
 pub fn Handover.involves(self, who: VolunteerId) -> Bool {
   @from == :filled(who) or @to == :filled(who)
 }
 
+pub fn Handover.shares_thing_and_minute(self, other: Handover) -> Bool {
+  @subject == other.subject and @time == other.time
+}
+
 pub fn all(plan: Plan) -> List<Handover> {
   // There's one for each shift's end and each stop on a thing's route, and nothing more.
   claim result == called_for(plan)
 
-  // A thing never changes hands without a handover, and its first holder is told to pick it up.
+  // A thing never reaches or leaves a stop in someone's hands without a handover, and its first
+  // holder is told to pick it up.
   claim every thing, _ in plan.things { has_every_pass(plan, thing, result) }
   claim every thing, _ in plan.things { has_first_pick_up(plan, thing, result) }
 
@@ -29,7 +35,7 @@ pub fn all(plan: Plan) -> List<Handover> {
   claim every _, shift in plan.shifts { has_end(plan, shift, result) }
 
   // Nobody is sent to a handover that the plan doesn't give them.
-  claim every handover in result { handover.from != handover.to and is_planned(plan, handover) }
+  claim every handover in result { is_attended(handover) and is_planned(plan, handover) }
 
   // A slip's order relies on this.
   claim is_in_route_order(result)
@@ -48,14 +54,74 @@ pub fn all(plan: Plan) -> List<Handover> {
   proof only_the_planned_is_called_for(plan)
   proof called_for_is_in_route_order(plan)
 
-  // Someone who stays on, or keeps a thing, doesn't hand over to themselves.
-  (reliefs + passes).filter(handover => handover.from != handover.to)
+  // Nobody relieves themselves, but someone who keeps a thing still has to bring it to the stop.
+  (reliefs + passes).filter(it => it.from != it.to or (it.subject != :post and it.to is not none))
+}
+
+// The handovers that get a line. Nobody is told to have a thing with them in a minute when they
+// also get it or part with it.
+pub fn on_slips(plan: Plan) -> List<Handover> {
+  claim result == worth_a_line(called_for(plan))
+  claim has_every_stop(plan, result)
+
+  // A slip's order relies on these.
+  claim is_in_route_order(result) and has_none_to_spare(result)
+
+  whole = all(plan)
+  proof every_stop_is_worth_a_line(plan)
+  proof skipping_keeps_route_order(whole, it => not goes_without_saying(whole, it))
+  whole.filter(it => {
+    it.from != it.to or not whole.any(other => {
+      other.shares_thing_and_minute(it)
+        and other.from != other.to
+        and (other.from == it.to or other.to == it.to)
+    })
+  })
 }
 
 pub spec fn called_for(plan: Plan) -> [Handover] {
   ends = plan.posts.keys().flat_map(post => shift_ends(shifts_at(plan, post)))
   passes = plan.things.keys().flat_map(thing => passes_along(custody.route(plan, thing)))
-  (ends + passes).filter(handover => handover.from != handover.to)
+  (ends + passes).filter(is_attended)
+}
+
+// All are, but for a shift whose volunteer stays on, and a thing that goes on lying somewhere.
+pub spec fn is_attended(handover: Handover) -> Bool {
+  match handover.subject {
+    :post => handover.from != handover.to
+    :thing(_) => handover.from is not none or handover.to is not none
+  }
+}
+
+pub spec fn worth_a_line(handovers: [Handover]) -> [Handover] {
+  handovers.filter(it => not goes_without_saying(handovers, it))
+}
+
+// A thing stays with someone who also gets it or parts with it in that minute.
+pub spec fn goes_without_saying(handovers: [Handover], kept: Handover) -> Bool {
+  kept.from == kept.to and any other in handovers {
+    other.subject == kept.subject
+      and other.time == kept.time
+      and (other.from == kept.to) != (other.to == kept.to)
+  }
+}
+
+pub spec fn has_none_to_spare(handovers: [Handover]) -> Bool {
+  every it in handovers { is_attended(it) and not goes_without_saying(handovers, it) }
+}
+
+// Whoever has a thing at a stop has a handover of it in that minute.
+pub spec fn has_every_stop(plan: Plan, handovers: [Handover]) -> Bool {
+  opaque
+  every _, stop in plan.stops { has_stop(handovers, stop) }
+}
+
+pub spec fn has_stop(handovers: [Handover], stop: Stop) -> Bool {
+  stop.holder is none or any it in handovers {
+    it.subject == :thing(stop.thing)
+      and it.time == stop.time
+      and (it.from == stop.holder or it.to == stop.holder)
+  }
 }
 
 pub spec fn shifts_at(plan: Plan, post: PostId) -> [Shift] {
@@ -156,7 +222,7 @@ spec fn has_every_pass(plan: Plan, thing: ThingId, handovers: [Handover]) -> Boo
   legs = custody.route(plan, thing)
   every i in 1..legs.size {
     (from, stop) = (legs[i - 1].stop.holder, legs[i].stop)
-    from == stop.holder or handovers.has(Handover {
+    (from is none and stop.holder is none) or handovers.has(Handover {
       subject: :thing(thing),
       time: stop.time,
       post: stop.post,

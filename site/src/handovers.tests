@@ -25,10 +25,12 @@ test "every shift's end and every stop is a handover" {
   ]
 }
 
-test "nobody hands a thing to themselves" {
+test "someone who keeps a thing is on both sides of its stop" {
   var plan = small_plan()
   plan.set_stop(bens_stop, Stop { ..plan.stops[bens_stop], holder: :filled(ann) })
-  expect all(plan).filter(it => it.subject != :post).map(it => it.time) == [450, 750, 780]
+  expect all(plan).filter(it => it.subject != :post).map(it => it.time) == [450, 600, 750, 780]
+  expect all(plan).filter(it => it.from == it.to).map(it => (it.time, it.to))
+    == [(600, :filled(ann))]
 }
 
 test "a pair is relieved one for one, in the order written" {

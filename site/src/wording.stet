@@ -24,6 +24,7 @@ pub table Kind | part: Part {
   relieve      | :day
   start        | :day
   get          | :day
+  keep         | :day
   spot         | :places
   note         | :notes
   report       | :stub
@@ -48,21 +49,21 @@ pub fn write_all(plan: Plan) -> Map<VolunteerId, List<Line>> {
 
   // Every handover is on both people's slips, with the same time and place, and gives the other's
   // name and phone.
-  claim every who, lines in result { tells_all(plan, handovers.all(plan), who, lines) }
+  claim every who, lines in result { tells_all(plan, handovers.on_slips(plan), who, lines) }
 
   // Wherever Follow shows a thing in someone's hands, their slip has a line about it at that time.
   claim every who, lines in result { mentions_every_stop(plan, who, lines) }
 
   // A slip has each of its volunteer's shifts, and all that they need to know to do their duties.
-  claim every who, lines in result { briefs_fully(plan, handovers.all(plan), who, lines) }
+  claim every who, lines in result { briefs_fully(plan, handovers.on_slips(plan), who, lines) }
 
   // It has nothing else, so nobody is sent to another's shift, or to someone who isn't expecting
   // them.
-  claim every who, lines in result { invents_nothing(plan, handovers.all(plan), who, lines) }
+  claim every who, lines in result { invents_nothing(plan, handovers.on_slips(plan), who, lines) }
 
   // The day can be done from the top: nobody is told to part with a thing that they don't yet hold.
   claim every who, lines in result {
-    reads_in_order(plan, handovers.all(plan), who, day_of(lines))
+    reads_in_order(plan, handovers.on_slips(plan), who, day_of(lines))
   }
 
   claim every _, lines in result { reports_for_first(day_of(lines), lines) }
@@ -73,19 +74,20 @@ pub fn write_all(plan: Plan) -> Map<VolunteerId, List<Line>> {
       plan,
       who,
       shifts_of(plan, who),
-      meetings_of(handovers.called_for(plan), who),
+      meetings_of(handovers.worth_a_line(handovers.called_for(plan)), who),
       lines,
     )
   }
 
-  all = handovers.all(plan)
+  all = handovers.on_slips(plan)
   Map.of(plan.volunteers.keys(), who => (who, write(plan, all, who)))
 }
 
 fn write(plan: Plan, all: [Handover], who: VolunteerId) -> List<Line> {
-  proved require every handover in all { handover.from != handover.to }
-  proved require handovers.is_in_route_order(all)
+  proved require handovers.is_in_route_order(all) and handovers.has_none_to_spare(all)
+  proved require handovers.has_every_stop(plan, all)
   claim tells_all(plan, all, who, result)
+  claim mentions_every_stop(plan, who, result)
   claim briefs_fully(plan, all, who, result)
   claim invents_nothing(plan, all, who, result)
   claim reads_in_order(plan, all, who, day_of(result))
@@ -103,6 +105,7 @@ fn write(plan: Plan, all: [Handover], who: VolunteerId) -> List<Line> {
   stub = stub_lines(plan, day, carried)
   prove meetings == meetings_of(all, who) and carried == things_in(plan, meetings)
   proof boxes_brief_fully(plan, all, who, head, day, places, notes, stub)
+  proof telling_all_mentions_every_stop(plan, all, who, head + day + places + notes + stub)
   proof boxes_invent_nothing(plan, all, who, head, day, places, notes, stub)
   proof only_the_day_is_timed(plan, who, shifts, meetings, carried, head, day, places, notes, stub)
   head + day + places + notes + stub
@@ -122,8 +125,7 @@ fn head_lines(plan: Plan, who: VolunteerId) -> List<Line> {
 // The order depends only on what the lines say. Otherwise deleting a duty and writing it again
 // could shuffle a slip, and call for a reprint.
 fn day_lines(plan: Plan, all: [Handover], who: VolunteerId, shifts: [Shift]) -> List<Line> {
-  proved require every handover in all { handover.from != handover.to }
-  proved require handovers.is_in_route_order(all)
+  proved require handovers.is_in_route_order(all) and handovers.has_none_to_spare(all)
   proved require shifts == shifts_of(plan, who)
   claim tells_all(plan, all, who, result)
   claim has_shifts(plan, shifts, result)
@@ -134,11 +136,13 @@ fn day_lines(plan: Plan, all: [Handover], who: VolunteerId, shifts: [Shift]) -> 
 
   meetings = all.filter(handover => handover.involves(who))
   lines = unsorted_day(plan, who, shifts, meetings)
+  prove every i, meeting in meetings { tells(plan, who, lines[i], meeting) }
   prove tells_all(plan, all, who, lines)
   prove every i, shift in shifts { tells_shift(plan, lines[meetings.size + i], shift) }
   prove invents_nothing(plan, all, who, lines)
   prove meetings == meetings_of(all, who)
   proof meetings_alternate(all, who)
+  proof meetings_have_none_to_spare(all, who)
   proof lines_alternate(plan, who, lines, meetings)
   order = day_order(lines, meetings)
   proof order_follows_routes(plan, who, lines, meetings, order)
@@ -151,6 +155,10 @@ fn unsorted_day(plan: Plan, who: VolunteerId, shifts: [Shift], meetings: [Handov
 }
 
 fn line_for(plan: Plan, who: VolunteerId, meeting: Handover) -> Line {
+  if meeting.subject is :thing(id) and meeting.from == meeting.to {
+    return keeping_line(plan, meeting, id)
+  }
+
   if meeting.from == :filled(who) { giving_line(plan, meeting) } else { taking_line(plan, meeting) }
 }
 
@@ -196,13 +204,15 @@ fn rank_all(lines: [Line], meetings: [Handover]) -> List<Rank> {
       (k < i and line.kind != :give) or ranks[k].1 == Int(line.kind)
     }
 
-    if lines[i].kind != :give or not share_thing_and_minute(meetings[i - 1], meetings[i]) {
-      continue
-    }
+    if not meetings[i].shares_thing_and_minute(meetings[i - 1]) { continue }
+
+    // The thing is kept at two stops in one minute, which stay in the order of its route.
+    if lines[i].kind == :keep { ranks[i] = max(ranks[i], ranks[i - 1]) }
+    if lines[i].kind != :give { continue }
 
     // The thing is passed straight on, which mustn't come before it was last parted with.
     var together = rank(lines[i - 1], lines[i])
-    if i >= 2 and share_thing_and_minute(meetings[i - 2], meetings[i]) {
+    if i >= 2 and meetings[i].shares_thing_and_minute(meetings[i - 2]) {
       together = max(together, ranks[i - 2])
     }
 
@@ -218,10 +228,6 @@ fn rank_all(lines: [Line], meetings: [Handover]) -> List<Rank> {
 fn rank(first: Line, last: Line) -> Rank {
   words = [last.label, last.text, first.label, last.partner, last.phone, first.partner, first.phone]
   (last.time, Int(last.kind), words)
-}
-
-fn share_thing_and_minute(one: Handover, other: Handover) -> Bool {
-  one.subject == other.subject and one.time == other.time
 }
 
 fn start_line(plan: Plan, shift: Shift) -> Line {
@@ -258,6 +264,12 @@ fn taking_line(plan: Plan, handover: Handover) -> Line {
   }
 
   meeting_line(plan, handover, kind, text, handover.from)
+}
+
+fn keeping_line(plan: Plan, handover: Handover, thing: ThingId) -> Line {
+  claim if handover.subject == :thing(thing) { tells_keeper(plan, result, handover) }
+
+  meeting_line(plan, handover, :keep, "Have {plan.thing_name(thing)} with you here", none)
 }
 
 fn meeting_line(plan: Plan, handover: Handover, kind: Kind, text: Str, other: Cover?) -> Line {

@@ -40,6 +40,42 @@ test "someone who keeps a thing at a stop is sent there" {
   expect read(plan_with_kept_bag(), ann, :places) == ["Gate: By the oak.", "Hall: Up the steps."]
 }
 
+test "only getting or parting with that very thing spares its keeper the line" {
+  plan = plan_of(
+    [],
+    [
+      Pass { item: :radio, to: :ann, place: :gate, hour: 8 },
+      Pass { item: :radio, to: :ann, place: :gate, hour: 8 },
+      Pass { item: :radio, to: :ann, place: :gate, hour: 9 },
+      Pass { item: :spare_radio, to: :ann, place: :gate, hour: 9 },
+      Pass { item: :radio, to: :ann, place: :hall, hour: 10 },
+      Pass { item: :radio, to: :ben, place: :gate, hour: 10 },
+    ],
+  )
+  expect read(plan, ann, :day) == [
+    "08:00 Gate: Pick up Radio",
+    "09:00 Gate: Pick up Radio",
+    "09:00 Gate: Have Radio with you here",
+    "10:00 Gate: Give Radio to Ben",
+  ]
+
+  // A stop that has no line is still somewhere she's needed.
+  expect checks.warnings(plan)[0].text == "Ann is needed at Hall 10:00 and at Gate 10:00."
+}
+
+test "a thing that's kept at two stops in a minute has them in the order of its route" {
+  plan = plan_of(
+    [],
+    [
+      Pass { item: :key, to: :ann, place: :gate, hour: 8 },
+      Pass { item: :key, to: :ann, place: :hall, hour: 9 },
+      Pass { item: :key, to: :ann, place: :gate, hour: 9 },
+    ],
+  )
+  expect read(plan, ann, :day)[1..]
+    == ["09:00 Hall: Have Key with you here", "09:00 Gate: Have Key with you here"]
+}
+
 test "the people on each side of a dropout are told that the duty is unfilled" {
   var plan = small_plan()
   plan.remove_volunteer(ben)
@@ -204,19 +240,20 @@ fn followed(plan: Plan, thing: ThingId, who: VolunteerId) -> List<Step> {
   var from: Cover? = none
   for leg in custody.route(plan, thing) {
     (time, place, to) = (clock.text(leg.stop.time), plan.post_name(leg.stop.post), leg.stop.holder)
-    if from == to { continue }
-    if from == :filled(who) {
+    if from == :filled(who) and to == :filled(who) {
+      steps.push(Step { kind: :keep, time, place, partner: "" })
+    } else if from == :filled(who) {
       steps.push(Step { kind: :give, time, place, partner: called(plan, to) })
-    }
-
-    if to == :filled(who) {
+    } else if to == :filled(who) {
       steps.push(Step { kind: :get, time, place, partner: called(plan, from) })
     }
 
     from = to
   }
 
-  steps
+  steps.filter(
+    step => step.kind != :keep or steps.all(it => it.time != step.time or it.kind == :keep)
+  )
 }
 
 fn called(plan: Plan, cover: Cover?) -> Text {

@@ -16,14 +16,19 @@ spec fn things_in(plan: Plan, meetings: [Handover]) -> [ThingId] {
 spec fn tells_all(plan: Plan, all: [Handover], who: VolunteerId, lines: [Line]) -> Bool {
   opaque
   every handover in all {
-    (handover.from != :filled(who) or any line in lines { tells_giver(plan, line, handover) })
-      and (handover.to != :filled(who) or any line in lines { tells_taker(plan, line, handover) })
+    if handover.from == :filled(who) or handover.to == :filled(who) {
+      any line in lines { tells(plan, who, line, handover) }
+    }
   }
 }
 
 spec fn tells(plan: Plan, who: VolunteerId, line: Line, handover: Handover) -> Bool {
-  (handover.from == :filled(who) and tells_giver(plan, line, handover))
-    or (handover.to == :filled(who) and tells_taker(plan, line, handover))
+  match (handover.from == :filled(who), handover.to == :filled(who)) {
+    (true, false) => tells_giver(plan, line, handover)
+    (false, true) => tells_taker(plan, line, handover)
+    (true, true) => tells_keeper(plan, line, handover)
+    (false, false) => false
+  }
 }
 
 spec fn tells_giver(plan: Plan, line: Line, handover: Handover) -> Bool {
@@ -34,6 +39,10 @@ spec fn tells_giver(plan: Plan, line: Line, handover: Handover) -> Bool {
 spec fn tells_taker(plan: Plan, line: Line, handover: Handover) -> Bool {
   line.kind == (if handover.subject == :post { Kind.relieve } else { Kind.get })
     and arranges(plan, line, handover, handover.from)
+}
+
+spec fn tells_keeper(plan: Plan, line: Line, handover: Handover) -> Bool {
+  line.kind == :keep and arranges(plan, line, handover, none)
 }
 
 spec fn arranges(plan: Plan, line: Line, handover: Handover, other: Cover?) -> Bool {
@@ -79,7 +88,9 @@ spec fn invents_nothing(plan: Plan, all: [Handover], who: VolunteerId, lines: [L
   every line in lines {
     match line.kind {
       :event | :date | :name => is_head(plan, who, line)
-      :give | :finish | :relieve | :get => any handover in all { tells(plan, who, line, handover) }
+      :give | :finish | :relieve | :get | :keep => any handover in all {
+        tells(plan, who, line, handover)
+      }
       :start => any shift in shifts { tells_shift(plan, line, shift) }
       :spot => is_spot(plan, shifts, meetings, line)
       :note => is_note(plan, shifts, things_in(plan, meetings), line)
@@ -118,7 +129,9 @@ spec fn follows_routes(
       })
       and if meeting.subject != :post and meeting.from == :filled(who) {
         was_got(who, meetings, i)
-          and (meetings[i - 1].time != meeting.time or rows[i] == rows[i - 1] + 1)
+          and (meeting.to == :filled(who)
+            or meetings[i - 1].time != meeting.time
+            or rows[i] == rows[i - 1] + 1)
       }
   }
 }

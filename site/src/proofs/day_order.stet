@@ -31,18 +31,28 @@ proof fn meetings_alternate(all: [Handover], who: VolunteerId) {
   }
 }
 
+proof fn meetings_have_none_to_spare(all: [Handover], who: VolunteerId) {
+  require handovers.has_none_to_spare(all)
+  claim handovers.has_none_to_spare(meetings_of(all, who))
+}
+
 // `lines` starts with a line for each meeting. A thing's lines get it and give it by turns, and
-// their times sort as the meetings' do.
+// keep it only in the minutes between. Their times sort as the meetings' do.
 spec fn gets_then_gives(lines: [Line], meetings: [Handover]) -> Bool {
   meetings.size <= lines.size and every i, meeting in meetings {
     if meeting.subject == :post {
-      lines[i].kind != :give
+      lines[i].kind is not :give | :keep
     } else if i == 0 or meetings[i - 1].subject != meeting.subject {
       lines[i].kind == :get
     } else {
-      lines[i].kind == (if lines[i - 1].kind == :get { Kind.give } else { Kind.get })
+      (if lines[i - 1].kind == :give {
+        lines[i].kind == :get
+      } else {
+        lines[i].kind is :give | :keep
+      })
         and if meetings[i - 1].time == meeting.time {
           lines[i - 1].time == lines[i].time
+            and (lines[i - 1].kind == :keep) == (lines[i].kind == :keep)
         } else {
           lines[i - 1].time < lines[i].time
         }
@@ -52,10 +62,8 @@ spec fn gets_then_gives(lines: [Line], meetings: [Handover]) -> Bool {
 
 proof fn lines_alternate(plan: Plan, who: VolunteerId, lines: [Line], meetings: [Handover]) {
   require handovers.has_things_together(meetings) and alternate(who, meetings)
-  require meetings.size <= lines.size
-  require every i, meeting in meetings {
-    meeting.from != meeting.to and tells(plan, who, lines[i], meeting)
-  }
+  require meetings.size <= lines.size and handovers.has_none_to_spare(meetings)
+  require every i, meeting in meetings { tells(plan, who, lines[i], meeting) }
 
   claim gets_then_gives(lines, meetings)
 
@@ -160,9 +168,7 @@ proof fn order_follows_routes(
 ) {
   require meetings.size <= lines.size and is_day_order(lines, meetings, order)
   require handovers.has_things_together(meetings) and alternate(who, meetings)
-  require every i, meeting in meetings {
-    meeting.from != meeting.to and tells(plan, who, lines[i], meeting)
-  }
+  require every i, meeting in meetings { tells(plan, who, lines[i], meeting) }
 
   spec day = order.map(i => lines[i])
   claim includes(day, lines) and includes(lines, day) and day.size == lines.size

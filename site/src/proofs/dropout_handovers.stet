@@ -10,9 +10,10 @@ pub spec fn Handover.vacated(self, who: VolunteerId, name: Text) -> Handover {
 }
 
 // No handover comes, goes or moves. The dropout's side of theirs becomes unfilled.
-pub proof fn dropout_keeps_handovers(before: Plan, after: Plan, who: VolunteerId, name: Text) {
+proof fn dropout_keeps_handovers(before: Plan, after: Plan, who: VolunteerId, name: Text) {
   require drops_out(before, after, who, name)
   claim called_for(after) == called_for(before).map(it => it.vacated(who, name))
+  claim lacks_name(called_for(before), name)
 
   (posts, things) = (before.posts.keys(), before.things.keys())
   prove every post in posts {
@@ -49,11 +50,28 @@ pub proof fn dropout_keeps_handovers(before: Plan, after: Plan, who: VolunteerId
 
   prove every thing in things { lacks_name(passes_along(custody.route(before, thing)), name) }
   prove lacks_name(ends + passes, name)
+  filter_after_map(ends + passes, it => it.vacated(who, name), is_attended, is_attended)
+}
+
+// The same ones get a line.
+pub proof fn dropout_keeps_lines(before: Plan, after: Plan, who: VolunteerId, name: Text) {
+  require drops_out(before, after, who, name)
+  claim worth_a_line(called_for(after))
+    == worth_a_line(called_for(before)).map(it => it.vacated(who, name))
+
+  dropout_keeps_handovers(before, after, who, name)
+  vacating_keeps_lines(called_for(before), called_for(after), who, name)
+}
+
+proof fn vacating_keeps_lines(before: [Handover], after: [Handover], who: VolunteerId, name: Text) {
+  require lacks_name(before, name) and after == before.map(it => it.vacated(who, name))
+  claim worth_a_line(after) == worth_a_line(before).map(it => it.vacated(who, name))
+
   filter_after_map(
-    ends + passes,
+    before,
     it => it.vacated(who, name),
-    it => it.from != it.to,
-    it => it.from != it.to,
+    it => not goes_without_saying(before, it),
+    it => not goes_without_saying(after, it),
   )
 }
 

@@ -27,7 +27,7 @@ pub proof fn dropout_changes_only_their_name(
   claim match_but_for(name, now, issued)
 
   shifts = shifts_of(before, reader)
-  met = meetings_of(handovers.called_for(before), reader)
+  met = meetings_of(handovers.worth_a_line(handovers.called_for(before)), reader)
   meets = met.map(it => it.vacated(who, was))
   dropout_keeps_duties(before, after, who, was, reader)
   prove is_assembled(before, reader, shifts, met, issued)
@@ -90,10 +90,11 @@ proof fn dropout_keeps_duties(
 ) {
   require drops_out(before, after, who, was) and reader != who
   claim shifts_of(after, reader) == shifts_of(before, reader)
-  claim meetings_of(handovers.called_for(after), reader)
-    == meetings_of(handovers.called_for(before), reader).map(it => it.vacated(who, was))
+  claim meetings_of(handovers.worth_a_line(handovers.called_for(after)), reader)
+    == meetings_of(handovers.worth_a_line(handovers.called_for(before)), reader)
+      .map(it => it.vacated(who, was))
 
-  handovers.dropout_keeps_handovers(before, after, who, was)
+  handovers.dropout_keeps_lines(before, after, who, was)
   prove after.shifts.values()
     == before.shifts.values().map(it => it.moved(:filled(who), :unfilled(was)))
   handovers.filter_after_map(
@@ -103,7 +104,7 @@ proof fn dropout_keeps_duties(
     it => it.cover == :filled(reader),
   )
   handovers.filter_after_map(
-    handovers.called_for(before),
+    handovers.worth_a_line(handovers.called_for(before)),
     it => it.vacated(who, was),
     it => it.from == :filled(reader) or it.to == :filled(reader),
     it => it.from == :filled(reader) or it.to == :filled(reader),

@@ -1,4 +1,4 @@
-// The lemmas behind the claims on `all`.
+// The lemmas behind the claims on `all` and `on_slips`.
 part of handovers
 
 proof fn end_is_called_for(plan: Plan, shift: Shift) {
@@ -10,6 +10,25 @@ proof fn end_is_called_for(plan: Plan, shift: Shift) {
     relief_is_on_duty(shifts, index)
     end = shift_ends(shifts)[index]
     prove plan.posts.keys().flat_map(post => shift_ends(shifts_at(plan, post))).has(end)
+  }
+}
+
+proof fn stop_is_called_for(plan: Plan, id: StopId, stop: Stop) {
+  require plan.stops.get(id) == stop
+  claim has_stop(called_for(plan), stop)
+
+  legs = custody.route(plan, stop.thing)
+  if legs.find_where(leg => leg.stop == stop) is some(index) {
+    pass = passes_along(legs)[index]
+    prove plan.things.keys().flat_map(thing => passes_along(custody.route(plan, thing))).has(pass)
+  }
+}
+
+proof fn every_stop_is_worth_a_line(plan: Plan) {
+  claim has_every_stop(plan, worth_a_line(called_for(plan)))
+
+  prove every id, stop in plan.stops { has_stop(worth_a_line(called_for(plan)), stop) } by {
+    stop_is_called_for(plan, id, stop)
   }
 }
 
@@ -48,7 +67,8 @@ proof fn called_for_is_in_route_order(plan: Plan) {
   things = plan.things.keys()
   routes_are_in_order(plan, ends, things)
   skipping_keeps_route_order(
-    ends + things.flat_map(thing => passes_along(custody.route(plan, thing)))
+    ends + things.flat_map(thing => passes_along(custody.route(plan, thing))),
+    is_attended,
   )
 }
 
@@ -89,21 +109,21 @@ proof fn joining_keeps_route_order(earlier: [Handover], passes: [Handover], subj
   claim is_in_route_order(earlier + passes)
 }
 
-proof fn skipping_keeps_route_order(handovers: [Handover]) {
-  spec kept = handovers.filter(handover => handover.from != handover.to)
+proof fn skipping_keeps_route_order(handovers: [Handover], keep: fn(Handover) -> Bool) {
+  spec kept = handovers.filter(keep)
 
-  require is_in_route_order(handovers)
+  require is_in_route_order(handovers) and every it in handovers { keep(it) or it.from == it.to }
 
   claim is_in_route_order(kept)
   claim if handovers.last() is some(last) and last.subject != :post {
     holder_after(kept, last.subject) == last.to
   }
 
-  filter_keeps_things_together(handovers, handover => handover.from != handover.to)
+  filter_keeps_things_together(handovers, keep)
   if handovers.last() is some(last) {
     earlier = handovers[..handovers.size - 1]
-    skipping_keeps_route_order(earlier)
-    kept_earlier = earlier.filter(handover => handover.from != handover.to)
+    skipping_keeps_route_order(earlier, keep)
+    kept_earlier = earlier.filter(keep)
     last_is_beside_its_fellows(handovers)
     prove last.subject == :post or last.from == holder_after(kept_earlier, last.subject)
   }

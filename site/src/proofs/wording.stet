@@ -39,6 +39,16 @@ proof fn boxes_brief_fully(
   prove includes(slip, notes) and has_notes(plan, shifts, carried, slip)
 }
 
+proof fn telling_all_mentions_every_stop(
+  plan: Plan,
+  all: [Handover],
+  who: VolunteerId,
+  slip: [Line],
+) {
+  require handovers.has_every_stop(plan, all) and tells_all(plan, all, who, slip)
+  claim mentions_every_stop(plan, who, slip)
+}
+
 proof fn boxes_invent_nothing(
   plan: Plan,
   all: [Handover],

@@ -1,0 +1,88 @@
+import json
+import test_tabs { BrowserTab, css, open_tab }
+import ../fete { ann, cat, gate, hall, plan_without_duties }
+import ../plan { Shift, Volunteer }
+
+with test_tabs
+
+fn issue_all_and_drop_priya() -> BrowserTab {
+  tab = open_tab("/")
+  for button in ["Issue 60", "Mark as issued", "Slip", "Drops out"] { tab.click(button) }
+  tab
+}
+
+test "a dropout who's brought back after a reload still holds a good slip" {
+  set_time_limit(120s)
+  tab = issue_all_and_drop_priya()
+  tab.reload()
+  for button in ["To sort out 3", "Bring back Priya Nair", "Issue"] { tab.click(button) }
+  expect tab.texts(css(".summary h2, .withdrawn")) == ["Every slip is up to date"]
+  tab.type("Search the volunteers", "Priya")
+  expect tab.value("Phone of Priya Nair") == "07700 900114"
+  tab.click("Undo")
+  expect tab.texts(css(".summary h2, .withdrawn"))
+    == ["2 replacements to print", "No longer valid: the slip of Priya Nair."]
+  expect tab.is_disabled("Undo")
+}
+
+test "from a saved copy, she's back on the slips that were reissued without her" {
+  set_time_limit(120s)
+  tab = issue_all_and_drop_priya()
+  for button in ["Issue 2", "Mark as issued", "File", "Save a copy"] { tab.click(button) }
+  other = open_tab("/", browser: "laptop")
+  other.add_file("walk.json", "application/json", tab.downloads()[0].body)
+  other.click("File")
+  other.click("Open a saved copy")
+  other.type("Choose a file", "walk.json")
+  for button in ["Replace", "To sort out 3", "Bring back Priya Nair", "Issue 2"] {
+    other.click(button)
+  }
+
+  expect other.texts(css(".summary h2, .withdrawn, main .head-name, main .stamp b"))
+    == ["2 replacements to print", "Gareth Bevan", "Revision 3", "Tom Ashworth", "Revision 3"]
+  other.click("Slip")
+  expect other.texts(css(".slip-status, main .head-name, main .stamp b"))
+    == ["Up to date", "Priya Nair", "Revision 1"]
+}
+
+test "if her duties were given away, she comes back from the record as a reserve" {
+  set_time_limit(120s)
+  tab = issue_all_and_drop_priya()
+  for button in ["Jo Whitlock stands in for Priya Nair", "Issue 3", "Mark as issued", "Record"] {
+    tab.click(button)
+  }
+
+  tab.type("Search the record", "Priya")
+  tab.click("Bring back Priya Nair")
+  tab.click("To print")
+  expect tab.texts(css(".summary h2, .withdrawn, main .head-name, main .stamp b"))
+    == ["1 replacement to print", "Priya Nair", "Revision 2"]
+  expect tab.count(css("main .box-day .line")) == 5
+    and tab.count(css("main .box-day .line-struck")) == 5
+  expect tab.texts(css("main .line-added")) == ["New In reserve No duties yet. Stay within reach."]
+}
+
+test "a dropout doesn't come back to the duties that a namesake left later" {
+  set_time_limit(120s)
+  var plan = plan_without_duties()
+  plan.set_volunteer(cat, Volunteer { name: "Ann" })
+  plan.add_shift(Shift { post: gate, start: 480, end: 600, cover: :filled(ann) })
+  plan.add_shift(Shift { post: hall, start: 600, end: 720, cover: :filled(cat) })
+  tab = open_tab("/")
+  tab.store(:unsent, "plan", json.encode(plan))
+  for button in ["Issue 4", "Mark as issued", "Record"] { tab.click(button) }
+  for button in ["Show the slip for Gate shift 1", "Drops out", "Ben stands in for Ann"] {
+    tab.click(button)
+  }
+
+  for button in ["Show the slip for Hall shift 1", "Drops out", "Issue 1"] { tab.click(button) }
+
+  // The two Anns' rows come after Ben's and Dev's.
+  tab.click(css(".record tbody tr:nth-child(3) button"))
+  expect tab.texts(css(".roster .duties")) == ["In reserve", "Gate 08:00–10:00", "In reserve"]
+  expect tab.is_visible("Gate shift 1: Ben") and tab.is_visible("Hall shift 1: Unfilled, was Ann")
+  tab.click("To sort out 1")
+  tab.click("Bring back Ann")
+  expect tab.texts(css(".roster .duties"))
+    == ["In reserve", "Hall 10:00–12:00", "Gate 08:00–10:00", "In reserve"]
+}

@@ -1,6 +1,6 @@
 import json
 import test_tabs { BrowserTab, css, open_tab }
-import ../fete { ann, cat, gate, hall, plan_without_duties }
+import ../fete { ann, cat, gate, hall, plan_without_duties, small_plan }
 import ../plan { Shift, Volunteer }
 
 with test_tabs
@@ -85,4 +85,23 @@ test "a dropout doesn't come back to the duties that a namesake left later" {
   tab.click("Bring back Ann")
   expect tab.texts(css(".roster .duties"))
     == ["In reserve", "Hall 10:00–12:00", "Gate 08:00–10:00", "In reserve"]
+}
+
+test "whichever two drop out, every slip is as it was once they're both back" {
+  set_time_limit(300s)
+  names = ["Ann", "Ben", "Cat", "Dev"]
+  first = each(0..4)
+  pair = [names[first], names[(first + each(1..4)) % 4]]
+  tab = open_tab("/")
+  tab.store(:unsent, "plan", json.encode(small_plan()))
+  for button in ["Issue 4", "Mark as issued", "All slips"] { tab.click(button) }
+  issued = tab.texts(css("main .slip"))
+  for name in pair { tab.click("{name} drops out") }
+  tab.reload()
+  tab.click(css("[role=tab]:last-of-type"))
+  tab.click("Record")
+  for name in pair { tab.click("Bring back {name}") }
+  tab.click("All slips")
+  expect issued.size == 4 and tab.texts(css("main .slip")) == issued
+  expect tab.texts(css(".summary h2, .withdrawn")) == ["Every slip is up to date"]
 }

@@ -44,6 +44,10 @@ pub type Plan {
   pub readonly shifts: Map<ShiftId, Shift> = Map(),
   pub readonly things: Map<ThingId, Thing> = Map(),
   pub readonly stops: Map<StopId, Stop> = Map(),
+  pub readonly dropouts: Map<VolunteerId, Volunteer> = Map(),
+  // Which dropout left the duties under each name. A name that no duty is under any more may pass
+  // to a later dropout.
+  pub readonly left_by: Map<Text, VolunteerId> = Map(),
   next_id: Int = 1,
 }
   // No duty looks filled by someone who has gone, or takes place at a post that has.
@@ -53,8 +57,17 @@ pub type Plan {
   claim every _, stop in @stops {
     @things.has(stop.thing) and @posts.has(stop.post) and is_known(@volunteers, stop.holder)
   }
+  // Nobody is both in and out, and a duty that never had anybody is no dropout's.
+  claim every id, _ in @dropouts { not @volunteers.has(id) }
+  claim every name, id in @left_by { name != "" and @dropouts.has(id) }
+  // A dropout's duties are all under one name.
+  // allow(slow-guard): there's one entry for each person who dropped out of one event.
+  claim every name, id in @left_by {
+    every other_name, other in @left_by { id != other or name == other_name }
+  }
   // A new id never belongs to something that's already there.
   claim every id, _ in @volunteers { Int(id) < @next_id }
+  claim every id, _ in @dropouts { Int(id) < @next_id }
   claim every id, _ in @posts { Int(id) < @next_id }
   claim every id, _ in @shifts { Int(id) < @next_id }
   claim every id, _ in @things { Int(id) < @next_id }
@@ -115,8 +128,83 @@ pub fn Plan.remove_volunteer(edit self, who: VolunteerId) {
   // This ties it to the proof of what a dropout does to the slips.
   claim drops_out(old self, self, who, old @dropout_name(who))
 
-  @replace_cover(:filled(who), :unfilled(@dropout_name(who)))
+  // The plan remembers them and which duties are theirs, and still does for earlier dropouts.
+  claim keeps_people_and_duties(old self, self)
+
+  was = @dropout_name(who)
+  @replace_cover(:filled(who), :unfilled(was))
+  @dropouts[who] = @volunteers.get(who) else return
+  @left_by[was] = who
   @volunteers.retain((id, _) => id != who)
+}
+
+// A dropout returns under their old id, so their slip is compared with the copy that they hold.
+pub fn Plan.bring_back(edit self, who: VolunteerId) {
+  claim comes_back(old self, self, who)
+
+  // They have their name and phone, and take nobody else's duty, even another dropout's.
+  claim keeps_people_and_duties(old self, self)
+
+  @volunteers[who] = @dropouts.swap_remove(who) else return
+  if @left_by.keys().first_where(name => @left_by[name] == who) is some(was) {
+    @left_by.swap_remove(was)
+    @replace_cover(:unfilled(was), :filled(who))
+  }
+
+  // They go back to their place in the list, or namesakes would change places on the page.
+  @volunteers = Map.of(@volunteers.keys().sorted_by(id => Int(id)), id => (id, @volunteers[id]))
+}
+
+// They're in the plan again, with the duties that are still theirs, and nothing else is different.
+pub spec fn comes_back(before: Plan, after: Plan, who: VolunteerId) -> Bool {
+  after.heading == before.heading
+    and identical(after.posts, before.posts)
+    and identical(after.things, before.things)
+    and (every id: VolunteerId {
+      after.volunteers.get(id)
+        == if id == who { before.details_of(who) } else { before.volunteers.get(id) }
+    })
+    and (every id, shift in before.shifts {
+      after.shifts.get(id)
+        == if before.owner(shift.cover) == who {
+          Shift { ..shift, cover: :filled(who) }
+        } else {
+          shift
+        }
+    })
+    and (every id, stop in before.stops {
+      after.stops.get(id)
+        == if before.owner(stop.holder) == who {
+          Stop { ..stop, holder: :filled(who) }
+        } else {
+          stop
+        }
+    })
+}
+
+// Whose a duty is, whether or not they've dropped out.
+spec fn Plan.owner(self, cover: Cover?) -> VolunteerId? {
+  match try cover {
+    :filled(who) => who
+    :unfilled(was) => @left_by.get(was)
+  }
+}
+
+spec fn Plan.details_of(self, who: VolunteerId) -> Volunteer? {
+  if @volunteers.has(who) { @volunteers.get(who) } else { @dropouts.get(who) }
+}
+
+// In or out, everyone has the same name, phone and duties.
+pub spec fn keeps_people_and_duties(before: Plan, after: Plan) -> Bool {
+  (every id: VolunteerId { after.details_of(id) == before.details_of(id) })
+    and after.shifts.keys() == before.shifts.keys()
+    and after.stops.keys() == before.stops.keys()
+    and (every id, shift in before.shifts {
+      after.owner(after.shifts.get(id)?.cover) == before.owner(shift.cover)
+    })
+    and (every id, stop in before.stops {
+      after.owner(after.stops.get(id)?.holder) == before.owner(stop.holder)
+    })
 }
 
 // Unfilled duties under one name count as one person's, so a second Ann's go under "Ann (2)".

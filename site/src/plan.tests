@@ -1,4 +1,4 @@
-import ./fete { ben, bens_shift, bens_stop, dev, gate, gate_key, small_plan }
+import ./fete { ann, ben, bens_shift, bens_stop, cat, dev, gate, gate_key, small_plan }
 
 test "a dropout's duties stay, unfilled, until a reserve takes them on" {
   var plan = small_plan()
@@ -9,6 +9,64 @@ test "a dropout's duties stay, unfilled, until a reserve takes them on" {
   plan.replace_cover(:unfilled("Ben"), :filled(dev))
   expect plan.shifts[bens_shift].cover == :filled(dev)
   expect plan.stops[bens_stop].holder == :filled(dev)
+}
+
+table Member | id: VolunteerId {
+  ann        | ann
+  ben        | ben
+  cat        | cat
+  dev        | dev
+}
+
+type Move = drop_out(Member) | come_back(Member) | take_shift(Member, u8) | take_stop(Member, u8)
+
+// The model knows whose each duty is by their id, and has no names to mix up.
+test "dropouts who share a name each come back to just what's still theirs" (moves: List<Move>) {
+  var plan = small_plan()
+  for (who, name) in [(ben, "Ann"), (cat, "Ann"), (dev, "Ann (2)")] {
+    plan.set_volunteer(who, Volunteer { name, phone: "{Int(who)}" })
+  }
+
+  var model = copy plan, away = Set<VolunteerId>()
+  for move in moves {
+    match move {
+      :drop_out(member) => {
+        plan.remove_volunteer(member.id)
+        away.add(member.id)
+      }
+      :come_back(member) => {
+        plan.bring_back(member.id)
+        away.swap_remove(member.id)
+      }
+      :take_shift(member, _) | :take_stop(member, _) if away.has(member.id) => {}
+      :take_shift(member, n) => {
+        id = model.shifts.key_at(n % model.shifts.size)
+        model.set_shift(id, Shift { ..model.shifts[id], cover: :filled(member.id) })
+        plan.set_shift(id, model.shifts[id])
+      }
+      :take_stop(member, n) => {
+        id = model.stops.key_at(n % model.stops.size)
+        model.set_stop(id, Stop { ..model.stops[id], holder: :filled(member.id) })
+        plan.set_stop(id, model.stops[id])
+      }
+    }
+
+    expect plan.volunteers == model.volunteers.filter((who, _) => not away.has(who))
+    for i, due in covers(model) {
+      cover = covers(plan)[i]
+      expect if due is some(:filled(who)) and away.has(who) {
+        cover is some(:unfilled(_))
+      } else {
+        cover == due
+      }
+    }
+  }
+
+  expect json.try_decode<Plan>(json.encode(plan)) == plan
+}
+
+fn covers(plan: Plan) -> List<Cover?> {
+  plan.shifts.values().map(it => some(it.cover)) + plan.stops.values().map(it => it.holder)
 }
 
 test "a post stays while a thing changes hands there" {

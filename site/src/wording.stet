@@ -2,10 +2,15 @@
 // so two slips read the same exactly when their lines are equal.
 import json { Json }
 import ./clock
+import ./custody
 import ./handovers { Handover, pass_one_thing }
-import ./plan { Cover, Plan, PostId, Shift, ThingId, VolunteerId, drops_out, tidy }
+import ./plan {
+  Cover, Plan, PostId, Shift, ThingId, VolunteerId, comes_back, drops_out, keeps_people_and_duties,
+  tidy,
+}
 
 part wording_rules
+part proofs/coming_back
 part proofs/day_order
 part proofs/dropout_slips
 part proofs/wording

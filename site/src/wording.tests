@@ -1,5 +1,4 @@
 import ./checks
-import ./custody
 import ./fete { ann, ben, cat, dev, gate, plan_with_kept_bag, plan_without_duties, small_plan }
 import ./plan { Post, Volunteer }
 import ./sketches { Item, Pass, Turn, plan_of }
@@ -138,6 +137,21 @@ test "a dropout only blanks their own name on other slips" (turns: List<Turn>, p
       // Lines that differ only in a name are in order of it, so a blanked one may move among them.
       expect if blanked == issued[who] { lines == blanked } else { are_same_lines(lines, blanked) }
     }
+  }
+}
+
+test "bringing a dropout straight back leaves every slip as it was" (
+  turns: List<Turn>,
+  passes: List<Pass>,
+) {
+  var plan = plan_of(turns, passes)
+  plan.set_volunteer(ben, Volunteer { name: "Ann", phone: "0123" })
+  for dropout in [ann, ben, cat] {
+    issued = write_all(plan)
+    plan.remove_volunteer(dropout)
+    plan.bring_back(dropout)
+    expect write_all(plan) == issued
+    plan.remove_volunteer(dropout)
   }
 }
 

@@ -12,10 +12,9 @@ A web page, with no server, that turns one event plan into a printed slip for ea
 The spec doesn't settle these, and each could mislead someone on the day.
 
 1. **Can someone on a second shift be a relief?** Ann's shift ends at 10:15, and Ben has 09:00–10:00 and 10:00–12:00 at her post. She's told "Nobody relieves you", though with one shift of 09:00–12:00 he would. His two could count as one.
-2. **Should a dropout who comes back keep their record?** Undo keeps it. Added afresh, they get a second Revision 1, and Issue still says that their slip is no longer valid. The record could have a button to bring them back.
-3. **Should To sort out warn of more?** It says nothing of two posts with one name, which a slip can't tell apart, or of a shift that starts at one post as another ends miles away.
-4. **Should a half-typed time, name or phone be saved?** A reload loses it, as does resizing the window between its wide and narrow layouts. Saving each key would put half a time in the plan, and move a name's row as it's typed.
-5. **What should happen if the browser's saved plan is damaged?** The page says so and shows the sample, but compares its slips with the real record. It could show nothing until a saved copy is opened.
+2. **Should To sort out warn of more?** It says nothing of two posts with one name, which a slip can't tell apart, or of a shift that starts at one post as another ends miles away.
+3. **Should a half-typed time, name or phone be saved?** A reload loses it, as does resizing the window between its wide and narrow layouts. Saving each key would put half a time in the plan, and move a name's row as it's typed.
+4. **What should happen if the browser's saved plan is damaged?** The page says so and shows the sample, but compares its slips with the real record. It could show nothing until a saved copy is opened.
 
 ## Using it
 
@@ -25,6 +24,8 @@ The plan is on the left: posts and their shifts, the things that travel, and the
 - **Follow** traces each thing from hand to hand, and shows in red when nobody holds it.
 - **To sort out** lists unfilled duties, stand-ins who are free for them, and warnings such as a person in two places.
 - **Issue** has the stack to print. Print it, and press **Mark as issued**. From then on the stack has only the slips whose words changed, each stamped with its revision, with new lines flagged and old ones struck out.
+
+If a dropout can come after all, press **Bring back**, either where To sort out says that they dropped out or on their Withdrawn row in Issue's record. They return with their name, their phone and those of their duties that have stayed unfilled, and their slip is compared with the copy that they hold. Typing their name afresh adds a new person. There's no button for someone who dropped out before plans remembered their dropouts, or whose adding was undone.
 
 To add volunteers, type or paste one to a line: a name, and then perhaps a phone. Every column with a long number counts as a phone, even a date of birth. Email addresses, and other columns after the phone, are left out. A line stays in the box if it has no name before its phone, or has a new phone for a name that's already listed.
 
@@ -45,6 +46,10 @@ Work is saved in the browser as you type, but a time or a volunteer's name or ph
 **Removing a volunteer leaves their duties visible as unfilled.** It's proved that their shifts and handovers stay at the same times and places, unfilled, that nobody else's change, and that no duty ever belongs to someone who isn't in the plan. They're proved to be left under a name that no other dropout's are, so a second Ann's go under "Ann (2)". A stand-in who's given all of a dropout's duties is proved to get just those under that name (plan.stet). The list to sort out is proved to have each unfilled duty once, under the name of whoever left it, and no filled one (checks.stet).
 
 **A dropout changes only the slips that named them.** It's proved of whole slips that one which didn't have their name on it stays the same, word for word, and that on the others nothing changes but their name and phone, which become "nobody yet (unfilled)" (proofs/dropout_slips.stet). There the proof lets lines of the same minute change places, since those that differ only in a name are in order of it.
+
+**Dropping someone out and bringing them straight back leaves every slip word for word as it was.** That's proved of whole slips (proofs/coming_back.stet).
+
+**Bringing someone back never takes anyone else's duty, even another dropout's.** It's proved that neither dropping out nor coming back changes whose any duty is, or anyone's name or phone, and that someone who comes back fills just the duties that are still theirs (plan.stet). That a duty stops being theirs for good once it's given to another is only tested, on generated edits.
 
 **Follow shows where nobody holds a thing.** A thing's route is proved to have each of its stops once, in order of time and then as written. A stretch is proved to be a gap exactly when its duty is unfilled or the thing is left lying until a later stop (custody.stet).
 

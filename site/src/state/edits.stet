@@ -111,6 +111,13 @@ pub fn drop_out(who: VolunteerId) {
   if left > 0 { showing.show_tab(:checks) }
 }
 
+pub fn bring_back(who: VolunteerId) {
+  unfilled_before = desk.vacancies.size
+  desk.change("bringing someone back", it => it.bring_back(who))
+  filled = unfilled_before - desk.vacancies.size
+  toasts.show("{desk.plan.name_of(who)} is back, with {filled.with_noun("duty", "duties")}.")
+}
+
 pub fn fill(duty: Duty, choice: Choice) {
   desk.change("changing who has a duty", it => {
     cover = cover_for(edit it, choice)

@@ -1,3 +1,4 @@
+header { justify-content: space-between; margin: 0 }
 h2 { margin: 0; font: 700 1.35rem var(--font-heading) }
 ul { margin: 0.5rem 0 0; padding: 0; list-style: none }
 

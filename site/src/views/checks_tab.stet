@@ -5,6 +5,7 @@ import ../diary
 import ../state/desk
 import ../state/edits
 import ../state/showing
+import ./controls { BringBackButton }
 import ./picker { CoverPicker, FitNote }
 
 const most_suggestions = 3
@@ -29,9 +30,12 @@ pub view ChecksTab() {
 
 view Vacancies(dropout: Text, vacancies: [Vacancy]) {
   <section class="card vacancies">
-    <h2>
-      if dropout == "" { "Unfilled duties" } else { "{dropout} dropped out" }
-    </h2>
+    <header class="row">
+      <h2>
+        if dropout == "" { "Unfilled duties" } else { "{dropout} dropped out" }
+      </h2>
+      if desk.plan.left_by.get(dropout) is some(who) { <BringBackButton who={who} name={dropout}/> }
+    </header>
     <ul>
       for i, vacancy in vacancies key i {
         <li>

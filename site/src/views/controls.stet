@@ -74,6 +74,17 @@ pub view DropOutButton(who: VolunteerId, children: view(), ...button) {
   </button>
 }
 
+// Here it would land on the next dropout's button.
+pub view BringBackButton(who: VolunteerId, name: Str) {
+  <button
+    class="small"
+    aria-label="Bring back {name}"
+    on.click={if event.click_count <= 1 { edits.bring_back(who) }}
+  >
+    "Bring back"
+  </button>
+}
+
 pub view AddButton(children: view(), ...button) {
   <button class="ghost small add" ...><Icon name={icons.plus}/>children()</button>
 }

@@ -7,6 +7,7 @@ import ../register { Status }
 import ../state/desk
 import ../state/issuing
 import ../state/showing
+import ./controls { BringBackButton }
 
 data Entry { id: Int, name: Text, status: Text, holds: Int?, issued: Moment? }
 pub Entry is fields.Fields
@@ -41,7 +42,13 @@ pub view Record() {
             {entry.name}
           </button>
           ("status", some(status)) => <StatusBadge status={status}/>
-          ("issued", _) => if entry.issued is some(at) { {locale.date_time(at)} }
+          ("issued", _) => {
+            if entry.issued is some(at) { {locale.date_time(at)} }
+            // The pane has no room for a column of buttons.
+            if desk.plan.dropouts.has(who) {
+              <div><BringBackButton who={who} name={entry.name}/></div>
+            }
+          }
           else => "{@table.cell_text(entry, field)}"
         }
       }

@@ -105,3 +105,26 @@ test "whichever two drop out, every slip is as it was once they're both back" {
   expect issued.size == 4 and tab.texts(css("main .slip")) == issued
   expect tab.texts(css(".summary h2, .withdrawn")) == ["Every slip is up to date"]
 }
+
+test "a name that's typed afresh is a new person, and the dropout can still come back" {
+  tab = open_tab("/")
+  tab.store(:unsent, "plan", json.encode(small_plan()))
+  for button in ["Issue 4", "Mark as issued", "Cat drops out"] { tab.click(button) }
+  tab.type("New volunteers", "Cat")
+  for button in ["Add volunteers", "Bring back Cat", "Issue 1"] { tab.click(button) }
+  expect tab.is_visible("Cat is back, with 2 duties.")
+  expect tab.texts(css(".summary h2, .withdrawn, main .head-name"))
+    == ["1 new slip to print", "Cat"]
+}
+
+test "a plan that was saved before dropouts were remembered opens, with no button" {
+  tab = open_tab("/")
+  tab.store(:unsent, "plan", json.encode(small_plan()))
+  for button in ["Issue 4", "Mark as issued", "Record", "Cat drops out"] { tab.click(button) }
+  expect tab.is_visible("Bring back Cat")
+  saved = tab.stored(:unsent, "plan") else panic("the plan is saved")
+  tab.store(:unsent, "plan", saved.cut_text(`"dropouts"`).0 + `"next_id":15}`)
+  expect tab.is_visible("Cat dropped out") and not tab.is_visible("Bring back Cat")
+  tab.click("Issue 1")
+  expect tab.is_visible("Withdrawn") and not tab.is_visible("Bring back Cat")
+}

@@ -1,4 +1,6 @@
-import test_tabs { css, open_tab }
+import json
+import test_tabs { BrowserTab, css, open_tab }
+import ../fete { cat, dev, small_plan }
 
 with test_tabs
 
@@ -74,4 +76,43 @@ test "saved work that can't be read is reported" {
     "The plan that was saved in this browser can't be read, so this is the sample walk.",
     "The saved record of issued slips can't be read, so every slip counts as not issued.",
   ]
+}
+
+fn issue_two_slips() -> BrowserTab {
+  var plan = small_plan()
+  plan.remove_volunteer(cat)
+  plan.remove_volunteer(dev)
+  tab = open_tab("/")
+  tab.store(:unsent, "plan", json.encode(plan))
+  for button in ["Issue 2", "Mark as issued"] { tab.click(button) }
+  tab
+}
+
+fn saved_work(tab: BrowserTab) -> List<Text?> {
+  ["plan", "issued"].map(key => tab.stored(:unsent, key))
+}
+
+test "a damaged plan shows no slips, and stays as it is until it's replaced with a yes" {
+  set_time_limit(120s)
+  tab = issue_two_slips()
+  for button in ["File", "Save a copy"] { tab.click(button) }
+  tab.add_file("fete.json", "application/json", tab.downloads()[0].body)
+  tab.store(:unsent, "plan", "torn")
+  damaged = saved_work(tab)
+  tab.reload()
+  expect tab.has_text(css(".alert"), "can't be read") and tab.count(css(".slip")) == 0
+  tab.set_printing(true)
+  expect tab.count(css(".slip")) == 0
+  tab.set_printing(false)
+
+  for button in ["File", "Start a blank plan", "Cancel"] { tab.click(button) }
+  tab.reload()
+  expect saved_work(tab) == damaged
+
+  tab.click("File")
+  expect tab.is_disabled("Save a copy")
+  tab.click("Open a saved copy")
+  tab.type("Choose a file", "fete.json")
+  for button in ["Replace", "Issue", "Record"] { tab.click(button) }
+  expect tab.texts(css(".slip-status, .alert")) == ["Up to date", "Up to date"]
 }

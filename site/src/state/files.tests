@@ -116,3 +116,60 @@ test "a damaged plan shows no slips, and stays as it is until it's replaced with
   for button in ["Replace", "Issue", "Record"] { tab.click(button) }
   expect tab.texts(css(".slip-status, .alert")) == ["Up to date", "Up to date"]
 }
+
+type Damage = emptied | cut_short | names_a_stranger
+
+fn damage(tab: BrowserTab, how: Damage) {
+  text = tab.stored(:unsent, "plan") else panic("a plan is saved")
+  tab.store(:unsent, "plan", match how {
+    :emptied => ""
+    :cut_short => text.first_bytes(text.size / 2)
+    :names_a_stranger => text.replace(`"filled":2`, `"filled":99`)
+  })
+}
+
+test "however a plan is damaged, only the File menu is left, and a yes there mends it" {
+  set_time_limit(300s)
+  tab = issue_two_slips()
+  damage(tab, each(Damage.all))
+  tab.reload()
+  expect tab.texts(css("button:enabled, input, textarea, select, a")) == ["File"]
+  (choice, title) =
+    each(("Start a blank plan", ""), ("Load the sample walk", "Wendle Valley Hospice Walk"))
+  for button in ["File", choice, "Replace"] { tab.click(button) }
+  tab.reload()
+  expect tab.value("Name of the event") == title
+}
+
+type Underway = typing_a_time | picking | undoing | redoing | marking | taking_back
+
+test "nothing that was under way when a plan was damaged is saved over it or its record" {
+  set_time_limit(400s)
+  tab = issue_two_slips()
+  tab.type("Date", "2 May")
+  underway = each(Underway.all)
+  match underway {
+    :typing_a_time => tab.type("Start of Gate shift 1", "8:15")
+    :picking => tab.click("Gate shift 1: Ann")
+    :undoing => {}
+    :redoing => tab.click("Undo")
+    :marking => {
+      tab.click("Print 2 slips")
+      tab.type("Date", "3 May")
+      tab.click("Mark as issued")
+    }
+    :taking_back => tab.click("Take back the last issue")
+  }
+
+  damage(tab, :cut_short)
+  damaged = saved_work(tab)
+  match underway {
+    :typing_a_time | :picking => tab.press("enter")
+    :undoing => tab.press_in("File", "ctrl+z")
+    :redoing => tab.press_in("File", "ctrl+shift+z")
+    :marking => tab.click("Mark anyway")
+    :taking_back => tab.click("Take it back")
+  }
+
+  expect saved_work(tab) == damaged
+}

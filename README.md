@@ -14,7 +14,6 @@ The spec doesn't settle these, and each could mislead someone on the day.
 1. **Can someone on a second shift be a relief?** Ann's shift ends at 10:15, and Ben has 09:00–10:00 and 10:00–12:00 at her post. She's told "Nobody relieves you", though with one shift of 09:00–12:00 he would. His two could count as one.
 2. **Should To sort out warn of more?** It says nothing of two posts with one name, which a slip can't tell apart, or of a shift that starts at one post as another ends miles away.
 3. **Should a half-typed time, name or phone be saved?** A reload loses it, as does resizing the window between its wide and narrow layouts. Saving each key would put half a time in the plan, and move a name's row as it's typed.
-4. **What should happen if the browser's saved plan is damaged?** The page says so and shows the sample, but compares its slips with the real record. It could show nothing until a saved copy is opened.
 
 ## Using it
 
@@ -29,7 +28,7 @@ If a dropout can come after all, press **Bring back**, either where To sort out 
 
 To add volunteers, type or paste one to a line: a name, and then perhaps a phone. Every column with a long number counts as a phone, even a date of birth. Email addresses, and other columns after the phone, are left out. A line stays in the box if it has no name before its phone, or has a new phone for a name that's already listed.
 
-Work is saved in the browser as you type, but a time or a volunteer's name or phone waits until you press Enter or leave its field. **File** saves or opens a copy, which includes the record of issues, or starts a blank plan.
+Work is saved in the browser as you type, but a time or a volunteer's name or phone waits until you press Enter or leave its field. **File** saves or opens a copy, which includes the record of issues, or starts a blank plan. If the browser's saved plan can't be read, the page says so and shows no plan and no slips, until you replace it from **File**.
 
 ## The rules, and what's proved
 
@@ -53,9 +52,11 @@ Work is saved in the browser as you type, but a time or a volunteer's name or ph
 
 **Follow shows where nobody holds a thing.** A thing's route is proved to have each of its stops once, in order of time and then as written. A stretch is proved to be a gap exactly when its duty is unfilled or the thing is left lying until a later stop (custody.stet).
 
-It's proved too that removing a post or a thing loses no duty but its own, and that the File menu replaces a plan and its record only after a yes.
+It's proved too that removing a post or a thing loses no duty but its own.
 
-Apart from that last one, the proofs stop at the rules' files, and are about calls that return. That each button calls the right rule, what the page draws and prints, the other edits, reading a pasted list, Undo, Take back, saving, the warnings and the ranking of stand-ins are only tested. A saved plan is checked as it's read, and refused if a duty names someone who isn't in it.
+**A saved plan that can't be read, and its record, are never overwritten without your yes.** It's proved that the File menu replaces a plan and its record only after a yes (app.stet). That nothing else writes to them while the plan can't be read is only tested.
+
+Apart from the File menu's, the proofs stop at the rules' files, and are about calls that return. That each button calls the right rule, what the page draws and prints, the other edits, reading a pasted list, Undo, Take back, saving, the warnings and the ranking of stand-ins are only tested. A saved plan is checked as it's read, and refused if a duty names someone who isn't in it.
 
 ## Decisions
 

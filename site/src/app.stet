@@ -44,7 +44,7 @@ view Page() {
       <TopBar/>
       if desk.is_unreadable {
         <p class="alert danger" role="alert">
-          "The plan that was saved in this browser can't be read, so this is the sample walk."
+          "The plan that was saved in this browser can't be read."
         </p>
       }
       if issuing.is_unreadable {
@@ -53,7 +53,9 @@ view Page() {
         </p>
       }
       <main>
-        if showing.is_narrow {
+        if desk.is_unreadable {
+          <WaysToGoOn/>
+        } else if showing.is_narrow {
           <Workbench/>
         } else {
           <Panes panes={layout}>
@@ -71,6 +73,18 @@ view Page() {
     <div class="printout">
       for who in printing.on_paper key Int(who) { <SlipForm slip={issuing.slip_of(who)}/> }
     </div>
+  </div>
+}
+
+view WaysToGoOn() {
+  <div class="empty">
+    <h2>"There's no plan to show"</h2>
+    <p>
+      "From the File menu, you can open a saved copy, start a blank plan or load the sample walk."
+    </p>
+    <p>
+      "The saved plan and its record of issued slips stay as they are until you agree to replace them."
+    </p>
   </div>
 }
 

@@ -1,4 +1,5 @@
 // The plan that's being written, and what follows from it.
+import json
 import locale
 import storage
 import extra/undo
@@ -19,7 +20,8 @@ var is_typing = false
 // Undo mustn't erase what was written in another tab.
 live saved = storage.slot("plan", sample.walk, area: :unsent, on.outside_change: forget_history())
 
-pub live plan = @saved.value
+// The sample is for a first visit. It mustn't stand in for a plan that can't be read.
+pub live plan = if @is_unreadable { Plan() } else { @saved.value }
 pub live is_unreadable = @saved.is_unreadable
 pub live can_undo = @history.can_undo()
 pub live can_redo = @history.can_redo()
@@ -36,6 +38,10 @@ fn by_name(of: Plan) -> List<VolunteerId> {
   ids
 }
 
+// A plan that can't be read, and its record, stay as they are until the File menu replaces them.
+// Hiding the controls isn't enough, since a question may be open when the damage is found.
+pub fn may_save() -> Bool { not @is_unreadable }
+
 // Makes an edit that's one step for Undo.
 pub fn change(name: Str, make_change: fn(edit Plan)) {
   @is_typing = false
@@ -45,6 +51,7 @@ pub fn change(name: Str, make_change: fn(edit Plan)) {
 
 // Makes the edit for one keystroke. A run of them in one field is one step for Undo.
 pub fn type_change(name: Str, make_change: fn(edit Plan)) {
+  if not may_save() { return }
   var next = copy @plan
   make_change(edit next)
   if next == @plan { return }
@@ -74,6 +81,7 @@ pub fn step_forward() {
 }
 
 fn restore(version: Version) {
+  if not may_save() { return }
   @is_typing = false
   @last_edit = version.made_by
   @saved.change(it => it.restore(version.plan))
@@ -82,6 +90,9 @@ fn restore(version: Version) {
 pub fn load(other: Plan) {
   forget_history()
   @saved.set(other)
+
+  // A slot doesn't write its default over text that it can't read.
+  if @is_unreadable { _ = Storage.set(:unsent, "plan", json.encode(other)) }
 }
 
 fn forget_history() {

@@ -35,9 +35,10 @@ pub action start_again(plan: Plan) {
 }
 
 fn ask_to_replace(next: EventFile) {
+  advice = if desk.is_unreadable { "" } else { " To keep them, save a copy first." }
   is_sure = await dialog.confirm(
     "Replace this plan?",
-    detail: "Its record of issued slips goes too, and Undo can't bring either back. To keep them, save a copy first.",
+    detail: "Its record of issued slips goes too, and Undo can't bring either back.{advice}",
     accept: "Replace",
     is_destructive: true,
   )

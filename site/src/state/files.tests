@@ -68,14 +68,16 @@ test "a blank plan says what it lacks, and can be written from nothing" {
   ]
 }
 
-test "saved work that can't be read is reported" {
+test "saved work that can't be read is reported, until it's replaced" {
   tab = open_tab("/")
   tab.store(:unsent, "plan", "torn")
   tab.store(:unsent, "issued", "torn")
   expect tab.texts(css(".alert")) == [
-    "The plan that was saved in this browser can't be read, so this is the sample walk.",
+    "The plan that was saved in this browser can't be read.",
     "The saved record of issued slips can't be read, so every slip counts as not issued.",
   ]
+  for button in ["File", "Load the sample walk", "Replace"] { tab.click(button) }
+  expect tab.count(css(".alert")) == 0 and tab.is_visible("Issue 60")
 }
 
 fn issue_two_slips() -> BrowserTab {

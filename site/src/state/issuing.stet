@@ -1,5 +1,6 @@
 // Which slips have been issued. The plan's Undo leaves this alone, since undoing an edit doesn't
 // take the paper out of anyone's hand.
+import json
 import storage
 import extra/undo
 import widgets/dialog
@@ -24,6 +25,7 @@ pub live withdrawn = @record.copies.filter((who, _) => not desk.plan.volunteers.
 pub fn slip_of(who: VolunteerId) -> Slip { @record.slip(who, desk.wordings[who]) }
 
 pub fn mark_issued(people: [VolunteerId]) {
+  if not desk.may_save() { return }
   now = Clock.now()
   var next = copy @record
   for who, lines in desk.wordings {
@@ -46,7 +48,7 @@ pub action take_back() {
     is_destructive: true,
   )
 
-  if not is_sure { return }
+  if not is_sure or not desk.may_save() { return }
   var earlier = copy @record
   if @history.undo(edit earlier) { @saved.set(earlier) }
 }
@@ -54,4 +56,7 @@ pub action take_back() {
 pub fn load(other: Register) {
   @history.clear()
   @saved.set(other)
+
+  // A slot doesn't write its default over text that it can't read.
+  if @is_unreadable { _ = Storage.set(:unsent, "issued", json.encode(other)) }
 }

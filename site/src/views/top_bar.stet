@@ -32,7 +32,9 @@ pub view TopBar() {
     </button>
     <menus.Menu class="ghost">
       view label() { "File" <Icon name={icons.chevron_down}/> }
-      <menus.MenuItem on.click={files.download()}>"Save a copy"</menus.MenuItem>
+      <menus.MenuItem disabled={desk.is_unreadable} on.click={files.download()}>
+        "Save a copy"
+      </menus.MenuItem>
       <menus.MenuItem on.click={@is_opening = true}>"Open a saved copy"</menus.MenuItem>
       <menus.MenuItem on.click={files.start_again(Plan())}>"Start a blank plan"</menus.MenuItem>
       <menus.MenuItem on.click={files.start_again(sample.walk)}>

@@ -79,3 +79,17 @@ test "two dropouts with one name each get a stand-in of their own" {
   tab.click("Dev stands in for Ann (2)")
   expect tab.is_visible("Hall shift 1: Dev") and tab.is_visible("Gate shift 1: Unfilled, was Ann")
 }
+
+test "two posts, or two things, with one name are warned of" {
+  set_time_limit(120s)
+  tab = open_tab("/")
+  tab.type("Name of Radio 2", "Radio 1")
+  tab.type("Name of Tea Tent", "car park")
+  tab.click(css("[role=tab]:nth-of-type(3)"))
+  expect tab.texts(css(".warnings p"))
+    == ["Two posts are called car park.", "Two things are called Radio 1."]
+  tab.click("Show: Two posts are called car park.")
+  expect tab.is_focused("Name of car park")
+  tab.click("Show: Two things are called Radio 1.")
+  expect tab.has_text(css(".journey"), "Duncan Moss")
+}

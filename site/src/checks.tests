@@ -1,7 +1,7 @@
 import ./fete {
   ben, bens_shift, bens_stop, cat, gate, gate_key, hall, plan_with_kept_bag, small_plan,
 }
-import ./plan { Shift, Stop, Thing, Volunteer }
+import ./plan { Post, Shift, Stop, Thing, Volunteer }
 import ./sample
 
 fn warned(plan: Plan) -> List<Text> { warnings(plan).map(warning => warning.text) }
@@ -59,4 +59,29 @@ test "nor could two whose names differ only in capitals" {
   var plan = small_plan()
   plan.set_volunteer(cat, Volunteer { name: "ANN" })
   expect warned(plan) == ["Two volunteers are called ANN."]
+}
+
+// Names in one group read as the same name.
+table Spelling    | typed: Str         | group: Int {
+  plain           | "Old Café"         | 0
+  capitals        | "OLD CAFÉ"         | 0
+  spaced          | " Old\u{a0} Café " | 0
+  two_part_accent | "old cafe\u{301}"  | 0
+  another         | "Old Cafés"        | 1
+  empty           | ""                 | 2
+  blank           | " "                | 2
+}
+
+test "each repeat of a name is warned of, whatever it's the name of" (names: List<Spelling>) {
+  var plan = Plan()
+  for name in names {
+    plan.add_volunteer(Volunteer { name: name.typed })
+    plan.add_post(Post { name: name.typed })
+    plan.add_thing(Thing { name: name.typed })
+  }
+
+  repeats = names.size - Set.of(names.map(it => it.group)).size
+  for kind in ["volunteers", "posts", "things"] {
+    expect warned(plan).count(it => it.starts_with("Two {kind} are called ")) == repeats
+  }
 }

@@ -21,7 +21,7 @@ The plan is on the left: posts and their shifts, the things that travel, and the
 
 - **Slip** shows any volunteer's slip as it will print. Press **Drops out** there when someone can't come.
 - **Follow** traces each thing from hand to hand, and shows in red when nobody holds it.
-- **To sort out** lists unfilled duties, stand-ins who are free for them, and warnings such as a person in two places.
+- **To sort out** lists unfilled duties, stand-ins who are free for them, and warnings such as a person in two places, or two volunteers, posts or things with one name.
 - **Issue** has the stack to print. Print it, and press **Mark as issued**. From then on the stack has only the slips whose words changed, each stamped with its revision, with new lines flagged and old ones struck out.
 
 If a dropout can come after all, press **Bring back**, either where To sort out says that they dropped out or on their Withdrawn row in Issue's record. They return with their name, their phone and those of their duties that have stayed unfilled, and their slip is compared with the copy that they hold. Typing their name afresh adds a new person. There's no button for someone who dropped out before plans remembered their dropouts, or whose adding was undone.

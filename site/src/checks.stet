@@ -59,7 +59,12 @@ fn vacant_stop(plan: Plan, id: StopId) -> Vacancy? {
 pub fn warnings(plan: Plan) -> List<Warning> {
   all = handovers.all(plan)
   plan.volunteers.keys().flat_map(who => clashes(plan, all, who))
-    + namesakes(plan)
+    + namesakes(
+      "volunteers",
+      plan.volunteers.map((id, _) => (About.volunteer(id), plan.name_of(id))),
+    )
+    + namesakes("posts", plan.posts.map((id, _) => (About.post(id), plan.post_name(id))))
+    + namesakes("things", plan.things.map((id, _) => (About.thing(id), plan.thing_name(id))))
     + plan.posts.keys().flat_map(post => empty_spells(plan, post))
     + plan.things.keys().flat_map(thing => loose_ends(plan, thing))
 }
@@ -77,12 +82,11 @@ fn clashes(plan: Plan, all: [Handover], who: VolunteerId) -> List<Warning> {
   []
 }
 
-fn namesakes(plan: Plan) -> List<Warning> {
+fn namesakes(plural: Str, named: [(About, Text)]) -> List<Warning> {
   var seen = Set<Text>(), found = List<Warning>()
-  for who, _ in plan.volunteers {
-    name = plan.name_of(who)
+  for (about, name) in named {
     if not seen.add(unicode.name_key(name)) {
-      found.push(Warning { about: :volunteer(who), text: "Two volunteers are called {name}." })
+      found.push(Warning { about, text: "Two {plural} are called {name}." })
     }
   }
 

@@ -7,14 +7,6 @@ A web page, with no server, that turns one event plan into a printed slip for ea
     stet prove
     stet release        # writes the site to site/dist
 
-## Questions for the owner
-
-The spec doesn't settle these, and each could mislead someone on the day.
-
-1. **Can someone on a second shift be a relief?** Ann's shift ends at 10:15, and Ben has 09:00–10:00 and 10:00–12:00 at her post. She's told "Nobody relieves you", though with one shift of 09:00–12:00 he would. His two could count as one.
-2. **Should To sort out warn of more?** It says nothing of two posts with one name, which a slip can't tell apart, or of a shift that starts at one post as another ends miles away.
-3. **Should a half-typed time, name or phone be saved?** A reload loses it, as does resizing the window between its wide and narrow layouts. Saving each key would put half a time in the plan, and move a name's row as it's typed.
-
 ## Using it
 
 The plan is on the left: posts and their shifts, the things that travel, and the volunteers. Click any words, time or name to change it. On the right:
@@ -28,11 +20,11 @@ If a dropout can come after all, press **Bring back**, either where To sort out 
 
 To add volunteers, type or paste one to a line: a name, and then perhaps a phone. Every column with a long number counts as a phone, even a date of birth. Email addresses, and other columns after the phone, are left out. A line stays in the box if it has no name before its phone, or has a new phone for a name that's already listed.
 
-Work is saved in the browser as you type, but a time or a volunteer's name or phone waits until you press Enter or leave its field. **File** saves or opens a copy, which includes the record of issues, or starts a blank plan. If the browser's saved plan can't be read, the page says so and shows no plan and no slips, until you replace it from **File**.
+Work is saved in the browser. **File** saves or opens a copy, which includes the record of issues and the dropouts' names and phones, or starts a blank plan. If the browser's saved plan can't be read, the page says so and shows no plan and no slips, until you replace it from **File**.
 
 ## The rules, and what's proved
 
-**Every handover is on both people's slips, with the same time and place.** It's proved that each handover gives both people a line with its time, its place, its thing, and the other's name and phone, and that no slip has such a line without a handover (wording.stet). The handovers are proved to be each shift's end and each stop of a thing, from its first pick-up on, and nothing more. One is left out only where someone stays on at their post, or a thing that was left lying isn't picked up. Reliefs are proved to be paired as Decisions says, so a shift has none only when nobody fits that rule, and whoever is chosen is on duty when it ends (handovers.stet).
+**Every handover is on both people's slips, with the same time and place.** It's proved that each handover between two people gives both a line with its time, its place, its thing, and the other's name and phone, and that no slip has such a line without a handover (wording.stet). The handovers are proved to be each shift's end and each stop of a thing, from its first pick-up on, and nothing more. One is left out only where someone stays on at their post, or a thing that was left lying isn't picked up. Reliefs are proved to be paired as Decisions says, so a shift has none only when nobody fits that rule, and whoever is chosen is on duty when it ends (handovers.stet).
 
 **Wherever Follow shows a thing in someone's hands at a stop, their slip has a line about that thing at that time.** That's proved of every stop in the plan. A stop at which a thing stays with its holder is proved to give them a line with its time, its place and the thing, unless they also get or part with that thing in that minute (wording.stet, handovers.stet). That the line reads "Have Bag with you here" and comes last in its minute is only tested. So is that the stop counts as somewhere they're needed, in the warnings and in who's free for a duty, a dropout's included.
 
@@ -62,9 +54,11 @@ Apart from the File menu's, the proofs stop at the rules' files, and are about c
 
 - An event fits in one day. Walking time between posts isn't checked.
 - A thing's holder keeps it until its next handover, so each time and place is written once. A stop that gets no line, because its holder gets or parts with the thing in that minute, gets no directions either, but is warned of if it's somewhere else.
-- Reliefs are worked out from the shifts. Someone who starts at your post just as you finish relieves you, or else someone who came during your shift and stays longer. Several people are paired in the order they're written. Someone who stays on for another shift is left out of that pairing, even after they drop out. Other unfilled shifts each count as a different person's.
+- Reliefs are worked out from the shifts. Someone who starts at your post just as you finish relieves you, or else someone who came during your shift and stays longer. Several people are paired in the order they're written. Someone who stays on for another shift at a post is left out of that pairing, even after they drop out, so they aren't a relief: they were there already. Other unfilled shifts each count as a different person's.
 - Within a minute, a slip has you part with things, finish, take over, start, get things, and then have with you those that you're keeping. But if you get a thing and part with it in that minute, the line for getting it stands directly before the one for parting with it. The stub has you report to the place of your first line.
 - A volunteer with no duties is in reserve, and gets a slip that says so. A slip gives the phone number of each person its volunteer meets.
+- A second dropout called Ann is listed as "Ann (2)" if any of the first's duties are still unfilled. She comes back as Ann.
+- Words are saved as you type them, but a time or a volunteer's name or phone waits until you press Enter or leave its field. Saving each key would put half a time in the plan, and move a name's row as it's typed.
 - Undo covers the plan, for up to 200 steps, until a reload or an edit in another tab. It never un-issues a slip, since the paper is still in someone's hand. A mistaken issue has its own **Take back** button, until a reload.
 - The page can't tell whether the printer worked, so marking is a separate step. Once any of a plan's slips has been sent to print, marking warns of each one that hasn't been sent with the words and the revision that it has now.
 

@@ -35,8 +35,11 @@ pub fn vacancies(plan: Plan) -> List<Vacancy> {
     == plan.shifts.keys().count(id => plan.shifts[id].cover is :unfilled(_))
       + plan.stops.keys().count(id => plan.stops[id].holder is some(:unfilled(_)))
 
-  plan.shifts.keys().filter_map(id => vacant_shift(plan, id))
-    + plan.stops.keys().filter_map(id => vacant_stop(plan, id))
+  shifts = plan.shifts.keys().filter_map(id => vacant_shift(plan, id))
+  prove shifts.size == plan.shifts.keys().count(id => plan.shifts[id].cover is :unfilled(_))
+  stops = plan.stops.keys().filter_map(id => vacant_stop(plan, id))
+  prove stops.size == plan.stops.keys().count(id => plan.stops[id].holder is some(:unfilled(_)))
+  shifts + stops
 }
 
 fn vacant_shift(plan: Plan, id: ShiftId) -> Vacancy? {

@@ -20,6 +20,7 @@ proof fn stop_is_called_for(plan: Plan, id: StopId, stop: Stop) {
   legs = custody.route(plan, stop.thing)
   if legs.find_where(leg => leg.stop == stop) is some(index) {
     pass = passes_along(legs)[index]
+    prove plan.things.keys().has(stop.thing) and passes_along(legs).has(pass)
     prove plan.things.keys().flat_map(thing => passes_along(custody.route(plan, thing))).has(pass)
   }
 }

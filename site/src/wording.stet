@@ -204,6 +204,8 @@ fn rank_all(lines: [Line], meetings: [Handover]) -> List<Rank> {
   var ranks = lines.map(line => rank(line, line))
   for i in 1..meetings.size {
     invariant ranks_follow_routes(lines, meetings, ranks, i)
+
+    // This is why a dropout can't change which line comes first.
     invariant ranks_have_openings(lines, meetings, ranks, i)
     invariant every k, line in lines {
       (k < i and line.kind != :give) or ranks[k].1 == Int(line.kind)

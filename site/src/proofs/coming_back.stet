@@ -87,8 +87,6 @@ proof fn same_slip(
 
   claim now == issued
 
-  unfold is_assembled(before, reader, shifts, meetings, issued)
-  unfold is_assembled(after, reader, shifts, meetings, now)
   same_head_and_notes(before, after, reader, shifts, things_in(before, meetings))
   same_places(before, after, shifts, meetings, meetings)
   same_day(before, after, reader, shifts, meetings, day_of(issued), day_of(now))
@@ -131,8 +129,6 @@ proof fn same_day(
   prove every i in 0..meetings.size { new_lines[i] == old_lines[i] } by {
     same_line(before, after, reader, meetings[i])
   }
-
-  prove new_lines == old_lines
 }
 
 proof fn same_line(before: Plan, after: Plan, reader: VolunteerId, meeting: Handover) {

@@ -190,6 +190,7 @@ proof fn order_follows_routes(
       and day[row_of(order, i)] == lines[i]
   }
 
+  // Each of a thing's lines is above the next, and so above all the later ones.
   prove every i in 0..meetings.size {
     every k in 0..i {
       if pass_one_thing(meetings[k], meetings[i]) { row_of(order, k) < row_of(order, i) }

@@ -88,7 +88,6 @@ proof fn routes_are_in_order(plan: Plan, ends: [Handover], things: [ThingId]) {
     routes_are_in_order(plan, ends, others)
     earlier = ends + others.flat_map(thing => passes_along(custody.route(plan, thing)))
     passes = passes_along(custody.route(plan, last))
-    prove every handover in earlier { handover.subject != :thing(last) }
     route_is_in_order(plan, last)
     joining_keeps_route_order(earlier, passes, :thing(last))
   }
@@ -125,17 +124,7 @@ proof fn skipping_keeps_route_order(handovers: [Handover], keep: fn(Handover) ->
     earlier = handovers[..handovers.size - 1]
     skipping_keeps_route_order(earlier, keep)
     kept_earlier = earlier.filter(keep)
-    last_is_beside_its_fellows(handovers)
     prove last.subject == :post or last.from == holder_after(kept_earlier, last.subject)
-  }
-}
-
-proof fn last_is_beside_its_fellows(handovers: [Handover]) {
-  require has_things_together(handovers) and handovers.size > 0
-
-  spec last = handovers.size - 1
-  claim every it in handovers[..last] {
-    if pass_one_thing(it, handovers[last]) { handovers[last - 1].subject == it.subject }
   }
 }
 

@@ -74,7 +74,7 @@ pub view DropOutButton(who: VolunteerId, children: view(), ...button) {
   </button>
 }
 
-// Here it would land on the next dropout's button.
+// The second click of a double click would bring back the next dropout too.
 pub view BringBackButton(who: VolunteerId, name: Str) {
   <button
     class="small"

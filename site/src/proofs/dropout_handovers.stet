@@ -10,7 +10,7 @@ pub spec fn Handover.vacated(self, who: VolunteerId, name: Text) -> Handover {
 }
 
 // No handover comes, goes or moves. The dropout's side of theirs becomes unfilled.
-proof fn dropout_keeps_handovers(before: Plan, after: Plan, who: VolunteerId, name: Text) {
+pub proof fn dropout_keeps_handovers(before: Plan, after: Plan, who: VolunteerId, name: Text) {
   require drops_out(before, after, who, name)
   claim called_for(after) == called_for(before).map(it => it.vacated(who, name))
   claim lacks_name(called_for(before), name)

@@ -287,24 +287,30 @@ test "a thing's lines come in the order that Follow shows" (passes: List<Pass>) 
   }
 }
 
-test "only a thing that's passed straight on leaves the usual order" (
+test "only a thing that's passed straight on, or kept twice in a minute, leaves the usual order" (
   turns: List<Turn>,
   passes: List<Pass>,
 ) {
   plan = plan_of(turns, passes)
   for who, lines in write_all(plan) {
-    var others = lines.filter(it => it.kind.part == :day)
+    var others = lines.filter(it => it.kind.part == :day), kept_twice_at = Set<Text>()
     for thing in plan.things.keys() {
       steps = followed(plan, thing, who)
       for i in 1..steps.size {
-        if steps[i].kind != :give or steps[i].time != steps[i - 1].time { continue }
+        if steps[i].time != steps[i - 1].time { continue }
+        if steps[i].kind == :keep { kept_twice_at.add(steps[i].time) }
+        if steps[i].kind != :give { continue }
         at = find_pair(others, plan.thing_name(thing), steps[i - 1..i + 1])
           else panic("getting a thing isn't directly before parting with it")
         others.remove_range(at, at + 2)
       }
     }
 
-    expect others == others.sorted_by(it => (it.time, Int(it.kind), it.label, it.text, it.partner))
+    expect others == others.sorted_by(it => {
+      goes_by_route = it.kind == :keep and kept_twice_at.has(it.time)
+      words: List<Text> = if goes_by_route { [] } else { [it.label, it.text, it.partner] }
+      (it.time, Int(it.kind), words)
+    })
   }
 }
 

@@ -22,6 +22,26 @@ To add volunteers, type or paste one to a line: a name, and then perhaps a phone
 
 Work is saved in the browser. **File** saves or opens a copy, which includes the record of issues and the dropouts' names and phones, or starts a blank plan. If the browser's saved plan can't be read, the page says so and shows no plan and no slips, until you replace it from **File**.
 
+### Things that go with a shift
+
+The button under a handover ties it to any one shift, changes its tie or unties it. It shows the shift and the way, and the shift's row names the things that are tied to it. New handovers start untied, and untying leaves the time, place and holder as they are.
+
+| Way | Time and place | Who gets it | If you change its time or place | If you change who gets it |
+|-|-|-|-|-|
+| As it starts | the shift's start | whoever has the shift | it becomes holder only | it's untied |
+| Holder only | its own | whoever has the shift | it stays tied | it's untied |
+| As it ends | the shift's end | your choice, or it's left there | it's untied | it stays tied |
+
+When a shift changes, its tied handovers follow, in the same step for Undo. That includes a dropout, a stand-in and Bring back. If a shift's new time changes the order of a thing's handovers, a message says so. Removing a shift, or its post, unties its handovers. They keep their time and place, and those that went to its holder become unfilled, and are no dropout's. To be free for a shift, someone has to be free wherever its holder would get, have or pass on a thing because of it.
+
+Older plans open with nothing tied. **Tie handovers to shifts** gives each untied handover the first of these that fits, as it has done in the sample:
+
+1. As it starts, if its holder has exactly one shift that starts at that time and place.
+2. Holder only, if its holder has exactly one shift all day.
+3. As it ends, if whoever had the thing before has exactly one shift that ends at that time and place.
+
+A dropout counts as a person there, but a duty that's simply unfilled is nobody's.
+
 ## The rules, and what's proved
 
 **Every handover is on both people's slips, with the same time and place.** It's proved that each handover between two people gives both a line with its time, its place, its thing, and the other's name and phone, and that no slip has such a line without a handover (wording.stet). The handovers are proved to be each shift's end and each stop of a thing, from its first pick-up on, and nothing more. One is left out only where someone stays on at their post, or a thing that was left lying isn't picked up. Reliefs are proved to be paired as Decisions says, so a shift has none only when nobody fits that rule, and whoever is chosen is on duty when it ends (handovers.stet).
@@ -55,12 +75,22 @@ Apart from the File menu's, the proofs stop at the rules' files, and are about c
 - An event fits in one day. Walking time between posts isn't checked.
 - A thing's holder keeps it until its next handover, so each time and place is written once. A stop that gets no line, because its holder gets or parts with the thing in that minute, gets no directions either, but is warned of if it's somewhere else.
 - Reliefs are worked out from the shifts. Someone who starts at your post just as you finish relieves you, or else someone who came during your shift and stays longer. Several people are paired in the order they're written. Someone who stays on for another shift at a post is left out of that pairing, even after they drop out, so they aren't a relief: they were there already. Other unfilled shifts each count as a different person's.
+- When a shift is removed, the handovers that "went to its holder" are those tied as it starts or holder only. One that was tied as it ends keeps whoever you chose, even if they had that shift too.
+- A post still can't be removed while a thing changes hands there, tied or not, since that handover would have no place.
+- Tying a handover to a dropout's shift, as it starts or holder only, makes it that dropout's.
+- For **Tie handovers to shifts**, nobody had a thing before if it was left lying at its previous handover.
 - Within a minute, a slip has you part with things, finish, take over, start, get things, and then have with you those that you're keeping. But if you get a thing and part with it in that minute, the line for getting it stands directly before the one for parting with it. The stub has you report to the place of your first line.
 - A volunteer with no duties is in reserve, and gets a slip that says so. A slip gives the phone number of each person its volunteer meets.
 - A second dropout called Ann is listed as "Ann (2)" if any of the first's duties are still unfilled. She comes back as Ann.
 - Words are saved as you type them, but a time or a volunteer's name or phone waits until you press Enter or leave its field. Saving each key would put half a time in the plan, and move a name's row as it's typed.
 - Undo covers the plan, for up to 200 steps, until a reload or an edit in another tab. It never un-issues a slip, since the paper is still in someone's hand. A mistaken issue has its own **Take back** button, until a reload.
 - The page can't tell whether the printer worked, so marking is a separate step. Once any of a plan's slips has been sent to print, marking warns of each one that hasn't been sent with the words and the revision that it has now.
+
+## Limits
+
+- Damage to a saved plan isn't noticed if what's left still reads as a plan.
+- If the record of issues is damaged and the plan can be read, marking a slip as issued replaces that record.
+- Two withdrawn volunteers with one name can look alike in the record.
 
 ## The code
 

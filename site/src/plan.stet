@@ -37,6 +37,34 @@ pub fn Shift.ending_at(self, end: Time) -> Shift? {
 // handover's time and place are written only once. With no holder, the thing is put away there.
 pub data Stop { thing: ThingId, time: Time, post: PostId, holder: Cover? }
 
+pub table Way  | label: Str {
+  as_it_starts | "As it starts"
+  holder_only  | "Holder only"
+  as_it_ends   | "As it ends"
+}
+
+// Makes a stop go with a shift.
+pub data Tie { shift: ShiftId, way: Way }
+
+// The thing goes to whoever has the shift.
+pub fn Way.sets_holder(self) -> Bool { self != :as_it_ends }
+
+fn Way.follow(self, stop: Stop, shift: Shift) -> Stop {
+  match self {
+    :as_it_starts => Stop { ..stop, time: shift.start, post: shift.post, holder: shift.cover }
+    :holder_only => Stop { ..stop, holder: shift.cover }
+    :as_it_ends => Stop { ..stop, time: shift.end, post: shift.post }
+  }
+}
+
+// What's left of a tie once its stop has been edited by hand.
+table way_after_edit(way: Way, is_moved: Bool, has_new_holder: Bool) -> Way? {
+  :as_it_starts or :holder_only | _    | true => none
+  :as_it_starts                 | true | _    => Way.holder_only
+  :as_it_ends                   | true | _    => none
+  _                             | _    | _    => way
+}
+
 pub type Plan {
   pub readonly heading: Heading = Heading {},
   pub readonly volunteers: Map<VolunteerId, Volunteer> = Map(),
@@ -48,6 +76,9 @@ pub type Plan {
   // Which dropout left the duties under each name. A name that no duty is under any more may pass
   // to a later dropout.
   pub readonly left_by: Map<Text, VolunteerId> = Map(),
+  // A tied stop still has its own time, place and holder, which each edit keeps in step with its
+  // shift. So slips, routes and unfilled duties never look at the ties.
+  pub readonly ties: Map<StopId, Tie> = Map(),
   next_id: Int = 1,
 }
   // No duty looks filled by someone who has gone, or takes place at a post that has.
@@ -56,6 +87,10 @@ pub type Plan {
   }
   claim every _, stop in @stops {
     @things.has(stop.thing) and @posts.has(stop.post) and is_known(@volunteers, stop.holder)
+  }
+  // A tied handover always agrees with its shift.
+  claim every id, tie in @ties {
+    @stops.has(id) and @shifts.has(tie.shift) and agrees(@stops[id], @shifts[tie.shift], tie.way)
   }
   // Nobody is both in and out, and a duty that never had anybody is no dropout's.
   claim every id, _ in @dropouts { not @volunteers.has(id) }
@@ -79,6 +114,15 @@ pub fn Plan.new() -> Plan { Plan {} }
 
 fn is_known(volunteers: Map<VolunteerId, Volunteer>, cover: Cover?) -> Bool {
   if cover is some(:filled(id)) { volunteers.has(id) } else { true }
+}
+
+pub fn agrees(stop: Stop, shift: Shift, way: Way) -> Bool {
+  match way {
+    :as_it_starts =>
+      stop.time == shift.start and stop.post == shift.post and stop.holder == shift.cover
+    :holder_only => stop.holder == shift.cover
+    :as_it_ends => stop.time == shift.end and stop.post == shift.post
+  }
 }
 
 fn Plan.new_id(edit self) -> Int {
@@ -304,10 +348,18 @@ pub fn Plan.remove_post(edit self, post: PostId) -> Bool {
   claim if result { not @posts.has(post) } else { identical(self, old self) }
   claim every id, other in old @posts { id == post or @posts.get(id) == other }
   claim every id, shift in old @shifts { shift.post == post or @shifts.get(id) == shift }
-  claim identical(self, Plan { ..old self, posts: @posts, shifts: @shifts })
+  claim if result { lets_go(old self, self) }
+  claim identical(self, Plan {
+    ..old self,
+    posts: @posts,
+    shifts: @shifts,
+    stops: @stops,
+    ties: @ties,
+  })
 
   if @stops.any((_, stop) => stop.post == post) { return false }
   @shifts.retain((_, shift) => shift.post != post)
+  let_go(edit @stops, edit @ties, @shifts)
   @posts.retain((id, _) => id != post)
   true
 }
@@ -318,11 +370,71 @@ pub fn Plan.add_shift(edit self, shift: Shift) -> ignorable ShiftId {
   id
 }
 
+// The stops that are tied to it follow.
 pub fn Plan.set_shift(edit self, id: ShiftId, shift: Shift) {
-  if @shifts.has(id) and @admits_shift(shift) { @shifts[id] = shift }
+  claim identical(self, Plan { ..old self, shifts: @shifts, stops: @stops })
+  claim if old @shifts.has(id) and old @admits_shift(shift) { @shifts.get(id) == shift }
+  claim every other, it in old @shifts { other == id or @shifts.get(other) == it }
+
+  // No handover is lost, and each changes only in what it takes from this shift.
+  claim @stops.keys() == old @stops.keys()
+  claim every stop, was in old @stops {
+    if @ties.get(stop) is some(tie) and tie.shift == id {
+      keeps_its_own(was, @stops[stop], tie.way)
+    } else {
+      @stops[stop] == was
+    }
+  }
+
+  if not @shifts.has(id) or not @admits_shift(shift) { return }
+  @shifts[id] = shift
+  for stop_id, edit stop in @stops {
+    if @ties.get(stop_id) is some(tie) and tie.shift == id { stop = tie.way.follow(stop, shift) }
+  }
 }
 
-pub fn Plan.remove_shift(edit self, shift: ShiftId) { @shifts.retain((id, _) => id != shift) }
+spec fn keeps_its_own(before: Stop, after: Stop, way: Way) -> Bool {
+  after.thing == before.thing
+    and (way != :holder_only or (after.time == before.time and after.post == before.post))
+    and (way != :as_it_ends or after.holder == before.holder)
+}
+
+pub fn Plan.remove_shift(edit self, shift: ShiftId) {
+  claim every id: ShiftId {
+    @shifts.get(id) == if id == shift { none } else { old @shifts.get(id) }
+  }
+
+  claim lets_go(old self, self)
+  claim identical(self, Plan { ..old self, shifts: @shifts, stops: @stops, ties: @ties })
+
+  @shifts.retain((id, _) => id != shift)
+  let_go(edit @stops, edit @ties, @shifts)
+}
+
+// Unties the stops whose shifts have been removed.
+fn let_go(edit stops: Map<StopId, Stop>, edit ties: Map<StopId, Tie>, shifts: Map<ShiftId, Shift>) {
+  for id, edit stop in stops {
+    if ties.get(id) is some(tie) and not shifts.has(tie.shift) and tie.way.sets_holder() {
+      stop.holder = :unfilled("")
+    }
+  }
+
+  ties.retain((_, tie) => shifts.has(tie.shift))
+}
+
+// Every stop keeps its time, its place and its turn. Those whose shift has gone are untied, and
+// become nobody's if they went to its holder.
+spec fn lets_go(before: Plan, after: Plan) -> Bool {
+  after.stops.keys() == before.stops.keys() and every id, stop in before.stops {
+    if before.ties.get(id) is some(tie) and not after.shifts.has(tie.shift) {
+      not after.ties.has(id)
+        and after.stops.get(id)
+          == if tie.way == :as_it_ends { stop } else { Stop { ..stop, holder: :unfilled("") } }
+    } else {
+      after.ties.get(id) == before.ties.get(id) and after.stops.get(id) == stop
+    }
+  }
+}
 
 fn Plan.admits_shift(self, shift: Shift) -> Bool {
   @posts.has(shift.post) and is_known(@volunteers, shift.cover)
@@ -342,23 +454,87 @@ pub fn Plan.remove_thing(edit self, thing: ThingId) {
   claim not @things.has(thing)
   claim every id, other in old @things { id == thing or @things.get(id) == other }
   claim every id, stop in old @stops { stop.thing == thing or @stops.get(id) == stop }
-  claim identical(self, Plan { ..old self, things: @things, stops: @stops })
+  claim every id, _ in @stops { @ties.get(id) == old @ties.get(id) }
+  claim identical(self, Plan { ..old self, things: @things, stops: @stops, ties: @ties })
 
   @stops.retain((_, stop) => stop.thing != thing)
+  @ties.retain((id, _) => @stops.has(id))
   @things.retain((id, _) => id != thing)
 }
 
 pub fn Plan.add_stop(edit self, stop: Stop) -> ignorable StopId {
+  claim not @ties.has(result)
+    and identical(self, Plan { ..old self, stops: @stops, next_id: @next_id })
+
   id = StopId(@new_id())
   if @admits_stop(stop) { @stops[id] = stop }
   id
 }
 
+// What's written by hand wins, so it's the tie that gives way, and never the shift.
 pub fn Plan.set_stop(edit self, id: StopId, stop: Stop) {
-  if @stops.has(id) and @admits_stop(stop) { @stops[id] = stop }
+  claim changes_one_stop(old self, self, id)
+  claim if old @stops.has(id) and old @admits_stop(stop) { @stops.get(id) == stop }
+
+  // A tie stays if it still can, and only "as it starts" has another way to fall back on.
+  claim @ties.get(id) == match old @ties.get(id) {
+    some(tie) if agrees(@stops[id], @shifts[tie.shift], tie.way) => some(tie)
+    some(tie) if tie.way == :as_it_starts and @stops[id].holder == @shifts[tie.shift].cover =>
+      some(Tie { ..tie, way: :holder_only })
+    else => none
+  }
+
+  if not @stops.has(id) or not @admits_stop(stop) { return }
+  was = replace(edit @stops[id], stop)
+  tie = @ties.get(id) else return
+  is_moved = stop.time != was.time or stop.post != was.post
+  match way_after_edit(tie.way, is_moved, stop.holder != was.holder) {
+    some(way) => @ties[id] = Tie { ..tie, way }
+    none => @ties.swap_remove(id)
+  }
 }
 
-pub fn Plan.remove_stop(edit self, stop: StopId) { @stops.retain((id, _) => id != stop) }
+pub fn Plan.remove_stop(edit self, stop: StopId) {
+  claim not @stops.has(stop) and changes_one_stop(old self, self, stop)
+
+  @stops.retain((id, _) => id != stop)
+  @ties.swap_remove(stop)
+}
+
+// The stop takes from the shift whatever the tie calls for.
+pub fn Plan.tie(edit self, id: StopId, tie: Tie) {
+  claim changes_one_stop(old self, self, id) and @stops.keys() == old @stops.keys()
+  claim if @stops.has(id) and @shifts.has(tie.shift) {
+    @ties.get(id) == tie and keeps_its_own(old @stops[id], @stops[id], tie.way)
+  } else {
+    identical(self, old self)
+  }
+
+  if not @stops.has(id) or not @shifts.has(tie.shift) { return }
+  @stops[id] = tie.way.follow(@stops[id], @shifts[tie.shift])
+  @ties[id] = tie
+}
+
+pub fn Plan.untie(edit self, id: StopId) {
+  claim not @ties.has(id) and changes_one_stop(old self, self, id)
+  claim differ_only_in_ties(old self, self)
+
+  @ties.swap_remove(id)
+}
+
+// No shift is different, nor any other stop or its tie.
+spec fn changes_one_stop(before: Plan, after: Plan, id: StopId) -> Bool {
+  identical(after, Plan { ..before, stops: after.stops, ties: after.ties })
+    and every other: StopId {
+      other == id
+        or (after.stops.get(other) == before.stops.get(other)
+          and after.ties.get(other) == before.ties.get(other))
+    }
+}
+
+pub spec fn differ_only_in_ties(before: Plan, after: Plan) -> Bool {
+  identical(after, Plan { ..before, ties: after.ties })
+}
 
 fn Plan.admits_stop(self, stop: Stop) -> Bool {
   @things.has(stop.thing) and @posts.has(stop.post) and is_known(@volunteers, stop.holder)

@@ -1,4 +1,4 @@
-import ./fete { ann, ben, bens_shift, bens_stop, cat, dev, gate, gate_key, small_plan }
+import ./fete { ann, ben, bens_shift, bens_stop, cat, dev, gate, gate_key, hall, small_plan }
 
 test "a dropout's duties stay, unfilled, until a reserve takes them on" {
   var plan = small_plan()
@@ -82,6 +82,80 @@ test "a saved plan reads back, unless a duty names someone who isn't in it" {
   saved = json.encode(small_plan())
   expect json.try_decode<Plan>(saved) == small_plan()
   expect json.try_decode<Plan>(saved.replace(`"filled":2`, `"filled":99`)) is none
+}
+
+fn with_bens_stop_tied(way: Way) -> Plan {
+  var plan = small_plan()
+  plan.tie(bens_stop, Tie { shift: bens_shift, way })
+  plan
+}
+
+test "a tied handover follows its shift, and stays where it is once it's untied" {
+  (way, time, post, who) = each(
+    (Way.as_it_starts, 570, hall, dev),
+    (Way.holder_only, 600, gate, dev),
+    (Way.as_it_ends, 700, hall, ben),
+  )
+  followed = Stop { thing: gate_key, time, post, holder: :filled(who) }
+  var plan = with_bens_stop_tied(way)
+  plan.set_shift(bens_shift, Shift { post: hall, start: 570, end: 700, cover: :filled(dev) })
+  expect plan.stops[bens_stop] == followed
+  plan.untie(bens_stop)
+  plan.set_shift(bens_shift, small_plan().shifts[bens_shift])
+  expect plan.stops[bens_stop] == followed
+}
+
+test "a tie gives way to what's written by hand" {
+  (way, once_moved, once_given) = each<(Way, Way?, Way?)>(
+    (:as_it_starts, :holder_only, none),
+    (:holder_only, :holder_only, none),
+    (:as_it_ends, none, :as_it_ends),
+  )
+  var plan = with_bens_stop_tied(way)
+  stop = plan.stops[bens_stop]
+  (edited, left) = each(
+    (stop, some(way)),
+    (Stop { ..stop, time: 585 }, once_moved),
+    (Stop { ..stop, post: hall }, once_moved),
+    (Stop { ..stop, holder: :filled(dev) }, once_given),
+    (Stop { ..stop, holder: none }, once_given),
+  )
+  plan.set_stop(bens_stop, edited)
+  expect plan.stops[bens_stop] == edited and plan.ties.get(bens_stop)?.way == left
+  expect plan.shifts == small_plan().shifts
+}
+
+test "what went to a removed shift's holder is left unfilled, and is no dropout's" {
+  way = each(Way.all)
+  var plan = with_bens_stop_tied(way)
+  stop = plan.stops[bens_stop]
+  plan.remove_volunteer(ben)
+  plan.remove_shift(bens_shift)
+  plan.bring_back(ben)
+  expect plan.ties.is_empty()
+  expect plan.stops[bens_stop]
+    == if way == :as_it_ends { stop } else { Stop { ..stop, holder: :unfilled("") } }
+}
+
+test "a post's removal unties the handovers that go with its shifts" {
+  var plan = with_bens_stop_tied(:holder_only)
+  plan.set_stop(bens_stop, Stop { ..plan.stops[bens_stop], post: hall })
+  expect plan.remove_post(gate) and plan.ties.is_empty()
+  expect plan.stops[bens_stop]
+    == Stop { thing: gate_key, time: 600, post: hall, holder: :unfilled("") }
+}
+
+test "a saved tie reads back, unless its handover or its shift is missing or disagrees" {
+  plan = with_bens_stop_tied(:as_it_starts)
+  saved = json.encode(plan)
+  expect json.try_decode<Plan>(saved) == plan
+  (good, bad) = each(
+    ("as_it_starts", "as_it_ends"),
+    (`"shift":8`, `"shift":7`),
+    (`"shift":8`, `"shift":99`),
+    (`"ties":[[12`, `"ties":[[99`),
+  )
+  expect json.try_decode<Plan>(saved.replace(good, bad)) is none
 }
 
 expect tidy("  Gate \t key\n") == "Gate key"

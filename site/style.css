@@ -64,7 +64,12 @@
   border-radius: var(--radius);
 }
 
+.duty-note { grid-column: 2 / -1; margin-top: -0.3rem; overflow-wrap: anywhere }
 .duty.on-show { background: var(--selected) }
+
+@container (width < 34rem) {
+  .duty-note { grid-column: 1 / -1 }
+}
 
 /* Time when nobody is at a post, or nobody holds a thing. */
 .gap {

@@ -522,6 +522,10 @@ pub fn Plan.untie(edit self, id: StopId) {
   @ties.swap_remove(id)
 }
 
+pub fn Plan.stops_tied_to(self, shift: ShiftId) -> List<StopId> {
+  @ties.filter_map((id, tie) => if tie.shift == shift { id } else { none })
+}
+
 // No shift is different, nor any other stop or its tie.
 spec fn changes_one_stop(before: Plan, after: Plan, id: StopId) -> Bool {
   identical(after, Plan { ..before, stops: after.stops, ties: after.ties })
@@ -549,6 +553,18 @@ pub fn Plan.name_of(self, id: VolunteerId) -> Text {
 
 pub fn Plan.post_name(self, id: PostId) -> Text {
   name_or(@posts.get(id)?.name else "", "Unnamed post")
+}
+
+// A post's shifts are numbered as they're written, as in "Car Park shift 2".
+pub fn Plan.shift_name(self, id: ShiftId) -> Text {
+  post = @shifts[id].post
+  var number = 0
+  for other, shift in @shifts {
+    if shift.post == post { number += 1 }
+    if other == id { break }
+  }
+
+  "{@post_name(post)} shift {number}"
 }
 
 pub fn Plan.thing_name(self, id: ThingId) -> Text {

@@ -75,8 +75,9 @@ fn add_likely_stop(edit plan: Plan, thing: ThingId, post: PostId) -> StopId {
       added = plan.add_stop(Stop { ..last.stop, time, holder })
 
       // Stops of the same minute go as written, so the putting away has to be written last.
+      rewritten = plan.add_stop(last.stop)
+      if plan.ties.get(last.id) is some(tie) { plan.tie(rewritten, tie) }
       plan.remove_stop(last.id)
-      plan.add_stop(last.stop)
       added
     }
     [last, ..] =>

@@ -11,12 +11,7 @@ import ../state/edits { Choice }
 
 // A button that shows who has a duty. `what` names the duty for a screen reader.
 pub view CoverPicker(duty: Duty, cover: Cover?, what: Str) {
-  live text = match cover {
-    some(:filled(who)) => desk.plan.name_of(who)
-    some(:unfilled("")) => "Unfilled"
-    some(:unfilled(was)) => "Unfilled, was {was}"
-    none => "Left there"
-  }
+  live text = cover_text(cover)
 
   <menus.Popover
     class="plain quiet cover"
@@ -31,6 +26,15 @@ pub view CoverPicker(duty: Duty, cover: Cover?, what: Str) {
     }
     <Choices duty={duty} cover={cover}/>
   </menus.Popover>
+}
+
+pub fn cover_text(cover: Cover?) -> Text {
+  match cover {
+    some(:filled(who)) => desk.plan.name_of(who)
+    some(:unfilled("")) => "Unfilled"
+    some(:unfilled(was)) => "Unfilled, was {was}"
+    none => "Left there"
+  }
 }
 
 view Choices(duty: Duty, cover: Cover?) {

@@ -1,3 +1,4 @@
+import icons { Icon }
 import ../plan { Shift, ShiftId }
 import ../state/desk
 import ../state/edits
@@ -7,6 +8,10 @@ import ./picker { CoverPicker }
 
 // `name` tells the row from the others for a screen reader, as in "Car Park shift 2".
 pub view ShiftRow(id: ShiftId, shift: Shift, name: Str) {
+  live tied = Set.of(desk.plan.stops_tied_to(id).map(stop => desk.plan.stops[stop].thing))
+  live things =
+    desk.plan.things.keys().filter(it => @tied.has(it)).map(it => desk.plan.thing_name(it))
+
   <div class="duty" class.on-show={showing.is_on_show(shift.cover)}>
     <span class="times">
       <TimeField
@@ -32,5 +37,11 @@ pub view ShiftRow(id: ShiftId, shift: Shift, name: Str) {
       label="Remove {name}"
       on.click={desk.change("removing a shift", it => it.remove_shift(id))}
     />
+    if not @things.is_empty() {
+      <span class="duty-note tied-things">
+        <Icon name={icons.link}/>
+        "Goes with {@things.join(", ")}"
+      </span>
+    }
   </div>
 }

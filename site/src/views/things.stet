@@ -6,6 +6,7 @@ import ../state/edits
 import ../state/showing
 import ./controls { AddButton, LineField, ProseField, RemoveButton, SlipButton, TimeField }
 import ./picker { CoverPicker }
+import ./tie_picker { TiePicker }
 
 pub view Things() {
   if desk.plan.things.is_empty() {
@@ -85,5 +86,6 @@ view StopRow(id: StopId, stop: Stop, name: Str) {
       label="Remove {name}"
       on.click={desk.change("removing a handover", it => it.remove_stop(id))}
     />
+    <span class="duty-note"><TiePicker stop={id} what={name}/></span>
   </div>
 }

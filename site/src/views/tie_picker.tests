@@ -1,0 +1,86 @@
+import json
+import test_tabs { BrowserTab, css, open_tab }
+import ../fete { plan_without_duties, gate, small_plan }
+import ../plan { Plan, Stop, Thing }
+
+with test_tabs
+
+const cats_shift = "Hall shift 1, 08:00–13:00"
+
+fn open(plan: Plan) -> BrowserTab {
+  tab = open_tab("/")
+  tab.store(:unsent, "plan", json.encode(plan))
+  tab
+}
+
+pub fn open_tie(tab: BrowserTab, handover: Str) {
+  tab.click(css("button[aria-label^='Tie of {handover}:']"))
+}
+
+pub fn tie(tab: BrowserTab, handover: Str, shift: Str, way: Way) {
+  open_tie(tab, handover)
+  tab.type("Shift", shift)
+  tab.click(way.label)
+  tab.click("Tie")
+}
+
+test "a handover can be tied in each way, and both rows say so" {
+  set_time_limit(120s)
+  (way, time, who) = each(
+    (Way.as_it_starts, "08:00", "Cat"),
+    (Way.holder_only, "10:00", "Cat"),
+    (Way.as_it_ends, "13:00", "Ben"),
+  )
+  tab = open(small_plan())
+  tie(tab, "Key handover 2", "{cats_shift}, Cat", way)
+  tab.reload()
+  expect tab.texts(css(".tied")) == ["{way.label}: {cats_shift}"]
+  expect tab.texts(css(".duty:has(.tied) .cover")) == [who]
+  expect tab.value(css(".duty:has(.tied) .time")) == time
+  expect tab.texts(css("[aria-label=Hall] .tied-things")) == ["Goes with Key"]
+  expect tab.count(css(".tied-things")) == 1
+}
+
+test "a tie can be changed or untied, each in one step for Undo" {
+  set_time_limit(120s)
+  tab = open(small_plan())
+  tie(tab, "Key handover 1", "{cats_shift}, Cat", :holder_only)
+  open_tie(tab, "Key handover 1")
+  expect tab.is_checked("Holder only")
+  tab.click("As it starts")
+  tab.click("Tie")
+  expect tab.texts(css(".tied")) == ["As it starts: {cats_shift}"]
+
+  open_tie(tab, "Key handover 1")
+  tab.click("Untie")
+  expect tab.count(css(".tied, .tied-things")) == 0
+  expect tab.value("Time of Key handover 1") == "08:00" and tab.is_visible("Key handover 1: Cat")
+
+  for _ in 0..2 { tab.click("Undo") }
+  expect tab.texts(css(".tied")) == ["Holder only: {cats_shift}"]
+  expect tab.value("Time of Key handover 1") == "07:30"
+}
+
+test "a shift of the handover's holder is offered first" {
+  tab = open(small_plan())
+  open_tie(tab, "Key handover 2")
+  expect not tab.is_visible("Untie")
+  tab.click("Tie")
+  expect tab.texts(css(".tied")) == ["As it starts: Gate shift 2, 10:00–12:00"]
+}
+
+test "a new handover starts untied, and the putting away that follows it keeps its tie" {
+  tab = open(small_plan())
+  tie(tab, "Key handover 4", "{cats_shift}, Cat", :as_it_ends)
+  tab.click("Add a handover of Key")
+  expect tab.texts(css(".tie"))[3..] == ["Not tied", "As it ends: {cats_shift}"]
+}
+
+test "with no shifts, there's nothing to tie a handover to" {
+  var plan = plan_without_duties()
+  thing = plan.add_thing(Thing { name: "Key" })
+  plan.add_stop(Stop { thing, time: 480, post: gate, holder: none })
+  tab = open(plan)
+  open_tie(tab, "Key handover 1")
+  expect tab.is_visible("Add a shift first, so that there's one to tie it to.")
+}

@@ -43,7 +43,11 @@ pub fn set_end(id: ShiftId, end: Time) { retime(id, desk.plan.shifts[id].ending_
 
 fn retime(id: ShiftId, retimed: Shift?) {
   shift = retimed else return toasts.show("A shift has to end after it starts.", kind: :warning)
+  before = copy desk.plan
   desk.change("changing a shift's time", it => it.set_shift(id, shift))
+  for thing in custody.reordered(before, desk.plan) {
+    toasts.show("{desk.plan.thing_name(thing)}'s handovers have changed order.", kind: :warning)
+  }
 }
 
 pub fn add_thing() {

@@ -1,4 +1,7 @@
+import json
 import test_tabs { css, open_tab }
+import ../fete { bens_shift, bens_stop, small_plan }
+import ../plan { Tie }
 
 with test_tabs
 
@@ -58,4 +61,23 @@ test "a new shift follows the last, and a new name joins the volunteers" {
   ]
   tab.click("Remove Field Gate shift 4")
   expect tab.texts(css("main .stub .line")) == ["In reserve No duties yet. Stay within reach."]
+}
+
+// At 07:30 and at 12:30 it shares a minute with another handover, and they stay as written.
+test "a shift's new time is remarked on only if it puts a thing's handovers in another order" {
+  set_time_limit(120s)
+  (start, holders) = each(
+    ("07:29", "Ben Ann Cat"),
+    ("07:30", "Ann Ben Cat"),
+    ("12:30", "Ann Ben Cat"),
+    ("12:31", "Ann Cat Ben"),
+  )
+  var plan = small_plan()
+  plan.tie(bens_stop, Tie { shift: bens_shift, way: :as_it_starts })
+  tab = open_tab("/")
+  tab.store(:unsent, "plan", json.encode(plan))
+  tab.type("Start of Gate shift 2", start)
+  tab.press("enter")
+  expect tab.texts(css("[aria-label=Key] .cover"))[..3].join(" ") == holders
+  expect tab.is_visible("Key's handovers have changed order.") == (holders != "Ann Ben Cat")
 }

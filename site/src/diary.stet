@@ -22,7 +22,7 @@ pub data Candidate { who: VolunteerId, fit: Fit }
 
 pub fn for_duty(plan: Plan, duty: Duty) -> List<Booking> {
   match duty {
-    :shift(id) => [for_shift(plan.shifts.get(id) else return [])]
+    :shift(id) => [for_shift(plan.shifts.get(id) else return [])] + for_carrying(plan, id)
     :stop(id) => for_stop(plan, id)
     :left_by(name) => for_cover(plan, handovers.all(plan), :unfilled(name))
   }
@@ -39,6 +39,13 @@ fn for_stop(plan: Plan, id: StopId) -> List<Booking> {
   legs = custody.route(plan, plan.stops.get(id)?.thing else return [])
   position = legs.find_where(leg => leg.id == id) else return []
   legs[position..min(position + 2, legs.size)].map(leg => meeting(leg.stop.post, leg.stop.time))
+}
+
+// Where a shift's holder would get, have or pass on a thing because of it.
+fn for_carrying(plan: Plan, shift: ShiftId) -> List<Booking> {
+  plan.stops_tied_to(shift)
+    .filter(id => plan.ties[id].way.sets_holder())
+    .flat_map(id => for_stop(plan, id))
 }
 
 // The bookings of a volunteer, or those that a dropout left behind.

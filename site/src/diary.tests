@@ -1,5 +1,6 @@
-import ./fete { ann, ben, bens_stop, cat, dev, gate, hall, small_plan }
-import ./sketches { Pass, Place, plan_of }
+import ./fete { ann, ben, bens_shift, bens_stop, cat, dev, gate, hall, small_plan }
+import ./plan { Tie, Volunteer }
+import ./sketches { Knot, Pass, Place, Turn, plan_of, tied_plan_of }
 
 fn ranked(needed: [Booking]) -> List<(VolunteerId, Fit)> {
   candidates(small_plan(), [ann, ben, cat, dev], needed).map(it => (it.who, it.fit))
@@ -24,6 +25,27 @@ test "a carrier has to be free both to get a thing and to pass it on" {
     (dev, :in_reserve),
     (cat, :busy(Booking { post: hall, start: 480, end: 780 })),
   ]
+}
+
+test "whoever takes a shift has to be free to pass on the thing that goes with it" {
+  var plan = small_plan()
+  plan.add_shift(Shift { post: gate, start: 740, end: 800, cover: :filled(dev) })
+  expect candidates(plan, [dev], for_duty(plan, :shift(bens_shift)))[0].fit == :free
+  plan.tie(bens_stop, Tie { shift: bens_shift, way: :holder_only })
+  expect candidates(plan, [dev], for_duty(plan, :shift(bens_shift)))[0].fit
+    == :busy(Booking { post: gate, start: 740, end: 800 })
+}
+
+test "a shift needs someone just where a newcomer would be sent once it was theirs" (
+  turns: [Turn; 3],
+  passes: List<(Pass, Knot?)>,
+) {
+  var plan = tied_plan_of(turns, passes)
+  id = plan.shifts.key_at(0)
+  needed = for_duty(plan, :shift(id))
+  cover = Cover.filled(plan.add_volunteer(Volunteer { name: "Eve" }))
+  plan.set_shift(id, Shift { ..plan.shifts[id], cover })
+  expect Set.of(needed) == Set.of([for_shift(plan.shifts[id])] + followed(plan, cover))
 }
 
 // Each stop that Follow shows a thing reaching or leaving in this person's hands.

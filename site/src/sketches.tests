@@ -1,6 +1,6 @@
 // Generated plans. They have few people, places and hours, so that duties often coincide.
 import ./fete { ann, ben, cat, dev, gate, hall, plan_without_duties }
-import ./plan { Cover, Plan, PostId, Shift, Stop, Thing }
+import ./plan { Cover, Plan, PostId, Shift, Stop, Thing, Tie, Way }
 
 pub table Person | cover: Cover {
   ann            | :filled(ann)
@@ -42,6 +42,19 @@ pub fn plan_of(turns: [Turn], passes: [Pass]) -> Plan {
       post: pass.place.post,
       holder: pass.to?.cover,
     })
+  }
+
+  plan
+}
+
+// Ties a pass to the first, second or third turn, if there is one.
+pub data Knot { turn: Int, way: Way } where 0 <= turn <= 2
+
+pub fn tied_plan_of(turns: [Turn], passes: [(Pass, Knot?)]) -> Plan {
+  var plan = plan_of(turns, passes.map(it => it.0))
+  for i, stop in plan.stops.keys() {
+    knot = passes[i].1 else continue
+    plan.tie(stop, Tie { shift: plan.shifts.keys().get(knot.turn) else continue, way: knot.way })
   }
 
   plan

@@ -7,6 +7,7 @@ import ../plan {
   Cover, Plan, Post, PostId, Shift, ShiftId, Stop, StopId, Thing, ThingId, Volunteer, VolunteerId,
 }
 import ../sign_ups
+import ../tying
 import ./desk
 import ./showing
 
@@ -87,6 +88,12 @@ fn add_likely_stop(edit plan: Plan, thing: ThingId, post: PostId) -> StopId {
     [last, ..] =>
       plan.add_stop(Stop { ..last.stop, time: min(last.stop.time + 60, clock.day), holder })
   }
+}
+
+pub fn tie_all() {
+  var count = 0
+  desk.change("tying handovers to shifts", it => count = tying.tie_all(edit it))
+  toasts.show("Tied {count.with_noun("handover", "handovers")}.")
 }
 
 // Returns the lines that couldn't be used.

@@ -1,4 +1,5 @@
 // The plan's chapter on the things that travel between people.
+import icons { Icon }
 import ../custody
 import ../plan { PostId, Stop, StopId, Thing, ThingId }
 import ../state/desk
@@ -11,6 +12,14 @@ import ./tie_picker { TiePicker }
 pub view Things() {
   if desk.plan.things.is_empty() {
     <p class="muted">"A key, a radio or a cash tin: anything that one person passes to another."</p>
+  } else {
+    <p class="row tie-all">
+      <button class="small" on.click={edits.tie_all()}>
+        <Icon name={icons.link}/>
+        "Tie handovers to shifts"
+      </button>
+      <small class="muted">"A tied handover follows when its shift changes."</small>
+    </p>
   }
   for id, thing in desk.plan.things key Int(id) { <ThingEntry id={id} thing={thing}/> }
   <AddButton on.click={edits.add_thing()}>"Add a thing"</AddButton>

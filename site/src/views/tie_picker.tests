@@ -1,7 +1,7 @@
 import json
 import test_tabs { BrowserTab, css, open_tab }
-import ../fete { plan_without_duties, gate, small_plan }
-import ../plan { Plan, Stop, Thing }
+import ../fete { ann, ben, hall, plan_without_duties, gate, small_plan }
+import ../plan { Plan, Shift, Stop, Thing }
 
 with test_tabs
 
@@ -13,11 +13,11 @@ fn open(plan: Plan) -> BrowserTab {
   tab
 }
 
-pub fn open_tie(tab: BrowserTab, handover: Str) {
+fn open_tie(tab: BrowserTab, handover: Str) {
   tab.click(css("button[aria-label^='Tie of {handover}:']"))
 }
 
-pub fn tie(tab: BrowserTab, handover: Str, shift: Str, way: Way) {
+fn tie(tab: BrowserTab, handover: Str, shift: Str, way: Way) {
   open_tie(tab, handover)
   tab.type("Shift", shift)
   tab.click(way.label)
@@ -83,4 +83,42 @@ test "with no shifts, there's nothing to tie a handover to" {
   tab = open(plan)
   open_tie(tab, "Key handover 1")
   expect tab.is_visible("Add a shift first, so that there's one to tie it to.")
+}
+
+test "the button leaves a handover whose holder has two shifts, which can be tied by hand" {
+  set_time_limit(120s)
+  var plan = plan_without_duties()
+  plan.add_shift(Shift { post: gate, start: 480, end: 600, cover: :filled(ann) })
+  plan.add_shift(Shift { post: hall, start: 660, end: 720, cover: :filled(ann) })
+  plan.add_shift(Shift { post: gate, start: 600, end: 720, cover: :filled(ben) })
+  thing = plan.add_thing(Thing { name: "Key" })
+  plan.add_stop(Stop { thing, time: 450, post: hall, holder: :filled(ann) })
+  plan.add_stop(Stop { thing, time: 600, post: gate, holder: :filled(ben) })
+  plan.add_stop(Stop { thing, time: 720, post: gate, holder: none })
+  tab = open(plan)
+  tab.click("Tie handovers to shifts")
+  expect tab.is_visible("Tied 2 handovers.")
+  expect tab.texts(css(".tie")) == [
+    "Not tied",
+    "As it starts: Gate shift 2, 10:00–12:00",
+    "As it ends: Gate shift 2, 10:00–12:00",
+  ]
+  expect tab.texts(css(".tied-things")) == ["Goes with Key"]
+  tab.click("Undo")
+  expect tab.count(css(".tied")) == 0 and tab.is_disabled("Undo")
+  tab.click("Redo")
+
+  tab.type("Slip for", "Ann")
+  tie(tab, "Key handover 1", "Gate shift 1, 08:00–10:00, Ann", :as_it_starts)
+  slip = tab.texts(css("main .line"))
+  expect slip.has("08:00 Gate Pick up Key")
+  open_tie(tab, "Key handover 1")
+  tab.click("Untie")
+  expect tab.texts(css("main .line")) == slip
+
+  tab.click("Gate shift 1: Ann")
+  tab.type("Find or add a volunteer", "Cat")
+  tab.press("enter")
+  expect tab.is_visible("Gate shift 1: Cat") and tab.texts(css("main .head-name")) == ["Ann"]
+  expect tab.texts(css("main .box-day .line"))[0] == "08:00 Gate Pick up Key"
 }

@@ -62,8 +62,9 @@ pub fn route(plan: Plan, thing: ThingId) -> List<Leg> {
 
 // The things whose stops come in another order after an edit.
 pub fn reordered(before: Plan, after: Plan) -> List<ThingId> {
-  before.things.keys()
-    .filter(thing => route(before, thing).map(leg => leg.id) != route(after, thing).map(leg => leg.id))
+  before.things.keys().filter(
+    thing => route(before, thing).map(leg => leg.id) != route(after, thing).map(leg => leg.id)
+  )
 }
 
 // Nobody holds the thing, either because the duty is unfilled or because it's left lying somewhere

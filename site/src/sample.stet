@@ -2,6 +2,7 @@
 // range that's kept for fiction.
 import ./clock { Time }
 import ./plan { Cover, Heading, Plan, Post, PostId, Shift, Stop, Thing, Volunteer, VolunteerId }
+import ./tying
 
 pub const walk = build()
 
@@ -21,6 +22,7 @@ fn build() -> Plan {
   add_route(edit plan)
   add_finish(edit plan)
   add_things(edit plan)
+  _ = tying.tie_all(edit plan)
   for reserve in ["Jo Whitlock", "Kwame Boateng", "Lena Fischer", "Ravi Menon", "Sue Pickering"] {
     _ = enlist(edit plan, reserve)
   }

@@ -48,7 +48,7 @@ test "filling the last duty leaves nothing to sort out, unless its volunteer is 
 test "a warning about a post leads to it in the plan" {
   tab = open_tab("/")
   tab.click("Remove Field Gate shift 2")
-  tab.click("To sort out 2")
+  tab.click("To sort out 3")
   tab.click("Show: Field Gate has no shift for 10:00–13:00.")
   expect tab.is_focused("Name of Field Gate")
 }

@@ -39,7 +39,7 @@ test "the picker offers those on the spot and in reserve first, and says where t
   expect tab.texts(css(".choice")) == ["Stuart Bell at Car Park 13:30–16:30"]
   tab.type("Find or add a volunteer", "kwa")
   tab.press("enter")
-  expect tab.texts(css("main .box-day .words b"))[2..] == ["Gareth Bevan", "Kwame Boateng"]
+  expect tab.texts(css("main .box-day .words b"))[2..] == ["Kwame Boateng", "Kwame Boateng"]
   tab.click("Field Gate shift 3: Kwame Boateng")
   tab.click("Leave it unfilled")
   expect tab.texts(css("main .box-day .words b"))[3] == "nobody yet (unfilled)"

@@ -174,6 +174,7 @@ pub fn Plan.remove_volunteer(edit self, who: VolunteerId) {
 
   // The plan remembers them and which duties are theirs, and still does for earlier dropouts.
   claim keeps_people_and_duties(old self, self)
+  claim identical(@ties, old @ties)
 
   was = @dropout_name(who)
   @replace_cover(:filled(who), :unfilled(was))
@@ -184,7 +185,7 @@ pub fn Plan.remove_volunteer(edit self, who: VolunteerId) {
 
 // A dropout returns under their old id, so their slip is compared with the copy that they hold.
 pub fn Plan.bring_back(edit self, who: VolunteerId) {
-  claim comes_back(old self, self, who)
+  claim comes_back(old self, self, who) and identical(@ties, old @ties)
 
   // They have their name and phone, and take nobody else's duty, even another dropout's.
   claim keeps_people_and_duties(old self, self)
@@ -365,6 +366,8 @@ pub fn Plan.remove_post(edit self, post: PostId) -> Bool {
 }
 
 pub fn Plan.add_shift(edit self, shift: Shift) -> ignorable ShiftId {
+  claim identical(self, Plan { ..old self, shifts: @shifts, next_id: @next_id })
+
   id = ShiftId(@new_id())
   if @admits_shift(shift) { @shifts[id] = shift }
   id
@@ -413,6 +416,17 @@ pub fn Plan.remove_shift(edit self, shift: ShiftId) {
 
 // Unties the stops whose shifts have been removed.
 fn let_go(edit stops: Map<StopId, Stop>, edit ties: Map<StopId, Tie>, shifts: Map<ShiftId, Shift>) {
+  claim every id, stop in old stops {
+    stops.get(id)
+      == if (old ties).get(id) is some(tie)
+          and not shifts.has(tie.shift)
+          and tie.way != :as_it_ends {
+            Stop { ..stop, holder: :unfilled("") }
+          } else {
+            stop
+          }
+  }
+
   for id, edit stop in stops {
     if ties.get(id) is some(tie) and not shifts.has(tie.shift) and tie.way.sets_holder() {
       stop.holder = :unfilled("")

@@ -4,14 +4,17 @@ import ./plan { Cover, Plan, Shift, ShiftId, Stop, Tie, agrees, differ_only_in_t
 
 // Returns how many it tied.
 pub fn tie_all(edit plan: Plan) -> Int {
-  // No time, place or holder changes, and nor does a tie that was already there.
-  claim differ_only_in_ties(old plan, plan)
-  claim every id, tie in old plan.ties { plan.ties.get(id) == tie }
+  claim only_adds_ties(old plan, plan)
 
+  proof maps_go_by_entries()
   written = copy plan
   for thing in written.things.keys() {
+    invariant only_adds_ties(written, plan)
+
     legs = custody.route(written, thing)
     for i, leg in legs {
+      invariant only_adds_ties(written, plan)
+
       if written.ties.has(leg.id) { continue }
       giver = if i == 0 { none } else { legs[i - 1].stop.holder }
       if first_fit(written, leg.stop, giver) is some(tie) { plan.tie(leg.id, tie) }
@@ -19,6 +22,11 @@ pub fn tie_all(edit plan: Plan) -> Int {
   }
 
   plan.ties.size - written.ties.size
+}
+
+// No time, place or holder changes, and nor does a tie that was already there.
+spec fn only_adds_ties(before: Plan, after: Plan) -> Bool {
+  differ_only_in_ties(before, after) and every id, tie in before.ties { after.ties.get(id) == tie }
 }
 
 // `giver` is whoever had the thing before.

@@ -5,14 +5,15 @@ import ./clock
 import ./custody
 import ./handovers { Handover, pass_one_thing }
 import ./plan {
-  Cover, Plan, PostId, Shift, ThingId, VolunteerId, comes_back, drops_out, keeps_people_and_duties,
-  tidy,
+  Cover, Plan, PostId, Shift, ThingId, VolunteerId, comes_back, differ_only_in_ties, drops_out,
+  keeps_people_and_duties, tidy,
 }
 
 part wording_rules
 part proofs/coming_back
 part proofs/day_order
 part proofs/dropout_slips
+part proofs/ties
 part proofs/wording
 
 // The boxes of the printed form.

@@ -366,6 +366,7 @@ pub fn Plan.remove_post(edit self, post: PostId) -> Bool {
 }
 
 pub fn Plan.add_shift(edit self, shift: Shift) -> ignorable ShiftId {
+  claim if old @admits_shift(shift) { @shifts.get(result) == shift }
   claim identical(self, Plan { ..old self, shifts: @shifts, next_id: @next_id })
 
   id = ShiftId(@new_id())
@@ -416,6 +417,8 @@ pub fn Plan.remove_shift(edit self, shift: ShiftId) {
 
 // Unties the stops whose shifts have been removed.
 fn let_go(edit stops: Map<StopId, Stop>, edit ties: Map<StopId, Tie>, shifts: Map<ShiftId, Shift>) {
+  claim stops.keys() == old stops.keys()
+  claim every id, tie in ties { (old ties).get(id) == tie and shifts.has(tie.shift) }
   claim every id, stop in old stops {
     stops.get(id)
       == if (old ties).get(id) is some(tie)

@@ -18,15 +18,6 @@ pub proof fn coming_straight_back_changes_no_slip(
   claim write_all(after).get(reader) == write_all(before).get(reader)
 
   coming_back_undoes_dropping_out(before, between, after, who, was)
-  same_slips(before, after, reader)
-}
-
-proof fn same_slips(before: Plan, after: Plan, reader: VolunteerId) {
-  require are_alike(before, after)
-  require write_all(before) returns _ and write_all(after) returns _
-
-  claim write_all(after).get(reader) == write_all(before).get(reader)
-
   if before.volunteers.has(reader) {
     same_handovers(before, after)
     shifts = shifts_of(before, reader)
@@ -43,7 +34,7 @@ proof fn same_slips(before: Plan, after: Plan, reader: VolunteerId) {
   }
 }
 
-// They may still differ in their ties, and in what they remember of dropouts.
+// They may still differ in what they remember of dropouts.
 spec fn are_alike(before: Plan, after: Plan) -> Bool {
   after.heading == before.heading
     and identical(after.posts, before.posts)

@@ -7,6 +7,4 @@ pub proof fn ties_change_no_slip(before: Plan, after: Plan, reader: VolunteerId)
   require write_all(before) returns _ and write_all(after) returns _
 
   claim write_all(after).get(reader) == write_all(before).get(reader)
-
-  same_slips(before, after, reader)
 }

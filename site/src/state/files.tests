@@ -143,7 +143,7 @@ test "however a plan is damaged, only the File menu is left, and a yes there men
   expect tab.value("Name of the event") == title
 }
 
-type Underway = typing_a_time | picking | undoing | redoing | marking | taking_back
+type Underway = typing_a_time | picking | tying | undoing | redoing | marking | taking_back
 
 test "nothing that was under way when a plan was damaged is saved over it or its record" {
   set_time_limit(400s)
@@ -153,6 +153,7 @@ test "nothing that was under way when a plan was damaged is saved over it or its
   match underway {
     :typing_a_time => tab.type("Start of Gate shift 1", "8:15")
     :picking => tab.click("Gate shift 1: Ann")
+    :tying => tab.click("Tie of Key handover 1: Not tied")
     :undoing => {}
     :redoing => tab.click("Undo")
     :marking => {
@@ -166,7 +167,7 @@ test "nothing that was under way when a plan was damaged is saved over it or its
   damage(tab, :cut_short)
   damaged = saved_work(tab)
   match underway {
-    :typing_a_time | :picking => tab.press("enter")
+    :typing_a_time | :picking | :tying => tab.press("enter")
     :undoing => tab.press_in("File", "ctrl+z")
     :redoing => tab.press_in("File", "ctrl+shift+z")
     :marking => tab.click("Mark anyway")

@@ -76,6 +76,29 @@ test "a new handover starts untied, and the putting away that follows it keeps i
   expect tab.texts(css(".tie"))[3..] == ["Not tied", "As it ends: {cats_shift}"]
 }
 
+test "a tie goes by the plan as it is now, whatever another tab did while it was being chosen" {
+  set_time_limit(120s)
+  tab = open(small_plan())
+  open_tie(tab, "Key handover 2")
+  tab.type("Shift", "{cats_shift}, Cat")
+  other = open_tab("/")
+  is_removed = each(false, true)
+  if is_removed {
+    other.click("Remove Hall shift 1")
+  } else {
+    other.type("Start of Hall shift 1", "9")
+    other.press("enter")
+  }
+
+  tab.click("Tie")
+  expect (other.texts(css(".tied")), other.value("Time of Key handover 2"))
+    == if is_removed {
+      (["As it starts: Gate shift 2, 10:00–12:00"], "10:00")
+    } else {
+      (["As it starts: Hall shift 1, 09:00–13:00"], "09:00")
+    }
+}
+
 test "with no shifts, there's nothing to tie a handover to" {
   var plan = plan_without_duties()
   thing = plan.add_thing(Thing { name: "Key" })

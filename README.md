@@ -66,9 +66,15 @@ A dropout counts as a person there, but a duty that's simply unfilled is nobody'
 
 It's proved too that removing a post or a thing loses no duty but its own.
 
+**A tied handover always agrees with its shift.** That's proved of every plan that an edit or Undo can make, and it's checked whenever a saved plan or a copy is read. It's proved that changing a shift keeps every tie, and changes only its own handovers, in only what they take from it. A dropout, a stand-in and Bring back are proved to keep every tie too. Tying is proved to change only what the way takes from the shift, and an edit to a tied handover to keep, change or drop its tie as the table above says (plan.stet).
+
+**No edit to a shift loses a handover, and no edit to a handover changes a shift.** Both are proved, and so is that removing a shift or its post unties just its handovers, keeps their times and places, and leaves unfilled just those that went to its holder (plan.stet).
+
+**Untying, or pressing Tie handovers to shifts, never causes a reprint.** It's proved that they change nothing but ties, that the button leaves existing ties alone (plan.stet, tying.stet), and that two plans which differ only in their ties have the same slips, word for word (proofs/ties.stet). Which ties the button chooses is only tested. So is that, after any run of edits, slips, Follow and the unfilled duties are just as if it were all typed by hand, and so are the message about order and who's free for a shift with things.
+
 **A saved plan that can't be read, and its record, are never overwritten without your yes.** It's proved that the File menu replaces a plan and its record only after a yes (app.stet). That nothing else writes to them while the plan can't be read is only tested.
 
-Apart from the File menu's, the proofs stop at the rules' files, and are about calls that return. That each button calls the right rule, what the page draws and prints, the other edits, reading a pasted list, Undo, Take back, saving, the warnings and the ranking of stand-ins are only tested. A saved plan is checked as it's read, and refused if a duty names someone who isn't in it.
+Apart from the File menu's, the proofs stop at the rules' files, and are about calls that return. That each button calls the right rule, what the page draws and prints, the other edits, reading a pasted list, Undo, Take back, saving, the warnings and the ranking of stand-ins are only tested. A saved plan is checked as it's read, and refused if a duty names someone who isn't in it, or a tied handover disagrees with its shift.
 
 ## Decisions
 
@@ -100,4 +106,5 @@ It uses Stet's look, panes, data tables, tabs, menus, combobox, dialogs, toasts,
 
 - extra/diff_view and extra/data_table for the slip itself, which is a fixed paper form whose flags have to print in its margin.
 - extra/code_view, since the plan is edited in place, with no syntax to learn.
+- The combobox for the shift that a handover is tied to, which is a plain select, as its place and **Slip for** are. It opens on the likeliest shift, and typing a post's name jumps to that post's shifts.
 - extra/sortable, since handovers are ordered by their times and the rest stays as written.

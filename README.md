@@ -7,6 +7,11 @@ A web page, with no server, that turns one event plan into a printed slip for ea
     stet prove
     stet release        # writes the site to site/dist
 
+## Open questions
+
+- **Should the numbers close up when someone drops out before anything is issued?** They don't. The numbers are to go 1, 2, 3, but a dropout may change only the slips that named them, and that rule wins. So a first print skips the number of anyone who has already dropped out.
+- **Should a slip that was issued before there were numbers be reissued?** It is, since its words now differ from the paper, whose stub has no number to tick off. Its replacement flags the number as new. A plan with nothing issued just gets its numbers.
+
 ## Using it
 
 The plan is on the left: posts and their shifts, the things that travel, and the volunteers. Click any words, time or name to change it. On the right:
@@ -21,6 +26,15 @@ If a dropout can come after all, press **Bring back**, either where To sort out 
 To add volunteers, type or paste one to a line: a name, and then perhaps a phone. Every column with a long number counts as a phone, even a date of birth. Email addresses, and other columns after the phone, are left out. A line stays in the box if it has no name before its phone, or has a new phone for a name that's already listed.
 
 Work is saved in the browser. **File** saves or opens a copy, which includes the record of issues and the dropouts' names and phones, or starts a blank plan. If the browser's saved plan can't be read, the page says so and shows no plan and no slips, until you replace it from **File**.
+
+### Numbers
+
+Every slip has a number, as in "No. 45", at its top and on its stub. Issue's record has it too, and can be sorted by it. Searching there for a number shows its row, and not the rows that only have those digits in a date, a revision or a longer number.
+
+- The numbers go 1, 2, 3 in order of name, reserves included. Of two with one name, whoever was added first comes first. A blank plan starts again from 1.
+- **Marking a slip as issued fixes its number,** since it's now on paper. It stays through a change of name and every replacement, and is never given to anyone else, even once the slip is withdrawn. Only **Take back** frees it.
+- Those who haven't been issued a slip have the lowest numbers that are left, in order of name, so theirs can move when someone is added or renamed. A newcomer to sixty issued slips is No. 61, whatever their name. The stack still prints in order of name.
+- A dropout keeps their number, issued or not, and has it when they're brought back. A stand-in keeps their own.
 
 ### Things that go with a shift
 

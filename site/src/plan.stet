@@ -235,7 +235,7 @@ spec fn Plan.owner(self, cover: Cover?) -> VolunteerId? {
   }
 }
 
-spec fn Plan.details_of(self, who: VolunteerId) -> Volunteer? {
+fn Plan.details_of(self, who: VolunteerId) -> Volunteer? {
   if @volunteers.has(who) { @volunteers.get(who) } else { @dropouts.get(who) }
 }
 
@@ -566,6 +566,12 @@ pub fn Plan.name_of(self, id: VolunteerId) -> Text {
   claim result != ""
 
   name_or(@volunteers.get(id)?.name else "", "Unnamed volunteer")
+}
+
+// The volunteers and the dropouts, with their names, in the order that they were added.
+pub fn Plan.everyone(self) -> List<(VolunteerId, Text)> {
+  ids = (@volunteers.keys() + @dropouts.keys()).sorted_by(id => Int(id))
+  ids.map(id => (id, name_or(@details_of(id)?.name else "", "Unnamed volunteer")))
 }
 
 pub fn Plan.post_name(self, id: PostId) -> Text {

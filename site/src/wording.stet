@@ -22,6 +22,7 @@ pub type Part = head | day | places | notes | stub
 // Lines of the day that share a minute come in this order: finish one job, then start the next.
 // But a thing that's passed straight on is got directly before it's parted with.
 pub table Kind | part: Part {
+  number       | :head
   event        | :head
   date         | :head
   name         | :head

@@ -87,6 +87,7 @@ spec fn invents_nothing(plan: Plan, all: [Handover], who: VolunteerId, lines: [L
   (shifts, meetings) = (shifts_of(plan, who), meetings_of(all, who))
   every line in lines {
     match line.kind {
+      :number => false  // It depends on what's been issued, so numbering.stet adds it.
       :event | :date | :name => is_head(plan, who, line)
       :give | :finish | :relieve | :get | :keep => any handover in all {
         tells(plan, who, line, handover)

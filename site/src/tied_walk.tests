@@ -10,19 +10,19 @@ const four_replacements: List<Text> = [
   "Priya Nair", "Revision 2", "Tom Ashworth", "Revision 2",
 ]
 
-fn open_issued() -> BrowserTab {
+pub fn open_issued() -> BrowserTab {
   tab = open_tab("/")
   for button in ["Issue 60", "Mark as issued"] { tab.click(button) }
   tab
 }
 
-fn give(tab: BrowserTab, picker: Str, name: Str) {
+pub fn give(tab: BrowserTab, picker: Str, name: Str) {
   tab.click(picker)
   tab.type("Find or add a volunteer", name)
   tab.press("enter")
 }
 
-fn enter(tab: BrowserTab, field: Str, time: Str) {
+pub fn enter(tab: BrowserTab, field: Str, time: Str) {
   tab.type(field, time)
   tab.press("enter")
 }
@@ -160,12 +160,12 @@ test "Colin is busy for the shift that takes the radio on, and free for the one 
   expect tab.texts(css(".choice")) == [choice]
 }
 
-fn save_copy(tab: BrowserTab) -> Text {
+pub fn save_copy(tab: BrowserTab) -> Text {
   for button in ["File", "Save a copy"] { tab.click(button) }
   tab.downloads()[0].body.utf8_lossy()
 }
 
-fn open_copy(saved: Str, browser: Str) -> BrowserTab {
+pub fn open_copy(saved: Str, browser: Str) -> BrowserTab {
   tab = open_tab("/", browser: browser)
   tab.add_file("walk.json", "application/json", saved.bytes)
   for button in ["File", "Open a saved copy"] { tab.click(button) }

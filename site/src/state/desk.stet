@@ -25,17 +25,18 @@ pub live plan = if @is_unreadable { Plan() } else { @saved.value }
 pub live is_unreadable = @saved.is_unreadable
 pub live can_undo = @history.can_undo()
 pub live can_redo = @history.can_redo()
-pub live wordings = wording.write_all(@plan)
-pub live roll = by_name(@plan)
+pub live unnumbered = wording.write_all(@plan)
+pub live everyone = by_name(@plan)
+pub live roll = @everyone.filter(who => @plan.volunteers.has(who))
 pub live scale = hours.of(@plan)
 pub live vacancies = checks.vacancies(@plan)
 pub live warnings = checks.warnings(@plan)
 pub live problem_count = @vacancies.size + @warnings.size
 
 fn by_name(of: Plan) -> List<VolunteerId> {
-  var ids = of.volunteers.keys()
-  locale.sort_by(edit ids, id => of.name_of(id))
-  ids
+  var people = of.everyone()
+  locale.sort_by(edit people, ((_, name)) => name)
+  people.map(((who, _)) => who)
 }
 
 // A plan that can't be read, and its record, stay as they are until the File menu replaces them.

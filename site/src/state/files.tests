@@ -61,6 +61,7 @@ test "a blank plan says what it lacks, and can be written from nothing" {
   tab.press("enter")
   tab.click("Slip")
   expect tab.texts(css("main .line")) == [
+    "No. 1",
     "Una",
     "09:00 Door On duty until 11:00",
     "11:00 Door Finish. Nobody relieves you",

@@ -5,6 +5,7 @@ import storage
 import extra/undo
 import widgets/dialog
 import widgets/toasts
+import ../numbering
 import ../plan { VolunteerId }
 import ../register { Register, Slip }
 import ./desk
@@ -12,23 +13,25 @@ import ./desk
 var history = undo.History<Register>.new(max_steps: 20)
 
 live saved = storage.slot("issued", Register(), area: :unsent, on.outside_change: @history.clear())
-live to_print = @record.stack(desk.wordings)
+live to_print = @record.stack(@wordings)
 
 pub live record = @saved.value
 pub live is_unreadable = @saved.is_unreadable
+pub live numbers = numbering.assign(@record, desk.everyone)
+pub live wordings = numbering.put_on(desk.unnumbered, @numbers)
 pub live stack = desk.roll.filter(who => @to_print.has(who))
 pub live can_take_back = @history.can_undo()
 
 // Those who were given a slip, and have since left the plan.
 pub live withdrawn = @record.copies.filter((who, _) => not desk.plan.volunteers.has(who))
 
-pub fn slip_of(who: VolunteerId) -> Slip { @record.slip(who, desk.wordings[who]) }
+pub fn slip_of(who: VolunteerId) -> Slip { @record.slip(who, @wordings[who]) }
 
 pub fn mark_issued(people: [VolunteerId]) {
   if not desk.may_save() { return }
   now = Clock.now()
   var next = copy @record
-  for who, lines in desk.wordings {
+  for who, lines in @wordings {
     if people.has(who) { next.issue(who, lines, now) }
   }
 

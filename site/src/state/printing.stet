@@ -39,7 +39,7 @@ pub fn print() {
 fn remember_print() {
   var next = copy @printed.value
   for who in @on_paper {
-    next.wordings[who] = desk.wordings[who]
+    next.wordings[who] = issuing.wordings[who]
     next.revisions[who] = issuing.slip_of(who).revision
   }
 
@@ -49,7 +49,7 @@ fn remember_print() {
 pub fn forget() { @printed.set(Printed {}) }
 
 fn is_printed(who: VolunteerId) -> Bool {
-  @printed.value.wordings.get(who) == desk.wordings[who]
+  @printed.value.wordings.get(who) == issuing.wordings[who]
     and @printed.value.revisions.get(who) == issuing.slip_of(who).revision
 }
 

@@ -105,7 +105,7 @@ test "a corrected name is flagged, and the stub has only the new one" {
   tab.type("Name of Alan Frith", "Alan Firth")
   tab.press("enter")
   expect tab.texts(css("main .line-struck, main .line-added, main .stub-name"))
-    == ["Was Alan Frith", "New Alan Firth", "Alan Firth Rev. 2"]
+    == ["Was Alan Frith", "New Alan Firth", "No. 2 Alan Firth Rev. 2"]
 }
 
 test "a newcomer doesn't inherit the issued slip of one who was undone" {

@@ -58,7 +58,9 @@ pub view Record() {
 }
 
 // It's none for someone who has left the plan.
-fn status_of(who: VolunteerId) -> Status? { issuing.record.status(who, try desk.wordings.get(who)) }
+fn status_of(who: VolunteerId) -> Status? {
+  issuing.record.status(who, try issuing.wordings.get(who))
+}
 
 fn entry_for(who: VolunteerId) -> Entry {
   status = status_of(who)

@@ -23,6 +23,12 @@ header { display: flex; align-items: center; gap: 1rem; margin-bottom: 0.7rem }
 .head-name { font: 700 1.9rem/1.25 var(--font-heading) }
 .line-struck .head-name { font-size: 1rem }
 
+/* The number is in the corner that a thumb lifts, and has none of the stamp's frame or slant. */
+.corner { flex: none; order: 1; align-self: start }
+.corner .line { align-items: center; gap: 0.3rem }
+.corner .flag { position: static }
+.number { font: 700 2.4rem/1 var(--font-heading); font-variant-numeric: lining-nums; white-space: nowrap }
+
 .stamp {
   display: grid;
   padding: 0.3rem 0.7rem;
@@ -101,13 +107,15 @@ header { display: flex; align-items: center; gap: 1rem; margin-bottom: 0.7rem }
 
 .stub-name {
   display: flex;
+  flex-wrap: wrap;
   align-items: baseline;
-  justify-content: space-between;
-  gap: 0.5rem;
-  padding: 0.25rem 0.5rem;
+  gap: 0 0.75rem;
+  padding: 0.2rem 0.5rem;
 }
 
-.stub-name b { font: 700 1.1rem/1.2 var(--font-heading) }
+.stub-name .number { font-size: 1.7rem }
+.stub-name .name { flex: 1 1 6.5rem; font: 700 1.1rem/1.2 var(--font-heading) }
+.stub-name .caption { margin-left: auto }
 .stub .label { width: 5.5rem }
 
 .signature {
@@ -117,9 +125,19 @@ header { display: flex; align-items: center; gap: 1rem; margin-bottom: 0.7rem }
   font-size: 0.68rem;
 }
 
+@container (width < 42rem) {
+  header { display: grid; grid-template-columns: minmax(0, 1fr) auto; row-gap: 0.6rem }
+  .titles { grid-row: span 2 }
+  .corner { grid-area: 1 / 2 }
+  .corner, .stamp { justify-self: end }
+}
+
 @container (width < 30rem) {
   .sheet, .stub { padding-inline: 2.4rem 0.7rem }
-  header { gap: 0.4rem }
+  header { column-gap: 0.4rem }
+  .number { font-size: 2rem }
+  .stub-name { column-gap: 0.5rem }
+  .stub-name .number { font-size: 1.4rem }
   .head-name { font-size: 1.4rem }
   .stamp { letter-spacing: 0.02em; padding-inline: 0.4rem }
   .time, .label, .words { padding-inline: 0.3rem }
@@ -140,5 +158,6 @@ header { display: flex; align-items: center; gap: 1rem; margin-bottom: 0.7rem }
 
   .sheet, .stub { padding-block: 0.6rem; mask: none }
   .time, .label, .words { padding-block: 0.15rem }
+  .stub-name { padding-block: 0.05rem }
   .flag { top: 0.15rem }
 }

@@ -2,14 +2,21 @@
 import icons { Icon }
 import ../changes { Mark, Marked }
 import ../register { Slip }
-import ../wording { Part }
+import ../wording { Line, Part }
 
 pub view SlipForm(slip: Slip) {
   <article class="slip" class.revised={slip.revision > 1}>
     <div class="sheet">
       <header>
+        <div class="corner">
+          for i, entry in slip.lines key i {
+            if entry.line.kind != :number { continue }
+            <Flagged mark={entry.mark}><Number line={entry.line}/></Flagged>
+          }
+        </div>
         <div class="titles">
           for i, entry in lines_in(slip, :head) key i {
+            if entry.line.kind == :number { continue }
             <Flagged mark={entry.mark}>
               <span class="head-{entry.line.kind.name}">{entry.line.text}</span>
             </Flagged>
@@ -27,6 +34,10 @@ pub view SlipForm(slip: Slip) {
 
 fn lines_in(slip: Slip, part: Part) -> List<Marked> {
   slip.lines.filter(entry => entry.line.kind.part == part)
+}
+
+view Number(line: Line) {
+  <b class="number">"{line.label} {line.text} "</b>
 }
 
 view Stamp(revision: Int) {
@@ -83,7 +94,9 @@ view Stub(slip: Slip) {
       <div>
         <p class="stub-name">
           for i, entry in slip.lines key i {
-            if entry.line.kind == :name and entry.mark != :struck { <b>"{entry.line.text} "</b> }
+            if entry.mark == :struck { continue }
+            if entry.line.kind == :number { <Number line={entry.line}/> }
+            if entry.line.kind == :name { <b class="name">"{entry.line.text} "</b> }
           }
           <span class="caption">"Rev. {slip.revision}"</span>
         </p>

@@ -10,11 +10,15 @@ with test_tabs
 test "every line of every slip is drawn, in order" {
   set_time_limit(120s)
   wordings = wording.write_all(sample.walk)
-  lines = wordings.keys().sorted_by(who => sample.walk.name_of(who)).flat_map(who => wordings[who])
+  var lines = List<Text>()
+  for i, who in wordings.keys().sorted_by(it => sample.walk.name_of(it)) {
+    lines.push("No. {i + 1}")
+    lines += wordings[who].map(it => tidy("{it.time} {it.label} {it.text} {it.partner} {it.phone}"))
+  }
+
   tab = open_tab("/")
   tab.click("Issue 60")
-  expect tab.texts(css("main .slip .line"))
-    == lines.map(it => tidy("{it.time} {it.label} {it.text} {it.partner} {it.phone}"))
+  expect tab.texts(css("main .slip .line")) == lines
 }
 
 test "a replacement prints with its stamp and flags, and the same again if it's lost" {
@@ -36,6 +40,7 @@ test "a replacement prints with its stamp and flags, and the same again if it's 
 
     tab.set_printing(true)
     expect tab.texts(css(".line, .stamp b, .stub-name")) == [
+      "No. 3",
       "Fete",
       "1 May",
       "Cat",
@@ -45,7 +50,7 @@ test "a replacement prints with its stamp and flags, and the same again if it's 
       "New 12:30 Hall Get Key from nobody yet (unfilled)",
       "13:00 Hall Leave Key here",
       "13:00 Hall Finish. Nobody relieves you",
-      "Cat Rev. 2",
+      "No. 3 Cat Rev. 2",
       "Report to Hall by 08:00",
       "Will carry Key",
     ]
@@ -65,5 +70,29 @@ test "a change of capitals in the heading calls for a reprint, so it has to show
     tab.type(field, tab.value(field).upper_ascii())
     tab.press("tab")
     expect tab.bounding_box(line).width > width
+  }
+}
+
+test "the number is large, and clear of the name and the revision, on any screen and on paper" {
+  set_time_limit(300s)
+  tab = open_tab("/")
+  tab.type("Slip for", "Margaret Okafor")
+  if each(false, true) {
+    tab.click("Mark this slip as issued")
+    tab.type("Date", "Sunday")
+  }
+
+  for (width, is_printing) in [(390, false), (1100, false), (1600, false), (718, true)] {
+    tab.resize(width, 900)
+    tab.set_printing(is_printing)
+    expect tab.texts(css(".number")) == ["No. 36", "No. 36"]
+    [top, on_stub] = tab.bounding_boxes(css(".number")) else panic("there are two")
+    expect top.height >= 30.0 and on_stub.height >= 20.0
+    for other in tab.bounding_boxes(css(".titles, .stamp, .stub-name :not(.number)")) {
+      expect not top.overlaps(other) and not on_stub.overlaps(other)
+    }
+
+    [name] = tab.bounding_boxes(css(".stub-name .name")) else panic("there's one")
+    expect name.x > on_stub.x and name.y < on_stub.y + on_stub.height
   }
 }

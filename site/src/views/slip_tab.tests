@@ -18,7 +18,7 @@ test "the page opens on the gatekeeper's slip" {
   expect tab.texts(css("main .box-notes .label"))
     == ["Field Gate", "Gate key", "Everyone", "Any trouble"]
   expect tab.texts(css("main .stub-name, main .stub .line"))
-    == ["Priya Nair Rev. 1", "Report to Field Gate by 10:00", "Will carry Gate key"]
+    == ["No. 45 Priya Nair Rev. 1", "Report to Field Gate by 10:00", "Will carry Gate key"]
 }
 
 test "slips are leafed through by name, and wrap round" {

@@ -28,12 +28,12 @@ test "a late dropout gives a short stack of replacements, stamped and flagged" {
   ]
 
   tab.click("Record")
-  expect tab.texts(css(".record td"))[..3] == ["Gareth Bevan", "Needs reissuing", "1"]
+  expect tab.texts(css(".record td"))[..4] == ["Gareth Bevan", "18", "Needs reissuing", "1"]
   tab.click("Mark as issued")
   tab.type("Search the record", "Gareth")
-  expect tab.texts(css(".record td"))[..3] == ["Gareth Bevan", "Up to date", "2"]
+  expect tab.texts(css(".record td"))[..4] == ["Gareth Bevan", "18", "Up to date", "2"]
   tab.type("Search the record", "Priya")
-  expect tab.texts(css(".record td"))[..3] == ["Priya Nair", "Withdrawn", "1"]
+  expect tab.texts(css(".record td"))[..4] == ["Priya Nair", "45", "Withdrawn", "1"]
 }
 
 test "a dropout from a double shift replaces only the slip that named them" {

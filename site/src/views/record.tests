@@ -1,5 +1,5 @@
 import json
-import test_tabs { BrowserTab, css, open_tab }
+import test_tabs { BrowserTab, css, open_tab, wait }
 import ../fete { ann, cat, gate, hall, plan_without_duties, small_plan }
 import ../plan { Shift, Volunteer }
 
@@ -127,4 +127,57 @@ test "a plan that was saved before dropouts were remembered opens, with no butto
   expect tab.is_visible("Cat dropped out") and not tab.is_visible("Bring back Cat")
   tab.click("Issue 1")
   expect tab.is_visible("Withdrawn") and not tab.is_visible("Bring back Cat")
+}
+
+fn names_and_numbers(tab: BrowserTab) -> List<Text> {
+  tab.texts(css(".record td:nth-child(-n + 2)"))
+}
+
+test "the record sorts by number, with 9 before 10, and is searched by it" {
+  set_time_limit(120s)
+  tab = open_tab("/")
+  for button in ["Issue 60", "Record", "No."] { tab.click(button) }
+  expect names_and_numbers(tab)[16..20] == ["Chris Yeo", "9", "Colin Hartley", "10"]
+  tab.click("No.")
+  expect names_and_numbers(tab)[..2] == ["Zoe Farrow", "60"]
+  tab.type("Search the record", "45")
+  expect names_and_numbers(tab) == ["Priya Nair", "45"]
+}
+
+test "a number isn't lost among the dates and revisions that have its digits" {
+  set_time_limit(120s)
+  tab = open_tab("/")
+  for button in ["Issue 60", "Mark as issued", "Record"] { tab.click(button) }
+  for (number, name) in [("1", "Aisha Rahman"), ("27", "Josh Underhill")] {
+    tab.type("Search the record", " {number} ")
+    expect names_and_numbers(tab) == [name, number]
+  }
+
+  tab.type("Search the record", "2027")
+  expect tab.count(css(".record tbody tr")) == 25
+}
+
+test "the record fits its pane at any width, with a long name and a dropout's button" {
+  set_time_limit(300s)
+  var plan = small_plan()
+  plan.set_volunteer(ann, Volunteer { name: "Annabella Featherstonehaugh-Cholmondeley" })
+  plan.set_volunteer(cat, Volunteer { name: "Cat Wolfeschlegelsteinhausen" })
+  tab = open_tab("/")
+  tab.store(:unsent, "plan", json.encode(plan))
+  for button in ["Issue 4", "Mark as issued", "Cat Wolfeschlegelsteinhausen drops out"] {
+    tab.click(button)
+  }
+
+  for button in ["Issue 1", "Record"] { tab.click(button) }
+  wait(20s)
+  for width in [320, 390, 660, 700, 770, 1000, 1170, 1280, 1600] {
+    tab.resize(width, 800)
+
+    // The widest window has the widest margins, so its pane is also tried at its least.
+    if width == 1600 { tab.press_in(css("[role=separator]"), "end") }
+    expect tab.is_visible("Bring back Cat Wolfeschlegelsteinhausen")
+    for box in ["html", ".panel", ".slips"] { expect not tab.overflows_horizontally(css(box)) }
+  }
+
+  expect tab.bounding_box(css(".panel")).width < 490.0
 }

@@ -1,6 +1,7 @@
 // The coordinator's own cases of numbered slips, on the sample walk.
 import json
 import test_tabs { BrowserTab, css, open_tab }
+import ./fete { small_plan }
 import ./register { Register }
 import ./sample
 import ./tied_walk { enter, give, open_copy, open_issued, save_copy }
@@ -81,4 +82,96 @@ test "a blank plan starts again from 1, in order of name whatever its capitals a
     "No. 3 Émile Roy Rev. 1",
     "No. 4 Zoe Hart Rev. 1",
   ]
+}
+
+fn open_fete() -> BrowserTab {
+  tab = open_tab("/")
+  tab.store(:unsent, "plan", json.encode(small_plan()))
+  tab.click("Issue 4")
+  tab
+}
+
+fn add(tab: BrowserTab, name: Str) {
+  tab.type("New volunteers", name)
+  tab.click("Add volunteers")
+}
+
+fn record(tab: BrowserTab) -> List<Text> {
+  tab.click("Record")
+  tab.texts(css(".record td:nth-child(-n + 2)"))
+}
+
+test "a dropout changes nobody's number, issued or not, and comes back to their own" {
+  set_time_limit(120s)
+  tab = open_fete()
+  if each(false, true) { tab.click("Mark as issued") }
+  before = stubs(tab, "All slips")
+  tab.click("Ann drops out")
+  expect stubs(tab, "All slips")[1..] == ["No. 3 Cat Rev. 1", "No. 4 Dev Rev. 1"]
+  tab.reload()
+  for button in ["To sort out 2", "Bring back Ann"] { tab.click(button) }
+  expect stubs(tab, "All slips") == before
+}
+
+test "a late newcomer or a new name moves no number that's on paper, even a withdrawn slip's" {
+  set_time_limit(120s)
+  tab = open_fete()
+  for button in ["Mark as issued", "Dev drops out"] { tab.click(button) }
+  add(tab, "Abe")
+  expect stubs(tab, "To print") == ["No. 5 Abe Rev. 1"]
+  for button in ["Mark as issued", "Undo"] { tab.click(button) }
+  add(tab, "Ada")
+  enter(tab, "Name of Ann", "Zoe")
+  other = open_copy(save_copy(tab), "laptop")
+  expect stubs(other, "To print") == ["No. 6 Ada Rev. 1", "No. 2 Ben Rev. 2", "No. 1 Zoe Rev. 2"]
+  expect record(other) == ["Ben", "2", "Zoe", "1", "Ada", "6", "Cat", "3", "Dev", "4", "Abe", "5"]
+}
+
+test "numbers move until they're issued, so marking warns if they did since the print" {
+  set_time_limit(120s)
+  tab = open_fete()
+  tab.click("Print 4 slips")
+  add(tab, "Cal")
+  tab.click("Mark as issued")
+  expect tab.is_visible("3 slips are new or changed since you last printed")
+  tab.click("Cancel")
+  expect record(tab) == ["Ann", "1", "Ben", "2", "Cal", "3", "Cat", "4", "Dev", "5"]
+}
+
+test "of two with one name, the first to be added is first, even after they drop out and back" {
+  set_time_limit(120s)
+  tab = open_fete()
+  enter(tab, "Name of Dev", "Ann")
+  for button in ["Show the slip for Gate shift 1", "Drops out", "Bring back Ann", "Issue 4"] {
+    tab.click(button)
+  }
+
+  expect tab.texts(css("main .stub .number, main .stub .label"))[..5]
+    == ["No. 1", "Report to", "Will carry", "No. 2", "In reserve"]
+}
+
+test "two tabs that each add and issue a newcomer give them different numbers" {
+  set_time_limit(120s)
+  first = open_fete()
+  first.click("Mark as issued")
+  second = open_tab("/")
+  add(first, "Eve")
+  first.click("Mark as issued")
+  add(second, "Abe")
+  for button in ["Issue 1", "Mark as issued"] { second.click(button) }
+  for tab in [first, second] {
+    expect record(tab) == ["Abe", "6", "Ann", "1", "Ben", "2", "Cat", "3", "Dev", "4", "Eve", "5"]
+  }
+}
+
+test "a slip that was issued before there were numbers is replaced, with its number flagged" {
+  set_time_limit(120s)
+  var issued = Register()
+  issued.issue(sample.gatekeeper, wording.write_all(sample.walk)[sample.gatekeeper], Moment.epoch())
+  tab = open_copy(older_copy(issued), "laptop")
+  expect tab.texts(css(".slip-status, main .line-struck, main .line-added, main .stub-name"))
+    == ["Needs reissuing", "New No. 45", "No. 45 Priya Nair Rev. 2"]
+  tab.click("Mark this slip as issued")
+  expect tab.texts(css(".slip-status, main .stub-name"))
+    == ["Up to date", "No. 45 Priya Nair Rev. 2"]
 }

@@ -570,8 +570,23 @@ pub fn Plan.name_of(self, id: VolunteerId) -> Text {
 
 // The volunteers and the dropouts, with their names, in the order that they were added.
 pub fn Plan.everyone(self) -> List<(VolunteerId, Text)> {
+  claim every id, _ in @volunteers { result.has((id, @name_of(id))) }
+  claim every id: VolunteerId {
+    @details_of(id) is none or result.has((id, @name_in_or_out(id)))
+  }
+
+  claim every it in result {
+    @details_of(it.0) is not none and it.1 == @name_in_or_out(it.0)
+  }
+
+  claim every i in 1..result.size { Int(result[i - 1].0) < Int(result[i].0) }
+
   ids = (@volunteers.keys() + @dropouts.keys()).sorted_by(id => Int(id))
-  ids.map(id => (id, name_or(@details_of(id)?.name else "", "Unnamed volunteer")))
+  ids.map(id => (id, @name_in_or_out(id)))
+}
+
+fn Plan.name_in_or_out(self, id: VolunteerId) -> Text {
+  name_or(@details_of(id)?.name else "", "Unnamed volunteer")
 }
 
 pub fn Plan.post_name(self, id: PostId) -> Text {

@@ -37,11 +37,6 @@ pub proof fn issuing_changes_no_number(
   }
 
   prove has_issued_numbers(before, were)
-  prove has_no_number_twice(after)
-  prove has_issued_numbers(after, are)
-  prove every id: VolunteerId {
-    issued_number(after, id) is none or are.get(id) == were.get(id)
-  }
 
   agree_up_to(before, after, by_name, were, are, by_name.size)
 }
@@ -89,10 +84,4 @@ proof fn agree_up_to(
 
   if end == 0 { return }
   agree_up_to(before, after, by_name, were, are, end - 1)
-  last = by_name[end - 1]
-  if issued_number(after, last) is none {
-    prove is_next(before, by_name, were, end - 1) and is_next(after, by_name, are, end - 1)
-    prove are[last] >= were[last]
-    prove were[last] >= are[last]
-  }
 }

@@ -29,12 +29,12 @@ Work is saved in the browser. **File** saves or opens a copy, which includes the
 
 ### Numbers
 
-Every slip has a number, as in "No. 45", at its top and on its stub. Issue's record has it too, and can be sorted by it. Searching there for a number shows its row, and not the rows that only have those digits in a date, a revision or a longer number.
+Every slip has a number, as in "No. 45", at its top and on its stub. Issue's record has it too, and can be sorted by it. Searching there for a number shows its row and any name that has it, and not the rows that only have those digits in a date, a revision or a longer number.
 
 - The numbers go 1, 2, 3 in order of name, reserves included. Of two with one name, whoever was added first comes first. A blank plan starts again from 1.
 - **Marking a slip as issued fixes its number,** since it's now on paper. It stays through a change of name and every replacement, and is never given to anyone else, even once the slip is withdrawn. Only **Take back** frees it.
 - Those who haven't been issued a slip have the lowest numbers that are left, in order of name, so theirs can move when someone is added or renamed. A newcomer to sixty issued slips is No. 61, whatever their name. The stack still prints in order of name.
-- A dropout keeps their number, issued or not, and has it when they're brought back. A stand-in keeps their own.
+- Dropping out and coming back move no number, issued or not. A dropout who was never issued a slip keeps their turn by name, and has no row in the record. A stand-in keeps their own number.
 
 ### Things that go with a shift
 
@@ -62,15 +62,19 @@ A dropout counts as a person there, but a duty that's simply unfilled is nobody'
 
 **Wherever Follow shows a thing in someone's hands at a stop, their slip has a line about that thing at that time.** That's proved of every stop in the plan. A stop at which a thing stays with its holder is proved to give them a line with its time, its place and the thing, unless they also get or part with that thing in that minute (wording.stet, handovers.stet). That the line reads "Have Bag with you here" and comes last in its minute is only tested. So is that the stop counts as somewhere they're needed, in the warnings and in who's free for a duty, a dropout's included.
 
-**A slip has its volunteer's duties, and nobody else's.** It's proved to have their name, the event and its date, each of their shifts with its times and instructions, directions to each place in their day, the notes and a line to sign for each thing they carry, the briefing, the contact and where to report. It's proved to have no other line (wording.stet, wording_rules.stet). How times and names are spelled, and a handover's own words, such as "Relieved by", are only tested. So is that the lines outside "Your day" come once each, and in order.
+**A slip has its volunteer's duties, and nobody else's.** It's proved to have their name, the event and its date, each of their shifts with its times and instructions, directions to each place in their day, the notes and a line to sign for each thing they carry, the briefing, the contact and where to report. It's proved to have no other line but its own number (wording.stet, wording_rules.stet, numbering.stet). How times and names are spelled, and a handover's own words, such as "Relieved by", are only tested. So is that the lines outside "Your day" come once each, and in order.
 
 **Read from the top, a slip never has someone give or leave a thing that they don't yet hold.** It's proved that the day is in order of time, that a thing's lines come in the order of its route, and that a thing is got before it's parted with, directly before if that's in the same minute. The stub is proved to give the time and place of the first line (wording.stet). The rest of the order within a minute is only tested, on generated plans.
 
 **A slip needs reissuing exactly when its wording differs from the issued copy.** It's proved that the stack has just the slips that differ or were never issued, and that issuing a slip records its revision, the time and the copy that it replaced. A first issue is proved to have no flags, and a replacement to have the next revision and at least one flag. Without its struck lines it's today's wording, and without its new lines it's the issued one. A slip that's printed again after it's issued is proved to have the same stamp and flags (register.stet, changes.stet). That spare spaces, invisible hints at a line break and the two ways to encode an accent don't count as a change is only tested. So is that no more lines are flagged than need be, which holds for up to 500 changed lines on a slip.
 
+**No two volunteers have the same number.** It's proved that everyone has one and that they all differ, whatever the record holds. An issued slip is proved to keep its number, even once it's withdrawn, and the others to have the lowest that are left, in the order they're listed (numbering.stet, plan.stet). Marking a slip as issued is proved to change nobody's number (proofs/numbering.stet). If a damaged record has a number twice, only one of those slips keeps it. That the list is in order of name, and then of who was added first, is only tested.
+
+**A slip, its stub and its row in the record show the same number.** It's proved that a slip's wording starts with its volunteer's number, which is what the record keeps when it's issued (numbering.stet). That the top, the stub and the row each draw that number is only tested, as are sorting and searching by it.
+
 **Removing a volunteer leaves their duties visible as unfilled.** It's proved that their shifts and handovers stay at the same times and places, unfilled, that nobody else's change, and that no duty ever belongs to someone who isn't in the plan. They're proved to be left under a name that no other dropout's are, so a second Ann's go under "Ann (2)". A stand-in who's given all of a dropout's duties is proved to get just those under that name (plan.stet). The list to sort out is proved to have each unfilled duty once, under the name of whoever left it, and no filled one (checks.stet).
 
-**A dropout changes only the slips that named them.** It's proved of whole slips that one which didn't have their name on it stays the same, word for word, and that on the others nothing changes but their name and phone, which become "nobody yet (unfilled)" (proofs/dropout_slips.stet). There the proof lets lines of the same minute change places, since those that differ only in a name are in order of it.
+**A dropout changes only the slips that named them.** It's proved of whole slips that one which didn't have their name on it stays the same, word for word, and that on the others nothing changes but their name and phone, which become "nobody yet (unfilled)" (proofs/dropout_slips.stet). There the proof lets lines of the same minute change places, since those that differ only in a name are in order of it. This proof and the next are about all of a slip but its number. Numbers go only by the record and a list of names, which a dropout, a return and a tie are each proved to leave as it was (proofs/numbering.stet). That the browser sorts that list the same way each time is only tested.
 
 **Dropping someone out and bringing them straight back leaves every slip word for word as it was.** That's proved of whole slips (proofs/coming_back.stet).
 
@@ -84,7 +88,7 @@ It's proved too that removing a post or a thing loses no duty but its own.
 
 **No edit to a shift loses a handover, and no edit to a handover changes a shift.** Both are proved, and so is that removing a shift or its post unties just its handovers, keeps their times and places, and leaves unfilled just those that went to its holder (plan.stet).
 
-**Untying, or pressing Tie handovers to shifts, never causes a reprint.** It's proved that they change nothing but ties, that the button leaves existing ties alone (plan.stet, tying.stet), and that two plans which differ only in their ties have the same slips, word for word (proofs/ties.stet). Which ties the button chooses is only tested. So is that, after any run of edits, slips, Follow and the unfilled duties are just as if it were all typed by hand, and so are the message about order and who's free for a shift with things.
+**Untying, or pressing Tie handovers to shifts, never causes a reprint.** It's proved that they change nothing but ties, that the button leaves existing ties alone (plan.stet, tying.stet), and that two plans which differ only in their ties have the same slips, word for word (proofs/ties.stet, proofs/numbering.stet). Which ties the button chooses is only tested. So is that, after any run of edits, slips, Follow and the unfilled duties are just as if it were all typed by hand, and so are the message about order and who's free for a shift with things.
 
 **A saved plan that can't be read, and its record, are never overwritten without your yes.** It's proved that the File menu replaces a plan and its record only after a yes (app.stet). That nothing else writes to them while the plan can't be read is only tested.
 
@@ -104,13 +108,13 @@ Apart from the File menu's, the proofs stop at the rules' files, and are about c
 - A second dropout called Ann is listed as "Ann (2)" if any of the first's duties are still unfilled. She comes back as Ann.
 - Words are saved as you type them, but a time or a volunteer's name or phone waits until you press Enter or leave its field. Saving each key would put half a time in the plan, and move a name's row as it's typed.
 - Undo covers the plan, for up to 200 steps, until a reload or an edit in another tab. It never un-issues a slip, since the paper is still in someone's hand. A mistaken issue has its own **Take back** button, until a reload.
-- The page can't tell whether the printer worked, so marking is a separate step. Once any of a plan's slips has been sent to print, marking warns of each one that hasn't been sent with the words and the revision that it has now.
+- The page can't tell whether the printer worked, so marking is a separate step. Once any of a plan's slips has been sent to print, marking warns of each one that hasn't been sent with the words, the number and the revision that it has now.
 
 ## Limits
 
 - Damage to a saved plan isn't noticed if what's left still reads as a plan.
-- If the record of issues is damaged and the plan can be read, marking a slip as issued replaces that record.
-- Two withdrawn volunteers with one name can look alike in the record.
+- If the record of issues is damaged and the plan can be read, marking a slip as issued replaces that record. The numbers go back to the order of name, since the record is what fixed them.
+- Two withdrawn volunteers with one name can look alike in the record, but for their numbers. A slip that was withdrawn before there were numbers has none, unless its volunteer can be brought back.
 
 ## The code
 

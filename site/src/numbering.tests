@@ -70,7 +70,7 @@ fn Book.numbers(self) -> Numbers {
 }
 
 test "after any run of edits and issues, the numbers are those of a book of tickets" (
-  steps: List<Step>,
+  steps: [Step; 40],
 ) {
   first_names = Map.of(small_plan().everyone(), it => it)
   var event = Event {}, book = Book { names: first_names }

@@ -58,41 +58,88 @@ A dropout counts as a person there, but a duty that's simply unfilled is nobody'
 
 ## The rules, and what's proved
 
-**Every handover is on both people's slips, with the same time and place.** It's proved that each handover between two people gives both a line with its time, its place, its thing, and the other's name and phone, and that no slip has such a line without a handover (wording.stet). The handovers are proved to be each shift's end and each stop of a thing, from its first pick-up on, and nothing more. One is left out only where someone stays on at their post, or a thing that was left lying isn't picked up. Reliefs are proved to be paired as Decisions says, so a shift has none only when nobody fits that rule, and whoever is chosen is on duty when it ends (handovers.stet).
+The proofs are about the plan, the record of issues and the words that are worked out for each slip. Every rule below shares these gaps, which are only tested:
 
-**Wherever Follow shows a thing in someone's hands at a stop, their slip has a line about that thing at that time.** That's proved of every stop in the plan. A stop at which a thing stays with its holder is proved to give them a line with its time, its place and the thing, unless they also get or part with that thing in that minute (wording.stet, handovers.stet). That the line reads "Have Bag with you here" and comes last in its minute is only tested. So is that the stop counts as somewhere they're needed, in the warnings and in who's free for a duty, a dropout's included.
+- **What the page draws and prints.** A slip can have the right words and still show them wrongly. REVIEWS.md has two such cases, both of phones.
+- **How typed words reach a slip:** reading a pasted list, tidying spaces and accents, and spelling out times and names. The proofs take these as right.
+- **The page's own work:** that each button calls the right rule, saving, Undo, Take back, the warnings, who's free for a duty, and any edit that isn't named below.
 
-**A slip has its volunteer's duties, and nobody else's.** It's proved to have their name, the event and its date, each of their shifts with its times and instructions, directions to each place in their day, the notes and a line to sign for each thing they carry, the briefing, the contact and where to report. It's proved to have no other line but its own number (wording.stet, wording_rules.stet, numbering.stet). How times and names are spelled, and a handover's own words, such as "Relieved by", are only tested. So is that the lines outside "Your day" come once each, and in order.
+The proofs also say nothing of a step that crashes or never ends.
 
-**Read from the top, a slip never has someone give or leave a thing that they don't yet hold.** It's proved that the day is in order of time, that a thing's lines come in the order of its route, and that a thing is got before it's parted with, directly before if that's in the same minute. The stub is proved to give the time and place of the first line (wording.stet). The rest of the order within a minute is only tested, on generated plans.
+### What a slip says
 
-**A slip needs reissuing exactly when its wording differs from the issued copy.** It's proved that the stack has just the slips that differ or were never issued, and that issuing a slip records its revision, the time and the copy that it replaced. A first issue is proved to have no flags, and a replacement to have the next revision and at least one flag. Without its struck lines it's today's wording, and without its new lines it's the issued one. A slip that's printed again after it's issued is proved to have the same stamp and flags (register.stet, changes.stet). That spare spaces, invisible hints at a line break and the two ways to encode an accent don't count as a change is only tested. So is that no more lines are flagged than need be, which holds for up to 500 changed lines on a slip.
+**Every handover is on both people's slips, with the same time and place.** It's proved that each of them gets a line with the time, the place, the thing, and the other's name and phone, and that no slip has such a line without a handover. A handover's own words, such as "Give" or "Relieved by", are only tested (wording.stet).
 
-**No two volunteers have the same number.** It's proved that everyone has one and that they all differ, whatever the record holds. An issued slip is proved to keep its number, even once it's withdrawn, and the others to have the lowest that are left, in the order they're listed (numbering.stet, plan.stet). Marking a slip as issued is proved to change nobody's number (proofs/numbering.stet). If a damaged record has a number twice, only one of those slips keeps it. That the list is in order of name, and then of who was added first, is only tested.
+**The handovers are the end of each shift and each stop of a thing, and nothing more.** There's none where someone stays on at their post, or a thing that was left lying isn't picked up. Reliefs are paired as Decisions says, and a relief is always on duty when the shift ends. All of that is proved (handovers.stet).
 
-**A slip, its stub and its row in the record show the same number.** It's proved that a slip's wording starts with its volunteer's number, which is what the record keeps when it's issued (numbering.stet). That the top, the stub and the row each draw that number is only tested, as are sorting and searching by it.
+**Wherever Follow shows a thing in someone's hands at a stop, their slip has a line about that thing at that time.** That's proved. So is that someone who just keeps a thing at a stop is told the place, unless they also get or part with it in that minute. That the line reads "Have Bag with you here" and comes last in its minute is only tested (wording.stet, handovers.stet).
 
-**Removing a volunteer leaves their duties visible as unfilled.** It's proved that their shifts and handovers stay at the same times and places, unfilled, that nobody else's change, and that no duty ever belongs to someone who isn't in the plan. They're proved to be left under a name that no other dropout's are, so a second Ann's go under "Ann (2)". A stand-in who's given all of a dropout's duties is proved to get just those under that name (plan.stet). The list to sort out is proved to have each unfilled duty once, under the name of whoever left it, and no filled one (checks.stet).
+**A slip has its volunteer's duties, and nobody else's.** Besides its number and its handovers, it's proved to have these lines and no others (wording.stet, wording_rules.stet, numbering.stet):
 
-**A dropout changes only the slips that named them.** It's proved of whole slips that one which didn't have their name on it stays the same, word for word, and that on the others nothing changes but their name and phone, which become "nobody yet (unfilled)" (proofs/dropout_slips.stet). There the proof lets lines of the same minute change places, since those that differ only in a name are in order of it. This proof and the next are about all of a slip but its number. Numbers go only by the record and a list of names, which a dropout, a return and a tie are each proved to leave as it was (proofs/numbering.stet). That the browser sorts that list the same way each time is only tested.
+- their name, the event and its date
+- each of their shifts, with its times and instructions
+- directions to each place in their day
+- the notes for each thing that they carry, and a line to sign for it
+- the briefing, the contact and where to report
 
-**Dropping someone out and bringing them straight back leaves every slip word for word as it was.** That's proved of whole slips (proofs/coming_back.stet).
+That the lines outside "Your day" come once each, and in order, is only tested.
 
-**Bringing someone back never takes anyone else's duty, even another dropout's.** It's proved that neither dropping out nor coming back changes whose any duty is, or anyone's name or phone, and that someone who comes back fills just the duties that are still theirs (plan.stet). That a duty stops being theirs for good once it's given to another is only tested, on generated edits.
+**Read from the top, a slip never has someone give or leave a thing that they don't yet hold.** That's proved. So is that the day is in order of time, that a thing's lines follow its route, and that the stub gives the time and place of the first line. A thing that's got and passed on in one minute is proved to have those two lines together. The rest of the order within a minute is only tested (wording.stet).
 
-**Follow shows where nobody holds a thing.** A thing's route is proved to have each of its stops once, in order of time and then as written. A stretch is proved to be a gap exactly when its duty is unfilled or the thing is left lying until a later stop (custody.stet).
+**Follow shows where nobody holds a thing.** A thing's route is proved to have each of its stops once, in order of time and then as written. A stretch is proved to be a gap exactly when its duty is unfilled, or the thing is left lying until a later stop (custody.stet).
 
-It's proved too that removing a post or a thing loses no duty but its own.
+### Reissuing
 
-**A tied handover always agrees with its shift.** That's proved of every plan that an edit or Undo can make, and it's checked whenever a saved plan or a copy is read. It's proved that changing a shift keeps every tie, and changes only its own handovers, in only what they take from it. A dropout, a stand-in and Bring back are proved to keep every tie too. Tying is proved to change only what the way takes from the shift, and an edit to a tied handover to keep, change or drop its tie as the table above says (plan.stet).
+**A slip needs reissuing exactly when its wording differs from the issued copy.** It's proved that the slips to print are just those that differ or were never issued, and that issuing one records its words, its revision, the time and the copy that it replaced (register.stet). That spare spaces, invisible hints at a line break and the two ways to encode an accent don't count as a change is only tested. Other invisible characters do count.
 
-**No edit to a shift loses a handover, and no edit to a handover changes a shift.** Both are proved, and so is that removing a shift or its post unties just its handovers, keeps their times and places, and leaves unfilled just those that went to its holder (plan.stet).
+**A replacement shows what changed.** It's proved to have the next revision and at least one flag. Without its struck lines it's today's wording, and without its new lines it's the issued one. It's proved too that a first issue has no flags, and that a slip that's printed again after it's issued has the same stamp and flags (register.stet, changes.stet). That no more lines are flagged than need be is only tested, and holds for up to 500 changed lines on a slip.
 
-**Untying, or pressing Tie handovers to shifts, never causes a reprint.** It's proved that they change nothing but ties, that the button leaves existing ties alone (plan.stet, tying.stet), and that two plans which differ only in their ties have the same slips, word for word (proofs/ties.stet, proofs/numbering.stet). Which ties the button chooses is only tested. So is that, after any run of edits, slips, Follow and the unfilled duties are just as if it were all typed by hand, and so are the message about order and who's free for a shift with things.
+### Numbers on slips
+
+**No two volunteers have the same number.** It's proved that the numbers all differ, whatever the record holds. That's about the numbers as they stand now: a slip that's printed but not yet marked as issued can lose its number to a newcomer, and then two papers have it (numbering.stet).
+
+**An issued slip keeps its number, even once it's withdrawn.** That's proved, as is that marking a slip as issued changes nobody's number. Both rely on a sound record. If a damaged one has a number twice, only one of those slips keeps it (numbering.stet, proofs/numbering.stet).
+
+**Everyone else has the lowest number that's left, in order of name.** It's proved that they get those numbers in the order they're listed. Sorting that list, by name and then by who was added first, is only tested.
+
+**Dropping out, coming back, untying and Tie handovers to shifts move no number.** Numbers go only by the record and the plan's names, and each of these is proved to leave the names as they were (proofs/numbering.stet). That the names sort the same way each time is only tested. Where a proof below says that a slip stays the same, it covers all but the number, which rests on this.
+
+**A slip, its stub and its row in the record show the same number.** It's proved only that a slip's wording starts with its volunteer's number, and that the record keeps it when it's issued (numbering.stet). That the top, the stub and the row each show it is only tested, as are sorting and searching by it.
+
+### Dropouts and removals
+
+**Removing a volunteer leaves their duties visible as unfilled.** It's proved that their shifts and handovers stay at the same times and places, unfilled, that nobody else's change, and that no duty is ever filled by someone who isn't in the plan (plan.stet). To sort out is proved to list each unfilled duty once, under the name of whoever left it, and no filled one. The words that describe each duty there are only tested (checks.stet).
+
+**Two dropouts' duties are never mixed.** Each one's are proved to be left under a name of their own, so a second Ann's go under "Ann (2)". A stand-in who's given all of a dropout's duties is proved to get just those under that name (plan.stet).
+
+**A dropout changes only the slips that named them.** It's proved that any other slip stays the same, word for word. On those that named them, their name and phone become "nobody yet (unfilled)", and no other words change. That proof leaves the order of those slips' lines open, since lines that differ only in a name are sorted by it (proofs/dropout_slips.stet).
+
+**Dropping someone out and bringing them straight back leaves every slip word for word as it was.** That's proved (proofs/coming_back.stet).
+
+**Bringing someone back never takes anyone else's duty, even another dropout's.** It's proved that they return with their name and phone, and fill just the duties that are still theirs. That a duty stops being theirs for good once it's given to another is only tested (plan.stet).
+
+**Removing a post or a thing loses no duty but its own.** That's proved (plan.stet).
+
+### Ties
+
+**A tied handover always agrees with its shift.** That's proved of every plan that an edit or Undo can make. So are these (plan.stet):
+
+- Changing a shift keeps every tie. It changes only that shift's handovers, and only in what they take from it.
+- A dropout, Bring back and giving all of a dropout's duties to one stand-in keep every tie.
+- Tying changes only what the chosen way takes from the shift.
+- Editing a tied handover keeps, changes or drops its tie as the table above says. That includes giving just that handover to a stand-in.
+
+**No edit to a shift loses a handover, and no edit to a handover changes a shift.** Both are proved. So is that removing a shift or its post unties just its handovers, keeps their times and places, and leaves unfilled just those that went to its holder (plan.stet).
+
+**Untying, or pressing Tie handovers to shifts, never causes a reprint.** It's proved that they change nothing but ties, that ties make no difference to any slip, and that the button leaves existing ties alone (plan.stet, tying.stet, proofs/ties.stet).
+
+Only tested are which ties the button chooses, the message about order, and that after any run of edits the slips, Follow and the unfilled duties are as if it were all typed by hand.
+
+### Saved work
 
 **A saved plan that can't be read, and its record, are never overwritten without your yes.** It's proved that the File menu replaces a plan and its record only after a yes (app.stet). That nothing else writes to them while the plan can't be read is only tested.
 
-Apart from the File menu's, the proofs stop at the rules' files, and are about calls that return. That each button calls the right rule, what the page draws and prints, the other edits, reading a pasted list, Undo, Take back, saving, the warnings and the ranking of stand-ins are only tested. A saved plan is checked as it's read, and refused if a duty names someone who isn't in it, or a tied handover disagrees with its shift.
+A saved plan or a copy is checked each time it's read. It's refused if a duty names someone who isn't in it, or a tied handover disagrees with its shift.
 
 ## Decisions
 

@@ -1,6 +1,8 @@
 import json
-import test_tabs { css, open_tab }
+import test_tabs { BrowserTab, css, open_tab }
 import ../fete { small_plan }
+import ../plan { Plan }
+import ../tied_walk { give }
 
 with test_tabs
 
@@ -69,4 +71,55 @@ test "whatever comes next, a phone that was typed is either in the plan or still
 
   is_in_plan = tab.is_visible("Phone of Eve") and tab.value("Phone of Eve") == "5555"
   expect tab.value("New volunteers") == if is_in_plan { "" } else { line }
+}
+
+// Pastes rows into the sample, and gives the name and phone of each person that it gains.
+fn paste_rows(tab: BrowserTab, rows: [Str]) -> List<(Text, Text)> {
+  tab.paste("New volunteers", rows.join("\n"))
+  tab.click("Add volunteers")
+  saved = json.decode<Plan>(tab.stored(:unsent, "plan") else panic("a plan is saved"))
+  saved.volunteers.values()[60..].map(it => (it.name, it.phone))
+}
+
+test "a spreadsheet's private columns reach neither the plan nor anyone's slip" {
+  set_time_limit(120s)
+  tab = open_tab("/")
+  expect paste_rows(tab, [
+    "Ann Lee\t07700 900123\tdiabetic",
+    "Ben Cole\t\tepileptic",
+    "Hal Ray\tnone\tvegan",
+    "Jo Tan\t3 May 1984\t07700 900130",
+    "Gus Hay\t07700 900131\t03/05/1984\theart op 2024 no lifting",
+    "Di Orr\t07700 900132\t\"asthma\ncarries an inhaler\"",
+    "Sue Pickering\t\tvegan",
+  ])
+    == [
+      ("Ann Lee", "07700 900123"),
+      ("Ben Cole", ""),
+      ("Hal Ray", ""),
+      ("Jo Tan", "07700 900130"),
+      ("Gus Hay", "07700 900131"),
+      ("Di Orr", "07700 900132"),
+    ]
+  expect tab.is_visible("Added 6 volunteers. 2 have no phone. Already on the list: Sue Pickering.")
+  expect tab.value("New volunteers") == ""
+  give(tab, "Field Gate shift 1: Tom Ashworth", "Gus Hay")
+  expect tab.texts(css("main .box-day .words")).has("Get Gate key from Gus Hay 07700 900131")
+}
+
+test "a name and its phones are picked out of rows of other shapes" {
+  expect paste_rows(open_tab("/"), [
+    "Cat\tRoy\t1984-05-03\t07700 900133\t020 7946 0001 ext 4",
+    "Fay Gil 07700 900134 diabetic",
+    "Eve\t\tvegan",
+    "12\tKim Low\tkim1984@example.org\t07700 900135\t1234 High Street",
+    "Robert (Bob) Smith, +44 (0)20 7946 0002",
+  ])
+    == [
+      ("Cat Roy", "07700 900133, 020 7946 0001 ext 4"),
+      ("Fay Gil", "07700 900134"),
+      ("Eve", ""),
+      ("Kim Low", "07700 900135"),
+      ("Robert (Bob) Smith", "+44 (0)20 7946 0002"),
+    ]
 }

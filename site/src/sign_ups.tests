@@ -66,3 +66,111 @@ test "where several columns could be the phone, none is lost" {
   expect read("Ann\t10234\t07700 900123\t42\t020 7946 0001")
     == [Volunteer { name: "Ann", phone: "10234, 07700 900123, 020 7946 0001" }]
 }
+
+table Phone | text: Str {
+  mobile    | "07700 900123"
+  shortest  | "555 0123"
+  abroad    | "+44 (0)20 7946–0001"
+  bracketed | "(07700 900123)"
+  dotted    | "01.02.03.04.05"
+  slashed   | "030/12 34 56"
+  like_date | "12-34-1984"
+  extension | "(020) 7946.0001 ext 4"
+  ext_dot   | "020 7946 0001 (Ext. 12)"
+  ext_x     | "01 23 45 67 89x4"
+  wide      | "０９０－１２３４－５６７８"
+  arabic    | "٠٧٧٠٠٩٠٠١٢٣"
+}
+
+// What else a coordinator knows about people.
+table Note  | text: Str {
+  blank     | ""
+  illness   | "epileptic"
+  year      | "heart op 2024 no lifting"
+  email     | "a19840503@example.com"
+  address   | "at 1234 High Street"
+  six_long  | "member 123456 since May"
+  bracketed | "(2 children)"
+  ordinal   | "1st aider"
+  inches    | `wears 32" waders`
+  day_first | "03/05/1984"
+  us_date   | "5-23-1984"
+  iso_date  | "1984-05-03"
+  dotted    | "3.5.1984"
+  short     | "03/05/84"
+  labeled   | "DOB:03/05/1984"
+  by_name   | "3 May 1984"
+  us_name   | "Sept 3rd 1984"
+  hyphened  | "03-May-1984"
+  stamp     | "2027-01-08 14:22:31"
+  stay      | "14/05/2027-16/05/2027"
+}
+
+data Entry { before: Note, phone: Phone?, after: Note }
+
+fn Entry.text(self) -> Text { "{@before.text} {@phone?.text else ""} {@after.text}".trim() }
+
+type Cell = plain(Entry) | quoted(Entry, Entry)
+
+fn Cell.text(self) -> Text {
+  match self {
+    :plain(entry) => entry.text()
+    :quoted(one, other) => "\"{"{one.text()}\n{other.text()};\tor, ask".replace(`"`, `""`)}\""
+  }
+}
+
+fn Cell.phones(self) -> List<Text> {
+  entries: List<Entry> = match self {
+    :plain(entry) => [entry]
+    :quoted(one, other) => [one, other]
+  }
+
+  entries.filter_map(it => it.phone).map(it => Text(it.text))
+}
+
+table Naming  | typed: Str          | name: Str {
+  whole       | "Ann Lee"           | "Ann Lee"
+  in_two      | "Cat|de la Roy"     | "Cat de la Roy"
+  single      | "Eve|"              | "Eve"
+  with_email  | "Flo|f@example.com" | "Flo"
+  with_date   | "Gil|3 May 1984"    | "Gil"
+  numbered    | "12|Kim Low"        | "Kim Low"
+  after_email | "h@example.com|H Y" | "H Y"
+  quoted      | `"Orr, Di"`         | "Orr, Di"
+  nicknamed   | `"Bob" Smith`       | `"Bob" Smith`
+}
+
+table Separator | text: Str {
+  tab           | "\t"
+  comma         | ", "
+  semicolon     | ";"
+}
+
+test "whatever else a sheet holds, it gives just each row's name and phones" (
+  rows: List<(Naming, List<Cell>)>,
+  between: Separator,
+  is_from_windows: Bool,
+) {
+  var lines = List<Text>(), people = List<Volunteer>()
+  for (naming, cells) in rows {
+    if people.any(it => it.name == naming.name) { continue }
+    columns = [naming.typed.replace("|", between.text)] + cells.map(it => it.text())
+    lines.push(columns.join(between.text))
+    people.push(Volunteer {
+      name: naming.name,
+      phone: cells.flat_map(it => it.phones()).join(", "),
+    })
+  }
+
+  expect read(lines.join(if is_from_windows { "\r\n" } else { "\n" })) == people
+}
+
+test "any phone is read whole and alone, whichever note shares its column" {
+  for phone in Phone.all {
+    for note in Note.all {
+      for cell in ["{note.text} {phone.text}", "{phone.text} {note.text}"] {
+        expect read("Ann Lee\t{cell}") == [Volunteer { name: "Ann Lee", phone: phone.text }]
+      }
+    }
+  }
+}

@@ -1,5 +1,6 @@
 // Reads a list of volunteers, as it's typed or pasted from a spreadsheet.
 import unicode
+import ./pasted_rows
 import ./plan { Plan, Volunteer, tidy }
 
 // `repeats` are names that the plan already had. `unused` are the lines that would otherwise be
@@ -8,13 +9,13 @@ pub data Outcome { added: Int = 0, repeats: List<Text> = [], unused: List<Text> 
 
 pub fn add_all(edit plan: Plan, list: Str) -> Outcome {
   var outcome = Outcome {}
-  for line in list.lines().filter(it => not it.is_blank()) {
-    person = read_line(line)
+  for row in pasted_rows.read(list) {
+    person = read_row(row.columns)
     if person.name == "" {
-      outcome.unused.push(line)
+      outcome.unused.push(row.text)
     } else if is_listed(plan, person.name) {
       outcome.repeats.push(person.name)
-      if has_new_phone(plan, person) { outcome.unused.push(line) }
+      if has_new_phone(plan, person) { outcome.unused.push(row.text) }
     } else {
       plan.add_volunteer(person)
       outcome.added += 1
@@ -33,9 +34,9 @@ fn has_new_phone(plan: Plan, person: Volunteer) -> Bool {
 // A line has a name, and perhaps a phone after it. A spreadsheet's row often has an email address
 // too, or notes after the phone, which a slip has no use for. Every long number is kept, since any
 // of them may be the phone.
-fn read_line(line: Str) -> Volunteer {
+fn read_row(columns: [Text]) -> Volunteer {
   var name = "", phones = List<Text>()
-  for column in unicode.split_where(line, c => c is ',' | ';' | '\t') {
+  for column in columns {
     text = unicode.words(column).filter(word => not word.has('@')).join(" ")
     phone_at = find_phone(text) else text.size
     if phones.is_empty() and has_letter(text[..phone_at]) { name.add(" {text[..phone_at]}") }

@@ -62,6 +62,12 @@ test "a list that's pasted again leaves over only what's new in it" {
     == Outcome { added: 1, repeats: ["ann", "Ben", "Cat"], unused: ["Cat, 0770 1"] }
 }
 
+test "a row that can't be added is left over whole, with every line of its cells" {
+  var plan = Plan()
+  row = "07700 900132\tDi Orr\t\"asthma\ncarries an inhaler\""
+  expect add_all(edit plan, row) == Outcome { unused: [row] }
+}
+
 test "where several columns could be the phone, none is lost" {
   expect read("Ann\t10234\t07700 900123\t42\t020 7946 0001")
     == [Volunteer { name: "Ann", phone: "10234, 07700 900123, 020 7946 0001" }]

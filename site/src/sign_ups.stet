@@ -1,6 +1,7 @@
 // Reads a list of volunteers, as it's typed or pasted from a spreadsheet.
 import unicode
 import ./pasted_rows
+import ./phones
 import ./plan { Plan, Volunteer, tidy }
 
 // `repeats` are names that the plan already had. `unused` are the lines that would otherwise be
@@ -31,29 +32,35 @@ fn has_new_phone(plan: Plan, person: Volunteer) -> Bool {
   })
 }
 
-// A line has a name, and perhaps a phone after it. A spreadsheet's row often has an email address
-// too, or notes after the phone, which a slip has no use for. Every long number is kept, since any
-// of them may be the phone.
+// A row has a name, and perhaps phones after it. Anything else may be private, and is left out.
 fn read_row(columns: [Text]) -> Volunteer {
-  var name = "", phones = List<Text>()
-  for column in columns {
-    text = unicode.words(column).filter(word => not word.has('@')).join(" ")
-    phone_at = find_phone(text) else text.size
-    if phones.is_empty() and has_letter(text[..phone_at]) { name.add(" {text[..phone_at]}") }
-    if phone_at < text.size { phones.push(text[phone_at..]) }
-  }
-
-  Volunteer { name: tidy(name), phone: phones.join(", ") }
+  Volunteer { name: name_in(columns), phone: columns.flat_map(phones.find_all).join(", ") }
 }
 
-// A phone has four digits before any letter, which a number or a bracket in a name doesn't.
-fn find_phone(text: Str) -> Int? {
-  for at, byte in text.bytes {
-    if byte is not '0'..='9' | '+' | '(' { continue }
-    if before_letters(text[at..]).bytes.count(it => it.is_digit()) >= 4 { return at }
+fn name_in(columns: [Text]) -> Text {
+  var name = ""
+  for column in columns {
+    text = without_emails(column)
+    start = before_long_number(text)
+    if has_letter(start) { name.add(" {start}") }
+    if start != text { break }
   }
 
-  none
+  tidy(name)
+}
+
+fn without_emails(column: Str) -> Text {
+  unicode.words(column).filter(word => not phones.is_email(word)).join(" ")
+}
+
+// A long number has four digits before any letter, which a number or a bracket in a name doesn't.
+fn before_long_number(text: Str) -> Str {
+  for (at, c) in unicode.char_indices(text) {
+    if not phones.can_start_number(c) { continue }
+    if phones.digit_count(before_letters(text[at..])) >= 4 { return text[..at] }
+  }
+
+  text
 }
 
 fn has_letter(text: Str) -> Bool { before_letters(text) != text }

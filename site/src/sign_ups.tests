@@ -5,20 +5,21 @@ fn read(list: Str) -> List<Volunteer> {
 }
 
 test "names come with or without a phone, and in one column or two" {
-  expect read("Ann Lee, 0770 1\r\n\n Ben \nCat\tRoy\t+44 123\n,5555").map(it => (it.name, it.phone))
-    == [("Ann Lee", "0770 1"), ("Ben", ""), ("Cat Roy", "+44 123")]
+  expect read("Ann Lee, 0770 001\r\n\n Ben \nCat\tRoy\t+44 12345\n,5555")
+      .map(it => (it.name, it.phone))
+    == [("Ann Lee", "0770 001"), ("Ben", ""), ("Cat Roy", "+44 12345")]
 }
 
 test "a phone needs no comma, and isn't confused with an email or a number in a name" {
-  expect read("Zoë Lee (020) 7946\nBen, ben1984@example.com\nScout 2")
+  expect read("Zoë Lee (020) 7946 0001\nBen, ben1984@example.com\nScout 2")
       .map(it => (it.name, it.phone))
-    == [("Zoë Lee", "(020) 7946"), ("Ben", ""), ("Scout 2", "")]
+    == [("Zoë Lee", "(020) 7946 0001"), ("Ben", ""), ("Scout 2", "")]
 }
 
 test "a digit or a bracket in a name doesn't start the phone" {
-  expect read("1st Aider Jo, 0770 1\nRobert (Bob) Smith, 0770 2\nScout 2\t0770 3")
+  expect read("1st Aider Jo, 0770 001\nRobert (Bob) Smith, 0770 002\nScout 2\t0770 003")
       .map(it => (it.name, it.phone))
-    == [("1st Aider Jo", "0770 1"), ("Robert (Bob) Smith", "0770 2"), ("Scout 2", "0770 3")]
+    == [("1st Aider Jo", "0770 001"), ("Robert (Bob) Smith", "0770 002"), ("Scout 2", "0770 003")]
 }
 
 test "a spreadsheet's later columns aren't part of the phone" {
@@ -48,7 +49,7 @@ test "any row reads back as the name and phone that it was made from" (
         expect read(row.join(between)) == [Volunteer { name, phone }]
         for at in 1..=row.size {
           with_another = row[..at] + ["10234"] + row[at..]
-          expect read(with_another.join(between))[0].phone.contains(phone)
+          expect read(with_another.join(between)) == [Volunteer { name, phone }]
         }
       }
     }
@@ -57,9 +58,9 @@ test "any row reads back as the name and phone that it was made from" (
 
 test "a list that's pasted again leaves over only what's new in it" {
   var plan = Plan()
-  _ = add_all(edit plan, "Ann, 0770 1\nBen, 0770 2\nCat, 0770 3")
-  expect add_all(edit plan, "ann, 0770 1\n\nBen\nCat, 0770 1\nDev")
-    == Outcome { added: 1, repeats: ["ann", "Ben", "Cat"], unused: ["Cat, 0770 1"] }
+  _ = add_all(edit plan, "Ann, 0770 001\nBen, 0770 002\nCat, 0770 003")
+  expect add_all(edit plan, "ann, 0770 001\n\nBen\nCat, 0770 001\nDev")
+    == Outcome { added: 1, repeats: ["ann", "Ben", "Cat"], unused: ["Cat, 0770 001"] }
 }
 
 test "a row that can't be added is left over whole, with every line of its cells" {
@@ -69,8 +70,8 @@ test "a row that can't be added is left over whole, with every line of its cells
 }
 
 test "where several columns could be the phone, none is lost" {
-  expect read("Ann\t10234\t07700 900123\t42\t020 7946 0001")
-    == [Volunteer { name: "Ann", phone: "10234, 07700 900123, 020 7946 0001" }]
+  expect read("Ann\t10234\t1023456\t07700 900123\t42\t020 7946 0001")
+    == [Volunteer { name: "Ann", phone: "1023456, 07700 900123, 020 7946 0001" }]
 }
 
 table Phone | text: Str {

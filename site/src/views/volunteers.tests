@@ -8,10 +8,10 @@ with test_tabs
 
 test "a pasted list adds each new name once" {
   tab = open_tab("/")
-  tab.type("New volunteers", "Abe Low, 0123\npriya nair\nAbe Low")
+  tab.type("New volunteers", "Abe Low, 555 0123\npriya nair\nAbe Low")
   tab.click("Add volunteers")
   expect tab.is_visible("Added 1 volunteer. Already on the list: priya nair, Abe Low.")
-  expect tab.value("Phone of Abe Low") == "0123"
+  expect tab.value("Phone of Abe Low") == "555 0123"
   expect tab.texts(css(".roster .duties"))[..2]
     == ["In reserve", "Mill Lane Crossing 10:30–12:00, Radio 1"]
 }
@@ -39,17 +39,17 @@ test "a list that's being typed outlasts a look at another tab" {
   tab = open_tab("/")
   tab.resize(390, 800)
   tab.click("Plan")
-  tab.type("New volunteers", "Abe Low, 0123")
+  tab.type("New volunteers", "Abe Low, 555 0123")
   tab.click("Slip")
   tab.click("Plan")
-  expect tab.value("New volunteers") == "Abe Low, 0123"
+  expect tab.value("New volunteers") == "Abe Low, 555 0123"
 }
 
 test "a line that can't be added stays in the box" {
   tab = open_tab("/")
-  tab.type("New volunteers", "0456, Bea Roy\nAbe Low, 0123\nPriya Nair, 0789\nAlan Frith")
+  tab.type("New volunteers", "0456, Bea Roy\nAbe Low, 555 0123\nPriya Nair, 555 0789\nAlan Frith")
   tab.click("Add volunteers")
-  expect tab.value("New volunteers") == "0456, Bea Roy\nPriya Nair, 0789"
+  expect tab.value("New volunteers") == "0456, Bea Roy\nPriya Nair, 555 0789"
   expect tab.is_visible("Each line left in the box needs a new name at its start.")
 }
 
@@ -57,7 +57,7 @@ type Next = reload | narrow | add | add_and_reload
 
 test "whatever comes next, a phone that was typed is either in the plan or still in the box" {
   set_time_limit(120s)
-  line = each("Eve, 5555", "Ann, 5555", "5555, Eve", "eve@example.com 5555")
+  line = each("Eve, 555 0155", "Ann, 555 0155", "555 0155, Eve", "eve@example.com 555 0155")
   next = each(Next.all)
   tab = open_tab("/")
   tab.store(:unsent, "plan", json.encode(small_plan()))
@@ -69,7 +69,7 @@ test "whatever comes next, a phone that was typed is either in the plan or still
     tab.click("Plan")
   }
 
-  is_in_plan = tab.is_visible("Phone of Eve") and tab.value("Phone of Eve") == "5555"
+  is_in_plan = tab.is_visible("Phone of Eve") and tab.value("Phone of Eve") == "555 0155"
   expect tab.value("New volunteers") == if is_in_plan { "" } else { line }
 }
 

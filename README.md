@@ -23,9 +23,25 @@ The plan is on the left: posts and their shifts, the things that travel, and the
 
 If a dropout can come after all, press **Bring back**, either where To sort out says that they dropped out or on their Withdrawn row in Issue's record. They return with their name, their phone and those of their duties that have stayed unfilled, and their slip is compared with the copy that they hold. Typing their name afresh adds a new person. There's no button for someone who dropped out before plans remembered their dropouts, or whose adding was undone.
 
-To add volunteers, type or paste one to a line: a name, and then perhaps a phone. Every column with a long number counts as a phone, even a date of birth. Email addresses, and other columns after the phone, are left out. A line stays in the box if it has no name before its phone, or has a new phone for a name that's already listed.
-
 Work is saved in the browser. **File** saves or opens a copy, which includes the record of issues and the dropouts' names and phones, or starts a blank plan. If the browser's saved plan can't be read, the page says so and shows no plan and no slips, until you replace it from **File**.
+
+### Adding volunteers
+
+Type or paste one to a line. Tabs, commas and semicolons separate the columns, and a cell that a spreadsheet put in quotes is one column, even over several lines.
+
+- **The name** is the first column, up to any long number, which is one of four digits or more. If that column is a single word, any words that start the next column are the surname. Row numbers of up to three digits and email addresses may come before the name. So may an empty column, but only on a line that has a phone.
+- **A phone** is a number of seven digits or more that isn't written as a date. It keeps its punctuation and an extension such as "ext 4" or "x4", and no other words. All of a line's phones are kept.
+- **Everything else is left out,** email addresses included. The message says how many were added without a phone.
+
+A line stays in the box if it has no name before its first long number, or has a new phone for a name that's already listed. None of this applies to what's already in the plan, or is typed in its table.
+
+Columns can be ambiguous, so look over the table before you print. These are the rule's limits, with → for a tab:
+
+- A note can't be told from a name where a name could be. `Eve→vegan` is Eve vegan, `Ann Lee diabetic 07700 900123` is Ann Lee diabetic, and a row of headings becomes a volunteer.
+- A surname is lost if the first column has two words, so `Mary Jo→Smith` is Mary Jo.
+- Any other number of seven digits is taken for a phone, and prints on other people's slips. That includes an NHS number, a next of kin's phone, `2019-2024` and a date written as `19840503`.
+- A date is a day, a month and a year from 1900 to 2099, in the usual orders. A phone that's written just like one, such as `20 12 1984`, is left out, and so is one of six digits or fewer.
+- A plain number with only spaces or a dash between it and a phone is read as part of it, so `07700 900123 2 children` gives 07700 900123 2.
 
 ### Numbers
 

@@ -4,9 +4,15 @@ import ./pasted_rows
 import ./phones
 import ./plan { Plan, Volunteer, tidy }
 
-// `repeats` are names that the plan already had. `unused` are the lines that would otherwise be
-// lost, as they have no name, or a phone that the plan doesn't have for that name.
-pub data Outcome { added: Int = 0, repeats: List<Text> = [], unused: List<Text> = [] }
+// `without_phone` counts some of those added. `repeats` are names that the plan already had.
+// `unused` are the lines that would otherwise be lost, as they have no name, or a phone that the
+// plan doesn't have for that name.
+pub data Outcome {
+  added: Int = 0,
+  without_phone: Int = 0,
+  repeats: List<Text> = [],
+  unused: List<Text> = [],
+}
 
 pub fn add_all(edit plan: Plan, list: Str) -> Outcome {
   var outcome = Outcome {}
@@ -20,6 +26,7 @@ pub fn add_all(edit plan: Plan, list: Str) -> Outcome {
     } else {
       plan.add_volunteer(person)
       outcome.added += 1
+      if person.phone == "" { outcome.without_phone += 1 }
     }
   }
 
@@ -33,20 +40,38 @@ fn has_new_phone(plan: Plan, person: Volunteer) -> Bool {
 }
 
 // A row has a name, and perhaps phones after it. Anything else may be private, and is left out.
+// Row numbers and email addresses may come before the name.
 fn read_row(columns: [Text]) -> Volunteer {
-  Volunteer { name: name_in(columns), phone: columns.flat_map(phones.find_all).join(", ") }
-}
-
-fn name_in(columns: [Text]) -> Text {
-  var name = ""
-  for column in columns {
+  phone = columns.flat_map(phones.find_all).join(", ")
+  for i, column in columns {
     text = without_emails(column)
-    start = before_long_number(text)
-    if has_letter(start) { name.add(" {start}") }
-    if start != text { break }
+    if has_letter(text) or before_long_number(text) != text {
+      return Volunteer { name: read_name(text, columns.get(i + 1) else ""), phone }
+    }
+
+    // This may be where the name is missing, and with no phone, what follows may be just a note.
+    if column.is_blank() and phone == "" { break }
   }
 
-  tidy(name)
+  Volunteer { name: "", phone }
+}
+
+fn read_name(column: Str, next_column: Str) -> Text {
+  name = before_long_number(column)
+  if not has_letter(name) { return "" }
+  is_single_word = name == column and not name.has(' ')
+  tidy(if is_single_word { "{name} {leading_words(next_column)}" } else { name })
+}
+
+fn leading_words(column: Str) -> Text {
+  before_email = words_until(column, phones.is_email)
+  start = before_long_number(before_email)
+  words_until(start, word => not has_letter(word) or phones.digit_count(word) > 0)
+}
+
+fn words_until(text: Str, is_end: fn(Str) -> Bool) -> Text {
+  words = unicode.words(text)
+  words[..(words.find_where(is_end) else words.size)].join(" ")
 }
 
 fn without_emails(column: Str) -> Text {

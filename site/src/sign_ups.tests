@@ -27,6 +27,31 @@ test "a spreadsheet's later columns aren't part of the phone" {
     == [Volunteer { name: "Eve Low", phone: "07700 900131" }]
 }
 
+test "a single word takes the words that start the next column as its surname, and no more" {
+  (row, name) = each(
+    ("Cat\tde la Roy\tvegan", "Cat de la Roy"),
+    ("Cat\tRoy 07700 900133 vegan", "Cat Roy"),
+    ("Cat\tRoy cat@example.com vegan", "Cat Roy"),
+    ("cat@example.com Cat\tRoy", "Cat Roy"),
+    ("Cat\t12 High Street", "Cat"),
+    ("Cat\tSW1A 1AA", "Cat"),
+    ("Cat\t-\tvegan", "Cat"),
+    ("Cat 07700 900133\tvegan", "Cat"),
+    ("Cat Roy\tvegan", "Cat Roy"),
+  )
+  expect read(row).map(it => it.name) == [name]
+}
+
+test "a note doesn't stand in for a missing name" {
+  row = each("\t\tepileptic", "12\t\tvegan", "\t07700 900123\tdiabetic", "03/05/1984\tasthma")
+  var plan = Plan()
+  expect add_all(edit plan, row) == Outcome { unused: [row] }
+}
+
+test "an empty column before a name and a phone is passed over" {
+  expect read("\tAnn Lee\t555 0123\tvegan") == [Volunteer { name: "Ann Lee", phone: "555 0123" }]
+}
+
 table Word | text: Str {
   plain    | "Ann"
   accented | "Zoë"
@@ -59,8 +84,12 @@ test "any row reads back as the name and phone that it was made from" (
 test "a list that's pasted again leaves over only what's new in it" {
   var plan = Plan()
   _ = add_all(edit plan, "Ann, 0770 001\nBen, 0770 002\nCat, 0770 003")
-  expect add_all(edit plan, "ann, 0770 001\n\nBen\nCat, 0770 001\nDev")
-    == Outcome { added: 1, repeats: ["ann", "Ben", "Cat"], unused: ["Cat, 0770 001"] }
+  expect add_all(edit plan, "ann, 0770 001\n\nBen\nCat, 0770 001\nDev") == Outcome {
+    added: 1,
+    without_phone: 1,
+    repeats: ["ann", "Ben", "Cat"],
+    unused: ["Cat, 0770 001"],
+  }
 }
 
 test "a row that can't be added is left over whole, with every line of its cells" {

@@ -102,6 +102,10 @@ pub fn sign_up(list: Str) -> Text {
   desk.change("adding volunteers", it => outcome = sign_ups.add_all(edit it, list))
 
   var report = "Added {outcome.added.with_noun("volunteer", "volunteers")}."
+  if outcome.without_phone > 0 {
+    report.add(" {outcome.without_phone.with_noun("has", "have")} no phone.")
+  }
+
   if not outcome.repeats.is_empty() {
     report.add(" Already on the list: {outcome.repeats.join(", ")}.")
   }

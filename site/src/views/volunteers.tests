@@ -108,7 +108,8 @@ test "a spreadsheet's private columns reach neither the plan nor anyone's slip" 
 }
 
 test "a name and its phones are picked out of rows of other shapes" {
-  expect paste_rows(open_tab("/"), [
+  tab = open_tab("/")
+  expect paste_rows(tab, [
     "Cat\tRoy\t1984-05-03\t07700 900133\t020 7946 0001 ext 4",
     "Fay Gil 07700 900134 diabetic",
     "Eve\t\tvegan",
@@ -122,4 +123,5 @@ test "a name and its phones are picked out of rows of other shapes" {
       ("Kim Low", "07700 900135"),
       ("Robert (Bob) Smith", "+44 (0)20 7946 0002"),
     ]
+  expect tab.is_visible("Added 5 volunteers. 1 has no phone.")
 }

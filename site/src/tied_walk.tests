@@ -217,3 +217,13 @@ test "on a phone, both rows still show their ties" {
     == ["Goes with Gate key", "Goes with Gate key, Radio 1, Radio 2"]
   expect not tab.overflows_horizontally(css(".pages"))
 }
+
+test "a tied handover's own time, typed without its pm, changes nothing" {
+  set_time_limit(120s)
+  tab = open_issued()
+  enter(tab, "Time of Gate key handover 4", "1:00")
+  expect tab.value("Time of Gate key handover 4") == "13:00"
+  expect tab.texts(css("[aria-label^='Tie of Gate key handover 4:']"))
+    == ["As it starts: Field Gate shift 3, 13:00–16:30"]
+  expect tab.is_visible("Every slip is up to date")
+}

@@ -2,6 +2,7 @@ import json
 import test_tabs { css, open_tab }
 import ../fete { bens_shift, bens_stop, small_plan }
 import ../plan { Tie }
+import ../tied_walk { enter }
 
 with test_tabs
 
@@ -80,4 +81,24 @@ test "a shift's new time is remarked on only if it puts a thing's handovers in a
   tab.press("enter")
   expect tab.texts(css("[aria-label=Key] .cover"))[..3].join(" ") == holders
   expect tab.is_visible("Key's handovers have changed order.") == (holders != "Ann Ben Cat")
+}
+
+test "1:30 is half past one in the afternoon, unless it's written as the night's" {
+  set_time_limit(120s)
+  tab = open_tab("/")
+  tab.type("Slip for", "Ian Tuckett")
+  for (typed, time) in [
+    ("1:30", "13:30"), ("01:30", "01:30"), ("130", "13:30"), ("0130", "01:30"), ("1.30", "13:30"),
+    ("1:30am", "01:30"),
+  ] {
+    enter(tab, "Start of Station Road shift 4", typed)
+    expect tab.texts(css("main .box-day .line")).has("{time} Station Road On duty until 15:30")
+  }
+
+  enter(tab, "End of Station Road shift 4", "5:59")
+  enter(tab, "Start of Field Gate shift 1", "6:00")
+  tab.reload()
+  expect tab.value("Start of Station Road shift 4") == "01:30"
+  expect tab.value("End of Station Road shift 4") == "17:59"
+  expect tab.value("Start of Field Gate shift 1") == "06:00"
 }

@@ -19,13 +19,15 @@ pub fn length(minutes: Int) -> Text {
   if minutes % 60 == 0 { "{minutes / 60} h" } else { "{minutes / 60} h {minutes % 60} min" }
 }
 
-// Reads a time as people type one: "9", "930", "9.30", "09:30" or "2:15 pm".
+// Reads a time as people type one: "9", "930", "9.30", "09:30" or "2:15 pm". An event is seldom
+// in the small hours, so "1:30" is the afternoon, and the night is "01:30" or "1:30am".
 pub fn parse(typed: Str) -> Time? {
   plain = typed.trim().lower_ascii().replace(".", ":")
   if plain.strip_suffix("am") is some(digits) { return parse_half_day(digits, 0) }
   if plain.strip_suffix("pm") is some(digits) { return parse_half_day(digits, 12) }
   (hour, minute) = try hour_and_minute(plain)
-  Time.of(hour * 60 + minute)
+  is_afternoon = hour is 1..=5 and not plain.starts_with("0")
+  Time.of((if is_afternoon { hour + 12 } else { hour }) * 60 + minute)
 }
 
 fn parse_half_day(digits: Str, first_hour: u8) -> Time? {

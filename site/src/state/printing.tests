@@ -1,6 +1,7 @@
 import json
 import test_tabs { BrowserTab, css, open_tab }
 import ../fete { small_plan }
+import ../tied_walk { enter, open_copy, save_copy }
 
 with test_tabs
 
@@ -102,4 +103,45 @@ fn interrupt(tab: BrowserTab, meanwhile: Meanwhile) {
       tab.click("Take it back")
     }
   }
+}
+
+// Presses Mark as issued, and gives the question that it asks, or none if it just marks.
+fn try_marking(tab: BrowserTab) -> Text? {
+  tab.click(css("[role=tab]:last-of-type"))
+  tab.click("Mark as issued")
+  if not tab.is_visible("Mark anyway") { return none }
+  question = tab.texts(css("dialog h2"))[0]
+  tab.click("Cancel")
+  question
+}
+
+test "a saved copy remembers what was printed, in whichever browser it's opened" {
+  set_time_limit(300s)
+  first = open_tab("/")
+  for button in ["Issue 60", "Print 60 slips"] { first.click(button) }
+  tab = open_copy(save_copy(first), each("tab", "laptop"))
+  enter(tab, "Start of Field Gate shift 2", "09:30")
+  expect try_marking(tab) == "2 slips are new or changed since you last printed"
+  tab.click("Undo")
+  expect try_marking(tab) is none and tab.is_visible("Marked 60 slips as issued.")
+}
+
+test "a copy that knows of no print asks nothing, until something is printed" {
+  set_time_limit(300s)
+  first = open_stack()
+  first.click("Mark as issued")
+  [some(plan), some(issued)] =
+    ["plan", "issued"].map(key => first.stored(:unsent, key)) else panic("both are saved")
+
+  // The first is as the page saved it before copies remembered prints.
+  saved = each(`{"plan":` + plan + `,"issued":` + issued + "}", save_copy(first))
+  for button in ["All slips", "Print 4 slips"] { first.click(button) }
+  tab = open_copy(saved, "tab")
+  tab.type("Date", "2 May")
+  expect tab.texts(css("main .line-struck")) == ["Was 1 May"]
+  expect try_marking(tab) is none and tab.is_visible("Marked 4 slips as issued.")
+  tab.type("Date", "3 May")
+  tab.click("Print 4 slips")
+  tab.type("Date", "4 May")
+  expect try_marking(tab) == "4 slips are new or changed since you last printed"
 }

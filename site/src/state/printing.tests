@@ -1,5 +1,5 @@
 import json
-import test_tabs { BrowserTab, css, open_tab }
+import test_tabs { BrowserTab, TabStorageArea, css, open_tab }
 import ../fete { small_plan }
 import ../tied_walk { enter, open_copy, save_copy }
 
@@ -144,4 +144,62 @@ test "a copy that knows of no print asks nothing, until something is printed" {
   tab.click("Print 4 slips")
   tab.type("Date", "4 May")
   expect try_marking(tab) == "4 slips are new or changed since you last printed"
+}
+
+table History      | stale: Int {
+  never_printed    | 0
+  printed          | 0
+  reworded_since   | 4
+  printed_just_one | 3
+  restamped_since  | 4
+  reprinted        | 0
+}
+
+fn live_through(history: History) -> BrowserTab {
+  tab = open_stack()
+  if history == :printed_just_one {
+    for button in ["Slip", "Print this slip"] { tab.click(button) }
+  } else if history != :never_printed {
+    tab.click("Print 4 slips")
+  }
+
+  if history is :restamped_since | :reprinted { tab.click("Mark as issued") }
+  if history is :reworded_since | :restamped_since | :reprinted { tab.type("Date", "2 May") }
+  if history is :restamped_since | :reprinted { tab.click("Print 4 slips") }
+  if history == :restamped_since {
+    for button in ["Take back the last issue", "Take it back"] { tab.click(button) }
+  }
+
+  tab
+}
+
+// It goes by the keys that are there, so that it covers whatever the page comes to save.
+fn all_saved(tab: BrowserTab) -> List<(Text, Text?)> {
+  areas: List<TabStorageArea> = [:local, :unsent]
+  areas.flat_map(area => tab.stored_keys(area).sorted().map(key => (key, tab.stored(area, key))))
+}
+
+test "a copy carries all that's saved of an event, so marking warns just as it would have" {
+  set_time_limit(600s)
+  history = each(History.all)
+  first = live_through(history)
+  saved = save_copy(first)
+  before = all_saved(first)
+  question: Text? = if history.stale == 0 {
+    none
+  } else {
+    "{history.stale} slips are new or changed since you last printed"
+  }
+
+  expect try_marking(first) == question
+
+  // This browser now has later prints, which the copy has to replace, and the laptop has none.
+  first.type("Date", "9 May")
+  first.click("Print 4 slips")
+  for browser in ["tab", "laptop"] {
+    tab = open_copy(saved, browser)
+    after = all_saved(tab)
+    expect before.filter(it => not after.has(it)).map(((key, _)) => key) == []
+    expect try_marking(tab) == question
+  }
 }

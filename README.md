@@ -25,7 +25,9 @@ If a dropout can come after all, press **Bring back**, either where To sort out 
 
 Type a time as 9:30, 9.30, 930, 1415 or 2pm. In every time field, an hour from 1 to 5 with no leading zero and no "am" is the afternoon, so 1:30 is 13:30. For the night, type 01:30 or 1:30am. Times that are already saved stay as they are.
 
-Work is saved in the browser. **File** saves or opens a copy, which includes the record of issues and the dropouts' names and phones, or starts a blank plan. If the browser's saved plan can't be read, the page says so and shows no plan and no slips, until you replace it from **File**.
+Work is saved in the browser. **File** saves or opens a copy, which includes the record of issues, what had been sent to print and the dropouts' names and phones, or starts a blank plan. If the browser's saved plan can't be read, the page says so and shows no plan and no slips, until you replace it from **File**.
+
+A copy can't know of later prints. Once it's opened, in any browser, marking compares the slips with what had been sent to print when it was saved, so save a new copy after you print. If it was saved before any print, or before copies remembered prints, marking asks nothing until something is printed.
 
 ### Adding volunteers
 
@@ -156,6 +158,8 @@ Only tested are which ties the button chooses, the message about order, and that
 ### Saved work
 
 **A saved plan that can't be read, and its record, are never overwritten without your yes.** It's proved that the File menu replaces a plan and its record only after a yes (app.stet). That nothing else writes to them while the plan can't be read is only tested.
+
+**Saving a copy and opening it straight away never changes whether marking warns.** That's only tested.
 
 A saved plan or a copy is checked each time it's read. It's refused if a duty names someone who isn't in it, or a tied handover disagrees with its shift.
 

@@ -17,9 +17,10 @@ import ./views/slip_tab { SlipTab }
 import ./views/top_bar { TopBar }
 import ./views/welcome { Welcome }
 
-// Undo can't bring back a plan or a record that's been replaced, so that needs a yes first.
+// Undo can't bring back a plan, a record or its prints once they're replaced, so that needs a yes.
 claim before desk.load(_) { dialog.confirm returned true }
 claim before issuing.load(_) { dialog.confirm returned true }
+claim before printing.load(_) { dialog.confirm returned true }
 
 type Shortcut = undo | redo
 

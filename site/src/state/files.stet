@@ -7,14 +7,15 @@ import ../plan { Plan, tidy }
 import ../register { Register }
 import ./desk
 import ./issuing
-import ./printing
+import ./printing { Printed }
 
-// The record goes with the plan, so that another computer knows which slips to reprint.
-data EventFile is Json { plan: Plan, issued: Register }
+// The record and the prints go with the plan, so that another computer knows which slips to reprint,
+// and which have changed since they were printed. Older copies have no prints.
+data EventFile is Json { plan: Plan, issued: Register, printed: Printed = Printed {} }
 
 pub fn download() {
   title = tidy(desk.plan.heading.title)
-  text = json.encode(EventFile { plan: desk.plan, issued: issuing.record })
+  text = json.encode(EventFile { plan: desk.plan, issued: issuing.record, printed: printing.printed })
   Files.download(File([text], "{if title == "" { "Duty slips" } else { title }}.json"))
 }
 
@@ -49,5 +50,5 @@ fn ask_to_replace(next: EventFile) {
 fn replace_event(next: EventFile) {
   desk.load(next.plan)
   issuing.load(next.issued)
-  printing.forget()
+  printing.load(next.printed)
 }

@@ -9,12 +9,14 @@ import ./desk
 import ./issuing
 import ./showing
 
-data Printed is Json {
+pub data Printed is Json {
   wordings: Map<VolunteerId, List<Line>> = Map(),
   revisions: Map<VolunteerId, Int> = Map(),
 }
 
-live printed = storage.slot("printed", Printed {})
+live saved = storage.slot("printed", Printed {})
+
+pub live printed = @saved.value
 
 // The slips that are on show, so that the browser's own Print command does the same as the button.
 pub live on_paper: List<VolunteerId> = match (showing.tab, showing.tray, showing.volunteer) {
@@ -37,31 +39,27 @@ pub fn print() {
 }
 
 fn remember_print() {
-  var next = copy @printed.value
+  var next = copy @printed
   for who in @on_paper {
     next.wordings[who] = issuing.wordings[who]
     next.revisions[who] = issuing.slip_of(who).revision
   }
 
-  @printed.set(next)
+  @saved.set(next)
 }
 
-pub fn forget() { @printed.set(Printed {}) }
+pub fn load(other: Printed) { @saved.set(other) }
 
 fn is_printed(who: VolunteerId) -> Bool {
-  @printed.value.wordings.get(who) == issuing.wordings[who]
-    and @printed.value.revisions.get(who) == issuing.slip_of(who).revision
+  @printed.wordings.get(who) == issuing.wordings[who]
+    and @printed.revisions.get(who) == issuing.slip_of(who).revision
 }
 
 pub action check_and_issue(people: List<VolunteerId>) {
   skip if running
 
-  // Until something has been printed here, there's no paper to compare with.
-  stale = if @printed.value.wordings.is_empty() {
-    0
-  } else {
-    people.count(who => not is_printed(who))
-  }
+  // Until something has been printed, there's no paper to compare with.
+  stale = if @printed.wordings.is_empty() { 0 } else { people.count(who => not is_printed(who)) }
 
   is_sure = stale == 0
     or await dialog.confirm(

@@ -134,9 +134,9 @@ test "a copy that knows of no print asks nothing, until something is printed" {
     ["plan", "issued"].map(key => first.stored(:unsent, key)) else panic("both are saved")
 
   // The first is as the page saved it before copies remembered prints.
-  saved = each(`{"plan":` + plan + `,"issued":` + issued + "}", save_copy(first))
+  file = each(`{"plan":` + plan + `,"issued":` + issued + "}", save_copy(first))
   for button in ["All slips", "Print 4 slips"] { first.click(button) }
-  tab = open_copy(saved, "tab")
+  tab = open_copy(file, "tab")
   tab.type("Date", "2 May")
   expect tab.texts(css("main .line-struck")) == ["Was 1 May"]
   expect try_marking(tab) is none and tab.is_visible("Marked 4 slips as issued.")
@@ -183,7 +183,7 @@ test "a copy carries all that's saved of an event, so marking warns just as it w
   set_time_limit(600s)
   history = each(History.all)
   first = live_through(history)
-  saved = save_copy(first)
+  file = save_copy(first)
   before = all_saved(first)
   question: Text? = if history.stale == 0 {
     none
@@ -197,7 +197,7 @@ test "a copy carries all that's saved of an event, so marking warns just as it w
   first.type("Date", "9 May")
   first.click("Print 4 slips")
   for browser in ["tab", "laptop"] {
-    tab = open_copy(saved, browser)
+    tab = open_copy(file, browser)
     after = all_saved(tab)
     expect before.filter(it => not after.has(it)).map(((key, _)) => key) == []
     expect try_marking(tab) == question

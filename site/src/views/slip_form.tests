@@ -1,9 +1,10 @@
 // No claim says what a view draws, so these tests carry the proved wording on to the paper.
 import json
-import test_tabs { css, open_tab }
+import test_tabs { BrowserTab, css, open_tab }
 import ../fete { small_plan }
 import ../plan { tidy }
 import ../sample
+import ../tied_walk { enter }
 
 with test_tabs
 
@@ -95,4 +96,32 @@ test "the number is large, and clear of the name and the revision, on any screen
     [name] = tab.bounding_boxes(css(".stub-name .name")) else panic("there's one")
     expect name.x > on_stub.x and name.y < on_stub.y + on_stub.height
   }
+}
+
+// The page's text is in order even when what's drawn isn't, so this goes by where things are. If a
+// name's direction runs on into a phone, the phone is drawn backwards and to the left of the name.
+fn expect_each_phone_after_its_name(tab: BrowserTab) {
+  for is_printing in [false, true] {
+    tab.set_printing(is_printing)
+    names = tab.bounding_boxes(css(".box-day .words b"))
+    phones = tab.bounding_boxes(css(".box-day .words small"))
+    expect names.size == phones.size
+    for i, name in names { expect phones[i].x > name.x + name.width }
+  }
+
+  tab.set_printing(false)
+}
+
+test "a phone follows a name in Arabic or Hebrew, on the screen and on paper" {
+  set_time_limit(120s)
+  tab = open_tab("/")
+  tab.resize(1800, 900)
+  enter(tab, "Phone of Gareth Bevan", "+44 7700 900127")
+  enter(tab, "Name of Gareth Bevan", "דוד כהן")
+  tab.type("Search the volunteers", "Tom Ashworth")
+  enter(tab, "Name of Tom Ashworth", "محمد علي")
+  words = tab.texts(css("main .box-day .words"))
+  expect words.has("Get Gate key from محمد علي 07700 900101")
+  expect words.has("Relieved by דוד כהן +44 7700 900127")
+  expect_each_phone_after_its_name(tab)
 }

@@ -1,8 +1,8 @@
 // No claim says what a view draws, so these tests carry the proved wording on to the paper.
 import json
 import test_tabs { BrowserTab, css, open_tab }
-import ../fete { small_plan }
-import ../plan { tidy }
+import ../fete { ann, cat, gate_key, small_plan }
+import ../plan { Thing, Volunteer, tidy }
 import ../sample
 import ../tied_walk { enter }
 
@@ -105,7 +105,7 @@ fn expect_each_phone_after_its_name(tab: BrowserTab) {
     tab.set_printing(is_printing)
     names = tab.bounding_boxes(css(".box-day .words b"))
     phones = tab.bounding_boxes(css(".box-day .words small"))
-    expect names.size == phones.size
+    expect names.size == phones.size and tab.texts(css(".words small:dir(rtl)")).is_empty()
     for i, name in names { expect phones[i].x > name.x + name.width }
   }
 
@@ -124,4 +124,37 @@ test "a phone follows a name in Arabic or Hebrew, on the screen and on paper" {
   expect words.has("Get Gate key from محمد علي 07700 900101")
   expect words.has("Relieved by דוד כהן +44 7700 900127")
   expect_each_phone_after_its_name(tab)
+}
+
+test "no name can turn a phone around, in today's lines or the struck ones" {
+  set_time_limit(300s)
+  tab = open_tab("/")
+  tab.resize(2400, 900)
+  tab.store(:unsent, "plan", json.encode(small_plan()))
+  tab.type("Slip for", "Ben")
+
+  // A name that's copied from a contacts app can have marks that set a direction and never end it.
+  names = [
+    "Ann",
+    "山田",
+    "علي",
+    "Ann כהן",
+    "علي 2",
+    "(דוד)",
+    "Ann\u{200f}",
+    "\u{202b}Ann",
+    "\u{202e}Ann",
+  ]
+  phones = ["07700 900101", "+44 (0)20 7946-0001 ext 4", "בית 555 0123"]
+  for i, name in names {
+    var plan = small_plan()
+    plan.set_thing(gate_key, Thing { name })
+    for k, who in [ann, cat] {
+      plan.set_volunteer(who, Volunteer { name, phone: phones[(i + k) % phones.size] })
+    }
+
+    tab.store(:unsent, "plan", json.encode(plan))
+    expect_each_phone_after_its_name(tab)
+    tab.click("Mark this slip as issued")
+  }
 }

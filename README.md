@@ -80,7 +80,7 @@ A dropout counts as a person there, but a duty that's simply unfilled is nobody'
 
 The proofs are about the plan, the record of issues and the words that are worked out for each slip. Every rule below shares these gaps, which are only tested:
 
-- **What the page draws and prints.** A slip can have the right words and still show them wrongly. REVIEWS.md has two such cases, both of phones.
+- **What the page draws and prints.** A slip can have the right words and still show them wrongly. REVIEWS.md has such cases, as of a long phone that's cut off on a narrow screen.
 - **How typed words reach a slip:** reading a pasted list, tidying spaces and accents, and spelling out times and names. The proofs take these as right.
 - **The page's own work:** that each button calls the right rule, saving, Undo, Take back, the warnings, who's free for a duty, and any edit that isn't named below.
 
@@ -105,6 +105,8 @@ The proofs also say nothing of a step that crashes or never ends.
 That the lines outside "Your day" come once each, and in order, is only tested.
 
 **Read from the top, a slip never has someone give or leave a thing that they don't yet hold.** That's proved. So is that the day is in order of time, that a thing's lines follow its route, and that the stub gives the time and place of the first line. A thing that's got and passed on in one minute is proved to have those two lines together. The rest of the order within a minute is only tested (wording.stet).
+
+**A volunteer's phone reads on a slip as it does in the plan, whatever name is beside it.** It's after the name and from left to right, even if the name is in Arabic or Hebrew. That's only tested.
 
 **Follow shows where nobody holds a thing.** A thing's route is proved to have each of its stops once, in order of time and then as written. A stretch is proved to be a gap exactly when its duty is unfilled, or the thing is left lying until a later stop (custody.stet).
 
@@ -183,6 +185,7 @@ A saved plan or a copy is checked each time it's read. It's refused if a duty na
 
 - Damage to a saved plan isn't noticed if what's left still reads as a plan.
 - If the record of issues is damaged and the plan can be read, marking a slip as issued replaces that record. The numbers go back to the order of name, since the record is what fixed them.
+- Instructions and **Any trouble** are drawn on a slip just as they are in their own fields. So a phone that's typed there straight after an Arabic or Hebrew name has its halves swapped in both. An English word between them, as in "on 07700 900100", keeps it in order.
 - Two withdrawn volunteers with one name can look alike in the record, but for their numbers. A slip that was withdrawn before there were numbers has none, unless its volunteer can be brought back.
 
 ## The code

@@ -64,11 +64,12 @@ view RuledLine(entry: Marked) {
     if line.time != "" { <b class="time">"{line.time} "</b> }
     <span class="label">"{line.label} "</span>
     <span class="words">
-      {line.text}
+      // Each part has its own `dir`, or a name in Arabic or Hebrew would turn the phone around.
+      <span dir="ltr">{line.text}</span>
       if line.partner != "" {
-        " " <b class.vacant={line.partner == wording.nobody_yet}>{line.partner}</b>
+        " " <b dir="ltr" class.vacant={line.partner == wording.nobody_yet}>{line.partner}</b>
       }
-      if line.phone != "" { " " <small>{line.phone}</small> }
+      if line.phone != "" { " " <small dir="ltr">{line.phone}</small> }
     </span>
   </Flagged>
 }

@@ -125,3 +125,14 @@ test "a name and its phones are picked out of rows of other shapes" {
     ]
   expect tab.is_visible("Added 5 volunteers. 1 has no phone.")
 }
+
+test "a dash or a colon before a phone isn't part of the name" {
+  tab = open_tab("/")
+  expect paste_rows(tab, [
+    "Sue Pickering - 07700 900868",
+    "Ann Lee: 07700 900123",
+    "Mary-Jo O'Neil – 07700 900136",
+  ]) == [("Ann Lee", "07700 900123"), ("Mary-Jo O'Neil", "07700 900136")]
+  expect tab.is_visible("Added 2 volunteers. Already on the list: Sue Pickering.")
+  expect tab.value("New volunteers") == ""
+}

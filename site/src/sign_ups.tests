@@ -210,3 +210,17 @@ test "any phone is read whole and alone, whichever note shares its column" {
     }
   }
 }
+
+test "however a phone is set off from a name, it's the same person, with the same phone" {
+  names = ["Eve", "Mary-Jo O'Neil", "Robert (Bob) Smith", "Al Day Jr.", "Cat\tRoy-Low", "サリー"]
+  marks = ["-", "--", "‐", "–", "—", "−", ":", ":-", "：", "=", "|", "/", "•", "->", ":\u{202a}"]
+  for name in names {
+    for phone in ["07700 900123", "+44 7700 900123", "(020) 7946 0001"] {
+      person = Volunteer { name: name.replace("\t", " "), phone }
+      rows = marks.flat_map(
+        it => ["{it}", " {it} ", "{it} ", " {it}\t"].map(gap => "{name}{gap}{phone}")
+      ) + ["\"{person.name}, {phone}\"", "\"{person.name} -\n{phone}\""]
+      for row in rows { expect read(row) == [person] }
+    }
+  }
+}

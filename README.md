@@ -33,7 +33,7 @@ A copy can't know of later prints. Once it's opened, in any browser, marking com
 
 Type or paste one to a line. Tabs, commas and semicolons separate the columns, and a cell that a spreadsheet put in quotes is one column, even over several lines.
 
-- **The name** is the first column, up to any long number, which is one of four digits or more. If that column is a single word, any words that start the next column are the surname. Row numbers of up to three digits and email addresses may come before the name. So may an empty column, but only on a line that has a phone.
+- **The name** is the first column, up to any long number, which is one of four digits or more. If that column is a single word, any words that start the next column are the surname. A dash, a colon or a like mark after the name isn't part of it, but a hyphen inside it is. Row numbers of up to three digits and email addresses may come before the name. So may an empty column, but only on a line that has a phone.
 - **A phone** is a number of seven digits or more that isn't written as a date. It keeps its punctuation and an extension such as "ext 4" or "x4", and no other words. All of a line's phones are kept.
 - **Everything else is left out,** email addresses included. The message says how many were added without a phone.
 

@@ -60,7 +60,15 @@ fn read_name(column: Str, next_column: Str) -> Text {
   name = before_long_number(column)
   if not has_letter(name) { return "" }
   is_single_word = name == column and not name.has(' ')
-  tidy(if is_single_word { "{name} {leading_words(next_column)}" } else { name })
+  full_name: Text = if is_single_word { "{name} {leading_words(next_column)}" } else { name }
+  tidy(unicode.split_suffix_where(full_name, is_divider).0)
+}
+
+// What may stand between a name and its phone. A contacts app puts direction marks there too.
+fn is_divider(c: Char) -> Bool {
+  unicode.category(c) is :dash_punctuation | :math_symbol | :space_separator
+    or c is ':' | '：' | ',' | ';' | '/' | '•'
+    or c is '\u{200e}' | '\u{200f}' | '\u{202a}'..='\u{202e}' | '\u{2066}'..='\u{2069}'
 }
 
 fn leading_words(column: Str) -> Text {

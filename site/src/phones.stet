@@ -2,7 +2,7 @@
 import unicode
 
 const least_digits = 7
-const extension_words = ["x", "ex", "ext", "extn", "extension"]
+const extension_words = ["x", "ext", "extn", "extension"]
 
 const months = [
   "january", "february", "march", "april", "may", "june", "july", "august", "september", "october",
@@ -26,15 +26,13 @@ pub fn is_email(word: Str) -> Bool { word.has('@') }
 // A phone can have spaces in it, so figures that stand beside one would be read as part of it.
 // Each is replaced by a semicolon, which ends a number.
 fn without_other_figures(words: [Str]) -> Text {
-  var kept = List<Str>(), rest = words
+  var kept = List<Text>(), rest = words
   while rest.first() is some(word) {
     if starts_with_spelled_date(rest) {
       kept.push(";")
       rest = rest[3..]
     } else {
-      kept.push(
-        if is_email(word) or has_date(word) or is_ordinal_or_time(word) { ";" } else { word }
-      )
+      kept.push(if is_email(word) or is_ordinal_or_time(word) { ";" } else { without_dates(word) })
       rest = rest[1..]
     }
   }
@@ -93,8 +91,9 @@ fn leading_extension(text: Str) -> Str? {
 // Such as "1st", "9am" or "14:30".
 fn is_ordinal_or_time(word: Str) -> Bool {
   (digits, rest) = unicode.split_prefix_where(word, unicode.is_digit)
+  has_minutes = rest.bytes is [':', '0'..='9', ..]
   digits.char_count() is 1 | 2
-    and (rest.lower_ascii() is "st" | "nd" | "rd" | "th" | "am" | "pm" or rest.starts_with(":"))
+    and (has_minutes or rest.lower_ascii() is "st" | "nd" | "rd" | "th" | "am" | "pm")
 }
 
 // Such as "3 May 1984" or "May 3rd, 1984".
@@ -103,18 +102,22 @@ fn starts_with_spelled_date(words: [Str]) -> Bool {
   (is_month_name(one) or is_month_name(two)) and is_date("{one} {two} {three}")
 }
 
-// The date may have a label stuck to it, or be one end of a range.
-fn has_date(word: Str) -> Bool {
-  ([word] + unicode.split_where(word, c => unicode.category(c) == :dash_punctuation)).any(
-    part => is_date(unicode.trim_where(part, c => not unicode.is_digit(c)))
-  )
+// A date may have a label stuck to it, or be joined by a dash to another date or to a phone.
+fn without_dates(word: Str) -> Text {
+  var kept = Text(word)
+  for part in [word] + unicode.split_where(word, c => unicode.category(c) == :dash_punctuation) {
+    figures = unicode.trim_where(part, c => not unicode.is_digit(c))
+    if is_date(figures) { kept = kept.replace(figures, ";") }
+  }
+
+  kept
 }
 
-// A year of two digits needs slashes, since part of a phone can be written as 12-10-19.
+// An unusual or short year needs slashes, since part of a phone can be written as 12-10-19.
 fn is_date(text: Str) -> Bool {
   [one, two, three] = parts_of(text) else return false
   if is_year(one) { return is_month(two) and is_day(three) }
-  (is_year(three) or (three.char_count() == 2 and text.bytes.count(it => it == '/') == 2))
+  (is_year(three) or (three.char_count() is 2 | 4 and text.bytes.count(it => it == '/') == 2))
     and ((is_day(one) and is_month(two)) or (is_month(one) and is_day(two)))
 }
 

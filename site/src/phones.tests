@@ -7,6 +7,7 @@ test "a date isn't a phone, however it's punctuated" {
   date = each(
     "03/05/1984",
     "12/31/1984",
+    "03/05/2527",
     "1984/5/31",
     "03 05 1984",
     "31. 5. 1984",
@@ -22,6 +23,11 @@ test "a date isn't a phone, however it's punctuated" {
 test "a phone that only resembles a date is kept" {
   phone = each("32-05-1984", "13-13-1984", "03-05-5984", "+45 20 12 1984", "+7 4852 12-10-19")
   expect find_all(phone) == [phone]
+}
+
+test "a phone keeps its last digits, whatever is stuck to them" {
+  expect find_all("+41 79 123 45 67: mobile") == ["+41 79 123 45 67"]
+  expect find_all("020 7946 0001-03/05/1984") == ["020 7946 0001"]
 }
 
 test "every phone in a column is kept, without the words around it" {

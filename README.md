@@ -7,11 +7,6 @@ A web page, with no server, that turns one event plan into a printed slip for ea
     stet prove
     stet release        # writes the site to site/dist
 
-## Open questions
-
-- **Should the numbers close up when someone drops out before anything is issued?** They don't. The numbers are to go 1, 2, 3, but a dropout may change only the slips that named them, and that rule wins. So a first print skips the number of anyone who has already dropped out.
-- **Should a slip that was issued before there were numbers be reissued?** It is, since its words now differ from the paper, whose stub has no number to tick off. Its replacement flags the number as new. A plan with nothing issued just gets its numbers.
-
 ## Using it
 
 The plan is on the left: posts and their shifts, the things that travel, and the volunteers. Click any words, time or name to change it. On the right:
@@ -55,7 +50,8 @@ Every slip has a number, as in "No. 45", at its top and on its stub. Issue's rec
 - The numbers go 1, 2, 3 in order of name, reserves included. Of two with one name, whoever was added first comes first. A blank plan starts again from 1.
 - **Marking a slip as issued fixes its number,** since it's now on paper. It stays through a change of name and every replacement, and is never given to anyone else, even once the slip is withdrawn. Only **Take back** frees it.
 - Those who haven't been issued a slip have the lowest numbers that are left, in order of name, so theirs can move when someone is added or renamed. A newcomer to sixty issued slips is No. 61, whatever their name. The stack still prints in order of name.
-- Dropping out and coming back move no number, issued or not. A dropout who was never issued a slip keeps their turn by name, and has no row in the record. A stand-in keeps their own number.
+- Dropping out and coming back move no number, issued or not. A dropout who was never issued a slip keeps their turn by name, and has no row in the record, so the first print has a gap in its numbers. A stand-in keeps their own number.
+- A slip that was issued before there were numbers is reissued, with its number flagged as new, since its stub has none to tick off. An older plan with nothing issued just gets its numbers.
 
 ### Things that go with a shift
 

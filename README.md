@@ -78,7 +78,7 @@ A dropout counts as a person there, but a duty that's simply unfilled is nobody'
 The proofs are about the plan, the record of issues and the words that are worked out for each slip. Every rule below shares these gaps, which are only tested:
 
 - **What the page draws and prints.** A slip can have the right words and still show them wrongly. REVIEWS.md has such cases, as of a long phone that's cut off on a narrow screen.
-- **How typed words reach a slip:** reading a pasted list, tidying spaces and accents, and spelling out times and names. The proofs take these as right.
+- **How typed words reach a slip:** reading a pasted list or a typed time, tidying spaces and accents, and spelling out times and names. The proofs take these as right.
 - **The page's own work:** that each button calls the right rule, saving, Undo, Take back, the warnings, who's free for a duty, and any edit that isn't named below.
 
 The proofs also say nothing of a step that crashes or never ends.
@@ -154,6 +154,10 @@ That the lines outside "Your day" come once each, and in order, is only tested.
 
 Only tested are which ties the button chooses, the message about order, and that after any run of edits the slips, Follow and the unfilled duties are as if it were all typed by hand.
 
+### Pasting
+
+**Pasting adds only names and phones,** by the rule in Adding volunteers. That's only tested, on generated sheets of names, phones and notes. It's proved that pasting changes nobody's name or phone who's already in the plan (sign_ups.stet).
+
 ### Saved work
 
 **A saved plan that can't be read, and its record, are never overwritten without your yes.** It's proved that the File menu replaces a plan and its record only after a yes (app.stet). That nothing else writes to them while the plan can't be read is only tested.
@@ -194,4 +198,5 @@ It uses Stet's look, panes, data tables, tabs, menus, combobox, dialogs, toasts,
 - extra/diff_view and extra/data_table for the slip itself, which is a fixed paper form whose flags have to print in its margin.
 - extra/code_view, since the plan is edited in place, with no syntax to learn.
 - The combobox for the shift that a handover is tied to, which is a plain select, as its place and **Slip for** are. It opens on the likeliest shift, and typing a post's name jumps to that post's shifts.
+- The csv library for a pasted list, since it takes one separator and a list can mix three.
 - extra/sortable, since handovers are ordered by their times and the rest stays as written.

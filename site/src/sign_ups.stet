@@ -15,6 +15,9 @@ pub data Outcome {
 }
 
 pub fn add_all(edit plan: Plan, list: Str) -> Outcome {
+  // Whatever is pasted, those who are already in the plan keep their names and phones.
+  claim every who, person in old plan.volunteers { plan.volunteers.get(who) == person }
+
   var outcome = Outcome {}
   for row in pasted_rows.read(list) {
     person = read_row(row.columns)

@@ -224,3 +224,11 @@ test "however a phone is set off from a name, it's the same person, with the sam
     }
   }
 }
+
+test "every row of any text is added, reported as a repeat or left in the box" (list: Text) {
+  var plan = Plan()
+  outcome = add_all(edit plan, list)
+  expect outcome.added + outcome.repeats.size + outcome.unused.size >= pasted_rows.read(list).size
+  expect outcome.added == plan.volunteers.size
+  expect outcome.without_phone == plan.volunteers.values().count(it => it.phone == "")
+}

@@ -9,13 +9,14 @@ import ./desk
 import ./issuing
 import ./printing { Printed }
 
-// The record and the prints go with the plan, so that another computer knows which slips to reprint,
-// and which have changed since they were printed. Older copies have no prints.
+// The record and the prints go with the plan, so that another computer knows which slips to
+// reprint, and which have changed since they were printed. Older copies have no prints.
 data EventFile is Json { plan: Plan, issued: Register, printed: Printed = Printed {} }
 
 pub fn download() {
   title = tidy(desk.plan.heading.title)
-  text = json.encode(EventFile { plan: desk.plan, issued: issuing.record, printed: printing.printed })
+  text =
+    json.encode(EventFile { plan: desk.plan, issued: issuing.record, printed: printing.printed })
   Files.download(File([text], "{if title == "" { "Duty slips" } else { title }}.json"))
 }
 

@@ -38,7 +38,7 @@ Columns can be ambiguous, so look over the table before you print. These are the
 
 - A note can't be told from a name where a name could be. `Eve→vegan` is Eve vegan, `Ann Lee diabetic 07700 900123` is Ann Lee diabetic, and a row of headings becomes a volunteer.
 - A surname is lost if the first column has two words, so `Mary Jo→Smith` is Mary Jo.
-- Any other number of seven digits is taken for a phone, and prints on other people's slips. That includes an NHS number, a next of kin's phone, `2019-2024` and a date written as `19840503`.
+- Any other number of seven digits or more is taken for a phone, and prints on other people's slips. That includes an NHS number, a next of kin's phone, `2019-2024` and a date written as `19840503`.
 - A date is a day, a month and a year, in the usual orders. Unless it has slashes, its year has to be written in full, from 1900 to 2099. A phone that's written just like one, such as `20 12 1984`, is left out, and so is one of six digits or fewer.
 - In a phone's own column, a number with only spaces or a phone's punctuation between them is read as part of it. So `07700 900123 2 children` gives 07700 900123 2, and `07700 900123 03-05-84` is kept whole.
 - An extension has to be in its phone's column, so one that follows a comma is left out.

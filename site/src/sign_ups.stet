@@ -67,11 +67,12 @@ fn read_name(column: Str, next_column: Str) -> Text {
   tidy(unicode.split_suffix_where(full_name, is_divider).0)
 }
 
-// What may stand between a name and its phone. A contacts app puts direction marks there too.
+// What may stand between a name and its phone. The last are the direction marks that a contacts app
+// starts a phone with. Those that end a direction belong to the name.
 fn is_divider(c: Char) -> Bool {
   unicode.category(c) is :dash_punctuation | :math_symbol | :space_separator
     or c is ':' | '：' | ',' | ';' | '/' | '•'
-    or c is '\u{200e}' | '\u{200f}' | '\u{202a}'..='\u{202e}' | '\u{2066}'..='\u{2069}'
+    or c is '\u{200e}' | '\u{200f}' | '\u{202a}' | '\u{202d}' | '\u{2066}' | '\u{2068}'
 }
 
 fn leading_words(column: Str) -> Text {

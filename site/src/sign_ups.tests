@@ -212,7 +212,15 @@ test "any phone is read whole and alone, whichever note shares its column" {
 }
 
 test "however a phone is set off from a name, it's the same person, with the same phone" {
-  names = ["Eve", "Mary-Jo O'Neil", "Robert (Bob) Smith", "Al Day Jr.", "Cat\tRoy-Low", "サリー"]
+  names = [
+    "Eve",
+    "Mary-Jo O'Neil",
+    "Robert (Bob) Smith",
+    "Al Day Jr.",
+    "Cat\tRoy-Low",
+    "サリー",
+    "\u{2067}علي\u{2069}",
+  ]
   marks = ["-", "--", "‐", "–", "—", "−", ":", ":-", "：", "=", "|", "/", "•", "->", ":\u{202a}"]
   for name in names {
     for phone in ["07700 900123", "+44 7700 900123", "(020) 7946 0001"] {

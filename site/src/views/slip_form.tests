@@ -144,6 +144,7 @@ test "no name can turn a phone around, in today's lines or the struck ones" {
     "Ann\u{200f}",
     "\u{202b}Ann",
     "\u{202e}Ann",
+    "\u{2067}علي",
   ]
   phones = ["07700 900101", "+44 (0)20 7946-0001 ext 4", "בית 555 0123"]
   for i, name in names {

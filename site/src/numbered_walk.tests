@@ -1,17 +1,19 @@
 // The coordinator's own cases of numbered slips, on the sample walk.
 import json
 import test_tabs { BrowserTab, css, open_tab }
-import ./fete { small_plan }
+import ./page_helpers {
+  add_volunteers, enter, give, go_to, names_and_numbers, open_copy, open_fete_stack, open_issued,
+  save_copy,
+}
 import ./register { Register }
 import ./sample
-import ./tied_walk { enter, give, open_copy, open_issued, save_copy }
 import ./wording
 
 with test_tabs
 
 // The stubs in one of Issue's trays, each of which has to have the number at the top of its slip.
 fn stubs(tab: BrowserTab, tray: Str) -> List<Text> {
-  tab.click(css("[role=tab]:last-of-type"))
+  go_to(tab, "Issue")
   tab.click(tray)
   expect tab.texts(css("main header .number")) == tab.texts(css("main .stub .number"))
   tab.texts(css("main .stub-name"))
@@ -84,26 +86,9 @@ test "a blank plan starts again from 1, in order of name whatever its capitals a
   ]
 }
 
-fn open_fete() -> BrowserTab {
-  tab = open_tab("/")
-  tab.store(:unsent, "plan", json.encode(small_plan()))
-  tab.click("Issue 4")
-  tab
-}
-
-fn add(tab: BrowserTab, name: Str) {
-  tab.type("New volunteers", name)
-  tab.click("Add volunteers")
-}
-
-fn record(tab: BrowserTab) -> List<Text> {
-  tab.click("Record")
-  tab.texts(css(".record td:nth-child(-n + 2)"))
-}
-
 test "a dropout changes nobody's number, issued or not, and comes back to their own" {
   set_time_limit(120s)
-  tab = open_fete()
+  tab = open_fete_stack()
   if each(false, true) { tab.click("Mark as issued") }
   before = stubs(tab, "All slips")
   tab.click("Ann drops out")
@@ -115,32 +100,35 @@ test "a dropout changes nobody's number, issued or not, and comes back to their 
 
 test "a late newcomer or a new name moves no number that's on paper, even a withdrawn slip's" {
   set_time_limit(120s)
-  tab = open_fete()
+  tab = open_fete_stack()
   for button in ["Mark as issued", "Dev drops out"] { tab.click(button) }
-  add(tab, "Abe")
+  add_volunteers(tab, "Abe")
   expect stubs(tab, "To print") == ["No. 5 Abe Rev. 1"]
   for button in ["Mark as issued", "Undo"] { tab.click(button) }
-  add(tab, "Ada")
+  add_volunteers(tab, "Ada")
   enter(tab, "Name of Ann", "Zoe")
   other = open_copy(save_copy(tab), "laptop")
   expect stubs(other, "To print") == ["No. 6 Ada Rev. 1", "No. 2 Ben Rev. 2", "No. 1 Zoe Rev. 2"]
-  expect record(other) == ["Ben", "2", "Zoe", "1", "Ada", "6", "Cat", "3", "Dev", "4", "Abe", "5"]
+  other.click("Record")
+  expect names_and_numbers(other)
+    == ["Ben", "2", "Zoe", "1", "Ada", "6", "Cat", "3", "Dev", "4", "Abe", "5"]
 }
 
 test "numbers move until they're issued, so marking warns if they did since the print" {
   set_time_limit(120s)
-  tab = open_fete()
+  tab = open_fete_stack()
   tab.click("Print 4 slips")
-  add(tab, "Cal")
+  add_volunteers(tab, "Cal")
   tab.click("Mark as issued")
   expect tab.is_visible("3 slips are new or changed since you last printed")
   tab.click("Cancel")
-  expect record(tab) == ["Ann", "1", "Ben", "2", "Cal", "3", "Cat", "4", "Dev", "5"]
+  tab.click("Record")
+  expect names_and_numbers(tab) == ["Ann", "1", "Ben", "2", "Cal", "3", "Cat", "4", "Dev", "5"]
 }
 
 test "of two with one name, the first to be added is first, even after they drop out and back" {
   set_time_limit(120s)
-  tab = open_fete()
+  tab = open_fete_stack()
   enter(tab, "Name of Dev", "Ann")
   for button in ["Show the slip for Gate shift 1", "Drops out", "Bring back Ann", "Issue 4"] {
     tab.click(button)
@@ -152,15 +140,17 @@ test "of two with one name, the first to be added is first, even after they drop
 
 test "two tabs that each add and issue a newcomer give them different numbers" {
   set_time_limit(120s)
-  first = open_fete()
+  first = open_fete_stack()
   first.click("Mark as issued")
   second = open_tab("/")
-  add(first, "Eve")
+  add_volunteers(first, "Eve")
   first.click("Mark as issued")
-  add(second, "Abe")
+  add_volunteers(second, "Abe")
   for button in ["Issue 1", "Mark as issued"] { second.click(button) }
   for tab in [first, second] {
-    expect record(tab) == ["Abe", "6", "Ann", "1", "Ben", "2", "Cat", "3", "Dev", "4", "Eve", "5"]
+    tab.click("Record")
+    expect names_and_numbers(tab)
+      == ["Abe", "6", "Ann", "1", "Ben", "2", "Cat", "3", "Dev", "4", "Eve", "5"]
   }
 }
 

@@ -1,34 +1,16 @@
 // The coordinator's own cases of things that go with a shift, on the sample walk.
 import test_tabs { BrowserTab, css, open_tab }
+import ./page_helpers { choices_for, enter, give, go_to, open_copy, open_issued, save_copy, tie_of }
 
 with test_tabs
-
-const key_tie = css("[aria-label^='Tie of Gate key handover 3:']")
 
 const four_replacements: List<Text> = [
   "Gareth Bevan", "Revision 2", "Jo Whitlock", "Revision 2",
   "Priya Nair", "Revision 2", "Tom Ashworth", "Revision 2",
 ]
 
-pub fn open_issued() -> BrowserTab {
-  tab = open_tab("/")
-  for button in ["Issue 60", "Mark as issued"] { tab.click(button) }
-  tab
-}
-
-pub fn give(tab: BrowserTab, picker: Str, name: Str) {
-  tab.click(picker)
-  tab.type("Find or add a volunteer", name)
-  tab.press("enter")
-}
-
-pub fn enter(tab: BrowserTab, field: Str, time: Str) {
-  tab.type(field, time)
-  tab.press("enter")
-}
-
 fn stack(tab: BrowserTab) -> List<Text> {
-  tab.click(css("[role=tab]:last-of-type"))
+  go_to(tab, "Issue")
   tab.texts(css("main .head-name, main .stamp b"))
 }
 
@@ -40,7 +22,7 @@ fn lines(tab: BrowserTab, name: Str, words: Str) -> List<Text> {
 }
 
 fn to_sort_out(tab: BrowserTab) -> List<Text> {
-  tab.click(css("[role=tab]:nth-of-type(3)"))
+  go_to(tab, "To sort out")
   tab.texts(css(".vacancies h2, .vacancies li p, .warnings p"))
 }
 
@@ -113,7 +95,8 @@ test "filling a dropout's shift fills its carrying, but filling the carrying unt
   tab.click("Undo")
   give(tab, "{carrying}: Unfilled", "Kwame Boateng")
   tab.click("Bring back Priya Nair")
-  expect tab.is_visible("Field Gate shift 2: Priya Nair") and tab.texts(key_tie) == ["Not tied"]
+  expect tab.is_visible("Field Gate shift 2: Priya Nair")
+    and tie_of(tab, "Gate key handover 3") == "Not tied"
   enter(tab, "Start of Field Gate shift 2", "09:30")
   expect lines(tab, "Kwame Boateng", "Get Gate key")
     == ["10:00 Field Gate Get Gate key from Tom Ashworth 07700 900101"]
@@ -124,14 +107,14 @@ test "a stand-in, or coming back, keeps the key tied" {
   tab = open_tab("/")
   tab.click("Drops out")
   tab.click(each("Jo Whitlock stands in for Priya Nair", "Bring back Priya Nair"))
-  expect tab.texts(key_tie) == ["As it starts: Field Gate shift 2, 10:00–13:00"]
+  expect tie_of(tab, "Gate key handover 3") == "As it starts: Field Gate shift 2, 10:00–13:00"
 }
 
 test "a retimed handover still goes to the shift's holder, until the shift is removed" {
   set_time_limit(120s)
   tab = open_tab("/")
   enter(tab, "Time of Gate key handover 3", "09:45")
-  expect tab.texts(key_tie) == ["Holder only: Field Gate shift 2, 10:00–13:00"]
+  expect tie_of(tab, "Gate key handover 3") == "Holder only: Field Gate shift 2, 10:00–13:00"
   expect tab.value("Start of Field Gate shift 2") == "10:00"
   give(tab, "Field Gate shift 2: Priya Nair", "Jo Whitlock")
   enter(tab, "Start of Field Gate shift 2", "09:30")
@@ -145,7 +128,7 @@ test "a retimed handover still goes to the shift's holder, until the shift is re
   tab.click("Undo")
   expect tab.is_visible("Field Gate shift 2: Jo Whitlock")
   expect tab.is_visible("Gate key handover 3: Jo Whitlock")
-  expect tab.texts(key_tie) == ["Holder only: Field Gate shift 2, 09:30–13:00"]
+  expect tie_of(tab, "Gate key handover 3") == "Holder only: Field Gate shift 2, 09:30–13:00"
 }
 
 test "Colin is busy for the shift that takes the radio on, and free for the one beside it" {
@@ -156,22 +139,7 @@ test "Colin is busy for the shift that takes the radio on, and free for the one 
   )
   tab = open_tab("/")
   tab.click(picker)
-  tab.type("Find or add a volunteer", "Colin Hartley")
-  expect tab.texts(css(".choice")) == [choice]
-}
-
-pub fn save_copy(tab: BrowserTab) -> Text {
-  for button in ["File", "Save a copy"] { tab.click(button) }
-  tab.downloads()[0].body.utf8_lossy()
-}
-
-pub fn open_copy(saved: Str, browser: Str) -> BrowserTab {
-  tab = open_tab("/", browser: browser)
-  tab.add_file("walk.json", "application/json", saved.bytes)
-  for button in ["File", "Open a saved copy"] { tab.click(button) }
-  tab.type("Choose a file", "walk.json")
-  tab.click("Replace")
-  tab
+  expect choices_for(tab, "Colin Hartley") == [choice]
 }
 
 // As the page saved it before there were ties.
@@ -223,7 +191,6 @@ test "a tied handover's own time, typed without its pm, changes nothing" {
   tab = open_issued()
   enter(tab, "Time of Gate key handover 4", "1:00")
   expect tab.value("Time of Gate key handover 4") == "13:00"
-  expect tab.texts(css("[aria-label^='Tie of Gate key handover 4:']"))
-    == ["As it starts: Field Gate shift 3, 13:00–16:30"]
+  expect tie_of(tab, "Gate key handover 4") == "As it starts: Field Gate shift 3, 13:00–16:30"
   expect tab.is_visible("Every slip is up to date")
 }

@@ -1,6 +1,6 @@
-import json
 import test_tabs { BrowserTab, css, open_tab }
 import ../fete { cat, dev, small_plan }
+import ../page_helpers { give, open_plan, replace_with_copy, save_copy }
 
 with test_tabs
 
@@ -9,20 +9,14 @@ test "a saved copy brings back the plan and what was issued" {
   tab = open_tab("/")
   tab.click("Mark this slip as issued")
   tab.type("Date", "Sunday")
-  tab.click("File")
-  tab.click("Save a copy")
-  saved = tab.downloads()[0]
-  expect saved.name == "Wendle Valley Hospice Walk.json"
+  saved = save_copy(tab)
+  expect tab.downloads()[0].name == "Wendle Valley Hospice Walk.json"
   tab.click("File")
   tab.click("Load the sample walk")
   tab.click("Replace")
   expect tab.texts(css(".slip-status")) == ["Not issued yet"] and tab.is_disabled("Undo")
 
-  tab.add_file("walk.json", "application/json", saved.body)
-  tab.click("File")
-  tab.click("Open a saved copy")
-  tab.type("Choose a file", "walk.json")
-  tab.click("Replace")
+  replace_with_copy(tab, saved)
   expect tab.texts(css(".slip-status, main .line-added")) == ["Needs reissuing", "New Sunday"]
 }
 
@@ -56,9 +50,7 @@ test "a blank plan says what it lacks, and can be written from nothing" {
   tab.click("Add a post")
   tab.type("Name of Unnamed post", "Door")
   tab.click("Add a shift at Door")
-  tab.click("Door shift 1: Unfilled")
-  tab.type("Find or add a volunteer", "Una")
-  tab.press("enter")
+  give(tab, "Door shift 1: Unfilled", "Una")
   tab.click("Slip")
   expect tab.texts(css("main .line")) == [
     "No. 1",
@@ -85,8 +77,7 @@ fn issue_two_slips() -> BrowserTab {
   var plan = small_plan()
   plan.remove_volunteer(cat)
   plan.remove_volunteer(dev)
-  tab = open_tab("/")
-  tab.store(:unsent, "plan", json.encode(plan))
+  tab = open_plan(plan)
   for button in ["Issue 2", "Mark as issued"] { tab.click(button) }
   tab
 }
@@ -98,8 +89,7 @@ fn saved_work(tab: BrowserTab) -> List<Text?> {
 test "a damaged plan shows no slips, and stays as it is until it's replaced with a yes" {
   set_time_limit(120s)
   tab = issue_two_slips()
-  for button in ["File", "Save a copy"] { tab.click(button) }
-  tab.add_file("fete.json", "application/json", tab.downloads()[0].body)
+  saved = save_copy(tab)
   tab.store(:unsent, "plan", "torn")
   damaged = saved_work(tab)
   tab.reload()
@@ -114,9 +104,9 @@ test "a damaged plan shows no slips, and stays as it is until it's replaced with
 
   tab.click("File")
   expect tab.is_disabled("Save a copy")
-  tab.click("Open a saved copy")
-  tab.type("Choose a file", "fete.json")
-  for button in ["Replace", "Issue", "Record"] { tab.click(button) }
+  tab.press("escape")
+  replace_with_copy(tab, saved)
+  for button in ["Issue", "Record"] { tab.click(button) }
   expect tab.texts(css(".slip-status, .alert")) == ["Up to date", "Up to date"]
 }
 

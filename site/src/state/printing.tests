@@ -1,7 +1,5 @@
-import json
 import test_tabs { BrowserTab, TabStorageArea, css, open_tab }
-import ../fete { small_plan }
-import ../tied_walk { enter, open_copy, save_copy }
+import ../page_helpers { add_volunteers, enter, go_to, open_copy, open_fete_stack, save_copy }
 
 with test_tabs
 
@@ -35,19 +33,11 @@ test "a slip that was edited after it was printed isn't marked without a warning
   expect tab.texts(css(".slip-status")) == ["Up to date"]
 }
 
-fn open_stack() -> BrowserTab {
-  tab = open_tab("/")
-  tab.store(:unsent, "plan", json.encode(small_plan()))
-  tab.click("Issue 4")
-  tab
-}
-
 test "a slip that joined the stack after it was printed isn't marked without a warning" {
   set_time_limit(120s)
-  tab = open_stack()
+  tab = open_fete_stack()
   tab.click("Print 4 slips")
-  tab.type("New volunteers", "Eve")
-  tab.click("Add volunteers")
+  add_volunteers(tab, "Eve")
   tab.click("Mark as issued")
   expect tab.is_visible("1 slip is new or changed since you last printed")
   tab.click("Mark anyway")
@@ -56,7 +46,7 @@ test "a slip that joined the stack after it was printed isn't marked without a w
 
 test "nor is one whose stamp has changed" {
   set_time_limit(120s)
-  tab = open_stack()
+  tab = open_fete_stack()
   tab.click("Mark as issued")
   tab.type("Date", "2 May")
   tab.click("Print 4 slips")
@@ -70,13 +60,13 @@ type Meanwhile = reload | rewording | undone_rewording | stand_in | another_slip
 
 test "marking warns exactly when the stack has a slip that isn't on the paper" {
   set_time_limit(400s)
-  tab = open_stack()
+  tab = open_fete_stack()
 
   // As with a copy from another computer, the first issue wasn't printed here.
   for button in ["Mark as issued", "Cat drops out", "Issue 1", "Print 1 slip"] { tab.click(button) }
   paper = tab.texts(css("main .slip"))
   interrupt(tab, each(Meanwhile.all))
-  tab.click(css("[role=tab]:last-of-type"))
+  go_to(tab, "Issue")
   is_all_on_paper = tab.texts(css("main .slip")).all(slip => paper.has(slip))
   tab.click("Mark as issued")
   expect tab.is_visible("Mark anyway") == not is_all_on_paper
@@ -94,10 +84,7 @@ fn interrupt(tab: BrowserTab, meanwhile: Meanwhile) {
       tab.click("To sort out 2")
       tab.click("Dev stands in for Cat")
     }
-    :another_slip => {
-      tab.type("Start of Gate shift 1", "8:15")
-      tab.press("enter")
-    }
+    :another_slip => enter(tab, "Start of Gate shift 1", "8:15")
     :take_back => {
       tab.click("Take back the last issue")
       tab.click("Take it back")
@@ -107,7 +94,7 @@ fn interrupt(tab: BrowserTab, meanwhile: Meanwhile) {
 
 // Presses Mark as issued, and gives the question that it asks, or none if it just marks.
 fn try_marking(tab: BrowserTab) -> Text? {
-  tab.click(css("[role=tab]:last-of-type"))
+  go_to(tab, "Issue")
   tab.click("Mark as issued")
   if not tab.is_visible("Mark anyway") { return none }
   question = tab.texts(css("dialog h2"))[0]
@@ -128,7 +115,7 @@ test "a saved copy remembers what was printed, in whichever browser it's opened"
 
 test "a copy that knows of no print asks nothing, until something is printed" {
   set_time_limit(300s)
-  first = open_stack()
+  first = open_fete_stack()
   first.click("Mark as issued")
   [some(plan), some(issued)] =
     ["plan", "issued"].map(key => first.stored(:unsent, key)) else panic("both are saved")
@@ -156,7 +143,7 @@ table History      | stale: Int {
 }
 
 fn live_through(history: History) -> BrowserTab {
-  tab = open_stack()
+  tab = open_fete_stack()
   if history == :printed_just_one {
     for button in ["Slip", "Print this slip"] { tab.click(button) }
   } else if history != :never_printed {

@@ -1,6 +1,6 @@
-import json
 import test_tabs { css, open_tab }
 import ../fete { ann, ben, cat, dev, small_plan }
+import ../page_helpers { give, go_to, open_plan }
 import ../plan { Volunteer }
 
 with test_tabs
@@ -38,9 +38,7 @@ test "filling the last duty leaves nothing to sort out, unless its volunteer is 
   tab.press("enter")
   expect tab.is_visible("Nothing to sort out")
 
-  tab.click("First aid bag handover 4: Holly Vance")
-  tab.type("Find or add a volunteer", "Gareth")
-  tab.press("enter")
+  give(tab, "First aid bag handover 4: Holly Vance", "Gareth")
   tab.click("Show: Gareth Bevan is needed at Field Gate 13:00–16:30 and at Lock Cottage 14:00.")
   expect tab.texts(css("main .head-name")) == ["Gareth Bevan"]
 }
@@ -58,8 +56,7 @@ test "with no reserves, only someone who is free for all of it is offered" {
   var plan = small_plan()
   plan.remove_volunteer(dev)
   plan.remove_volunteer(ben)
-  tab = open_tab("/")
-  tab.store(:unsent, "plan", json.encode(plan))
+  tab = open_plan(plan)
   tab.click("To sort out 2")
   expect tab.texts(css(".stand-ins button")) == ["Ann already there"]
   tab.click("Ann drops out")
@@ -72,8 +69,7 @@ test "two dropouts with one name each get a stand-in of their own" {
   var plan = small_plan()
   plan.set_volunteer(cat, Volunteer { name: "Ann" })
   plan.remove_volunteer(ann)
-  tab = open_tab("/")
-  tab.store(:unsent, "plan", json.encode(plan))
+  tab = open_plan(plan)
   tab.click("Ann drops out")
   expect tab.texts(css(".vacancies h2")) == ["Ann dropped out", "Ann (2) dropped out"]
   tab.click("Dev stands in for Ann (2)")
@@ -85,7 +81,7 @@ test "two posts, or two things, with one name are warned of" {
   tab = open_tab("/")
   tab.type("Name of Radio 2", "Radio 1")
   tab.type("Name of Tea Tent", "car park")
-  tab.click(css("[role=tab]:nth-of-type(3)"))
+  go_to(tab, "To sort out")
   expect tab.texts(css(".warnings p"))
     == ["Two posts are called car park.", "Two things are called Radio 1."]
   tab.click("Show: Two posts are called car park.")

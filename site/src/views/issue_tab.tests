@@ -1,4 +1,5 @@
 import test_tabs { css, open_tab }
+import ../page_helpers { add_volunteers, enter, give }
 
 with test_tabs
 
@@ -39,9 +40,7 @@ test "a late dropout gives a short stack of replacements, stamped and flagged" {
 test "a dropout from a double shift replaces only the slip that named them" {
   set_time_limit(120s)
   tab = open_tab("/")
-  tab.click("Car Park shift 5: Owen Pryce")
-  tab.type("Find or add a volunteer", "Dan Kowalski")
-  tab.press("enter")
+  give(tab, "Car Park shift 5: Owen Pryce", "Dan Kowalski")
   tab.click("Issue 60")
   tab.click("Mark as issued")
   tab.click("Dan Kowalski drops out")
@@ -102,21 +101,18 @@ test "a corrected name is flagged, and the stub has only the new one" {
   tab = open_tab("/")
   tab.type("Slip for", "Alan Frith")
   tab.click("Mark this slip as issued")
-  tab.type("Name of Alan Frith", "Alan Firth")
-  tab.press("enter")
+  enter(tab, "Name of Alan Frith", "Alan Firth")
   expect tab.texts(css("main .line-struck, main .line-added, main .stub-name"))
     == ["Was Alan Frith", "New Alan Firth", "No. 2 Alan Firth Rev. 2"]
 }
 
 test "a newcomer doesn't inherit the issued slip of one who was undone" {
   tab = open_tab("/")
-  tab.type("New volunteers", "Abe")
-  tab.click("Add volunteers")
+  add_volunteers(tab, "Abe")
   tab.type("Slip for", "Abe")
   tab.click("Mark this slip as issued")
   tab.click("Undo")
-  tab.type("New volunteers", "Ada")
-  tab.click("Add volunteers")
+  add_volunteers(tab, "Ada")
   tab.type("Slip for", "Ada")
   expect tab.texts(css(".slip-status, main .stamp b")) == ["Not issued yet", "Revision 1"]
 }

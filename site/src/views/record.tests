@@ -1,13 +1,16 @@
-import json
 import test_tabs { BrowserTab, css, open_tab, wait }
 import ../fete { ann, cat, gate, hall, plan_without_duties, small_plan }
+import ../page_helpers {
+  add_volunteers, go_to, names_and_numbers, open_copy, open_fete_stack, open_issued, open_plan,
+  save_copy,
+}
 import ../plan { Shift, Volunteer }
 
 with test_tabs
 
 fn issue_all_and_drop_priya() -> BrowserTab {
-  tab = open_tab("/")
-  for button in ["Issue 60", "Mark as issued", "Slip", "Drops out"] { tab.click(button) }
+  tab = open_issued()
+  for button in ["Slip", "Drops out"] { tab.click(button) }
   tab
 }
 
@@ -28,16 +31,9 @@ test "a dropout who's brought back after a reload still holds a good slip" {
 test "from a saved copy, she's back on the slips that were reissued without her" {
   set_time_limit(120s)
   tab = issue_all_and_drop_priya()
-  for button in ["Issue 2", "Mark as issued", "File", "Save a copy"] { tab.click(button) }
-  other = open_tab("/", browser: "laptop")
-  other.add_file("walk.json", "application/json", tab.downloads()[0].body)
-  other.click("File")
-  other.click("Open a saved copy")
-  other.type("Choose a file", "walk.json")
-  for button in ["Replace", "To sort out 3", "Bring back Priya Nair", "Issue 2"] {
-    other.click(button)
-  }
-
+  for button in ["Issue 2", "Mark as issued"] { tab.click(button) }
+  other = open_copy(save_copy(tab), "laptop")
+  for button in ["To sort out 3", "Bring back Priya Nair", "Issue 2"] { other.click(button) }
   expect other.texts(css(".summary h2, .withdrawn, main .head-name, main .stamp b"))
     == ["2 replacements to print", "Gareth Bevan", "Revision 3", "Tom Ashworth", "Revision 3"]
   other.click("Slip")
@@ -68,8 +64,7 @@ test "a dropout doesn't come back to the duties that a namesake left later" {
   plan.set_volunteer(cat, Volunteer { name: "Ann" })
   plan.add_shift(Shift { post: gate, start: 480, end: 600, cover: :filled(ann) })
   plan.add_shift(Shift { post: hall, start: 600, end: 720, cover: :filled(cat) })
-  tab = open_tab("/")
-  tab.store(:unsent, "plan", json.encode(plan))
+  tab = open_plan(plan)
   for button in ["Issue 4", "Mark as issued", "Record"] { tab.click(button) }
   for button in ["Show the slip for Gate shift 1", "Drops out", "Ben stands in for Ann"] {
     tab.click(button)
@@ -92,13 +87,12 @@ test "whichever two drop out, every slip is as it was once they're both back" {
   names = ["Ann", "Ben", "Cat", "Dev"]
   first = each(0..4)
   pair = [names[first], names[(first + each(1..4)) % 4]]
-  tab = open_tab("/")
-  tab.store(:unsent, "plan", json.encode(small_plan()))
-  for button in ["Issue 4", "Mark as issued", "All slips"] { tab.click(button) }
+  tab = open_fete_stack()
+  for button in ["Mark as issued", "All slips"] { tab.click(button) }
   issued = tab.texts(css("main .slip"))
   for name in pair { tab.click("{name} drops out") }
   tab.reload()
-  tab.click(css("[role=tab]:last-of-type"))
+  go_to(tab, "Issue")
   tab.click("Record")
   for name in pair { tab.click("Bring back {name}") }
   tab.click("All slips")
@@ -107,30 +101,24 @@ test "whichever two drop out, every slip is as it was once they're both back" {
 }
 
 test "a name that's typed afresh is a new person, and the dropout can still come back" {
-  tab = open_tab("/")
-  tab.store(:unsent, "plan", json.encode(small_plan()))
-  for button in ["Issue 4", "Mark as issued", "Cat drops out"] { tab.click(button) }
-  tab.type("New volunteers", "Cat")
-  for button in ["Add volunteers", "Bring back Cat", "Issue 1"] { tab.click(button) }
+  tab = open_fete_stack()
+  for button in ["Mark as issued", "Cat drops out"] { tab.click(button) }
+  add_volunteers(tab, "Cat")
+  for button in ["Bring back Cat", "Issue 1"] { tab.click(button) }
   expect tab.is_visible("Cat is back, with 2 duties.")
   expect tab.texts(css(".summary h2, .withdrawn, main .head-name"))
     == ["1 new slip to print", "Cat"]
 }
 
 test "a plan that was saved before dropouts were remembered opens, with no button" {
-  tab = open_tab("/")
-  tab.store(:unsent, "plan", json.encode(small_plan()))
-  for button in ["Issue 4", "Mark as issued", "Record", "Cat drops out"] { tab.click(button) }
+  tab = open_fete_stack()
+  for button in ["Mark as issued", "Record", "Cat drops out"] { tab.click(button) }
   expect tab.is_visible("Bring back Cat")
   saved = tab.stored(:unsent, "plan") else panic("the plan is saved")
   tab.store(:unsent, "plan", saved.cut_text(`"dropouts"`).0 + `"next_id":15}`)
   expect tab.is_visible("Cat dropped out") and not tab.is_visible("Bring back Cat")
   tab.click("Issue 1")
   expect tab.is_visible("Withdrawn") and not tab.is_visible("Bring back Cat")
-}
-
-fn names_and_numbers(tab: BrowserTab) -> List<Text> {
-  tab.texts(css(".record td:nth-child(-n + 2)"))
 }
 
 test "the record sorts by number, with 9 before 10, and is searched by it" {
@@ -146,8 +134,8 @@ test "the record sorts by number, with 9 before 10, and is searched by it" {
 
 test "a number isn't lost among the dates and revisions that have its digits" {
   set_time_limit(120s)
-  tab = open_tab("/")
-  for button in ["Issue 60", "Mark as issued", "Record"] { tab.click(button) }
+  tab = open_issued()
+  tab.click("Record")
   for (number, name) in [("1", "Aisha Rahman"), ("27", "Josh Underhill")] {
     tab.type("Search the record", " {number} ")
     expect names_and_numbers(tab) == [name, number]
@@ -162,8 +150,7 @@ test "the record fits its pane at any width, with a long name and a dropout's bu
   var plan = small_plan()
   plan.set_volunteer(ann, Volunteer { name: "Annabella Featherstonehaugh-Cholmondeley" })
   plan.set_volunteer(cat, Volunteer { name: "Cat Wolfeschlegelsteinhausen" })
-  tab = open_tab("/")
-  tab.store(:unsent, "plan", json.encode(plan))
+  tab = open_plan(plan)
   for button in ["Issue 4", "Mark as issued", "Cat Wolfeschlegelsteinhausen drops out"] {
     tab.click(button)
   }

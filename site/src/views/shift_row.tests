@@ -1,15 +1,13 @@
-import json
 import test_tabs { css, open_tab }
 import ../fete { bens_shift, bens_stop, small_plan }
+import ../page_helpers { choices_for, enter, give, open_plan, pick }
 import ../plan { Tie }
-import ../tied_walk { enter }
 
 with test_tabs
 
 test "a shift's new times reach the slip, and its bar" {
   tab = open_tab("/")
-  tab.type("End of Field Gate shift 2", "12.30")
-  tab.press("enter")
+  enter(tab, "End of Field Gate shift 2", "12.30")
   expect tab.value("End of Field Gate shift 2") == "12:30"
   expect tab.texts(css("main .box-day .line"))[3] == "12:30 Field Gate Finish. Nobody relieves you"
 
@@ -19,15 +17,12 @@ test "a shift's new times reach the slip, and its bar" {
 
 test "a time that makes no sense is turned down, and a late start moves the whole shift" {
   tab = open_tab("/")
-  tab.type("End of Field Gate shift 2", "lunch")
-  tab.press("enter")
+  enter(tab, "End of Field Gate shift 2", "lunch")
   expect tab.is_visible("Write a time such as 9:30, 1415 or 2pm.")
-  tab.type("End of Field Gate shift 2", "10")
-  tab.press("enter")
+  enter(tab, "End of Field Gate shift 2", "10")
   expect tab.is_visible("A shift has to end after it starts.")
   expect tab.value("End of Field Gate shift 2") == "13:00" and tab.is_disabled("Undo")
-  tab.type("Start of Field Gate shift 2", "2pm")
-  tab.press("enter")
+  enter(tab, "Start of Field Gate shift 2", "2pm")
   expect tab.value("End of Field Gate shift 2") == "17:00"
 }
 
@@ -36,10 +31,8 @@ test "the picker offers those on the spot and in reserve first, and says where t
   tab = open_tab("/")
   tab.click("Field Gate shift 3: Gareth Bevan")
   expect tab.texts(css(".choice"))[..2] == ["Priya Nair already there", "Jo Whitlock in reserve"]
-  tab.type("Find or add a volunteer", "stuart bell")
-  expect tab.texts(css(".choice")) == ["Stuart Bell at Car Park 13:30–16:30"]
-  tab.type("Find or add a volunteer", "kwa")
-  tab.press("enter")
+  expect choices_for(tab, "stuart bell") == ["Stuart Bell at Car Park 13:30–16:30"]
+  pick(tab, "kwa")
   expect tab.texts(css("main .box-day .words b"))[2..] == ["Kwame Boateng", "Kwame Boateng"]
   tab.click("Field Gate shift 3: Kwame Boateng")
   tab.click("Leave it unfilled")
@@ -50,9 +43,7 @@ test "a new shift follows the last, and a new name joins the volunteers" {
   set_time_limit(120s)
   tab = open_tab("/")
   tab.click("Add a shift at Field Gate")
-  tab.click("Field Gate shift 4: Unfilled")
-  tab.type("Find or add a volunteer", "Una Bright")
-  tab.press("enter")
+  give(tab, "Field Gate shift 4: Unfilled", "Una Bright")
   tab.click("Show the slip for Field Gate shift 4")
   expect tab.texts(css("main .head-name, main .box-day .line")) == [
     "Una Bright",
@@ -75,10 +66,8 @@ test "a shift's new time is remarked on only if it puts a thing's handovers in a
   )
   var plan = small_plan()
   plan.tie(bens_stop, Tie { shift: bens_shift, way: :as_it_starts })
-  tab = open_tab("/")
-  tab.store(:unsent, "plan", json.encode(plan))
-  tab.type("Start of Gate shift 2", start)
-  tab.press("enter")
+  tab = open_plan(plan)
+  enter(tab, "Start of Gate shift 2", start)
   expect tab.texts(css("[aria-label=Key] .cover"))[..3].join(" ") == holders
   expect tab.is_visible("Key's handovers have changed order.") == (holders != "Ann Ben Cat")
 }

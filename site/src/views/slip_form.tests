@@ -1,10 +1,9 @@
 // No claim says what a view draws, so these tests carry the proved wording on to the paper.
-import json
 import test_tabs { BrowserTab, css, open_tab }
 import ../fete { ann, cat, gate_key, small_plan }
+import ../page_helpers { enter, open_fete_stack, open_plan, store_plan }
 import ../plan { Thing, Volunteer, tidy }
 import ../sample
-import ../tied_walk { enter }
 
 with test_tabs
 
@@ -24,9 +23,7 @@ test "every line of every slip is drawn, in order" {
 
 test "a replacement prints with its stamp and flags, and the same again if it's lost" {
   set_time_limit(120s)
-  tab = open_tab("/")
-  tab.store(:unsent, "plan", json.encode(small_plan()))
-  tab.click("Issue 4")
+  tab = open_fete_stack()
   tab.click("Mark as issued")
   tab.click("Ben drops out")
   tab.click("Slip")
@@ -62,8 +59,7 @@ test "a replacement prints with its stamp and flags, and the same again if it's 
 // A style could hide this from the paper, and not from `texts`.
 test "a change of capitals in the heading calls for a reprint, so it has to show" {
   set_time_limit(120s)
-  tab = open_tab("/")
-  tab.store(:unsent, "plan", json.encode(small_plan()))
+  tab = open_plan(small_plan())
   tab.type("Slip for", "Ann")
   for (field, kind) in [("Name of the event", "event"), ("Date", "date"), ("Name of Ann", "name")] {
     line = css("main .head-{kind}")
@@ -130,7 +126,7 @@ test "no name can turn a phone around, in today's lines or the struck ones" {
   set_time_limit(300s)
   tab = open_tab("/")
   tab.resize(2400, 900)
-  tab.store(:unsent, "plan", json.encode(small_plan()))
+  store_plan(tab, small_plan())
   tab.type("Slip for", "Ben")
 
   // A name that's copied from a contacts app can have marks that set a direction and never end it.
@@ -154,7 +150,7 @@ test "no name can turn a phone around, in today's lines or the struck ones" {
       plan.set_volunteer(who, Volunteer { name, phone: phones[(i + k) % phones.size] })
     }
 
-    tab.store(:unsent, "plan", json.encode(plan))
+    store_plan(tab, plan)
     expect_each_phone_after_its_name(tab)
     tab.click("Mark this slip as issued")
   }

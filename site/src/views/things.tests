@@ -1,14 +1,13 @@
-import json
 import test_tabs { css, open_tab }
 import ../fete { small_plan }
+import ../page_helpers { enter, give, open_plan }
 import ../plan { Thing }
 
 with test_tabs
 
 test "moving a handover moves it on both slips" {
   tab = open_tab("/")
-  tab.type("Time of Gate key handover 4", "1:10pm")
-  tab.press("enter")
+  enter(tab, "Time of Gate key handover 4", "1:10pm")
   tab.type("Place of Gate key handover 4", "Tea Tent")
   expect tab.texts(css("main .box-day .line"))[4]
     == "13:10 Tea Tent Give Gate key to Gareth Bevan 07700 900127"
@@ -20,8 +19,7 @@ test "moving a handover moves it on both slips" {
 
 test "a key that arrives as it's put away is got before it's left" {
   tab = open_tab("/")
-  tab.type("Time of Gate key handover 5", "17:00")
-  tab.press("enter")
+  enter(tab, "Time of Gate key handover 5", "17:00")
   tab.type("Slip for", "Colin Hartley")
   expect tab.texts(css("main .box-day .line")).filter(it => it.starts_with("17:00")) == [
     "17:00 Walk HQ Get Gate key from Gareth Bevan 07700 900127",
@@ -34,8 +32,7 @@ test "a key that arrives as it's put away is got before it's left" {
 
 test "a key that's passed straight on is picked up before it's given" {
   tab = open_tab("/")
-  tab.type("Time of Gate key handover 2", "07:00")
-  tab.press("enter")
+  enter(tab, "Time of Gate key handover 2", "07:00")
   tab.type("Slip for", "Margaret Okafor")
   expect tab.texts(css("main .box-day .line")).filter(it => it.starts_with("07:00")) == [
     "07:00 Walk HQ Pick up Gate key",
@@ -47,16 +44,13 @@ test "a key that's passed straight on is picked up before it's given" {
 test "a bag that stays with its holder is on her slip, unless she gets it in that minute" {
   set_time_limit(120s)
   tab = open_tab("/")
-  tab.click("First aid bag handover 4: Unfilled")
-  tab.type("Find or add a volunteer", "Moira Kerr")
-  tab.press("enter")
+  give(tab, "First aid bag handover 4: Unfilled", "Moira Kerr")
   tab.type("Slip for", "Moira Kerr")
   expect tab.texts(css("main .box-day .line")).filter(it => it.starts_with("14:00")) == [
     "14:00 Lock Cottage Finish. Nobody relieves you",
     "14:00 Lock Cottage Have First aid bag with you here",
   ]
-  tab.type("Time of First aid bag handover 4", "12:00")
-  tab.press("enter")
+  enter(tab, "Time of First aid bag handover 4", "12:00")
   expect tab.texts(css("main .box-day .time")) == ["12:00", "12:00", "12:00", "14:00", "15:00"]
   expect not tab.has_text(css("main .box-day"), "with you here")
 }
@@ -77,9 +71,7 @@ test "a new thing is picked up and put away, with later handovers in between" {
   tab.click("Add a handover of Whistle")
   expect [1, 2, 3].map(n => tab.value("Time of Whistle handover {n}"))
     == ["07:00", "12:00", "17:00"]
-  tab.click("Whistle handover 2: Unfilled")
-  tab.type("Find or add a volunteer", "Priya")
-  tab.press("enter")
+  give(tab, "Whistle handover 2: Unfilled", "Priya")
   expect tab.texts(css("main .stub .words")) == ["Field Gate by 10:00", "Gate key", "Whistle"]
   tab.click("Remove Gate key")
   expect tab.texts(css("main .stub .words")) == ["Field Gate by 10:00", "Whistle"]
@@ -92,11 +84,8 @@ test "a new thing that changes hands as it's put away is still put away last" {
   tab.type("Name of Unnamed thing", "Whistle")
   tab.click("Add a handover of Whistle")
   tab.click("Add a handover of Whistle")
-  tab.click("Whistle handover 2: Unfilled")
-  tab.type("Find or add a volunteer", "Priya")
-  tab.press("enter")
-  tab.type("Time of Whistle handover 2", "17:00")
-  tab.press("enter")
+  give(tab, "Whistle handover 2: Unfilled", "Priya")
+  enter(tab, "Time of Whistle handover 2", "17:00")
   expect tab.texts(css("main .box-day .words"))[5..]
     == ["Get Whistle from nobody yet (unfilled)", "Leave Whistle here"]
 }
@@ -106,13 +95,11 @@ test "however many handovers are added and moved to the last minute, none follow
   (name, first_added) = each(("Key", 4), ("Tin", 1))
   var plan = small_plan()
   plan.add_thing(Thing { name: "Tin" })
-  tab = open_tab("/")
-  tab.store(:unsent, "plan", json.encode(plan))
+  tab = open_plan(plan)
   for number in first_added..first_added + 3 {
     tab.click("Add a handover of {name}")
     expect tab.is_focused("Time of {name} handover {number}")
-    tab.type("Time of {name} handover {number}", "13:00")
-    tab.press("enter")
+    enter(tab, "Time of {name} handover {number}", "13:00")
     expect tab.texts(css("[aria-label={name}] .cover"))[number - 1..] == ["Unfilled", "Left there"]
   }
 }

@@ -1,21 +1,11 @@
-import json
 import test_tabs { BrowserTab, css, open_tab }
 import ../fete { ann, ben, hall, plan_without_duties, gate, small_plan }
-import ../plan { Plan, Shift, Stop, Thing }
+import ../page_helpers { enter, give, open_plan, open_tie }
+import ../plan { Shift, Stop, Thing }
 
 with test_tabs
 
 const cats_shift = "Hall shift 1, 08:00–13:00"
-
-fn open(plan: Plan) -> BrowserTab {
-  tab = open_tab("/")
-  tab.store(:unsent, "plan", json.encode(plan))
-  tab
-}
-
-fn open_tie(tab: BrowserTab, handover: Str) {
-  tab.click(css("button[aria-label^='Tie of {handover}:']"))
-}
 
 fn tie(tab: BrowserTab, handover: Str, shift: Str, way: Way) {
   open_tie(tab, handover)
@@ -31,7 +21,7 @@ test "a handover can be tied in each way, and both rows say so" {
     (Way.holder_only, "10:00", "Cat"),
     (Way.as_it_ends, "13:00", "Ben"),
   )
-  tab = open(small_plan())
+  tab = open_plan(small_plan())
   tie(tab, "Key handover 2", "{cats_shift}, Cat", way)
   tab.reload()
   expect tab.texts(css(".tied")) == ["{way.label}: {cats_shift}"]
@@ -43,7 +33,7 @@ test "a handover can be tied in each way, and both rows say so" {
 
 test "a tie can be changed or untied, each in one step for Undo" {
   set_time_limit(120s)
-  tab = open(small_plan())
+  tab = open_plan(small_plan())
   tie(tab, "Key handover 1", "{cats_shift}, Cat", :holder_only)
   open_tie(tab, "Key handover 1")
   expect tab.is_checked("Holder only")
@@ -62,7 +52,7 @@ test "a tie can be changed or untied, each in one step for Undo" {
 }
 
 test "a shift of the handover's holder is offered first" {
-  tab = open(small_plan())
+  tab = open_plan(small_plan())
   open_tie(tab, "Key handover 2")
   expect not tab.is_visible("Untie")
   tab.click("Tie")
@@ -70,7 +60,7 @@ test "a shift of the handover's holder is offered first" {
 }
 
 test "a new handover starts untied, and the putting away that follows it keeps its tie" {
-  tab = open(small_plan())
+  tab = open_plan(small_plan())
   tie(tab, "Key handover 4", "{cats_shift}, Cat", :as_it_ends)
   tab.click("Add a handover of Key")
   expect tab.texts(css(".tie"))[3..] == ["Not tied", "As it ends: {cats_shift}"]
@@ -78,7 +68,7 @@ test "a new handover starts untied, and the putting away that follows it keeps i
 
 test "a tie goes by the plan as it is now, whatever another tab did while it was being chosen" {
   set_time_limit(120s)
-  tab = open(small_plan())
+  tab = open_plan(small_plan())
   open_tie(tab, "Key handover 2")
   tab.type("Shift", "{cats_shift}, Cat")
   other = open_tab("/")
@@ -86,8 +76,7 @@ test "a tie goes by the plan as it is now, whatever another tab did while it was
   if is_removed {
     other.click("Remove Hall shift 1")
   } else {
-    other.type("Start of Hall shift 1", "9")
-    other.press("enter")
+    enter(other, "Start of Hall shift 1", "9")
   }
 
   tab.click("Tie")
@@ -103,7 +92,7 @@ test "with no shifts, there's nothing to tie a handover to" {
   var plan = plan_without_duties()
   thing = plan.add_thing(Thing { name: "Key" })
   plan.add_stop(Stop { thing, time: 480, post: gate, holder: none })
-  tab = open(plan)
+  tab = open_plan(plan)
   open_tie(tab, "Key handover 1")
   expect tab.is_visible("Add a shift first, so that there's one to tie it to.")
 }
@@ -118,7 +107,7 @@ test "the button leaves a handover whose holder has two shifts, which can be tie
   plan.add_stop(Stop { thing, time: 450, post: hall, holder: :filled(ann) })
   plan.add_stop(Stop { thing, time: 600, post: gate, holder: :filled(ben) })
   plan.add_stop(Stop { thing, time: 720, post: gate, holder: none })
-  tab = open(plan)
+  tab = open_plan(plan)
   tab.click("Tie handovers to shifts")
   expect tab.is_visible("Tied 2 handovers.")
   expect tab.texts(css(".tie")) == [
@@ -139,9 +128,7 @@ test "the button leaves a handover whose holder has two shifts, which can be tie
   tab.click("Untie")
   expect tab.texts(css("main .line")) == slip
 
-  tab.click("Gate shift 1: Ann")
-  tab.type("Find or add a volunteer", "Cat")
-  tab.press("enter")
+  give(tab, "Gate shift 1: Ann", "Cat")
   expect tab.is_visible("Gate shift 1: Cat") and tab.texts(css("main .head-name")) == ["Ann"]
   expect tab.texts(css("main .box-day .line"))[0] == "08:00 Gate Pick up Key"
 }

@@ -1,15 +1,14 @@
 import json
 import test_tabs { BrowserTab, css, open_tab }
 import ../fete { small_plan }
+import ../page_helpers { add_volunteers, enter, give, open_plan }
 import ../plan { Plan }
-import ../tied_walk { give }
 
 with test_tabs
 
 test "a pasted list adds each new name once" {
   tab = open_tab("/")
-  tab.type("New volunteers", "Abe Low, 555 0123\npriya nair\nAbe Low")
-  tab.click("Add volunteers")
+  add_volunteers(tab, "Abe Low, 555 0123\npriya nair\nAbe Low")
   expect tab.is_visible("Added 1 volunteer. Already on the list: priya nair, Abe Low.")
   expect tab.value("Phone of Abe Low") == "555 0123"
   expect tab.texts(css(".roster .duties"))[..2]
@@ -18,10 +17,8 @@ test "a pasted list adds each new name once" {
 
 test "a corrected name and phone reach the slips of those they meet" {
   tab = open_tab("/")
-  tab.type("Name of Gareth Bevan", "Gareth Bevin")
-  tab.press("enter")
-  tab.type("Phone of Gareth Bevin", "0456")
-  tab.press("enter")
+  enter(tab, "Name of Gareth Bevan", "Gareth Bevin")
+  enter(tab, "Phone of Gareth Bevin", "0456")
   expect tab.texts(css("main .box-day .words")).last() == "Relieved by Gareth Bevin 0456"
   tab.click("Gareth Bevin drops out")
   expect tab.is_visible("Gareth Bevin dropped out, leaving 2 duties unfilled.")
@@ -47,8 +44,7 @@ test "a list that's being typed outlasts a look at another tab" {
 
 test "a line that can't be added stays in the box" {
   tab = open_tab("/")
-  tab.type("New volunteers", "0456, Bea Roy\nAbe Low, 555 0123\nPriya Nair, 555 0789\nAlan Frith")
-  tab.click("Add volunteers")
+  add_volunteers(tab, "0456, Bea Roy\nAbe Low, 555 0123\nPriya Nair, 555 0789\nAlan Frith")
   expect tab.value("New volunteers") == "0456, Bea Roy\nPriya Nair, 555 0789"
   expect tab.is_visible("Each line left in the box needs a new name at its start.")
 }
@@ -59,8 +55,7 @@ test "whatever comes next, a phone that was typed is either in the plan or still
   set_time_limit(120s)
   line = each("Eve, 555 0155", "Ann, 555 0155", "555 0155, Eve", "eve@example.com 555 0155")
   next = each(Next.all)
-  tab = open_tab("/")
-  tab.store(:unsent, "plan", json.encode(small_plan()))
+  tab = open_plan(small_plan())
   tab.type("New volunteers", line)
   if next is :add | :add_and_reload { tab.click("Add volunteers") }
   if next is :reload | :add_and_reload { tab.reload() }

@@ -165,3 +165,18 @@ test "a slip that was issued before there were numbers is replaced, with its num
   expect tab.texts(css(".slip-status, main .stub-name"))
     == ["Up to date", "No. 45 Priya Nair Rev. 2"]
 }
+
+test "someone with no name is numbered as an unnamed volunteer, in or out" {
+  set_time_limit(120s)
+  tab = open_tab("/")
+  tab.type("Search the volunteers", "Priya")
+  enter(tab, "Name of Priya Nair", "")
+  expect tab.texts(css("main .stub-name")) == ["No. 55 Unnamed volunteer Rev. 1"]
+  tab.click("Drops out")
+  expect tab.is_visible("Unnamed volunteer dropped out")
+  stack = stubs(tab, "To print")
+  expect stack.has("No. 54 Tom Ashworth Rev. 1") and stack.last() == "No. 60 Zoe Farrow Rev. 1"
+  go_to(tab, "To sort out")
+  tab.click("Bring back Unnamed volunteer")
+  expect stubs(tab, "To print")[54] == "No. 55 Unnamed volunteer Rev. 1"
+}

@@ -1,5 +1,5 @@
 import test_tabs { css, open_tab }
-import ../page_helpers { add_volunteers, enter, give }
+import ../page_helpers { add_volunteers, enter, give, go_to }
 
 with test_tabs
 
@@ -128,4 +128,24 @@ test "two tabs keep one record" {
 
   // Taking back the first tab's issue would erase the second's too.
   expect not first.is_visible("Take back the last issue")
+}
+
+test "two dropouts' slips are both withdrawn, and a double click brings back only one" {
+  set_time_limit(120s)
+  tab = open_tab("/")
+  expect tab.texts(css("main .stamp b, main .stamp small")) == ["Revision 1", "First issue"]
+  for button in ["Issue 60", "Mark as issued", "Slip", "Drops out", "Slip"] { tab.click(button) }
+  tab.type("Slip for", "Tom Ashworth")
+  for button in ["Drops out", "Issue 2"] { tab.click(button) }
+  expect tab.texts(css(".summary h2, .withdrawn"))
+    == ["2 replacements to print", "No longer valid: the slip of Tom Ashworth, and of Priya Nair."]
+  expect tab.texts(css("main .stub-name"))
+    == ["No. 18 Gareth Bevan Rev. 2", "No. 36 Margaret Okafor Rev. 2"]
+  expect tab.texts(css("main .stamp b, main .stamp small"))
+    == ["Revision 2", "Destroy earlier slips", "Revision 2", "Destroy earlier slips"]
+
+  go_to(tab, "To sort out")
+  tab.double_click("Bring back Tom Ashworth")
+  expect tab.is_visible("Field Gate shift 1: Tom Ashworth")
+  expect tab.texts(css(".vacancies h2")) == ["Priya Nair dropped out", "Unfilled duties"]
 }

@@ -1,6 +1,6 @@
 import test_tabs { css, open_tab }
 import ../fete { bens_shift, bens_stop, small_plan }
-import ../page_helpers { choices_for, enter, give, open_plan, pick }
+import ../page_helpers { choices_for, enter, give, open_plan, pick, tie_of }
 import ../plan { Tie }
 
 with test_tabs
@@ -90,4 +90,20 @@ test "1:30 is half past one in the afternoon, unless it's written as the night's
   expect tab.value("Start of Station Road shift 4") == "01:30"
   expect tab.value("End of Station Road shift 4") == "17:59"
   expect tab.value("Start of Field Gate shift 1") == "06:00"
+}
+
+test "a post's shifts are numbered afresh when one is removed, in their rows and in ties" {
+  tab = open_tab("/")
+  tab.click("Remove Field Gate shift 1")
+  expect tab.value("Start of Field Gate shift 1") == "10:00"
+  expect tie_of(tab, "Gate key handover 3") == "As it starts: Field Gate shift 1, 10:00–13:00"
+  expect tie_of(tab, "Gate key handover 4") == "As it starts: Field Gate shift 2, 13:00–16:30"
+}
+
+test "a shift that's added after one that ends the day has the same times, and is unfilled" {
+  tab = open_tab("/")
+  enter(tab, "End of Field Gate shift 3", "24:00")
+  tab.click("Add a shift at Field Gate")
+  expect ["Start", "End"].map(it => tab.value("{it} of Field Gate shift 4")) == ["13:00", "24:00"]
+  expect tab.is_visible("Field Gate shift 4: Unfilled")
 }

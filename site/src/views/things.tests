@@ -1,6 +1,6 @@
 import test_tabs { css, open_tab }
 import ../fete { small_plan }
-import ../page_helpers { enter, give, open_plan }
+import ../page_helpers { enter, give, open_plan, tie_of }
 import ../plan { Thing }
 
 with test_tabs
@@ -102,4 +102,17 @@ test "however many handovers are added and moved to the last minute, none follow
     enter(tab, "Time of {name} handover {number}", "13:00")
     expect tab.texts(css("[aria-label={name}] .cover"))[number - 1..] == ["Unfilled", "Left there"]
   }
+}
+
+test "a thing that's never put away gets its new handover an hour after its last" {
+  set_time_limit(120s)
+  tab = open_tab("/")
+  for button in ["Remove Gate key handover 6", "Follow"] { tab.click(button) }
+  expect tab.texts(css(".journey li")).last() == "16:45 Walk HQ Colin Hartley holds it from then on"
+  tab.click("Add a handover of Gate key")
+  expect tab.texts(css(".journey li")).last()
+    == "17:45 Walk HQ Nobody holds it from then on Unfilled"
+  expect tab.is_visible("Gate key handover 6: Unfilled")
+  expect tie_of(tab, "Gate key handover 6") == "Not tied"
+  expect tab.texts(css(".journey .badge")) == ["Nobody holds it from 17:45"]
 }

@@ -131,3 +131,22 @@ test "a dash or a colon before a phone isn't part of the name" {
   expect tab.is_visible("Added 2 volunteers. Already on the list: Sue Pickering.")
   expect tab.value("New volunteers") == ""
 }
+
+test "rows that are ambiguous are read as the README's limits say" {
+  tab = open_tab("/")
+  expect paste_rows(tab, [
+    "Eve\tvegan",
+    "Mary Jo\tSmith",
+    "Ann Lee\t07700 900123 2 children",
+    "Ben Cole, 020 7946 0001, ext 4",
+    "1001\tKim Low\t07700 900135",
+  ])
+    == [
+      ("Eve vegan", ""),
+      ("Mary Jo", ""),
+      ("Ann Lee", "07700 900123 2"),
+      ("Ben Cole", "020 7946 0001"),
+    ]
+  expect tab.is_visible("Added 4 volunteers. 2 have no phone.")
+  expect tab.value("New volunteers") == "1001\tKim Low\t07700 900135"
+}

@@ -158,8 +158,6 @@ test "a saved tie reads back, unless its handover or its shift is missing or dis
   expect json.try_decode<Plan>(saved.replace(good, bad)) is none
 }
 
-expect tidy("  Gate \t key\n") == "Gate key"
-
 test "an id isn't used again after an Undo" {
   var plan = small_plan()
   undone = plan.add_volunteer(Volunteer { name: "Eve" })
@@ -177,24 +175,4 @@ test "a name is given as it was typed, without spare spaces, or else as unnamed"
   expect plan.name_of(who) == (shown else "Unnamed volunteer")
   expect plan.post_name(post) == (shown else "Unnamed post")
   expect plan.thing_name(thing) == (shown else "Unnamed thing")
-}
-
-table Piece    | typed: Str     | pasted: Str {
-  letter       | "e"            | "e"
-  capital      | "E"            | "E"
-  space        | " "            | "\u{a0}"
-  accent       | "é"            | "e\u{301}"
-  two_accents  | "ệ"            | "e\u{302}\u{323}"
-  hangul       | "한"           | "\u{1112}\u{1161}\u{11ab}"
-  soft_hyphen  | ""             | "\u{ad}"
-  may_break    | ""             | "\u{200b}"
-  must_join    | ""             | "\u{2060}"
-  // These do change what's drawn, so they have to stay.
-  fraction     | "½"            | "½"
-  joined_emoji | "👩\u{200d}🚒" | "👩\u{200d}🚒"
-}
-
-test "pasted words are tidied to just what would be typed for them" (pieces: List<Piece>) {
-  (typed, pasted) = (pieces.map(it => it.typed).join(""), pieces.map(it => it.pasted).join(""))
-  expect tidy(pasted) == typed.words().list().join(" ")
 }

@@ -2,7 +2,8 @@
 import unicode
 import ./pasted_rows
 import ./phones
-import ./plan { Plan, Volunteer, tidy }
+import ./plan { Plan, Volunteer }
+import ./typed_text { tidy }
 
 // `without_phone` counts some of those added. `repeats` are names that the plan already had.
 // `unused` are the lines that would otherwise be lost, as they have no name, or a phone that the

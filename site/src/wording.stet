@@ -6,8 +6,9 @@ import ./custody
 import ./handovers { Handover, pass_one_thing }
 import ./plan {
   Cover, Plan, PostId, Shift, ThingId, VolunteerId, comes_back, differ_only_in_ties, drops_out,
-  keeps_people_and_duties, tidy,
+  keeps_people_and_duties,
 }
+import ./typed_text { tidy }
 
 part wording_rules
 part proofs/coming_back

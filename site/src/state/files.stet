@@ -3,8 +3,9 @@ import browser
 import json { Json }
 import widgets/dialog
 import widgets/toasts
-import ../plan { Plan, tidy }
+import ../plan { Plan }
 import ../register { Register }
+import ../typed_text { tidy }
 import ./desk
 import ./issuing
 import ./printing { Printed }

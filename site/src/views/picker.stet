@@ -4,10 +4,11 @@ import text_search
 import widgets/combobox
 import widgets/menus
 import ../diary { Duty, Fit }
-import ../plan { Cover, tidy }
+import ../plan { Cover }
 import ../sign_ups
 import ../state/desk
 import ../state/edits { Choice }
+import ../typed_text { tidy }
 
 // A button that shows who has a duty. `what` names the duty for a screen reader.
 pub view CoverPicker(duty: Duty, cover: Cover?, what: Str) {

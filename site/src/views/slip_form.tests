@@ -2,8 +2,9 @@
 import test_tabs { BrowserTab, css, open_tab }
 import ../fete { ann, cat, gate_key, small_plan }
 import ../page_helpers { enter, open_fete_stack, open_plan, store_plan }
-import ../plan { Thing, Volunteer, tidy }
+import ../plan { Thing, Volunteer }
 import ../sample
+import ../typed_text { tidy }
 
 with test_tabs
 

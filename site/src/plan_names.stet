@@ -5,28 +5,28 @@ pub fn Plan.name_of(self, id: VolunteerId) -> Text {
   // A slip always has a name on it, and a dropout's duties never look as if nobody had them.
   claim result != ""
 
-  name_or(@volunteers.get(id)?.name else "", "Unnamed volunteer")
+  volunteer_name(@volunteers.get(id))
+}
+
+fn volunteer_name(volunteer: Volunteer?) -> Text {
+  name_or(volunteer?.name else "", "Unnamed volunteer")
 }
 
 // The volunteers and the dropouts, with their names, in the order that they were added.
 pub fn Plan.everyone(self) -> List<(VolunteerId, Text)> {
   claim every id, _ in @volunteers { result.has((id, @name_of(id))) }
   claim every id: VolunteerId {
-    @details_of(id) is none or result.has((id, @name_in_or_out(id)))
+    @details_of(id) is none or result.has((id, volunteer_name(@details_of(id))))
   }
 
   claim every it in result {
-    @details_of(it.0) is not none and it.1 == @name_in_or_out(it.0)
+    @details_of(it.0) is not none and it.1 == volunteer_name(@details_of(it.0))
   }
 
   claim every i in 1..result.size { Int(result[i - 1].0) < Int(result[i].0) }
 
   ids = (@volunteers.keys() + @dropouts.keys()).sorted_by(id => Int(id))
-  ids.map(id => (id, @name_in_or_out(id)))
-}
-
-fn Plan.name_in_or_out(self, id: VolunteerId) -> Text {
-  name_or(@details_of(id)?.name else "", "Unnamed volunteer")
+  ids.map(id => (id, volunteer_name(@details_of(id))))
 }
 
 // Unfilled duties under one name count as one person's, so a second Ann's go under "Ann (2)".
@@ -55,15 +55,14 @@ pub fn Plan.post_name(self, id: PostId) -> Text {
 }
 
 // A post's shifts are numbered as they're written, as in "Car Park shift 2".
-pub fn Plan.shift_name(self, id: ShiftId) -> Text {
-  post = @shifts[id].post
-  var number = 0
-  for other, shift in @shifts {
-    if shift.post == post { number += 1 }
-    if other == id { break }
+pub fn Plan.shift_names(self) -> Map<ShiftId, Text> {
+  var names = Map<ShiftId, Text>(), counts = Map<PostId, Int>()
+  for id, shift in @shifts {
+    counts.get_or_insert(shift.post, 0) += 1
+    names[id] = "{@post_name(shift.post)} shift {counts[shift.post]}"
   }
 
-  "{@post_name(post)} shift {number}"
+  names
 }
 
 pub fn Plan.thing_name(self, id: ThingId) -> Text {

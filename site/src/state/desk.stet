@@ -28,6 +28,7 @@ pub live can_redo = @history.can_redo()
 pub live unnumbered = wording.write_all(@plan)
 pub live everyone = by_name(@plan)
 pub live roll = @everyone.filter(who => @plan.volunteers.has(who))
+pub live shift_names = @plan.shift_names()
 pub live scale = hours.of(@plan)
 pub live vacancies = checks.vacancies(@plan)
 pub live warnings = checks.warnings(@plan)

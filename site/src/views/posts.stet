@@ -47,8 +47,8 @@ view PostEntry(id: PostId, post: Post) {
       text={post.instructions}
       on.write={write(Post { ..post, instructions: value })}
     />
-    for i, shift in @shifts.keys() key Int(shift) {
-      <ShiftRow id={shift} shift={@shifts[shift]} name="{@name} shift {i + 1}"/>
+    for shift in @shifts.keys() key Int(shift) {
+      <ShiftRow id={shift} shift={@shifts[shift]} name={desk.shift_names[shift]}/>
     }
     <AddButton aria-label="Add a shift at {@name}" on.click={edits.add_shift(id)}>
       "Add a shift"

@@ -31,7 +31,7 @@ pub view TiePicker(stop: StopId, what: Str) {
 
 fn describe(id: ShiftId) -> Text {
   shift = desk.plan.shifts[id]
-  "{desk.plan.shift_name(id)}, {clock.span(shift.start, shift.end)}"
+  "{desk.shift_names[id]}, {clock.span(shift.start, shift.end)}"
 }
 
 // The tie that it has, or else a shift of whoever gets the thing, since that's likeliest.

@@ -4,10 +4,10 @@ import ./clock { Time }
 import ./custody { Leg }
 import ./diary { Duty }
 import ./handovers { Handover }
-import ./plan { Plan, PostId, ShiftId, StopId, ThingId, VolunteerId }
+import ./plan { Cover, Plan, PostId, ShiftId, StopId, ThingId, VolunteerId }
 
-// An unfilled duty. `was` is the name of whoever dropped out of it, if anyone did.
-pub data Vacancy { duty: Duty, was: Text, text: Text }
+// An unfilled duty. `dropout` is the name of whoever dropped out of it, if anyone did.
+pub data Vacancy { duty: Duty, dropout: Text?, text: Text }
 
 pub type About = volunteer(VolunteerId) | post(PostId) | thing(ThingId)
 pub data Warning { about: About, text: Text }
@@ -25,8 +25,8 @@ pub fn vacancies(plan: Plan) -> List<Vacancy> {
   // Nothing else is on it, nothing is on it twice, and each is under the name of whoever left it.
   claim every vacancy in result {
     match vacancy.duty {
-      :shift(id) => plan.shifts.get(id)?.cover == :unfilled(vacancy.was)
-      :stop(id) => plan.stops.get(id)?.holder == :unfilled(vacancy.was)
+      :shift(id) => is_left_by(plan.shifts.get(id)?.cover, vacancy.dropout)
+      :stop(id) => is_left_by(plan.stops.get(id)?.holder, vacancy.dropout)
       :left_by(_) => false
     }
   }
@@ -42,19 +42,31 @@ pub fn vacancies(plan: Plan) -> List<Vacancy> {
   shifts + stops
 }
 
+spec fn is_left_by(cover: Cover?, dropout: Text?) -> Bool {
+  match dropout {
+    some(name) => name != "" and cover == :unfilled(name)
+    none => cover == :unfilled("")
+  }
+}
+
 fn vacant_shift(plan: Plan, id: ShiftId) -> Vacancy? {
   shift = try plan.shifts.get(id)
-  :unfilled(was) = shift.cover else return none
-  Vacancy { duty: :shift(id), was, text: "Stand at {diary.for_shift(shift).describe(plan)}" }
+  if shift.cover is :filled(_) { return none }
+  Vacancy {
+    duty: :shift(id),
+    dropout: shift.cover.dropout(),
+    text: "Stand at {diary.for_shift(shift).describe(plan)}",
+  }
 }
 
 fn vacant_stop(plan: Plan, id: StopId) -> Vacancy? {
   stop = try plan.stops.get(id)
-  some(:unfilled(was)) = stop.holder else return none
+  holder = try stop.holder
+  if holder is :filled(_) { return none }
   ends = diary.for_duty(plan, :stop(id)).map(booking => booking.describe(plan))
   Vacancy {
     duty: :stop(id),
-    was,
+    dropout: holder.dropout(),
     text: "Carry {plan.thing_name(stop.thing)} from {ends.join(" to ")}",
   }
 }

@@ -12,7 +12,7 @@ expect vacancies(sample.walk).size == 1 and warned(sample.walk) == []
 test "a dropout's duties are listed under their name" {
   var plan = small_plan()
   plan.remove_volunteer(ben)
-  expect vacancies(plan).map(it => "{it.was}: {it.text}")
+  expect vacancies(plan).map(it => "{it.dropout else "Nobody"}: {it.text}")
     == ["Ben: Stand at Gate 10:00–12:00", "Ben: Carry Key from Gate 10:00 to Hall 12:30"]
 }
 

@@ -2,7 +2,9 @@
 // when one shift relieves another, or a thing.
 import ./clock { Time }
 import ./custody { Leg }
-import ./plan { Cover, Plan, PostId, Shift, Stop, StopId, ThingId, VolunteerId, drops_out }
+import ./plan {
+  Cover, Plan, PostId, Shift, Stop, StopId, ThingId, VolunteerId, drops_out, simply_unfilled,
+}
 
 part proofs/dropout_handovers
 part proofs/handovers
@@ -305,7 +307,7 @@ fn stays_on(shifts: [Shift], shift: Shift) -> Bool {
 
 // A dropout's shifts still count as one person's, or everyone else would be paired afresh.
 fn continues(next: Shift, shift: Shift) -> Bool {
-  shift.cover != :unfilled("") and next.cover == shift.cover and follows(next, shift)
+  shift.cover != simply_unfilled and next.cover == shift.cover and follows(next, shift)
 }
 
 fn follows(next: Shift, shift: Shift) -> Bool { shift.start < next.start <= shift.end < next.end }
@@ -338,7 +340,8 @@ pub spec fn goes_off_duty(shifts: [Shift], shift: Shift) -> Bool {
   every next in shifts { not runs_into(shift, next) }
 }
 
-// One person, or one dropout, has both shifts, with no break between them.
+// One person, or one dropout, has both shifts, with no break between them. A shift that's unfilled
+// under an empty name is no dropout's.
 pub spec fn runs_into(shift: Shift, next: Shift) -> Bool {
   shift.start < next.start <= shift.end < next.end and match (shift.cover, next.cover) {
     (:filled(one), :filled(other)) => one == other

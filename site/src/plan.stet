@@ -18,8 +18,17 @@ pub data Volunteer { name: Text, phone: Text = "" }
 pub data Post { name: Text = "", spot: Text = "", instructions: Text = "" }
 pub data Thing { name: Text = "", note: Text = "" }
 
-// Who does a duty. If it's unfilled because someone dropped out, `was` has their name.
+// Who does a duty. If it's unfilled because someone dropped out, `was` has their name, which is
+// never empty. An empty `was` means that the duty is no dropout's, and saved plans have it so too.
 pub type Cover = filled(VolunteerId) | unfilled(was: Text)
+
+// A duty that's unfilled and no dropout's. Two of these never count as one person's.
+pub const simply_unfilled = Cover.unfilled("")
+
+// The name of the dropout who left the duty, if one did.
+pub fn Cover.dropout(self) -> Text? {
+  if self is :unfilled(was) and self != simply_unfilled { was } else { none }
+}
 
 pub data Shift { post: PostId, start: Time, end: Time, cover: Cover } where start < end
 

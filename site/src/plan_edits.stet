@@ -198,7 +198,7 @@ fn let_go(edit stops: Map<StopId, Stop>, edit ties: Map<StopId, Tie>, shifts: Ma
 
   for id, edit stop in stops {
     if ties.get(id) is some(tie) and not shifts.has(tie.shift) and tie.way.sets_holder() {
-      stop.holder = :unfilled("")
+      stop.holder = simply_unfilled
     }
   }
 

@@ -1,7 +1,7 @@
 // What the claims on a plan's edits mean. None of this runs.
 part of plan
 
-// Their duties are left under `was`, which no earlier dropout's are.
+// Their duties are left under `was`, which is a name that no earlier dropout's are under.
 pub spec fn drops_out(before: Plan, after: Plan, who: VolunteerId, was: Text) -> Bool {
   was != ""
     and is_first_of_name(before, was)
@@ -95,7 +95,7 @@ spec fn keeps_its_own(before: Stop, after: Stop, way: Way) -> Bool {
 }
 
 // Every stop keeps its time, its place and its turn. Those whose shift has gone are untied, and
-// become nobody's if they went to its holder.
+// become unfilled and no dropout's if they went to its holder.
 spec fn lets_go(before: Plan, after: Plan) -> Bool {
   after.stops.keys() == before.stops.keys() and every id, stop in before.stops {
     if before.ties.get(id) is some(tie) and not after.shifts.has(tie.shift) {

@@ -1,7 +1,7 @@
 // The walk that the page opens with. Its people are invented, and its phone numbers are from the
 // range that's kept for fiction.
 import ./clock { Time }
-import ./plan { Cover, Heading, Plan, Post, PostId, Shift, Stop, Thing, Volunteer, VolunteerId }
+import ./plan { Cover, Heading, Plan, Post, PostId, Shift, Stop, Thing, Volunteer, VolunteerId, simply_unfilled }
 import ./tying
 
 pub const walk = build()
@@ -217,7 +217,7 @@ fn add_thing(edit plan: Plan, name: Str, note: Str, stops: [(Str, Str, Str)]) {
 }
 
 fn enlist(edit plan: Plan, name: Str) -> Cover {
-  if name == "" { return :unfilled("") }
+  if name == "" { return simply_unfilled }
   phone = "07700 900{101 + plan.volunteers.size * 13}"
   :filled(find_volunteer(plan, name) else plan.add_volunteer(Volunteer { name, phone }))
 }

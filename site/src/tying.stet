@@ -1,6 +1,8 @@
 // Finds the shifts that handovers already go with, in a plan that was written without ties.
 import ./custody
-import ./plan { Cover, Plan, Shift, ShiftId, Stop, Tie, agrees, differ_only_in_ties }
+import ./plan {
+  Cover, Plan, Shift, ShiftId, Stop, Tie, agrees, differ_only_in_ties, simply_unfilled,
+}
 
 // Returns how many it tied.
 pub fn tie_all(edit plan: Plan) -> Int {
@@ -50,7 +52,7 @@ fn first_fit(plan: Plan, stop: Stop, giver: Cover?) -> Tie? {
 
 // A dropout counts as a person, but a duty that's simply unfilled is nobody's.
 fn only_shift(plan: Plan, person: Cover?, fits: fn(Shift) -> Bool) -> ShiftId? {
-  if person == :unfilled("") { return none }
+  if person == simply_unfilled { return none }
   [only] = plan.shifts.keys()
       .filter(id => plan.shifts[id].cover == person and fits(plan.shifts[id]))
     else return none

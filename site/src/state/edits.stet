@@ -5,6 +5,7 @@ import ../custody
 import ../diary { Candidate, Duty }
 import ../plan {
   Cover, Plan, Post, PostId, Shift, ShiftId, Stop, StopId, Thing, ThingId, Volunteer, VolunteerId,
+  simply_unfilled,
 }
 import ../sign_ups
 import ../tying
@@ -29,9 +30,9 @@ pub fn remove_post(id: PostId) {
 
 // A new shift follows on from the post's last one.
 pub fn add_shift(post: PostId) {
-  var shift = Shift { post, start: 9 * 60, end: 11 * 60, cover: :unfilled("") }
+  var shift = Shift { post, start: 9 * 60, end: 11 * 60, cover: simply_unfilled }
   if desk.plan.shifts.values().last_where(it => it.post == post) is some(last) {
-    shift = Shift { ..last.starting_at(last.end) else last, cover: :unfilled("") }
+    shift = Shift { ..last.starting_at(last.end) else last, cover: simply_unfilled }
   }
 
   desk.change("adding a shift", it => it.add_shift(shift))
@@ -68,7 +69,7 @@ pub fn add_stop(thing: ThingId) {
 
 // A thing's first handover comes with a time to put it away, and later ones go in before that.
 fn add_likely_stop(edit plan: Plan, thing: ThingId, post: PostId) -> StopId {
-  holder = Cover.unfilled("")
+  holder = simply_unfilled
   match custody.route(plan, thing).reversed() {
     [] => {
       added = plan.add_stop(Stop { thing, time: desk.scale.first * 60, post, holder })
@@ -149,7 +150,7 @@ fn cover_for(edit plan: Plan, choice: Choice) -> Cover? {
   match choice {
     :volunteer(candidate) => :filled(candidate.who)
     :newcomer(name) => :filled(plan.add_volunteer(Volunteer { name }))
-    :nobody => :unfilled("")
+    :nobody => simply_unfilled
     :leave_there => none
   }
 }

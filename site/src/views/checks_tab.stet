@@ -1,7 +1,8 @@
 // Unfilled duties, with ways to fill them, and anything else that looks wrong.
 import icons { Icon }
-import ../checks { About, Vacancy }
+import ../checks { About }
 import ../diary
+import ../plan { simply_unfilled }
 import ../state/desk
 import ../state/edits
 import ../state/showing
@@ -11,12 +12,10 @@ import ./picker { CoverPicker, FitNote }
 const most_suggestions = 3
 
 pub view ChecksTab() {
-  // Duties that nobody dropped out of come last.
-  live dropouts = Map.of(desk.vacancies, it => (it.was, true)).keys().sorted_by(name => name == "")
+  live dropouts = Map.of(desk.vacancies.filter_map(it => it.dropout), name => (name, true)).keys()
 
-  for name in @dropouts {
-    <Vacancies dropout={name} vacancies={desk.vacancies.filter(it => it.was == name)}/>
-  }
+  for name in @dropouts { <Vacancies dropout={name}/> }
+  <Vacancies dropout={none}/>
   if not desk.warnings.is_empty() {
     <Warnings/>
   } else if desk.vacancies.is_empty() {
@@ -28,23 +27,31 @@ pub view ChecksTab() {
   }
 }
 
-view Vacancies(dropout: Text, vacancies: [Vacancy]) {
+// The duties that one dropout left, or else those that are no dropout's.
+view Vacancies(dropout: Text?) {
+  live vacancies = desk.vacancies.filter(it => it.dropout == dropout)
+
+  if @vacancies.is_empty() { return }
   <section class="card vacancies">
     <header class="row">
-      <h2>
-        if dropout == "" { "Unfilled duties" } else { "{dropout} dropped out" }
-      </h2>
-      if desk.plan.left_by.get(dropout) is some(who) { <BringBackButton who={who} name={dropout}/> }
+      if dropout is some(name) {
+        <h2>"{name} dropped out"</h2>
+        if desk.plan.left_by.get(name) is some(who) { <BringBackButton who={who} name={name}/> }
+      } else {
+        <h2>"Unfilled duties"</h2>
+      }
     </header>
     <ul>
-      for i, vacancy in vacancies key i {
+      for i, vacancy in @vacancies key i {
         <li>
           <p>{vacancy.text}</p>
-          <span><CoverPicker duty={vacancy.duty} cover={:unfilled("")} what={vacancy.text}/></span>
+          <span>
+            <CoverPicker duty={vacancy.duty} cover={simply_unfilled} what={vacancy.text}/>
+          </span>
         </li>
       }
     </ul>
-    if dropout != "" { <StandIns dropout={dropout}/> }
+    if dropout is some(name) { <StandIns dropout={name}/> }
   </section>
 }
 

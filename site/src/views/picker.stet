@@ -30,12 +30,9 @@ pub view CoverPicker(duty: Duty, cover: Cover?, what: Str) {
 }
 
 pub fn cover_text(cover: Cover?) -> Text {
-  match cover {
-    some(:filled(who)) => desk.plan.name_of(who)
-    some(:unfilled("")) => "Unfilled"
-    some(:unfilled(was)) => "Unfilled, was {was}"
-    none => "Left there"
-  }
+  holder = cover else return "Left there"
+  if holder is :filled(who) { return desk.plan.name_of(who) }
+  if holder.dropout() is some(name) { "Unfilled, was {name}" } else { "Unfilled" }
 }
 
 view Choices(duty: Duty, cover: Cover?) {

@@ -30,6 +30,6 @@ pub view Welcome() {
 
 fn next_tip() -> Tip {
   if issuing.record.copies.is_empty() { return :issue }
-  if desk.vacancies.any(vacancy => vacancy.was != "") { return :stand_in }
+  if desk.vacancies.any(vacancy => vacancy.dropout is not none) { return :stand_in }
   if issuing.stack.is_empty() { :drop_out } else { :reprint }
 }

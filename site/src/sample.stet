@@ -1,7 +1,9 @@
 // The walk that the page opens with. Its people are invented, and its phone numbers are from the
 // range that's kept for fiction.
 import ./clock { Time }
-import ./plan { Cover, Heading, Plan, Post, PostId, Shift, Stop, Thing, Volunteer, VolunteerId, simply_unfilled }
+import ./plan {
+  Cover, Heading, Plan, Post, PostId, Shift, Stop, Thing, Volunteer, VolunteerId, simply_unfilled,
+}
 import ./tying
 
 pub const walk = build()

@@ -1,11 +1,13 @@
-// The edits that the plan's buttons make. Each is one step for Undo.
+// Every edit that the page makes to the plan, with its words for Undo. Each is one step, but for
+// those called `type_…`, where a run of keystrokes is.
 import widgets/toasts
 import ../clock { Time }
 import ../custody
 import ../diary { Candidate, Duty }
+import ../new_duties
 import ../plan {
-  Cover, Plan, Post, PostId, Shift, ShiftId, Stop, StopId, Thing, ThingId, Volunteer, VolunteerId,
-  simply_unfilled,
+  Cover, Heading, Plan, Post, PostId, Shift, ShiftId, Stop, StopId, Thing, ThingId, Tie, Volunteer,
+  VolunteerId, simply_unfilled,
 }
 import ../sign_ups
 import ../tying
@@ -15,9 +17,17 @@ import ./showing
 // What can be picked for a duty. Only a thing can be left where it is.
 pub type Choice = volunteer(Candidate) | newcomer(name: Text) | nobody | leave_there
 
+pub fn type_heading(heading: Heading) {
+  desk.type_change("typing about the event", it => it.set_heading(heading))
+}
+
 pub fn add_post() {
   desk.change("adding a post", it => it.add_post(Post {}))
   if desk.plan.posts.keys().last() is some(id) { Window.focus("post-{Int(id)}") }
+}
+
+pub fn type_post(id: PostId, post: Post) {
+  desk.type_change("typing about a post", it => it.set_post(id, post))
 }
 
 pub fn remove_post(id: PostId) {
@@ -28,14 +38,8 @@ pub fn remove_post(id: PostId) {
   }
 }
 
-// A new shift follows on from the post's last one.
 pub fn add_shift(post: PostId) {
-  var shift = Shift { post, start: 9 * 60, end: 11 * 60, cover: simply_unfilled }
-  if desk.plan.shifts.values().last_where(it => it.post == post) is some(last) {
-    shift = Shift { ..last.starting_at(last.end) else last, cover: simply_unfilled }
-  }
-
-  desk.change("adding a shift", it => it.add_shift(shift))
+  desk.change("adding a shift", it => new_duties.add_shift(edit it, post))
   if desk.plan.shifts.keys().last() is some(id) { Window.focus("time-{Int(id)}") }
 }
 
@@ -52,9 +56,19 @@ fn retime(id: ShiftId, retimed: Shift?) {
   }
 }
 
+pub fn remove_shift(id: ShiftId) { desk.change("removing a shift", it => it.remove_shift(id)) }
+
 pub fn add_thing() {
   desk.change("adding a thing", it => it.add_thing(Thing {}))
   if desk.plan.things.keys().last() is some(id) { Window.focus("thing-{Int(id)}") }
+}
+
+pub fn type_thing(id: ThingId, thing: Thing) {
+  desk.type_change("typing about a thing", it => it.set_thing(id, thing))
+}
+
+pub fn remove_thing(id: ThingId) {
+  desk.change("removing {desk.plan.thing_name(id)}", it => it.remove_thing(id))
 }
 
 pub fn add_stop(thing: ThingId) {
@@ -62,34 +76,20 @@ pub fn add_stop(thing: ThingId) {
     else return toasts.show("Add a post first, so that the handover has a place.", kind: :warning)
 
   desk.change("adding a handover", it => {
-    added = add_likely_stop(edit it, thing, post)
+    added = new_duties.add_stop(edit it, thing, post)
     Window.focus("time-{Int(added)}")
   })
 }
 
-// A thing's first handover comes with a time to put it away, and later ones go in before that.
-fn add_likely_stop(edit plan: Plan, thing: ThingId, post: PostId) -> StopId {
-  holder = simply_unfilled
-  match custody.route(plan, thing).reversed() {
-    [] => {
-      added = plan.add_stop(Stop { thing, time: desk.scale.first * 60, post, holder })
-      plan.add_stop(Stop { thing, time: desk.scale.last * 60, post, holder: none })
-      added
-    }
-    [last, before, ..] if last.is_put_away() => {
-      time = (before.stop.time + last.stop.time) / 2
-      added = plan.add_stop(Stop { ..last.stop, time, holder })
-
-      // Stops of the same minute go as written, so the putting away has to be written last.
-      rewritten = plan.add_stop(last.stop)
-      if plan.ties.get(last.id) is some(tie) { plan.tie(rewritten, tie) }
-      plan.remove_stop(last.id)
-      added
-    }
-    [last, ..] =>
-      plan.add_stop(Stop { ..last.stop, time: min(last.stop.time + 60, clock.day), holder })
-  }
+pub fn move_stop(id: StopId, moved: Stop) {
+  desk.change("moving a handover", it => it.set_stop(id, moved))
 }
+
+pub fn remove_stop(id: StopId) { desk.change("removing a handover", it => it.remove_stop(id)) }
+
+pub fn tie(id: StopId, chosen: Tie) { desk.change("tying a handover", it => it.tie(id, chosen)) }
+
+pub fn untie(id: StopId) { desk.change("untying a handover", it => it.untie(id)) }
 
 pub fn tie_all() {
   var count = 0
@@ -117,6 +117,10 @@ pub fn sign_up(list: Str) -> Text {
   }
 
   outcome.unused.join("\n")
+}
+
+pub fn set_details(who: VolunteerId, details: Volunteer) {
+  desk.change("changing {desk.plan.name_of(who)}'s details", it => it.set_volunteer(who, details))
 }
 
 pub fn drop_out(who: VolunteerId) {

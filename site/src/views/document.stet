@@ -1,6 +1,7 @@
 // The plan, as one document that's edited where it's read.
 import ../plan { Heading }
 import ../state/desk
+import ../state/edits
 import ./controls { LineField, ProseField }
 import ./posts { Posts }
 import ./things { Things }
@@ -39,10 +40,6 @@ pub view Document() {
 }
 
 view EventHeading(heading: Heading) {
-  fn write(edited: Heading) {
-    desk.type_change("typing about the event", plan => plan.set_heading(edited))
-  }
-
   <section id="heading">
     <LineField
       id="event-name"
@@ -50,25 +47,25 @@ view EventHeading(heading: Heading) {
       aria-label="Name of the event"
       placeholder="Name your event"
       text={heading.title}
-      on.write={write(Heading { ..heading, title: value })}
+      on.write={edits.type_heading(Heading { ..heading, title: value })}
     />
     <ProseField
       caption="Date"
       placeholder="When is it?"
       text={heading.date}
-      on.write={write(Heading { ..heading, date: value })}
+      on.write={edits.type_heading(Heading { ..heading, date: value })}
     />
     <ProseField
       caption="Everyone"
       placeholder="What should every slip say?"
       text={heading.briefing}
-      on.write={write(Heading { ..heading, briefing: value })}
+      on.write={edits.type_heading(Heading { ..heading, briefing: value })}
     />
     <ProseField
       caption="Any trouble"
       placeholder="Whom should they ring?"
       text={heading.contact}
-      on.write={write(Heading { ..heading, contact: value })}
+      on.write={edits.type_heading(Heading { ..heading, contact: value })}
     />
   </section>
 }

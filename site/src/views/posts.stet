@@ -17,10 +17,6 @@ view PostEntry(id: PostId, post: Post) {
   live name = desk.plan.post_name(id)
   live shifts = desk.plan.shifts.filter((_, shift) => shift.post == id)
 
-  fn write(edited: Post) {
-    desk.type_change("typing about a post", it => it.set_post(id, edited))
-  }
-
   <div class="entry" role="group" aria-label={@name}>
     <div class="entry-title">
       <LineField
@@ -29,7 +25,7 @@ view PostEntry(id: PostId, post: Post) {
         aria-label="Name of {@name}"
         placeholder="Name this post"
         text={post.name}
-        on.write={write(Post { ..post, name: value })}
+        on.write={edits.type_post(id, Post { ..post, name: value })}
       />
       <RemoveButton label="Remove {@name}" on.click={edits.remove_post(id)}/>
     </div>
@@ -38,14 +34,14 @@ view PostEntry(id: PostId, post: Post) {
       aria-label="Where to stand at {@name}"
       placeholder="Where exactly?"
       text={post.spot}
-      on.write={write(Post { ..post, spot: value })}
+      on.write={edits.type_post(id, Post { ..post, spot: value })}
     />
     <ProseField
       caption="Instructions"
       aria-label="Instructions for {@name}"
       placeholder="What should they do here?"
       text={post.instructions}
-      on.write={write(Post { ..post, instructions: value })}
+      on.write={edits.type_post(id, Post { ..post, instructions: value })}
     />
     for shift in @shifts.keys() key Int(shift) {
       <ShiftRow id={shift} shift={@shifts[shift]} name={desk.shift_names[shift]}/>

@@ -33,10 +33,7 @@ pub view ShiftRow(id: ShiftId, shift: Shift, name: Str) {
       ></span>
     </span>
     <SlipButton cover={shift.cover} duty_name={name}/>
-    <RemoveButton
-      label="Remove {name}"
-      on.click={desk.change("removing a shift", it => it.remove_shift(id))}
-    />
+    <RemoveButton label="Remove {name}" on.click={edits.remove_shift(id)}/>
     if not @things.is_empty() {
       <span class="duty-note tied-things">
         <Icon name={icons.link}/>

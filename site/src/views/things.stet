@@ -28,10 +28,6 @@ pub view Things() {
 view ThingEntry(id: ThingId, thing: Thing) {
   live name = desk.plan.thing_name(id)
 
-  fn write(edited: Thing) {
-    desk.type_change("typing about a thing", it => it.set_thing(id, edited))
-  }
-
   <div class="entry" role="group" aria-label={@name}>
     <div class="entry-title">
       <LineField
@@ -40,19 +36,16 @@ view ThingEntry(id: ThingId, thing: Thing) {
         aria-label="Name of {@name}"
         placeholder="Name this thing"
         text={thing.name}
-        on.write={write(Thing { ..thing, name: value })}
+        on.write={edits.type_thing(id, Thing { ..thing, name: value })}
       />
-      <RemoveButton
-        label="Remove {@name}"
-        on.click={desk.change("removing {@name}", it => it.remove_thing(id))}
-      />
+      <RemoveButton label="Remove {@name}" on.click={edits.remove_thing(id)}/>
     </div>
     <ProseField
       caption="Instructions"
       aria-label="Instructions for {@name}"
       placeholder="What should its holder know?"
       text={thing.note}
-      on.write={write(Thing { ..thing, note: value })}
+      on.write={edits.type_thing(id, Thing { ..thing, note: value })}
     />
     for i, leg in custody.route(desk.plan, id) key Int(leg.id) {
       <StopRow id={leg.id} stop={leg.stop} name="{@name} handover {i + 1}"/>
@@ -64,23 +57,19 @@ view ThingEntry(id: ThingId, thing: Thing) {
 }
 
 view StopRow(id: StopId, stop: Stop, name: Str) {
-  fn move(moved: Stop) {
-    desk.change("moving a handover", it => it.set_stop(id, moved))
-  }
-
   <div class="duty" class.on-show={showing.is_on_show(stop.holder)}>
     <TimeField
       id="time-{Int(id)}"
       aria-label="Time of {name}"
       time={stop.time}
-      on.set={move(Stop { ..stop, time: value })}
+      on.set={edits.move_stop(id, Stop { ..stop, time: value })}
     />
     <i class="muted">"at"</i>
     <select
       class="quiet"
       aria-label="Place of {name}"
       value={Int(stop.post)}
-      on.change={move(Stop { ..stop, post: PostId(value) })}
+      on.change={edits.move_stop(id, Stop { ..stop, post: PostId(value) })}
     >
       for post in desk.plan.posts.keys() key Int(post) {
         <option value="{Int(post)}">{desk.plan.post_name(post)}</option>
@@ -91,10 +80,7 @@ view StopRow(id: StopId, stop: Stop, name: Str) {
     </i>
     <span><CoverPicker duty={:stop(id)} cover={stop.holder} what={name}/></span>
     <SlipButton cover={stop.holder} duty_name={name}/>
-    <RemoveButton
-      label="Remove {name}"
-      on.click={desk.change("removing a handover", it => it.remove_stop(id))}
-    />
+    <RemoveButton label="Remove {name}" on.click={edits.remove_stop(id)}/>
     <span class="duty-note"><TiePicker stop={id} what={name}/></span>
   </div>
 }

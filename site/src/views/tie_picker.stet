@@ -4,6 +4,7 @@ import widgets/menus
 import ../clock
 import ../plan { ShiftId, StopId, Tie, Way }
 import ../state/desk
+import ../state/edits
 import ./picker { cover_text }
 
 // `what` names the handover for a screen reader.
@@ -52,12 +53,12 @@ view TieForm(stop: StopId, offer: Tie) {
 
   fn tie() {
     menus.close_popover()
-    desk.change("tying a handover", it => it.tie(stop, Tie { shift: @shift, way: @way }))
+    edits.tie(stop, Tie { shift: @shift, way: @way })
   }
 
   fn untie() {
     menus.close_popover()
-    desk.change("untying a handover", it => it.untie(stop))
+    edits.untie(stop)
   }
 
   <form on.submit={tie()}>

@@ -60,16 +60,12 @@ view Cell(row: Row, field: Text) {
   live name = desk.plan.name_of(@who)
 
   // These fields wait until they're finished, or the sorted row would move under the caret.
-  fn write(edited: Volunteer) {
-    desk.change("changing {@name}'s details", it => it.set_volunteer(@who, edited))
-  }
-
   match field {
     "name" => <input
       class="quiet name"
       aria-label="Name of {@name}"
       value={row.name}
-      on.change={write(Volunteer { name: value, phone: row.phone })}
+      on.change={edits.set_details(@who, Volunteer { name: value, phone: row.phone })}
     />
     "phone" => <input
       class="quiet"
@@ -77,7 +73,7 @@ view Cell(row: Row, field: Text) {
       aria-label="Phone of {@name}"
       placeholder="No phone"
       value={row.phone}
-      on.change={write(Volunteer { name: row.name, phone: value })}
+      on.change={edits.set_details(@who, Volunteer { name: row.name, phone: value })}
     />
     "duties" => <span class="duties muted">{row.duties}</span>
     else => <span class="row-buttons">

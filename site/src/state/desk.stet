@@ -1,5 +1,4 @@
 // The plan that's being written, and what follows from it.
-import json
 import locale
 import storage
 import extra/undo
@@ -9,16 +8,22 @@ import ../hours
 import ../plan { Plan, VolunteerId }
 import ../sample
 import ../wording
+import ./slots
+
+const storage_key = "plan"
 
 // `made_by` names the edit that led to this plan, as in "adding a shift".
 data Version { plan: Plan, made_by: Text }
 
 var history = undo.History<Version>.new(max_steps: 200)
 var last_edit = ""
+
+// While this is true, Undo already has a step that the next keystroke joins.
 var is_typing = false
 
 // Undo mustn't erase what was written in another tab.
-live saved = storage.slot("plan", sample.walk, area: :unsent, on.outside_change: forget_history())
+live saved =
+  storage.slot(storage_key, sample.walk, area: :unsent, on.outside_change: forget_history())
 
 // The sample is for a first visit. It mustn't stand in for a plan that can't be read.
 pub live plan = if @is_unreadable { Plan() } else { @saved.value }
@@ -44,15 +49,20 @@ fn by_name(of: Plan) -> List<VolunteerId> {
 // Hiding the controls isn't enough, since a question may be open when the damage is found.
 pub fn may_save() -> Bool { not @is_unreadable }
 
-// Makes an edit that's one step for Undo.
+// Makes an edit that's a step of its own for Undo, apart from any typing before or after it.
 pub fn change(name: Str, make_change: fn(edit Plan)) {
-  @is_typing = false
-  type_change(name, make_change)
-  @is_typing = false
+  end_typing()
+  save_change(name, make_change, is_keystroke: false)
 }
 
 // Makes the edit for one keystroke. A run of them in one field is one step for Undo.
 pub fn type_change(name: Str, make_change: fn(edit Plan)) {
+  save_change(name, make_change, is_keystroke: true)
+}
+
+pub fn end_typing() { @is_typing = false }
+
+fn save_change(name: Str, make_change: fn(edit Plan), is_keystroke: Bool) {
   if not may_save() { return }
   var next = copy @plan
   make_change(edit next)
@@ -61,12 +71,10 @@ pub fn type_change(name: Str, make_change: fn(edit Plan)) {
     @history.record(Version { plan: @plan, made_by: @last_edit })
   }
 
-  @is_typing = true
+  @is_typing = is_keystroke
   @last_edit = name
   @saved.set(next)
 }
-
-pub fn end_typing() { @is_typing = false }
 
 pub fn step_back() {
   var version = Version { plan: @plan, made_by: @last_edit }
@@ -91,10 +99,7 @@ fn restore(version: Version) {
 
 pub fn load(other: Plan) {
   forget_history()
-  @saved.set(other)
-
-  // A slot doesn't write its default over text that it can't read.
-  if @is_unreadable { _ = Storage.set(:unsent, "plan", json.encode(other)) }
+  slots.overwrite(@saved, storage_key, other)
 }
 
 fn forget_history() {

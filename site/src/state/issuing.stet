@@ -1,6 +1,5 @@
 // Which slips have been issued. The plan's Undo leaves this alone, since undoing an edit doesn't
 // take the paper out of anyone's hand.
-import json
 import storage
 import extra/undo
 import widgets/dialog
@@ -9,10 +8,15 @@ import ../numbering
 import ../plan { VolunteerId }
 import ../register { Register, Slip }
 import ./desk
+import ./slots
+
+const storage_key = "issued"
 
 var history = undo.History<Register>.new(max_steps: 20)
 
-live saved = storage.slot("issued", Register(), area: :unsent, on.outside_change: @history.clear())
+live saved =
+  storage.slot(storage_key, Register(), area: :unsent, on.outside_change: @history.clear())
+
 live to_print = @record.stack(@wordings)
 
 pub live record = @saved.value
@@ -58,8 +62,5 @@ pub action take_back() {
 
 pub fn load(other: Register) {
   @history.clear()
-  @saved.set(other)
-
-  // A slot doesn't write its default over text that it can't read.
-  if @is_unreadable { _ = Storage.set(:unsent, "issued", json.encode(other)) }
+  slots.overwrite(@saved, storage_key, other)
 }

@@ -4,7 +4,7 @@ import ./plan { Plan, Volunteer }
 data Event { plan: Plan = small_plan(), record: Register = Register() }
 
 fn Event.numbers(self) -> Numbers {
-  assign(@record, @plan.everyone().sorted_by(it => it.1).map(it => it.0))
+  assign(@record, @plan.names_as_added().sorted_by(it => it.1).map(it => it.0))
 }
 
 fn Event.slips(self) -> Map<VolunteerId, List<Line>> {
@@ -72,7 +72,7 @@ fn Book.numbers(self) -> Numbers {
 test "after any run of edits and issues, the numbers are those of a book of tickets" (
   steps: [Step; 40],
 ) {
-  first_names = Map.of(small_plan().everyone(), it => it)
+  first_names = Map.of(small_plan().names_as_added(), it => it)
   var event = Event {}, book = Book { names: first_names }
   for step in steps {
     before = event.numbers()

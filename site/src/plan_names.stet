@@ -13,7 +13,7 @@ fn volunteer_name(volunteer: Volunteer?) -> Text {
 }
 
 // The volunteers and the dropouts, with their names, in the order that they were added.
-pub fn Plan.everyone(self) -> List<(VolunteerId, Text)> {
+pub fn Plan.names_as_added(self) -> List<(VolunteerId, Text)> {
   claim every id, _ in @volunteers { result.has((id, @name_of(id))) }
   claim every id: VolunteerId {
     @details_of(id) is none or result.has((id, volunteer_name(@details_of(id))))

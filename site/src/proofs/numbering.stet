@@ -5,11 +5,15 @@ part of numbering
 // `keeps_people_and_duties`.
 pub proof fn dropouts_and_ties_keep_the_order(before: Plan, after: Plan) {
   require keeps_people_and_duties(before, after) or differ_only_in_ties(before, after)
-  require before.everyone() returns _ and after.everyone() returns _
+  require before.names_as_added() returns _ and after.names_as_added() returns _
 
-  claim after.everyone() == before.everyone()
+  claim after.names_as_added() == before.names_as_added()
 
-  same_members_sorted(before.everyone(), after.everyone(), (a, b) => Int(a.0) < Int(b.0))
+  same_members_sorted(
+    before.names_as_added(),
+    after.names_as_added(),
+    (a, b) => Int(a.0) < Int(b.0),
+  )
 }
 
 // `Register.issue` claims what this requires of the record after it, and `put_on` of the lines.

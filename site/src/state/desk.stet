@@ -31,16 +31,18 @@ pub live is_unreadable = @saved.is_unreadable
 pub live can_undo = @history.can_undo()
 pub live can_redo = @history.can_redo()
 pub live unnumbered = wording.write_all(@plan)
-pub live everyone = by_name(@plan)
-pub live roll = @everyone.filter(who => @plan.volunteers.has(who))
 pub live shift_names = @plan.shift_names()
 pub live scale = hours.of(@plan)
 pub live vacancies = checks.vacancies(@plan)
 pub live warnings = checks.warnings(@plan)
 pub live problem_count = @vacancies.size + @warnings.size
 
+// Both are in order of name. Slips go by the roll, and their numbers by the one with dropouts.
+pub live roll_with_dropouts = by_name(@plan)
+pub live roll = @roll_with_dropouts.filter(who => @plan.volunteers.has(who))
+
 fn by_name(of: Plan) -> List<VolunteerId> {
-  var people = of.everyone()
+  var people = of.names_as_added()
   locale.sort_by(edit people, ((_, name)) => name)
   people.map(((who, _)) => who)
 }

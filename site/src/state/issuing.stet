@@ -21,7 +21,7 @@ live to_print = @record.stack(@wordings)
 
 pub live record = @saved.value
 pub live is_unreadable = @saved.is_unreadable
-pub live numbers = numbering.assign(@record, desk.everyone)
+pub live numbers = numbering.assign(@record, desk.roll_with_dropouts)
 pub live wordings = numbering.put_on(desk.unnumbered, @numbers)
 pub live stack = desk.roll.filter(who => @to_print.has(who))
 pub live can_take_back = @history.can_undo()

@@ -20,7 +20,7 @@ pub live printed = @saved.value
 
 // The slips that are on show, so that the browser's own Print command does the same as the button.
 pub live on_paper: List<VolunteerId> = match (showing.tab, showing.tray, showing.volunteer) {
-  (:issue, :everyone, _) => desk.roll
+  (:issue, :all_slips, _) => desk.roll
   (:issue, _, _) => issuing.stack
   (_, _, some(who)) => [who]
   else => []

@@ -14,7 +14,7 @@ pub table Tab | label: Str {
 // What the Issue tab lists.
 pub table Tray | label: Str {
   stack        | "To print"
-  everyone     | "All slips"
+  all_slips    | "All slips"
   record       | "Record"
 }
 

@@ -5,6 +5,7 @@ import ./custody { Leg }
 import ./plan {
   Cover, Plan, PostId, Shift, Stop, StopId, ThingId, VolunteerId, drops_out, simply_unfilled,
 }
+import ./proofs/lists { filter_after_map, flat_map_after_map }
 
 part proofs/dropout_handovers
 part proofs/handovers

@@ -8,9 +8,11 @@ import ./plan {
   Cover, Plan, PostId, Shift, ThingId, VolunteerId, comes_back, differ_only_in_ties, drops_out,
   keeps_people_and_duties,
 }
+import ./proofs/lists { filter_after_map }
 import ./typed_text { tidy }
 
 part wording_rules
+part proofs/assembly
 part proofs/coming_back
 part proofs/day_order
 part proofs/dropout_slips
@@ -76,7 +78,7 @@ pub fn write_all(plan: Plan) -> Map<VolunteerId, List<Line>> {
 
   claim every _, lines in result { reports_for_first(day_of(lines), lines) }
 
-  // This is for the proof about a dropout.
+  // The proofs that compare a slip before and after an edit start from this (proofs/assembly.stet).
   claim every who, lines in result {
     is_assembled(
       plan,

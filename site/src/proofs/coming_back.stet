@@ -68,6 +68,7 @@ proof fn same_handovers(before: Plan, after: Plan) {
   prove every thing in before.things.keys() {
     custody.route(after, thing) == custody.route(before, thing)
   } by {
+    // Alike plans are those where any cover's duties have moved to that same cover.
     custody.moving_duties_keeps_route(before, after, :unfilled(""), :unfilled(""), thing)
   }
 }

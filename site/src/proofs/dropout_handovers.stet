@@ -4,8 +4,8 @@ part of handovers
 pub spec fn Handover.vacated(self, who: VolunteerId, name: Text) -> Handover {
   Handover {
     ..self,
-    from: if @from == :filled(who) { Cover.unfilled(name) } else { @from },
-    to: if @to == :filled(who) { Cover.unfilled(name) } else { @to },
+    from: @from.map(it => it.moved(:filled(who), :unfilled(name))),
+    to: @to.map(it => it.moved(:filled(who), :unfilled(name))),
   }
 }
 
@@ -86,15 +86,17 @@ proof fn dropout_keeps_ends(before: Plan, after: Plan, who: VolunteerId, name: T
 
   claim shift_ends(shifts_at(after, post)) == shift_ends(shifts).map(it => it.vacated(who, name))
 
-  prove after.shifts.values() == before.shifts.values().map(it => vacated_shift(it, who, name))
+  prove after.shifts.values()
+    == before.shifts.values().map(it => it.moved(:filled(who), :unfilled(name)))
   filter_after_map(
     before.shifts.values(),
-    it => vacated_shift(it, who, name),
+    it => it.moved(:filled(who), :unfilled(name)),
     it => it.post == post,
     it => it.post == post,
   )
   prove every i in 0..shifts.size {
-    due_relief(shifts_at(after, post), i) == due_relief(shifts, i).map(it => vacated(it, who, name))
+    due_relief(shifts_at(after, post), i)
+      == due_relief(shifts, i).map(it => it.moved(:filled(who), :unfilled(name)))
   } by {
     dropout_keeps_reliefs(shifts, shifts_at(after, post), who, name, i)
   }
@@ -123,10 +125,12 @@ pub proof fn dropout_keeps_reliefs(
   index: Size,
 ) {
   require name != "" and every shift in before { shift.cover != :unfilled(name) }
-  require after == before.map(shift => vacated_shift(shift, who, name)) and index < before.size
-  claim relief(after, index) == relief(before, index).map(cover => vacated(cover, who, name))
+  require after == before.map(shift => shift.moved(:filled(who), :unfilled(name)))
+    and index < before.size
+  claim relief(after, index)
+    == relief(before, index).map(cover => cover.moved(:filled(who), :unfilled(name)))
   claim due_relief(after, index)
-    == due_relief(before, index).map(cover => vacated(cover, who, name))
+    == due_relief(before, index).map(cover => cover.moved(:filled(who), :unfilled(name)))
 
   // The same shifts run on into each other.
   prove every i in 0..before.size {
@@ -146,45 +150,17 @@ pub proof fn dropout_keeps_reliefs(
     == before[..index].count(it => it.end == leaving.end and not stays_on(before, it))
   filter_after_map(
     before,
-    shift => vacated_shift(shift, who, name),
+    shift => shift.moved(:filled(who), :unfilled(name)),
     next => follows(next, leaving) and not before.any(it => continues(next, it)),
     next => follows(next, leaving) and not after.any(it => continues(next, it)),
   )
   filter_after_map(
     before.filter(next => follows(next, leaving) and not before.any(it => continues(next, it))),
-    shift => vacated_shift(shift, who, name),
+    shift => shift.moved(:filled(who), :unfilled(name)),
     next => next.start == leaving.end,
     next => next.start == leaving.end,
   )
   prove arrivals(after, leaving)
-    == arrivals(before, leaving).map(it => vacated_shift(it, who, name))
+    == arrivals(before, leaving).map(it => it.moved(:filled(who), :unfilled(name)))
   prove arrivals(after, after[index]) == arrivals(after, leaving)
-}
-
-spec fn vacated_shift(shift: Shift, who: VolunteerId, name: Text) -> Shift {
-  Shift { ..shift, cover: vacated(shift.cover, who, name) }
-}
-
-spec fn vacated(cover: Cover, who: VolunteerId, name: Text) -> Cover {
-  if cover == :filled(who) { :unfilled(name) } else { cover }
-}
-
-pub proof fn filter_after_map<T: Exact>(
-  items: [T],
-  change: fn(T) -> T,
-  keep: fn(T) -> Bool,
-  keep_changed: fn(T) -> Bool,
-) {
-  require every item in items { keep_changed(change(item)) == keep(item) }
-  claim identical(items.map(change).filter(keep_changed), items.filter(keep).map(change))
-}
-
-proof fn flat_map_after_map<T: Exact>(
-  items: [T],
-  before: fn(T) -> [Handover],
-  after: fn(T) -> [Handover],
-  change: fn(Handover) -> Handover,
-) {
-  require every item in items { after(item) == before(item).map(change) }
-  claim items.flat_map(after) == items.flat_map(before).map(change)
 }

@@ -1,51 +1,25 @@
 // Picks the phones out of a pasted column, and leaves everything else, which may be private.
 import unicode
+import ./dates
+import ./pasted_text { digit_count, is_email, is_plus }
 
 const least_digits = 7
 const extension_words = ["x", "ext", "extn", "extension"]
 
-const months = [
-  "january", "february", "march", "april", "may", "june", "july", "august", "september", "october",
-  "november", "december",
-]
-
+// A phone can have spaces in it, so the figures of a date, a time or an email address would be read
+// as part of one that they stand beside. Phones are looked for only in the stretches between those.
 pub fn find_all(column: Str) -> List<Text> {
-  column.lines().flat_map(line => phones_in(without_other_figures(unicode.words(line))))
+  column.lines().flat_map(line => dates.cut_out(line, has_other_figures)).flat_map(phones_in)
 }
 
-pub fn can_start_number(c: Char) -> Bool {
-  unicode.is_digit(c) or is_plus(c) or unicode.category(c) == :open_punctuation
-}
+fn has_other_figures(word: Str) -> Bool { is_email(word) or is_ordinal_or_time(word) }
 
-fn is_plus(c: Char) -> Bool { c is '+' | '＋' }
-
-pub fn digit_count(text: Str) -> Int { text.chars.list().count(unicode.is_digit) }
-
-pub fn is_email(word: Str) -> Bool { word.has('@') }
-
-// A phone can have spaces in it, so figures that stand beside one would be read as part of it.
-// Each is replaced by a semicolon, which ends a number.
-fn without_other_figures(words: [Str]) -> Text {
-  var kept = List<Text>(), rest = words
-  while rest.first() is some(word) {
-    if starts_with_spelled_date(rest) {
-      kept.push(";")
-      rest = rest[3..]
-    } else {
-      kept.push(if is_email(word) or is_ordinal_or_time(word) { ";" } else { without_dates(word) })
-      rest = rest[1..]
-    }
-  }
-
-  kept.join(" ")
-}
-
-fn phones_in(line: Str) -> List<Text> {
-  var phones = List<Text>(), rest = line
+fn phones_in(stretch: Str) -> List<Text> {
+  var phones = List<Text>(), rest = stretch
   while rest.chars.next() is some(first) {
     number = leading_number(rest)
     after = rest[number.size..]
-    if digit_count(number) >= least_digits and not is_date(number) {
+    if is_phone(number) {
       extension = leading_extension(after) else ""
       phones.push(number + extension)
       rest = after[extension.size..]
@@ -55,6 +29,12 @@ fn phones_in(line: Str) -> List<Text> {
   }
 
   phones
+}
+
+// A date such as "03 05 1984" can only be known once its number has been read to the end, since
+// the same figures can be part of a phone, as in "+45 20 12 1984".
+fn is_phone(number: Str) -> Bool {
+  digit_count(number) >= least_digits and not dates.is_date(number)
 }
 
 // A number ends at a digit or a closing bracket, and has none that's left open.
@@ -94,55 +74,4 @@ fn is_ordinal_or_time(word: Str) -> Bool {
   has_minutes = rest.bytes is [':', '0'..='9', ..]
   digits.char_count() is 1 | 2
     and (has_minutes or rest.lower_ascii() is "st" | "nd" | "rd" | "th" | "am" | "pm")
-}
-
-// Such as "3 May 1984" or "May 3rd, 1984".
-fn starts_with_spelled_date(words: [Str]) -> Bool {
-  [one, two, three, ..] = words else return false
-  (is_month_name(one) or is_month_name(two)) and is_date("{one} {two} {three}")
-}
-
-// A date may have a label stuck to it, or be joined by a dash to another date or to a phone.
-fn without_dates(word: Str) -> Text {
-  var kept = Text(word)
-  for part in [word] + unicode.split_where(word, c => unicode.category(c) == :dash_punctuation) {
-    figures = unicode.trim_where(part, c => not unicode.is_digit(c))
-    if is_date(figures) { kept = kept.replace(figures, ";") }
-  }
-
-  kept
-}
-
-// An unusual or short year needs slashes, since part of a phone can be written as 12-10-19.
-fn is_date(text: Str) -> Bool {
-  [one, two, three] = parts_of(text) else return false
-  if is_year(one) { return is_month(two) and is_day(three) }
-  (is_year(three) or (three.char_count() is 2 | 4 and text.bytes.count(it => it == '/') == 2))
-    and ((is_day(one) and is_month(two)) or (is_month(one) and is_day(two)))
-}
-
-fn parts_of(text: Str) -> List<Str> {
-  unicode.split_where(text, c => not unicode.is_word_char(c)).filter(it => it != "")
-}
-
-fn is_year(part: Str) -> Bool { value_of(part, most_digits: 4) is some(1900..=2099) }
-
-fn is_day(part: Str) -> Bool {
-  value_of(unicode.trim_where(part, unicode.is_letter), most_digits: 2) is some(1..=31)
-}
-
-fn is_month(part: Str) -> Bool {
-  value_of(part, most_digits: 2) is some(1..=12) or is_month_name(part)
-}
-
-fn is_month_name(word: Str) -> Bool {
-  name = unicode.trim_where(word, c => not unicode.is_letter(c)).lower_ascii()
-  name.size >= 3 and months.any(month => month.starts_with(name))
-}
-
-fn value_of(digits: Str, most_digits: Int) -> Int? {
-  if digits.char_count() > most_digits { return none }
-  var value = 0
-  for c in digits.chars { value = value * 10 + try unicode.digit_value(c) }
-  value
 }

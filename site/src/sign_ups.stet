@@ -1,6 +1,7 @@
 // Reads a list of volunteers, as it's typed or pasted from a spreadsheet.
 import unicode
 import ./pasted_rows
+import ./pasted_text { digit_count, is_email, is_plus }
 import ./phones
 import ./plan { Plan, Volunteer }
 import ./typed_text { tidy }
@@ -77,9 +78,9 @@ fn is_divider(c: Char) -> Bool {
 }
 
 fn leading_words(column: Str) -> Text {
-  before_email = words_until(column, phones.is_email)
+  before_email = words_until(column, is_email)
   start = before_long_number(before_email)
-  words_until(start, word => not has_letter(word) or phones.digit_count(word) > 0)
+  words_until(start, word => not has_letter(word) or digit_count(word) > 0)
 }
 
 fn words_until(text: Str, is_end: fn(Str) -> Bool) -> Text {
@@ -88,17 +89,21 @@ fn words_until(text: Str, is_end: fn(Str) -> Bool) -> Text {
 }
 
 fn without_emails(column: Str) -> Text {
-  unicode.words(column).filter(word => not phones.is_email(word)).join(" ")
+  unicode.words(column).filter(word => not is_email(word)).join(" ")
 }
 
 // A long number has four digits before any letter, which a number or a bracket in a name doesn't.
 fn before_long_number(text: Str) -> Str {
   for (at, c) in unicode.char_indices(text) {
-    if not phones.can_start_number(c) { continue }
-    if phones.digit_count(before_letters(text[at..])) >= 4 { return text[..at] }
+    if not can_start_number(c) { continue }
+    if digit_count(before_letters(text[at..])) >= 4 { return text[..at] }
   }
 
   text
+}
+
+fn can_start_number(c: Char) -> Bool {
+  unicode.is_digit(c) or is_plus(c) or unicode.category(c) == :open_punctuation
 }
 
 fn has_letter(text: Str) -> Bool { before_letters(text) != text }

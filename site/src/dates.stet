@@ -36,7 +36,8 @@ pub fn cut_out(line: Str, is_also_cut: fn(Str) -> Bool) -> List<Text> {
     rest = rest[if is_spelled { 3 } else { 1 }..]
   }
 
-  stretches + [stretch]
+  stretches.push(stretch)
+  stretches
 }
 
 // Such as "3 May 1984" or "May 3rd, 1984".
@@ -48,8 +49,12 @@ fn starts_with_spelled_date(words: [Str]) -> Bool {
 // The pieces of a word on each side of dates such as "03/05/1984". One may have a label stuck to
 // it, or be joined by a dash to another date or to a phone.
 fn around_dates(word: Str) -> List<Str> {
+  var parts = unicode.split_where(word, c => unicode.category(c) == :dash_punctuation)
+
+  // The dashes may be the date's own, as in "1984-05-03".
+  if parts.size > 1 { parts.insert(0, word) }
   var pieces: List<Str> = [word]
-  for part in [word] + unicode.split_where(word, c => unicode.category(c) == :dash_punctuation) {
+  for part in parts {
     figures = unicode.trim_where(part, c => not unicode.is_digit(c))
     if is_date(figures) { pieces = pieces.flat_map(piece => piece.split_text(figures)) }
   }

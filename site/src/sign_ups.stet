@@ -1,7 +1,7 @@
 // Reads a list of volunteers, as it's typed or pasted from a spreadsheet.
 import unicode
+import ./pasted_names
 import ./pasted_rows
-import ./pasted_text { digit_count, is_email, is_plus }
 import ./phones
 import ./plan { Plan, Volunteer }
 import ./typed_text { tidy }
@@ -22,10 +22,12 @@ pub fn add_all(edit plan: Plan, list: Str) -> Outcome {
 
   var outcome = Outcome {}
   for row in pasted_rows.read(list) {
-    person = read_row(row.columns)
-    if person.name == "" {
+    person = read_row(row.columns) else {
       outcome.unused.push(row.text)
-    } else if is_listed(plan, person.name) {
+      continue
+    }
+
+    if is_listed(plan, person.name) {
       outcome.repeats.push(person.name)
       if has_new_phone(plan, person) { outcome.unused.push(row.text) }
     } else {
@@ -38,78 +40,16 @@ pub fn add_all(edit plan: Plan, list: Str) -> Outcome {
   outcome
 }
 
+// A row has a name, and perhaps phones. Anything else may be private, and is left out.
+fn read_row(columns: [Text]) -> Volunteer? {
+  phone = columns.flat_map(phones.find_all).join(", ")
+  Volunteer { name: try pasted_names.find(columns, phone != ""), phone }
+}
+
 fn has_new_phone(plan: Plan, person: Volunteer) -> Bool {
   person.phone != "" and not plan.volunteers.any((_, it) => {
     is_same_name(it.name, person.name) and tidy(it.phone) == person.phone
   })
-}
-
-// A row has a name, and perhaps phones after it. Anything else may be private, and is left out.
-// Row numbers and email addresses may come before the name.
-fn read_row(columns: [Text]) -> Volunteer {
-  phone = columns.flat_map(phones.find_all).join(", ")
-  for i, column in columns {
-    text = without_emails(column)
-    if has_letter(text) or before_long_number(text) != text {
-      return Volunteer { name: read_name(text, columns.get(i + 1) else ""), phone }
-    }
-
-    // This may be where the name is missing, and with no phone, what follows may be just a note.
-    if column.is_blank() and phone == "" { break }
-  }
-
-  Volunteer { name: "", phone }
-}
-
-fn read_name(column: Str, next_column: Str) -> Text {
-  name = before_long_number(column)
-  if not has_letter(name) { return "" }
-  is_single_word = name == column and not name.has(' ')
-  full_name: Text = if is_single_word { "{name} {leading_words(next_column)}" } else { name }
-  tidy(unicode.split_suffix_where(full_name, is_divider).0)
-}
-
-// What may stand between a name and its phone. The last are the direction marks that a contacts app
-// starts a phone with. Those that end a direction belong to the name.
-fn is_divider(c: Char) -> Bool {
-  unicode.category(c) is :dash_punctuation | :math_symbol | :space_separator
-    or c is ':' | '：' | ',' | ';' | '/' | '•'
-    or c is '\u{200e}' | '\u{200f}' | '\u{202a}' | '\u{202d}' | '\u{2066}' | '\u{2068}'
-}
-
-fn leading_words(column: Str) -> Text {
-  before_email = words_until(column, is_email)
-  start = before_long_number(before_email)
-  words_until(start, word => not has_letter(word) or digit_count(word) > 0)
-}
-
-fn words_until(text: Str, is_end: fn(Str) -> Bool) -> Text {
-  words = unicode.words(text)
-  words[..(words.find_where(is_end) else words.size)].join(" ")
-}
-
-fn without_emails(column: Str) -> Text {
-  unicode.words(column).filter(word => not is_email(word)).join(" ")
-}
-
-// A long number has four digits before any letter, which a number or a bracket in a name doesn't.
-fn before_long_number(text: Str) -> Str {
-  for (at, c) in unicode.char_indices(text) {
-    if not can_start_number(c) { continue }
-    if digit_count(before_letters(text[at..])) >= 4 { return text[..at] }
-  }
-
-  text
-}
-
-fn can_start_number(c: Char) -> Bool {
-  unicode.is_digit(c) or is_plus(c) or unicode.category(c) == :open_punctuation
-}
-
-fn has_letter(text: Str) -> Bool { before_letters(text) != text }
-
-fn before_letters(text: Str) -> Str {
-  unicode.split_prefix_where(text, c => not unicode.is_letter(c)).0
 }
 
 pub fn is_listed(plan: Plan, name: Str) -> Bool {

@@ -20,12 +20,12 @@ part proofs/ties
 part proofs/wording
 
 // The boxes of the printed form.
-pub type Part = head | day | places | notes | stub
+pub type Part = corner | head | day | places | notes | stub
 
 // Lines of the day that share a minute come in this order: finish one job, then start the next.
 // But a thing that's passed straight on is got directly before it's parted with.
 pub table Kind | part: Part {
-  number       | :head
+  number       | :corner
   event        | :head
   date         | :head
   name         | :head

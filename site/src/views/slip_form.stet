@@ -2,21 +2,19 @@
 import icons { Icon }
 import ../changes { Mark, Marked }
 import ../register { Slip }
-import ../wording { Line, Part }
+import ../wording { Kind, Line, Part }
 
 pub view SlipForm(slip: Slip) {
   <article class="slip" class.revised={slip.revision > 1}>
     <div class="sheet">
       <header>
         <div class="corner">
-          for i, entry in slip.lines key i {
-            if entry.line.kind != :number { continue }
+          for i, entry in lines_in(slip, :corner) key i {
             <Flagged mark={entry.mark}><Number line={entry.line}/></Flagged>
           }
         </div>
         <div class="titles">
           for i, entry in lines_in(slip, :head) key i {
-            if entry.line.kind == :number { continue }
             <Flagged mark={entry.mark}>
               <span class="head-{entry.line.kind.name}">{entry.line.text}</span>
             </Flagged>
@@ -34,6 +32,10 @@ pub view SlipForm(slip: Slip) {
 
 fn lines_in(slip: Slip, part: Part) -> List<Marked> {
   slip.lines.filter(entry => entry.line.kind.part == part)
+}
+
+fn todays_line(slip: Slip, kind: Kind) -> Line? {
+  slip.lines.first_where(entry => entry.line.kind == kind and entry.mark != :struck)?.line
 }
 
 view Number(line: Line) {
@@ -94,11 +96,8 @@ view Stub(slip: Slip) {
     <div class="stub-boxes">
       <div>
         <p class="stub-name">
-          for i, entry in slip.lines key i {
-            if entry.mark == :struck { continue }
-            if entry.line.kind == :number { <Number line={entry.line}/> }
-            if entry.line.kind == :name { <b class="name">"{entry.line.text} "</b> }
-          }
+          if todays_line(slip, :number) is some(line) { <Number line={line}/> }
+          if todays_line(slip, :name) is some(line) { <b class="name">"{line.text} "</b> }
           <span class="caption">"Rev. {slip.revision}"</span>
         </p>
         for i, entry in lines_in(slip, :stub) key i { <RuledLine entry={entry}/> }

@@ -6,10 +6,10 @@
   .slips :global(:is(th, td)) { padding-inline: 0.4rem }
   .slips :global(:is(th, th button)) { height: auto; white-space: normal }
   .slips :global(td:last-child) { min-width: 0 }
-  .slips .badge { margin-inline: 0 }
+  .slips :global(.slip-status) { margin-inline: 0 }
 
   @container (width < 30rem) {
     .slips :global(:is(th, td)) { padding-inline: 0.2rem; font-size: 0.8rem }
-    .slips .badge { height: auto; white-space: normal }
+    .slips :global(.slip-status) { height: auto; white-space: normal }
   }
 }

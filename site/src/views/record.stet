@@ -8,19 +8,30 @@ import ../state/desk
 import ../state/issuing
 import ../state/showing
 import ./controls { BringBackButton }
+import ./status_badge { StatusBadge }
 
-data Entry { id: Int, name: Text, number: Int?, status: Text, holds: Int?, issued: Moment? }
+// A slip is withdrawn once its volunteer has left the plan.
+type Standing = in_plan(Status) | withdrawn
+
+fn Standing.label(self) -> Str {
+  match self {
+    :in_plan(status) => status.label
+    :withdrawn => "Withdrawn"
+  }
+}
+
+// `status` is the standing in words, which the table sorts and searches by.
+data Entry {
+  id: Int,
+  name: Text,
+  number: Int?,
+  standing: Standing,
+  status: Text,
+  holds: Int?,
+  issued: Moment?,
+}
+
 pub Entry is fields.Fields
-
-table tone(status: Status) -> Literal {
-  :changed  => "danger"
-  :unissued => "warning"
-  :current  => "success"
-}
-
-pub view StatusBadge(status: Status) {
-  <span class="badge slip-status {tone(status)}">{status.label}</span>
-}
 
 pub view Record() {
   var query = data_table.Query {}
@@ -51,12 +62,12 @@ pub view Record() {
     >
       view cell(entry, field) {
         who = VolunteerId(entry.id)
-        match (field, status_of(who)) {
-          ("name", some(_)) => <button class="link" on.click={showing.show_slip(who)}>
+        match (field, entry.standing) {
+          ("name", :in_plan(_)) => <button class="link" on.click={showing.show_slip(who)}>
             {entry.name}
           </button>
           ("number", _) => if entry.number is some(number) { "{number}" }
-          ("status", some(status)) => <StatusBadge status={status}/>
+          ("status", :in_plan(status)) => <StatusBadge status={status}/>
           ("issued", _) => {
             if entry.issued is some(at) { {locale.date_time(at)} }
             // The pane has no room for a column of buttons.
@@ -79,18 +90,18 @@ fn narrow_to_number(entries: [Entry], search: Str) -> List<Entry> {
   entries.filter(it => it.number == number or it.name.contains(search))
 }
 
-// It's none for someone who has left the plan.
-fn status_of(who: VolunteerId) -> Status? {
-  issuing.record.status(who, try issuing.wordings.get(who))
-}
-
 fn entry_for(who: VolunteerId) -> Entry {
-  status = status_of(who)
+  standing = match issuing.wordings.get(who) {
+    some(lines) => Standing.in_plan(issuing.record.status(who, lines))
+    none => Standing.withdrawn
+  }
+
   var entry = Entry {
     id: Int(who),
     name: desk.plan.name_of(who),
     number: issuing.numbers.get(who),
-    status: status?.label else "Withdrawn",
+    standing,
+    status: standing.label(),
     holds: none,
     issued: none,
   }
@@ -98,7 +109,7 @@ fn entry_for(who: VolunteerId) -> Entry {
   if issuing.record.copies.get(who) is some(held) {
     entry.holds = held.revision
     entry.issued = held.at
-    if status is none { entry.name = held.name() }
+    if standing == :withdrawn { entry.name = held.name() }
   }
 
   entry

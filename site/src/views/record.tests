@@ -168,3 +168,18 @@ test "the record fits its pane at any width, with a long name and a dropout's bu
 
   expect tab.bounding_box(css(".panel")).width < 490.0
 }
+
+test "the record sorts by status and is searched by it, and only a withdrawn name isn't a link" {
+  set_time_limit(120s)
+  tab = open_fete_stack()
+  for button in ["Mark as issued", "Cat drops out"] { tab.click(button) }
+  add_volunteers(tab, "Eve")
+  for button in ["Issue 2", "Record"] { tab.click(button) }
+  expect tab.texts(css(".record td:nth-child(3)"))
+    == ["Needs reissuing", "Not issued yet", "Up to date", "Up to date", "Withdrawn"]
+  expect tab.texts(css(".record td:first-child button")) == ["Ben", "Eve", "Ann", "Dev"]
+  tab.type("Search the record", "withdrawn")
+  expect names_and_numbers(tab) == ["Cat", "3"]
+  tab.type("Search the record", "plan")
+  expect names_and_numbers(tab).is_empty()
+}

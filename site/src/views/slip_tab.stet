@@ -6,8 +6,8 @@ import ../state/issuing
 import ../state/printing
 import ../state/showing
 import ./controls { DropOutButton }
-import ./record { StatusBadge }
 import ./slip_form { SlipForm }
+import ./status_badge { StatusBadge }
 
 pub view SlipTab() {
   if showing.volunteer is some(who) {

@@ -16,7 +16,7 @@ The plan is on the left: posts and their shifts, the things that travel, and the
 - **To sort out** lists unfilled duties, stand-ins who are free for them, and warnings such as a person in two places, or two volunteers, posts or things with one name.
 - **Issue** has the stack to print. Print it, and press **Mark as issued**. From then on the stack has only the slips whose words changed, each stamped with its revision, with new lines flagged and old ones struck out.
 
-If a dropout can come after all, press **Bring back**, either where To sort out says that they dropped out or on their Withdrawn row in Issue's record. They return with their name, their phone and those of their duties that have stayed unfilled, and their slip is compared with the copy that they hold. Typing their name afresh adds a new person. There's no button for someone who dropped out before plans remembered their dropouts, or whose adding was undone.
+If a dropout can come after all, press **Bring back**, either where To sort out says that they dropped out or on their Withdrawn row in Issue's record. They return with their name, their phone and those of their duties that have stayed unfilled, and their slip is compared with the copy that they hold. Typing their name afresh adds a new person. There's no button for someone who was never issued a slip and has no unfilled duty left, who dropped out before plans remembered their dropouts, or whose adding was undone.
 
 Type a time as 9:30, 9.30, 930, 1415 or 2pm. In every time field, an hour from 1 to 5 with no leading zero and no "am" is the afternoon, so 1:30 is 13:30. For the night, type 01:30 or 1:30am. Times that are already saved stay as they are.
 
@@ -45,9 +45,9 @@ Columns can be ambiguous, so look over the table before you print. These are the
 
 ### Numbers
 
-Every slip has a number, as in "No. 45", at its top and on its stub. Issue's record has it too, and can be sorted by it. Searching there for a number shows its row and any name that has it, and not the rows that only have those digits in a date, a revision or a longer number.
+Every slip has a number, as in "No. 45", at its top and on its stub. Issue's record has it too, and can be sorted by it. Searching there for a number that has a row shows that row and any name that has it, and not the rows that only have those digits in a date, a revision or a longer number.
 
-- The numbers go 1, 2, 3 in order of name, reserves included. Of two with one name, whoever was added first comes first. A blank plan starts again from 1.
+- The numbers go 1, 2, 3 in order of name, reserves included. Of two whose names are written exactly alike, whoever was added first comes first. A blank plan starts again from 1.
 - **Marking a slip as issued fixes its number,** since it's now on paper. It stays through a change of name and every replacement, and is never given to anyone else, even once the slip is withdrawn. Only **Take back** frees it.
 - Those who haven't been issued a slip have the lowest numbers that are left, in order of name, so theirs can move when someone is added or renamed. A newcomer to sixty issued slips is No. 61, whatever their name. The stack still prints in order of name.
 - Dropping out and coming back move no number, issued or not. A dropout who was never issued a slip keeps their turn by name, and has no row in the record, so the first print has a gap in its numbers. A stand-in keeps their own number.
@@ -77,7 +77,7 @@ A dropout counts as a person there, but a duty that's simply unfilled is nobody'
 
 The proofs are about the plan, the record of issues and the words that are worked out for each slip. Every rule below shares these gaps, which are only tested:
 
-- **What the page draws and prints.** A slip can have the right words and still show them wrongly. REVIEWS.md has such cases, as of a long phone that's cut off on a narrow screen.
+- **What the page draws and prints.** A slip can have the right words and still show them wrongly. Limits has such cases.
 - **How typed words reach a slip:** reading a pasted list or a typed time, tidying spaces and accents, and spelling out times and names. The proofs take these as right.
 - **The page's own work:** that each button calls the right rule, saving, Undo, Take back, the warnings, who's free for a duty, and any edit that isn't named below.
 
@@ -109,7 +109,7 @@ That the lines outside "Your day" come once each, and in order, is only tested.
 
 ### Reissuing
 
-**A slip needs reissuing exactly when its wording differs from the issued copy.** It's proved that the slips to print are just those that differ or were never issued, and that issuing one records its words, its revision, the time and the copy that it replaced (register.stet). That spare spaces, invisible hints at a line break and the two ways to encode an accent don't count as a change is only tested. Other invisible characters do count.
+**A slip needs reissuing exactly when its wording differs from the issued copy.** It's proved that the slips to print are just those that differ or were never issued, and that issuing one records its words, its revision, the time and the copy that it replaced (register.stet). That spare spaces, invisible hints at a line break among other words, and the two ways to encode an accent don't count as a change is only tested. Other invisible characters do count.
 
 **A replacement shows what changed.** It's proved to have the next revision and at least one flag. Without its struck lines it's today's wording, and without its new lines it's the issued one. It's proved too that a first issue has no flags, and that a slip that's printed again after it's issued has the same stamp and flags (register.stet, changes.stet). That no more lines are flagged than need be is only tested, and holds for up to 500 changed lines on a slip.
 
@@ -168,7 +168,7 @@ A saved plan or a copy is checked each time it's read. It's refused if a duty na
 
 ## Decisions
 
-- An event fits in one day. Walking time between posts isn't checked.
+- An event fits in one day.
 - A thing's holder keeps it until its next handover, so each time and place is written once. A stop that gets no line, because its holder gets or parts with the thing in that minute, gets no directions either, but is warned of if it's somewhere else.
 - Reliefs are worked out from the shifts. Someone who starts at your post just as you finish relieves you, or else someone who came during your shift and stays longer. Several people are paired in the order they're written. Someone who stays on for another shift at a post is left out of that pairing, even after they drop out, so they aren't a relief: they were there already. Other unfilled shifts each count as a different person's.
 - When a shift is removed, the handovers that "went to its holder" are those tied as it starts or holder only. One that was tied as it ends keeps whoever you chose, even if they had that shift too.
@@ -178,16 +178,44 @@ A saved plan or a copy is checked each time it's read. It's refused if a duty na
 - Within a minute, a slip has you part with things, finish, take over, start, get things, and then have with you those that you're keeping. But if you get a thing and part with it in that minute, the line for getting it stands directly before the one for parting with it. The stub has you report to the place of your first line.
 - A volunteer with no duties is in reserve, and gets a slip that says so. A slip gives the phone number of each person its volunteer meets.
 - A second dropout called Ann is listed as "Ann (2)" if any of the first's duties are still unfilled. She comes back as Ann.
-- Words are saved as you type them, but a time or a volunteer's name or phone waits until you press Enter or leave its field. Saving each key would put half a time in the plan, and move a name's row as it's typed.
+- Words are saved as you type them, but a time or a volunteer's name or phone isn't saved until you press Enter or leave its field, and can be lost before then. Saving each key would put half a time in the plan, and move a name's row as it's typed.
 - Undo covers the plan, for up to 200 steps, until a reload or an edit in another tab. It never un-issues a slip, since the paper is still in someone's hand. A mistaken issue has its own **Take back** button, until a reload.
 - The page can't tell whether the printer worked, so marking is a separate step. Once any of a plan's slips has been sent to print, marking warns of each one that hasn't been sent with the words, the number and the revision that it has now.
 
 ## Limits
 
-- Damage to a saved plan isn't noticed if what's left still reads as a plan.
-- If the record of issues is damaged and the plan can be read, marking a slip as issued replaces that record. The numbers go back to the order of name, since the record is what fixed them.
-- Instructions and **Any trouble** are drawn on a slip just as they are in their own fields. So a phone that's typed there straight after an Arabic or Hebrew name has its halves swapped in both. An English word between them, as in "on 07700 900100", keeps it in order.
+These are known, and not yet mended.
+
+**Slips**
+
+- A slip that's longer than a sheet gets no warning, and its stub can be split between two sheets.
+- On a narrow screen, a slip cuts off a long phone.
+- A phone that's typed in Instructions or **Any trouble** straight after an Arabic or Hebrew name has its halves swapped, there and on the slip. An English word between them, as in "on 07700 900100", keeps it in order.
+- Some characters that don't print still call for a reprint, such as the direction marks around a phone from a contacts app, or a line that has only a soft hyphen.
+- Walking time isn't checked, so someone can finish at one post and start miles away in the same minute.
+- A slip can say "Nobody relieves you" while a colleague stays on at that post.
+
+**Numbers and the record**
+
+- A slip that's handed out before it's marked can lose its number to a newcomer. Two papers then have that number, and the warning comes only when the first is marked.
+- A dropout who was never issued a slip has no row in the record, so nothing accounts for the gap in the numbers. That includes someone who was added by mistake, since only Undo and **Drops out** can remove them.
+- Namesakes whose capitals differ aren't numbered in the order they were added: "ann lee" comes before "Ann Lee".
+- Searching the record for a number that has no row finds its digits in every date. Searching for "No. 45" finds nothing.
 - Two withdrawn volunteers with one name can look alike in the record, but for their numbers. A slip that was withdrawn before there were numbers has none, unless its volunteer can be brought back.
+- If another tab replaces the plan while **Mark anyway** is being asked, pressing it can mark people in the new plan.
+
+**Editing**
+
+- A time, a name or a phone that's still being typed is lost if the window changes between one pane and two, as when a tablet is turned.
+- A new name can move its row off the table's page before the phone is typed.
+- Pressing Enter twice on **Drops out** removes two people. Only a double click is guarded against.
+- Arrowing through a handover's places counts as changing its place, so its tie changes even if you arrow back.
+
+**Storage**
+
+- Damage to a saved plan isn't noticed if what's left still reads as a plan.
+- If only the record of issues is damaged, the page says so, but not that the numbers have gone back to the order of name. Marking a slip then replaces that record, and a copy is saved with an empty one.
+- The browser's storage fills at about 1,200 volunteers. The page then says that it couldn't save, but shows the slips as issued until a reload. With 600, a keystroke takes about 2 seconds while Issue shows them all.
 
 ## The code
 

@@ -27,7 +27,7 @@ main { flex: 1; min-height: 0 }
 
 .panel-plan { display: block; padding: 0 }
 
-/* On paper there's nothing but slips, and none is split between two sheets. */
+/* On paper there's nothing but slips, and none that fits on a sheet is split. */
 .printout { display: none }
 
 @media print {

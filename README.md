@@ -1,61 +1,140 @@
 # Duty Slips
 
-A web page, with no server, that turns one event plan into a printed slip for each volunteer, and keeps track of which slips need printing again. It opens on an invented charity walk with sixty volunteers. It's written in Stet, whose pages are experimental, and has been tried only in Chromium.
+Duty Slips is a web page for whoever coordinates an event's volunteers. You write the day as one plan of posts, shifts and the things that pass between people, such as a key or a radio. The page turns that into a printed slip for each volunteer. When the plan changes, it tells you which slips to print again.
+
+It has no server, and saves your work in the browser. It's written in Stet, whose pages are experimental, and has been tried only in Chromium.
+
+## Running it
 
     stet run --watch    # serves it at http://127.0.0.1:8080, and needs Node 22.15 or later
-    stet test           # some of the tests need Chromium
-    stet prove
+    stet test           # runs the tests, some of which need Chromium
+    stet prove          # proves the claims
     stet release        # writes the site to site/dist
 
-## Using it
+The plan is on the left, and you can click any words, time or name to change it. There are four tabs on the right:
 
-The plan is on the left: posts and their shifts, the things that travel, and the volunteers. Click any words, time or name to change it. On the right:
-
-- **Slip** shows any volunteer's slip as it will print. Press **Drops out** there when someone can't come.
+- **Slip** shows any volunteer's slip as it will print.
 - **Follow** traces each thing from hand to hand, and shows in red when nobody holds it.
-- **To sort out** lists unfilled duties, stand-ins who are free for them, and warnings such as a person in two places, or two volunteers, posts or things with one name.
-- **Issue** has the stack to print. Print it, and press **Mark as issued**. From then on the stack has only the slips whose words changed, each stamped with its revision, with new lines flagged and old ones struck out.
+- **To sort out** lists unfilled duties and the stand-ins who are free for them. It also warns of mistakes, such as a person in two places, or two volunteers, posts or things with one name.
+- **Issue** has the stack to print, and the record of what was issued.
 
-If a dropout can come after all, press **Bring back**, either where To sort out says that they dropped out or on their Withdrawn row in Issue's record. They return with their name, their phone and those of their duties that have stayed unfilled, and their slip is compared with the copy that they hold. Typing their name afresh adds a new person. There's no button for someone who was never issued a slip and has no unfilled duty left, who dropped out before plans remembered their dropouts, or whose adding was undone.
+## An example: a late dropout
 
-Type a time as 9:30, 9.30, 930, 1415 or 2pm. In every time field, an hour from 1 to 5 with no leading zero and no "am" is the afternoon, so 1:30 is 13:30. For the night, type 01:30 or 1:30am. Times that are already saved stay as they are.
+The page first opens on an invented charity walk with sixty volunteers. **Load the sample walk**, in the **File** menu, brings it back.
 
-Work is saved in the browser. **File** saves or opens a copy, which includes the record of issues, what had been sent to print and the dropouts' names and phones, or starts a blank plan. If the browser's saved plan can't be read, the page says so and shows no plan and no slips, until you replace it from **File**.
+1. Open **Issue**, which says "60 new slips to print". On the day you'd print them now. Press **Mark as issued**, and it says "Every slip is up to date".
+2. Open **Slip**, choose Priya Nair if she isn't showing, and press **Drops out**. **To sort out** opens, and lists her shift and the gate key as unfilled.
+3. Under "Give it all to", press **Jo Whitlock**.
+4. Open **Issue** again. It says "3 replacements to print", and that Priya's slip is no longer valid.
 
-A copy can't know of later prints. Once it's opened, in any browser, marking compares the slips with what had been sent to print when it was saved, so save a new copy after you print. If it was saved before any print, or before copies remembered prints, marking asks nothing until something is printed.
+The replacements are No. 18 Gareth Bevan, No. 26 Jo Whitlock and No. 55 Tom Ashworth. Each is stamped "Revision 2", with its new lines flagged and its old ones struck out. Tom's includes these:
+
+    Was  10:00  Field Gate  Give Gate key to Priya Nair 07700 900114
+    New  10:00  Field Gate  Give Gate key to Jo Whitlock 07700 900816
+
+Print those three, and press **Mark as issued** again.
+
+## What's proved
+
+The proofs cover the plan, the record of issues and the words that are worked out for each slip. They say nothing of a step that crashes or never ends. The files named here are in site/src.
+
+**Slips** (wording.stet, wording_rules.stet, handovers.stet, custody.stet)
+
+- Every handover is on both people's slips, with the same time, place and thing, and the other's name and phone. No slip has such a line without a handover.
+- The handovers are the end of each shift and each stop of a thing. There's none where someone stays on at their post, or a thing that was left lying isn't picked up. Reliefs are paired as [Reliefs and the order of a day](#reliefs-and-the-order-of-a-day) says, and a relief is always on duty when the shift ends.
+- Wherever Follow shows a thing in someone's hands at a stop, their slip has a line about it at that time. Someone who just keeps it there is told the place, unless they also get it or part with it in that minute.
+- Besides its number and its handovers, a slip has these lines and no others: the volunteer's name, the event and its date, their shifts with times and instructions, directions to each place in their day, the notes and a line to sign for each thing that they carry, the briefing, the contact and where to report.
+- A slip's day is in order of time, and a thing's lines follow its route, so nobody gives or leaves a thing before they hold it. A thing that's got and passed on in one minute has those two lines together. The stub gives the time and place of the first line.
+- A thing's route has each of its stops once, in order of time and then as written. A stretch is a gap exactly when its duty is unfilled, or the thing is left lying until a later stop.
+
+**Reissuing** (register.stet, changes.stet)
+
+- The slips to print are just those that differ from the issued copy, or were never issued. Issuing one records its words, its revision, the time and the copy that it replaced.
+- A replacement has the next revision and at least one flag. Without its struck lines it's today's wording, and without its new lines it's the issued one. A first issue has no flags, and an issued slip that's printed again has the same stamp and flags.
+
+**Numbers** (numbering.stet, proofs/numbering.stet)
+
+- No two volunteers have the same number at any one time, whatever the record holds.
+- An issued slip keeps its number, even once it's withdrawn, and marking a slip changes nobody's number. Both rely on a sound record: if a damaged one has a number twice, only one of those slips keeps it.
+- Everyone else gets the lowest numbers that are left, in the order they're listed.
+- Numbers go only by the record and the plan's names, and dropping out, coming back, untying and **Tie handovers to shifts** leave those names as they were. Where a proof below says that a slip stays the same, it covers all but the number, which rests on this.
+- A slip's wording starts with its volunteer's number, and the record keeps that when it's issued.
+
+**Dropouts and removals** (plan.stet, plan_edits.stet, plan_names.stet, checks.stet, proofs/dropout_slips.stet, proofs/coming_back.stet)
+
+- A dropout's duties stay at the same times and places, unfilled, and nobody else's change. No duty is ever filled by someone who isn't in the plan.
+- To sort out lists each unfilled duty once, under the name of whoever left it, and no filled one.
+- Each dropout's duties are left under a name of their own, and a stand-in who's given them all gets just those.
+- A dropout changes only the slips that named them. There, their name and phone become "nobody yet (unfilled)", and no other words change. Lines that differ only in a name are sorted by it, so the proof leaves those slips' order open.
+- Someone who's brought back has their name and phone, and fills just the duties that are still theirs. If they come straight back, every slip is word for word as it was.
+- Removing a post or a thing loses no duty but its own.
+
+**Ties** (plan.stet, plan_edits.stet, tying.stet, proofs/ties.stet)
+
+- A tied handover agrees with its shift, in every plan that an edit or Undo can make.
+- Tying changes only what the chosen way takes from the shift. Editing a tied handover, or giving just that one to a stand-in, treats its tie as the table in [Things that go with a shift](#things-that-go-with-a-shift) says. No edit to a handover changes a shift.
+- Changing a shift keeps every tie and every handover. It changes only that shift's handovers, and only in what they take from it. A dropout, Bring back and giving all of a dropout's duties to one stand-in keep every tie too.
+- Removing a shift, or its post, unties just its handovers, which keep their times and places. Those that were tied as it starts or holder only become unfilled, and are no dropout's. One that was tied as it ends keeps whoever you chose, even if they had that shift.
+- Untying and **Tie handovers to shifts** change nothing but ties, and the button leaves existing ties alone. Ties make no difference to any slip, so neither causes a reprint.
+
+**Pasting and saved work** (sign_ups.stet, app.stet)
+
+- Pasting changes the name and phone of nobody who's already in the plan.
+- The File menu replaces a plan, its record and its prints only after a yes.
+
+## What's only tested
+
+Any rule that isn't proved above is only tested. These are the main gaps:
+
+- **What the page draws and prints** is only tested, so a slip could have the right words and show them wrongly. That includes a slip's top, its stub and its row in the record all showing the same number.
+- **How typed words reach a slip** is taken as right by the proofs. That's reading a pasted list or a typed time, tidying spaces and accents, spelling out times and names, and sorting the names the same way each time.
+- **The page's own work** is only tested: that each button calls the right rule, saving, Undo, Take back, the warnings, who's free for a duty, and any edit that isn't named above.
+- **A slip's finer points** are only tested: a handover's own words, such as "Give" or "Relieved by", the rest of the order within a minute, and that the lines outside "Your day" come once each and in order. So is that no more lines are flagged than need be, which holds for up to 500 changed lines on a slip.
+- **For dropouts,** only tests check the words that describe each unfilled duty, and that a duty stops being a dropout's for good once it's given to another.
+- **For ties,** only tests check which ones the button chooses, and that after any run of edits the slips, Follow and the unfilled duties are as if it were all typed by hand.
+
+## The finer rules
+
+### Editing
+
+An event fits in one day. Type a time as 9:30, 9.30, 930, 1415 or 2pm. In every time field, an hour from 1 to 5 with no leading zero and no "am" is the afternoon, so 1:30 is 13:30. For the night, type 01:30 or 1:30am. Times that are already saved stay as they are.
+
+Words are saved as you type them. A time, or a volunteer's name or phone, isn't saved until you press Enter or leave its field, and can be lost before then. Saving each key would put half a time in the plan, and move a name's row as it's typed.
+
+A post can't be removed while a thing changes hands there, tied or not, since that handover would have no place.
+
+Undo covers the plan for up to 200 steps, until a reload or an edit in another tab. It never un-issues a slip, since the paper is still in someone's hand. A mistaken issue has its own **Take back** button, until a reload.
 
 ### Adding volunteers
 
-Type or paste one to a line. Tabs, commas and semicolons separate the columns, and a cell that a spreadsheet put in quotes is one column, even over several lines.
+Type or paste one to a line. Tabs, commas and semicolons separate the columns, and a cell that a spreadsheet put in quotes is one column, even over several lines (pasted_rows.stet).
 
-- **The name** is the first column, up to any long number, which is one of four digits or more. If that column is a single word, any words that start the next column are the surname. A dash, a colon or a like mark after the name isn't part of it, but a hyphen inside it is. Row numbers of up to three digits and email addresses may come before the name. So may an empty column, but only on a line that has a phone.
-- **A phone** is a number of seven digits or more that isn't written as a date. It keeps its punctuation and an extension such as "ext 4" or "x4", and no other words. All of a line's phones are kept.
-- **Everything else is left out,** email addresses included. The message says how many were added without a phone.
+- **The name** is the first column, up to any long number, which is one of four digits or more. If that column is a single word, any words that start the next column are the surname. A dash, a colon or a like mark after the name isn't part of it, but a hyphen inside it is. Row numbers of up to three digits and email addresses may come before the name. So may an empty column, but only on a line that has a phone (pasted_names.stet).
+- **A phone** is a number of seven digits or more that isn't written as a date. It keeps its punctuation and an extension such as "ext 4" or "x4", and no other words. All of a line's phones are kept (phones.stet).
+- **A date** is a day, a month and a year, in the usual orders. Unless it has slashes, its year has to be written in full, from 1900 to 2099 (dates.stet).
+- **Everything else is left out,** email addresses included. The message says how many were added without a phone. A line stays in the box if it has no name before its first long number, or has a new phone for a name that's already listed (sign_ups.stet).
 
-A line stays in the box if it has no name before its first long number, or has a new phone for a name that's already listed. None of this applies to what's already in the plan, or is typed in its table.
-
-Columns can be ambiguous, so look over the table before you print. These are the rule's limits, with → for a tab:
+None of this applies to what's already in the plan, or is typed in its table. Columns can be ambiguous, so look over the table before you print. In these examples, → is a tab:
 
 - A note can't be told from a name where a name could be. `Eve→vegan` is Eve vegan, `Ann Lee diabetic 07700 900123` is Ann Lee diabetic, and a row of headings becomes a volunteer.
 - A surname is lost if the first column has two words, so `Mary Jo→Smith` is Mary Jo.
-- Any other number of seven digits or more is taken for a phone, and prints on other people's slips. That includes an NHS number, a next of kin's phone, `2019-2024` and a date written as `19840503`.
-- A date is a day, a month and a year, in the usual orders. Unless it has slashes, its year has to be written in full, from 1900 to 2099. A phone that's written just like one, such as `20 12 1984`, is left out, and so is one of six digits or fewer.
+- An NHS number, a next of kin's phone, `2019-2024` and a date written as `19840503` are all taken for phones, and print on other people's slips. A phone that's written just like a date, such as `20 12 1984`, is left out.
 - In a phone's own column, a number with only spaces or a phone's punctuation between them is read as part of it. So `07700 900123 2 children` gives 07700 900123 2, and `07700 900123 03-05-84` is kept whole.
 - An extension has to be in its phone's column, so one that follows a comma is left out.
 
-### Numbers
+### Reliefs and the order of a day
 
-Every slip has a number, as in "No. 45", at its top and on its stub. Issue's record has it too, and can be sorted by it. Searching there for a number that has a row shows that row and any name that has it, and not the rows that only have those digits in a date, a revision or a longer number.
+You're relieved by someone who starts at your post just as you finish, or else by someone who came during your shift and stays longer. Several people are paired in the order they're written. Someone who stays on for another shift at a post was there already, so they're left out of that pairing, even after they drop out. Other unfilled shifts each count as a different person's.
 
-- The numbers go 1, 2, 3 in order of name, reserves included. Of two whose names are written exactly alike, whoever was added first comes first. A blank plan starts again from 1.
-- **Marking a slip as issued fixes its number,** since it's now on paper. It stays through a change of name and every replacement, and is never given to anyone else, even once the slip is withdrawn. Only **Take back** frees it.
-- Those who haven't been issued a slip have the lowest numbers that are left, in order of name, so theirs can move when someone is added or renamed. A newcomer to sixty issued slips is No. 61, whatever their name. The stack still prints in order of name.
-- Dropping out and coming back move no number, issued or not. A dropout who was never issued a slip keeps their turn by name, and has no row in the record, so the first print has a gap in its numbers. A stand-in keeps their own number.
-- A slip that was issued before there were numbers is reissued, with its number flagged as new, since its stub has none to tick off. An older plan with nothing issued just gets its numbers.
+A thing's holder keeps it until its next handover, so each time and place is written once. A stop that gets no line gets no directions either, but is warned of if it's somewhere else.
+
+Within a minute, a slip has you part with things, finish, take over, start and get things, in that order. Last come those that you're keeping, as in "Have Bag with you here". A thing that's passed straight on is got directly before it's parted with.
+
+A volunteer with no duties is in reserve, and gets a slip that says so. A phone on a slip comes after its name and reads from left to right, even if the name is in Arabic or Hebrew.
 
 ### Things that go with a shift
 
-The button under a handover ties it to any one shift, changes its tie or unties it. It shows the shift and the way, and the shift's row names the things that are tied to it. New handovers start untied, and untying leaves the time, place and holder as they are.
+The button under a handover ties it to any one shift, changes its tie or unties it. It shows the shift and the way, and the shift's row names the things that are tied to it. New handovers start untied.
 
 | Way | Time and place | Who gets it | If you change its time or place | If you change who gets it |
 |-|-|-|-|-|
@@ -63,7 +142,7 @@ The button under a handover ties it to any one shift, changes its tie or unties 
 | Holder only | its own | whoever has the shift | it stays tied | it's untied |
 | As it ends | the shift's end | your choice, or it's left there | it's untied | it stays tied |
 
-When a shift changes, its tied handovers follow, in the same step for Undo. That includes a dropout, a stand-in and Bring back. If a shift's new time changes the order of a thing's handovers, a message says so. Removing a shift, or its post, unties its handovers. They keep their time and place, and those that went to its holder become unfilled, and are no dropout's. To be free for a shift, someone has to be free wherever its holder would get, have or pass on a thing because of it.
+Tied handovers follow their shift in the same step for Undo. If a shift's new time changes the order of a thing's handovers, a message says so. Tying a handover to a dropout's shift, as it starts or holder only, makes it that dropout's. To be free for a shift, someone has to be free wherever its holder would get, have or pass on a thing because of it.
 
 Older plans open with nothing tied. **Tie handovers to shifts** gives each untied handover the first of these that fits, as it has done in the sample:
 
@@ -71,116 +150,39 @@ Older plans open with nothing tied. **Tie handovers to shifts** gives each untie
 2. Holder only, if its holder has exactly one shift all day.
 3. As it ends, if whoever had the thing before has exactly one shift that ends at that time and place.
 
-A dropout counts as a person there, but a duty that's simply unfilled is nobody's.
+A dropout counts as a person there, but a duty that's simply unfilled is nobody's. Nobody had a thing before if it was left lying at its previous handover.
 
-## The rules, and what's proved
+### Bringing someone back
 
-The proofs are about the plan, the record of issues and the words that are worked out for each slip. Every rule below shares these gaps, which are only tested:
+If a dropout can come after all, press **Bring back**, either where To sort out says that they dropped out or on their Withdrawn row in Issue's record. Their slip is then compared with the copy that they hold. Typing their name afresh adds a new person.
 
-- **What the page draws and prints.** A slip can have the right words and still show them wrongly. Limits has such cases.
-- **How typed words reach a slip:** reading a pasted list or a typed time, tidying spaces and accents, and spelling out times and names. The proofs take these as right.
-- **The page's own work:** that each button calls the right rule, saving, Undo, Take back, the warnings, who's free for a duty, and any edit that isn't named below.
+There's no button for someone who was never issued a slip and has no unfilled duty left, who dropped out before plans remembered their dropouts, or whose adding was undone.
 
-The proofs also say nothing of a step that crashes or never ends.
+A second dropout called Ann is listed as "Ann (2)" if any of the first's duties are still unfilled. She comes back as Ann.
 
-### What a slip says
+### Numbers
 
-**Every handover is on both people's slips, with the same time and place.** It's proved that each of them gets a line with the time, the place, the thing, and the other's name and phone, and that no slip has such a line without a handover. A handover's own words, such as "Give" or "Relieved by", are only tested (wording.stet).
+Numbers go 1, 2, 3 in order of name, reserves included, and a blank plan starts again from 1. Of two whose names are written exactly alike, whoever was added first comes first. A stand-in keeps their own number, and a dropout who was never issued a slip keeps their turn by name.
 
-**The handovers are the end of each shift and each stop of a thing, and nothing more.** There's none where someone stays on at their post, or a thing that was left lying isn't picked up. Reliefs are paired as Decisions says, and a relief is always on duty when the shift ends. All of that is proved (handovers.stet).
+Until a slip is marked as issued, its number can move when someone is added or renamed. After that, the number stays through a change of name and every replacement, and only **Take back** frees it. So a newcomer to sixty issued slips is No. 61, whatever their name, though the stack still prints in order of name.
 
-**Wherever Follow shows a thing in someone's hands at a stop, their slip has a line about that thing at that time.** That's proved. So is that someone who just keeps a thing at a stop is told the place, unless they also get or part with it in that minute. That the line reads "Have Bag with you here" and comes last in its minute is only tested (wording.stet, handovers.stet).
+A slip that was issued before there were numbers is reissued with its number flagged as new, since its stub has none to tick off. An older plan with nothing issued just gets its numbers.
 
-**A slip has its volunteer's duties, and nobody else's.** Besides its number and its handovers, it's proved to have these lines and no others (wording.stet, wording_rules.stet, numbering.stet):
+The record can be sorted by number. Searching it for a number that has a row shows that row and any name that has the number, and not the rows that only have those digits in a date, a revision or a longer number.
 
-- their name, the event and its date
-- each of their shifts, with its times and instructions
-- directions to each place in their day
-- the notes for each thing that they carry, and a line to sign for it
-- the briefing, the contact and where to report
+### Printing and marking
 
-That the lines outside "Your day" come once each, and in order, is only tested.
+The page can't tell whether the printer worked, so marking is a separate step. Once any of a plan's slips has been sent to print, marking warns of each one that hasn't been sent with the words, the number and the revision that it has now.
 
-**Read from the top, a slip never has someone give or leave a thing that they don't yet hold.** That's proved. So is that the day is in order of time, that a thing's lines follow its route, and that the stub gives the time and place of the first line. A thing that's got and passed on in one minute is proved to have those two lines together. The rest of the order within a minute is only tested (wording.stet).
-
-**A volunteer's phone reads on a slip as it does in the plan, whatever name is beside it.** It's after the name and from left to right, even if the name is in Arabic or Hebrew. That's only tested.
-
-**Follow shows where nobody holds a thing.** A thing's route is proved to have each of its stops once, in order of time and then as written. A stretch is proved to be a gap exactly when its duty is unfilled, or the thing is left lying until a later stop (custody.stet).
-
-### Reissuing
-
-**A slip needs reissuing exactly when its wording differs from the issued copy.** It's proved that the slips to print are just those that differ or were never issued, and that issuing one records its words, its revision, the time and the copy that it replaced (register.stet). That spare spaces, invisible hints at a line break among other words, and the two ways to encode an accent don't count as a change is only tested. Other invisible characters do count.
-
-**A replacement shows what changed.** It's proved to have the next revision and at least one flag. Without its struck lines it's today's wording, and without its new lines it's the issued one. It's proved too that a first issue has no flags, and that a slip that's printed again after it's issued has the same stamp and flags (register.stet, changes.stet). That no more lines are flagged than need be is only tested, and holds for up to 500 changed lines on a slip.
-
-### Numbers on slips
-
-**No two volunteers have the same number.** It's proved that the numbers all differ, whatever the record holds. That's about the numbers as they stand now: a slip that's printed but not yet marked as issued can lose its number to a newcomer, and then two papers have it (numbering.stet).
-
-**An issued slip keeps its number, even once it's withdrawn.** That's proved, as is that marking a slip as issued changes nobody's number. Both rely on a sound record. If a damaged one has a number twice, only one of those slips keeps it (numbering.stet, proofs/numbering.stet).
-
-**Everyone else has the lowest number that's left, in order of name.** It's proved that they get those numbers in the order they're listed. Sorting that list, by name and then by who was added first, is only tested.
-
-**Dropping out, coming back, untying and Tie handovers to shifts move no number.** Numbers go only by the record and the plan's names, and each of these is proved to leave the names as they were (proofs/numbering.stet). That the names sort the same way each time is only tested. Where a proof below says that a slip stays the same, it covers all but the number, which rests on this.
-
-**A slip, its stub and its row in the record show the same number.** It's proved only that a slip's wording starts with its volunteer's number, and that the record keeps it when it's issued (numbering.stet). That the top, the stub and the row each show it is only tested, as are sorting and searching by it.
-
-### Dropouts and removals
-
-**Removing a volunteer leaves their duties visible as unfilled.** It's proved that their shifts and handovers stay at the same times and places, unfilled, that nobody else's change, and that no duty is ever filled by someone who isn't in the plan (plan.stet). To sort out is proved to list each unfilled duty once, under the name of whoever left it, and no filled one. The words that describe each duty there are only tested (checks.stet).
-
-**Two dropouts' duties are never mixed.** Each one's are proved to be left under a name of their own, so a second Ann's go under "Ann (2)". A stand-in who's given all of a dropout's duties is proved to get just those under that name (plan.stet).
-
-**A dropout changes only the slips that named them.** It's proved that any other slip stays the same, word for word. On those that named them, their name and phone become "nobody yet (unfilled)", and no other words change. That proof leaves the order of those slips' lines open, since lines that differ only in a name are sorted by it (proofs/dropout_slips.stet).
-
-**Dropping someone out and bringing them straight back leaves every slip word for word as it was.** That's proved (proofs/coming_back.stet).
-
-**Bringing someone back never takes anyone else's duty, even another dropout's.** It's proved that they return with their name and phone, and fill just the duties that are still theirs. That a duty stops being theirs for good once it's given to another is only tested (plan.stet).
-
-**Removing a post or a thing loses no duty but its own.** That's proved (plan.stet).
-
-### Ties
-
-**A tied handover always agrees with its shift.** That's proved of every plan that an edit or Undo can make. So are these (plan.stet):
-
-- Changing a shift keeps every tie. It changes only that shift's handovers, and only in what they take from it.
-- A dropout, Bring back and giving all of a dropout's duties to one stand-in keep every tie.
-- Tying changes only what the chosen way takes from the shift.
-- Editing a tied handover keeps, changes or drops its tie as the table above says. That includes giving just that handover to a stand-in.
-
-**No edit to a shift loses a handover, and no edit to a handover changes a shift.** Both are proved. So is that removing a shift or its post unties just its handovers, keeps their times and places, and leaves unfilled just those that went to its holder (plan.stet).
-
-**Untying, or pressing Tie handovers to shifts, never causes a reprint.** It's proved that they change nothing but ties, that ties make no difference to any slip, and that the button leaves existing ties alone (plan.stet, tying.stet, proofs/ties.stet).
-
-Only tested are which ties the button chooses, the message about order, and that after any run of edits the slips, Follow and the unfilled duties are as if it were all typed by hand.
-
-### Pasting
-
-**Pasting adds only names and phones,** by the rule in Adding volunteers. That's only tested, on generated sheets of names, phones and notes. It's proved that pasting changes nobody's name or phone who's already in the plan (sign_ups.stet).
+Spare spaces, invisible hints at a line break among other words, and the two ways to encode an accent don't count as a change of wording. Other invisible characters do.
 
 ### Saved work
 
-**A saved plan that can't be read, and its record, are never overwritten without your yes.** It's proved that the File menu replaces a plan and its record only after a yes (app.stet). That nothing else writes to them while the plan can't be read is only tested.
+**File** saves or opens a copy, or starts a blank plan. A copy includes the record of issues, what had been sent to print, and the dropouts' names and phones. So saving one and opening it straight away never changes whether marking warns.
 
-**Saving a copy and opening it straight away never changes whether marking warns.** That's only tested.
+A copy can't know of later prints, in whichever browser it's opened, so save a new one after you print. If it was saved before any print, or before copies remembered prints, marking asks nothing until something is printed.
 
-A saved plan or a copy is checked each time it's read. It's refused if a duty names someone who isn't in it, or a tied handover disagrees with its shift.
-
-## Decisions
-
-- An event fits in one day.
-- A thing's holder keeps it until its next handover, so each time and place is written once. A stop that gets no line, because its holder gets or parts with the thing in that minute, gets no directions either, but is warned of if it's somewhere else.
-- Reliefs are worked out from the shifts. Someone who starts at your post just as you finish relieves you, or else someone who came during your shift and stays longer. Several people are paired in the order they're written. Someone who stays on for another shift at a post is left out of that pairing, even after they drop out, so they aren't a relief: they were there already. Other unfilled shifts each count as a different person's.
-- When a shift is removed, the handovers that "went to its holder" are those tied as it starts or holder only. One that was tied as it ends keeps whoever you chose, even if they had that shift too.
-- A post still can't be removed while a thing changes hands there, tied or not, since that handover would have no place.
-- Tying a handover to a dropout's shift, as it starts or holder only, makes it that dropout's.
-- For **Tie handovers to shifts**, nobody had a thing before if it was left lying at its previous handover.
-- Within a minute, a slip has you part with things, finish, take over, start, get things, and then have with you those that you're keeping. But if you get a thing and part with it in that minute, the line for getting it stands directly before the one for parting with it. The stub has you report to the place of your first line.
-- A volunteer with no duties is in reserve, and gets a slip that says so. A slip gives the phone number of each person its volunteer meets.
-- A second dropout called Ann is listed as "Ann (2)" if any of the first's duties are still unfilled. She comes back as Ann.
-- Words are saved as you type them, but a time or a volunteer's name or phone isn't saved until you press Enter or leave its field, and can be lost before then. Saving each key would put half a time in the plan, and move a name's row as it's typed.
-- Undo covers the plan, for up to 200 steps, until a reload or an edit in another tab. It never un-issues a slip, since the paper is still in someone's hand. A mistaken issue has its own **Take back** button, until a reload.
-- The page can't tell whether the printer worked, so marking is a separate step. Once any of a plan's slips has been sent to print, marking warns of each one that hasn't been sent with the words, the number and the revision that it has now.
+A saved plan or a copy is checked each time it's read. It's refused if a duty names someone who isn't in it, or a tied handover disagrees with its shift. If the browser's own plan can't be read, the page says so and shows no plan and no slips. Nothing writes over that plan or its record until you replace them from **File**.
 
 ## Limits
 
@@ -219,9 +221,12 @@ These are known, and not yet mended.
 
 ## The code
 
-The rules are the files in site/src that have no vars or views, and their lemmas are in site/src/proofs. The page's state is in site/src/state, and its views are in app.stet and site/src/views.
+- **The rules** are the files in site/src that have no vars or views, and their lemmas are in site/src/proofs. plan.stet has the plan's types, and its parts are plan_edits.stet, plan_names.stet and plan_rules.stet, which says what its claims mean.
+- **The page's state** is in site/src/state, where edits.stet has every edit that the page makes to the plan.
+- **The views** are in app.stet and site/src/views.
+- **The tests** are beside the code, and the steps that the page tests share are in page_helpers.tests.
 
-It uses Stet's look, panes, data tables, tabs, menus, combobox, dialogs, toasts, tooltips, shortcuts, uploads, icons and undo. These parts were left:
+The page uses Stet's look, panes, data tables, tabs, menus, combobox, dialogs, toasts, tooltips, shortcuts, uploads, icons and undo. These parts were left:
 
 - extra/diff_view and extra/data_table for the slip itself, which is a fixed paper form whose flags have to print in its margin.
 - extra/code_view, since the plan is edited in place, with no syntax to learn.

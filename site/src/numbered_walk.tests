@@ -180,3 +180,24 @@ test "someone with no name is numbered as an unnamed volunteer, in or out" {
   tab.click("Bring back Unnamed volunteer")
   expect stubs(tab, "To print")[54] == "No. 55 Unnamed volunteer Rev. 1"
 }
+
+test "the README's example runs as shown" {
+  set_time_limit(120s)
+  tab = open_tab("/")
+  go_to(tab, "Issue")
+  expect tab.is_visible("60 new slips to print")
+  tab.click("Mark as issued")
+  expect tab.is_visible("Every slip is up to date")
+  for button in ["Slip", "Drops out"] { tab.click(button) }
+  expect tab.is_visible("Give it all to")
+  tab.click("Jo Whitlock stands in for Priya Nair")
+  expect stubs(tab, "To print")
+    == ["No. 18 Gareth Bevan Rev. 2", "No. 26 Jo Whitlock Rev. 2", "No. 55 Tom Ashworth Rev. 2"]
+  expect tab.texts(css(".summary h2, .withdrawn"))
+    == ["3 replacements to print", "No longer valid: the slip of Priya Nair."]
+  lines = tab.texts(css("main .slip:last-of-type .line"))
+  expect lines.has("Was 10:00 Field Gate Give Gate key to Priya Nair 07700 900114")
+  expect lines.has("New 10:00 Field Gate Give Gate key to Jo Whitlock 07700 900816")
+  tab.click("Mark as issued")
+  expect tab.is_visible("Every slip is up to date")
+}

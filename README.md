@@ -57,7 +57,7 @@ The proofs cover the plan, the record of issues and the words that are worked ou
 - No two volunteers have the same number at any one time, whatever the record holds.
 - An issued slip keeps its number, even once it's withdrawn, and marking a slip changes nobody's number. Both rely on a sound record: if a damaged one has a number twice, only one of those slips keeps it.
 - Everyone else gets the lowest numbers that are left, in the order they're listed.
-- Numbers go only by the record and the plan's names, and dropping out, coming back, untying and **Tie handovers to shifts** leave those names as they were. Where a proof below says that a slip stays the same, it covers all but the number, which rests on this.
+- Dropping out, coming back, untying and **Tie handovers to shifts** leave the plan's names as they were. So they move no number, since numbers go only by those names and the record. Where a proof below says that a slip stays the same, it covers all but the number, which rests on this.
 - A slip's wording starts with its volunteer's number, and the record keeps that when it's issued.
 
 **Dropouts and removals** (plan.stet, plan_edits.stet, plan_names.stet, checks.stet, proofs/dropout_slips.stet, proofs/coming_back.stet)
@@ -162,7 +162,7 @@ A second dropout called Ann is listed as "Ann (2)" if any of the first's duties 
 
 ### Numbers
 
-Numbers go 1, 2, 3 in order of name, reserves included, and a blank plan starts again from 1. Of two whose names are written exactly alike, whoever was added first comes first. A stand-in keeps their own number, and a dropout who was never issued a slip keeps their turn by name.
+Each slip has a number, as in "No. 45". They go 1, 2, 3 in order of name, reserves included, and a blank plan starts again from 1. Of two whose names are written exactly alike, whoever was added first comes first. A stand-in keeps their own number, and a dropout who was never issued a slip keeps their turn by name.
 
 Until a slip is marked as issued, its number can move when someone is added or renamed. After that, the number stays through a change of name and every replacement, and only **Take back** frees it. So a newcomer to sixty issued slips is No. 61, whatever their name, though the stack still prints in order of name.
 

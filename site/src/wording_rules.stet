@@ -10,6 +10,8 @@ spec fn meetings_of(all: [Handover], who: VolunteerId) -> [Handover] {
 }
 
 spec fn things_in(plan: Plan, meetings: [Handover]) -> [ThingId] {
+  claim every id in result { plan.things.has(id) }
+
   plan.things.keys().filter(id => meetings.any(handover => handover.subject == :thing(id)))
 }
 
